@@ -1,0 +1,24 @@
+// These tests run the real main on a simulated machine.
+import server/scenarios { CommandResult, run_command }
+import ./samples { kimana_file }
+
+with scenarios
+
+fn with_tool(scene: fn()) {
+  scenarios.run(
+    main,
+    autostart: false,
+    files: [("road.json", kimana_file), ("bad.json", "[]")],
+    scene,
+  )
+}
+
+test "check sums up a good road file, and refuses a bad one" {
+  with_tool(() => {
+    expect run_command("check road.json")
+      == CommandResult { stdout: "Kimana-Isinet road needs 48 loads, and its pits hold 55.\n" }
+    expect run_command("check x")
+      == CommandResult { exit_code: 2, stderr: "gravel: \"x\": no such file or folder\n" }
+    expect run_command("check bad.json").stderr.starts_with("gravel: bad road file: ")
+  })
+}

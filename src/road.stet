@@ -1,0 +1,143 @@
+// The road as the supervisor describes it: what lies along it, who works on it and how fast.
+import json { Json }
+
+// A place on the road, to the meter. The upper bounds in this file only keep the arithmetic in
+// range.
+pub type Km = Decimal(3) where 0 <= it <= 10_000
+pub type Loads = Int where 0 <= it <= 1_000_000
+pub type Minutes = Int where 1 <= it <= 100_000
+pub type Speed = Int where 1 <= it <= 200
+pub type Hour = Int where 0 <= it <= 24
+pub type UtcOffset = Int where -12 <= it <= 14
+
+pub type Name = Text
+  where not it.is_blank() and it.chars.all(c => not c.is_unsafe_to_print()),
+    "must be one line of text"
+
+pub type CallSign = Text where is_call_sign(it), "must be letters and then digits, such as T1"
+pub type Phone = Text where is_phone(it), "must be in international form, such as +254700000100"
+
+// The digit keeps a call sign apart from every word that a reply can begin with.
+fn is_call_sign(text: Str) -> Bool {
+  letters = text.bytes.count(byte => byte.is_letter())
+  0 < letters < text.size and text.bytes[letters..].all(byte => byte.is_digit())
+}
+
+fn is_phone(text: Str) -> Bool {
+  digits = text.strip_prefix("+") else return false
+  not digits.is_empty() and digits.bytes.all(byte => byte.is_digit())
+}
+
+pub table Machine | is_truck: Bool {
+  grader          | false
+  tipper          | true
+  bowser          | true
+  roller          | false
+}
+
+// A stretch with a diversion lets traffic by while it's under work.
+pub data Stretch { from_km: Km, to_km: Km, loads: Loads, has_diversion: Bool = false }
+  where from_km < to_km, "from_km must be less than to_km",
+    loads > 0, "a stretch needs at least one load"
+
+pub data Place { name: Name, km: Km }
+pub data Pit { name: Name, km: Km, loads: Loads }
+pub data Crew { name: CallSign, machine: Machine, phone: Phone, km: Km }
+
+pub data Hours { start: Hour = 7, end: Hour = 17, utc_offset: UtcOffset = 3 }
+  where start < end, "the day must start before it ends"
+
+pub data Pace {
+  truck_kph: Speed = 25,
+  grader_kph: Speed = 15,
+  roller_kph: Speed = 6,
+  load_minutes: Minutes = 10,
+  tip_minutes: Minutes = 5,
+  fill_minutes: Minutes = 20,
+  shape_minutes_per_km: Minutes = 120,
+  spread_minutes_per_km: Minutes = 120,
+  water_minutes_per_km: Minutes = 60,
+  roll_minutes_per_km: Minutes = 120,
+  drying_minutes: Minutes = 120,
+  // The time allowed for a text to arrive and be acted on.
+  reply_minutes: Minutes = 15,
+}
+
+// Elsewhere a stretch, a pit, a water point or a crew is named by its position in these lists.
+pub data Road {
+  name: Name,
+  supervisor: Phone,
+  stretches: List<Stretch>,
+  junctions: List<Place>,
+  villages: List<Place> = [],
+  pits: List<Pit>,
+  water_points: List<Place>,
+  crews: List<Crew>,
+  hours: Hours = Hours {},
+  pace: Pace = Pace {},
+} where junctions.size > 0, "the road needs a junction, where it meets another road"
+
+pub Road is Json
+
+pub data BadRoad { reason: Text }
+
+// Reads a road file, and refuses one that contradicts itself.
+pub fn parse(source: [u8]) -> Road {
+  road = json.decode_strict<Road>(source) catch e { fail BadRoad { reason: "{e}" } }
+  mistake = road.lack() else road.misplacement() else road.mix_up()
+  if mistake is some(reason) { fail BadRoad { reason } }
+
+  road
+}
+
+fn Road.lack(self) -> Text? {
+  if @stretches.is_empty() { return "the road has no stretches" }
+  if @pits.is_empty() { return "the road has no pits" }
+  if @water_points.is_empty() { return "the road has no water points" }
+
+  missing = try Machine.all.first_where(machine => not @crews.any(crew => crew.machine == machine))
+  "no crew has a {missing.name}"
+}
+
+fn Road.misplacement(self) -> Text? {
+  for i in 1..@stretches.size {
+    if @stretches[i].from_km < @stretches[i - 1].to_km {
+      return "{@stretch_name(i)} begins before {@stretch_name(i - 1)} ends"
+    }
+  }
+
+  places = @junctions
+    + @villages
+    + @water_points
+    + @pits.map(pit => Place { name: pit.name, km: pit.km })
+    + @crews.map(crew => Place { name: crew.name, km: crew.km })
+  for place in places {
+    if @stretch_around(place.km) is some(i) {
+      return "{place.name} is inside {@stretch_name(i)}, so split it at km {km_text(place.km)}"
+    }
+  }
+
+  none
+}
+
+fn Road.mix_up(self) -> Text? {
+  var phones = Set<Text>.of([@supervisor]), names = Set<Text>()
+  for crew in @crews {
+    if not names.add(crew.name.upper_ascii()) { return "two crews are called {crew.name}" }
+    if not phones.add(crew.phone) { return "{crew.name} needs a phone of its own" }
+  }
+
+  none
+}
+
+// Returns the stretch that a place is inside. The ends of a stretch are outside it.
+pub fn Road.stretch_around(self, km: Km) -> Size? {
+  @stretches.find_where(stretch => stretch.from_km < km < stretch.to_km)
+}
+
+pub fn km_text(km: Km) -> Text { km.text().without_trailing_zeros() }
+
+pub fn Road.stretch_name(self, index: Size) -> Text {
+  stretch = @stretches[index]
+  "S{index + 1} (km {km_text(stretch.from_km)}-{km_text(stretch.to_km)})"
+}

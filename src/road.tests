@@ -1,0 +1,38 @@
+import ./samples { kimana, kimana_file }
+
+// Returns why the example is refused, once `old_text` in it has been replaced.
+fn refusal(old_text: Str, new_text: Str) -> Text {
+  _ = parse(kimana_file.replace(old_text, new_text)) catch e { return e.reason }
+  "accepted"
+}
+
+test "the example is read, with the usual hours and pace" {
+  road = kimana()
+  expect road.stretch_name(1) == "S2 (km 0.5-1)" and road.stretches[2].has_diversion
+  expect road.hours == Hours {} and road.pace == Pace {}
+}
+
+test "a road that contradicts itself is refused" {
+  expect refusal(`"to_km": 0.5`, `"to_km": 0.6`) == "S2 (km 0.5-1) begins before S1 (km 0-0.6) ends"
+  expect refusal(`"km": 1.5`, `"km": 1.7`)
+    == "Namelok is inside S4 (km 1.5-2), so split it at km 1.7"
+  expect refusal(`"T2"`, `"t1"`) == "two crews are called t1"
+  expect refusal("+254700000102", "+254700000100") == "G2 needs a phone of its own"
+  expect refusal(`"bowser"`, `"tipper"`) == "no crew has a bowser"
+  expect refusal(`{"name": "the spring", "km": 2}`, "") == "the road has no water points"
+}
+
+test "a bad value is refused, with its place in the file" {
+  expect refusal(`"to_km": 0.5`, `"to_km": 0`).contains("stretches[0]")
+  expect refusal(`"loads": 7`, `"loads": 0`).contains("at least one load")
+  expect refusal("+254700000101", "0700000101").contains("international form")
+  expect refusal(`"G1"`, `"DONE"`).contains("letters and then digits")
+  expect refusal("Namelok", `Name\nlok`).contains("one line")
+  expect refusal("has_diversion", "diversion").contains("diversion")
+}
+
+test "a damaged file is read or refused" (position: u16, new_byte: u8) {
+  var source = copy kimana_file
+  source[Int(position) % source.size] = new_byte
+  _ = parse(source) catch e { expect not e.reason.is_empty() }
+}
