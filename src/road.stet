@@ -141,3 +141,29 @@ pub fn Road.stretch_name(self, index: Size) -> Text {
   stretch = @stretches[index]
   "S{index + 1} (km {km_text(stretch.from_km)}-{km_text(stretch.to_km)})"
 }
+
+// Returns whether a journey between two places uses any of this stretch.
+pub fn Stretch.lies_between(self, a: Km, b: Km) -> Bool {
+  max(min(a, b), @from_km) < min(max(a, b), @to_km)
+}
+
+// Returns the end of this stretch that someone coming from `km` reaches first.
+pub fn Stretch.nearest_end(self, km: Km) -> Km { min(max(km, @from_km), @to_km) }
+
+pub fn meters_between(a: Km, b: Km) -> Int { (a.units - b.units).abs() }
+
+pub fn Stretch.time_at(self, minutes_per_km: Minutes) -> Duration {
+  1m * (meters_between(@from_km, @to_km) * minutes_per_km).ceil_div(1000)
+}
+
+pub fn Pace.travel_time(self, machine: Machine, from: Km, to: Km) -> Duration {
+  kph = match machine {
+    :tipper | :bowser => @truck_kph
+    :grader => @grader_kph
+    :roller => @roller_kph
+  }
+
+  1m * (meters_between(from, to) * 60).ceil_div(kph * 1000)
+}
+
+pub fn Pace.reply_time(self) -> Duration { 1m * @reply_minutes }

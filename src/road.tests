@@ -36,3 +36,16 @@ test "a damaged file is read or refused" (position: u16, new_byte: u8) {
   source[Int(position) % source.size] = new_byte
   _ = parse(source) catch e { expect not e.reason.is_empty() }
 }
+
+test "a journey that only touches the end of a stretch doesn't use it" {
+  stretch = Stretch { from_km: 1, to_km: 2, loads: 1 }
+  expect stretch.lies_between(0, 3)
+    and stretch.lies_between(2, 1)
+    and stretch.lies_between(0, 1.001)
+  expect not stretch.lies_between(0, 1) and not stretch.lies_between(3, 2)
+}
+
+test "times are rounded up to the minute" {
+  expect Pace {}.travel_time(:roller, 3, 0) == 30m and Pace {}.travel_time(:tipper, 0, 0.001) == 1m
+  expect Stretch { from_km: 1, to_km: 1.51, loads: 1 }.time_at(60) == 31m
+}

@@ -1,0 +1,216 @@
+// The state of the work, and the rules that every order has to pass. The planner only proposes.
+import json { Json }
+import ./jobs { Job, Order, Stage }
+import ./ledger { Ledger }
+import ./road { Km, Road, Stretch }
+
+// What's known of a crew. While it has an order, `km` is where it set out from.
+pub data Unit { km: Km, order: Order? = none }
+
+pub type Works {
+  pub readonly road: Road,
+  pub readonly stages: List<Stage>,
+  pub readonly units: List<Unit>,
+  pub readonly ledger: Ledger,
+  pub readonly orders_given: Int = 0,
+}
+  claim @stages.size == @road.stretches.size and @units.size == @road.crews.size
+  claim @ledger.heaped.size == @stages.size and @ledger.spread.size == @stages.size
+  claim @ledger.aboard.size == @units.size and @ledger.drawn.size == @road.pits.size
+
+  // No truck with an order has a closed stretch anywhere on its way.
+  claim every crew, unit in @units {
+    if @road.crews[crew].machine is :tipper | :bowser and unit.order is some(order) {
+      is_passable(@road.stretches, @stages, unit.km, order.to)
+    }
+  }
+
+  // Every village has an open road to some junction.
+  // allow(slow-guard): a road has few villages and junctions
+  claim every village in @road.villages {
+    any junction in @road.junctions {
+      is_passable(@road.stretches, @stages, village.km, junction.km)
+    }
+  }
+
+  // A stretch is never taken for open while a crew is working on it, or heaps lie on it.
+  claim every unit in @units {
+    if unit.order is some(order) { suits(order.job, @stages) }
+  }
+  claim every i, heaps in @ledger.heaped {
+    if heaps > 0 { @stages[i] is :heaped }
+  }
+
+  // Only tippers ever share a stretch.
+  // allow(slow-guard): a road has few crews
+  claim every a, first in @units {
+    every b, second in @units {
+      if a != b and first.order is some(one) and second.order is some(other) {
+        not clash(one.job, other.job)
+      }
+    }
+  }
+
+pub Works is Json
+
+// The next three functions are the claims' own words. The code doesn't call them, so that one slip
+// can't change both it and them. They aren't spec functions because a saved job is tested by them.
+fn is_passable(stretches: [Stretch], stages: [Stage], a: Km, b: Km) -> Bool {
+  every i, stretch in stretches {
+    a == b
+      or (a <= stretch.from_km and b <= stretch.from_km)
+      or (a >= stretch.to_km and b >= stretch.to_km)
+      or stretch.has_diversion
+      or (i < stages.size and stages[i] is :untouched | :shaped)
+  }
+}
+
+fn suits(job: Job, stages: [Stage]) -> Bool {
+  match job {
+    :shape(i) => i < stages.size and stages[i] is :shaping
+    :tip(i) | :spread(i) => i < stages.size and stages[i] is :heaped
+    :load(_) | :stockpile => true
+  }
+}
+
+fn clash(a: Job, b: Job) -> Bool {
+  a.stretch() is not none and a.stretch() == b.stretch() and not (a is :tip(_) and b is :tip(_))
+}
+
+pub fn Works.new(road: Road) -> Works {
+  Works {
+    road,
+    stages: List.filled(road.stretches.size, :untouched),
+    units: road.crews.map(crew => Unit { km: crew.km }),
+    ledger: Ledger.new(road),
+  }
+}
+
+// ## Traffic
+
+pub fn Works.is_closed(self, stretch: Size) -> Bool {
+  @stages[stretch].is_under_work() and not @road.stretches[stretch].has_diversion
+}
+
+// Returns whether the road between two places is open, and would be if `closing` were under work.
+pub fn Works.is_clear(self, a: Km, b: Km, closing: Size? = none) -> Bool {
+  every i, stretch in @road.stretches {
+    stretch.has_diversion
+      or not stretch.lies_between(a, b)
+      or not (@stages[i].is_under_work() or closing == i)
+  }
+}
+
+fn Works.has_truck_bound_through(self, stretch: Size) -> Bool {
+  any crew, unit in @units {
+    @road.crews[crew].machine.is_truck
+      and unit.order is some(order)
+      and @road.stretches[stretch].lies_between(unit.km, order.to)
+  }
+}
+
+fn Works.leaves_ways_out(self, closing: Size) -> Bool {
+  @road.villages.all(village => {
+    @road.junctions.any(junction => @is_clear(village.km, junction.km, closing))
+  })
+}
+
+// ## Giving orders
+
+pub type Refusal =
+  | wrong_machine
+  | crew_busy
+  | not_ready
+  | way_closed
+  | truck_on_its_way
+  | cuts_off_village
+
+pub fn Unit.job(self) -> Job? { @order?.job }
+
+pub fn Works.is_worked_on(self, stretch: Size) -> Bool {
+  @units.any(unit => unit.order is some(order) and order.job.stretch() == stretch)
+}
+
+// Returns how many more loads a stretch needs, beyond those that are on their way to it.
+pub fn Works.loads_wanted(self, stretch: Size) -> Int {
+  on_the_way = @units.count(unit => unit.job() == :tip(stretch))
+  @road.stretches[stretch].loads - @ledger.loads_on(stretch) - on_the_way
+}
+
+pub fn Works.loads_left(self, pit: Size) -> Int { @road.pits[pit].loads - @ledger.drawn[pit] }
+
+// Returns whether the crew and the stretch are both at the point where this job comes next.
+fn Works.is_ready_for(self, crew: Size, job: Job) -> Bool {
+  match job {
+    :shape(i) => @stages[i] is :untouched | :shaping and not @is_worked_on(i)
+    :load(pit) => not @ledger.is_loaded(crew) and @loads_left(pit) > 0
+    :tip(i) => @ledger.is_loaded(crew)
+      and @stages[i] is :shaped | :heaped
+      and @loads_wanted(i) > 0
+      and @units.all(unit => unit.job() != :spread(i))
+    :stockpile => @ledger.is_loaded(crew)
+    :spread(i) => @stages[i] is :heaped and not @is_worked_on(i)
+  }
+}
+
+// Returns why a crew can't be given this job now, or none if it can.
+pub fn Works.refusal(self, crew: Size, job: Job) -> Refusal? {
+  unit = @units[crew]
+  machine = @road.crews[crew].machine
+  if machine != job.machine() { return :wrong_machine }
+  if unit.order is not none { return :crew_busy }
+  if not @is_ready_for(crew, job) { return :not_ready }
+  if machine.is_truck and not @is_clear(unit.km, job.destination(@road, unit.km)) {
+    return :way_closed
+  }
+
+  if job.stretch() is some(stretch) and not @road.stretches[stretch].has_diversion {
+    if @has_truck_bound_through(stretch) { return :truck_on_its_way }
+    if not @leaves_ways_out(stretch) { return :cuts_off_village }
+  }
+
+  none
+}
+
+// A stretch closes, and a truck's way is held open, from the order until the crew's reply, however
+// late that is. So the rules hold whenever the crew really acts.
+pub fn Works.give(edit self, crew: Size, job: Job, now: Moment) -> Order {
+  if @refusal(crew, job) is some(reason) { fail reason }
+
+  from = @units[crew].km
+  order = Order {
+    number: @orders_given + 1,
+    job,
+    to: job.destination(@road, from),
+    due: now + @road.pace.reply_time() + job.duration(@road, from),
+  }
+
+  match job {
+    :shape(i) => @stages[i] = :shaping
+    :load(pit) => @ledger.draw(crew, pit)
+    :tip(i) => @stages[i] = :heaped
+    :stockpile | :spread(_) => {}
+  }
+
+  @orders_given = order.number
+  @units[crew].order = order
+  order
+}
+
+// ## What crews report
+
+pub fn Works.complete(edit self, crew: Size) {
+  order = @units[crew].order else panic("the crew has an order")
+  @units[crew].order = none
+  @units[crew].km = order.to
+  match order.job {
+    :shape(i) => @stages[i] = :shaped
+    :load(_) => {}
+    :tip(i) => @ledger.tip(crew, i)
+    :stockpile => @ledger.stockpile(crew, order.to)
+    :spread(i) => {
+      @ledger.spread_heaps(i)
+      @stages[i] = :shaped
+    }
+  }
+}
