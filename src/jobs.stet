@@ -9,12 +9,19 @@ pub type Job =
   | tip(stretch: Size)
   | stockpile
   | spread(stretch: Size)
+  | fill(water_point: Size)
+  | water(stretch: Size, roller: Size)  // the roller gets no other order until this one ends
+  | approach(stretch: Size)             // bring a roller close enough for watering to be ordered
+  | roll(stretch: Size)
 
 pub type Stage =
   | untouched
   | shaping
   | shaped  // level and open, with whatever gravel has been spread so far
   | heaped  // from the order for a first load until the grader has spread them all
+  | watering
+  | wet(roll_by: Moment)
+  | finished
 
 pub data Order { number: Int, job: Job, to: Km, due: Moment }
 
@@ -25,23 +32,27 @@ pub fn Job.machine(self) -> Machine {
   match self {
     :shape(_) | :spread(_) => :grader
     :load(_) | :tip(_) | :stockpile => :tipper
+    :fill(_) | :water(_, _) => :bowser
+    :approach(_) | :roll(_) => :roller
   }
 }
 
 // Returns the stretch that this job works on.
 pub fn Job.stretch(self) -> Size? {
   match self {
-    :shape(stretch) | :tip(stretch) | :spread(stretch) => stretch
-    :load(_) | :stockpile => none
+    :shape(i) | :tip(i) | :spread(i) | :water(i, _) | :roll(i) => i
+    :load(_) | :stockpile | :fill(_) | :approach(_) => none
   }
 }
 
 // Returns where a crew at `from` has to go. It also waits there afterward.
 pub fn Job.destination(self, road: Road, from: Km) -> Km {
   match self {
-    :shape(stretch) | :tip(stretch) | :spread(stretch) => road.stretches[stretch].nearest_end(from)
+    :shape(i) | :tip(i) | :spread(i) | :water(i, _) | :approach(i) | :roll(i) =>
+      road.stretches[i].nearest_end(from)
     :load(pit) => road.pits[pit].km
     :stockpile => from
+    :fill(point) => road.water_points[point].km
   }
 }
 
@@ -53,6 +64,10 @@ pub fn Job.duration(self, road: Road, from: Km) -> Duration {
     :load(_) => 1m * pace.load_minutes
     :tip(_) | :stockpile => 1m * pace.tip_minutes
     :spread(stretch) => road.stretches[stretch].time_at(pace.spread_minutes_per_km)
+    :fill(_) => 1m * pace.fill_minutes
+    :water(stretch, _) => road.stretches[stretch].time_at(pace.water_minutes_per_km)
+    :approach(_) => 0s
+    :roll(stretch) => road.stretches[stretch].time_at(pace.roll_minutes_per_km)
   }
 
   pace.travel_time(@machine(), from, @destination(road, from)) + work
@@ -60,7 +75,22 @@ pub fn Job.duration(self, road: Road, from: Km) -> Duration {
 
 pub fn Stage.is_under_work(self) -> Bool {
   match self {
-    :untouched | :shaped => false
-    :shaping | :heaped => true
+    :untouched | :shaped | :finished => false
+    :shaping | :heaped | :watering | :wet(_) => true
   }
+}
+
+// Returns whether a roller at `roller_km` would finish a stretch before it dries, and before the
+// day ends, if its watering takes until `watering_time` from now. The roller is only sent once the
+// bowser has answered, so two texts have to get through while the stretch is drying.
+pub fn is_rolled_in_time(
+  road: Road,
+  stretch: Size,
+  roller_km: Km,
+  watering_time: Duration,
+  now: Moment,
+) -> Bool {
+  rolling_time = road.pace.reply_time() * 2 + Job.roll(stretch).duration(road, roller_km)
+  rolling_time <= road.pace.drying_time()
+    and now + watering_time + rolling_time <= road.hours.knock_off(now)
 }

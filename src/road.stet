@@ -167,3 +167,22 @@ pub fn Pace.travel_time(self, machine: Machine, from: Km, to: Km) -> Duration {
 }
 
 pub fn Pace.reply_time(self) -> Duration { 1m * @reply_minutes }
+
+pub fn Pace.drying_time(self) -> Duration { 1m * @drying_minutes }
+
+// Returns the local midnight that began the day that `at` is in.
+fn Hours.midnight(self, at: Moment) -> Moment {
+  (at + 1h * @utc_offset).round_down(24h) - 1h * @utc_offset
+}
+
+pub fn Hours.knock_off(self, at: Moment) -> Moment { @midnight(at) + 1h * @end }
+
+pub fn Hours.is_working(self, at: Moment) -> Bool {
+  @midnight(at) + 1h * @start <= at < @knock_off(at)
+}
+
+// Returns the first start of a working day after `at`.
+pub fn Hours.next_morning(self, at: Moment) -> Moment {
+  today = @midnight(at) + 1h * @start
+  if at < today { today } else { today + 24h }
+}

@@ -1,4 +1,4 @@
-import ./samples { kimana, kimana_file }
+import ./samples { kimana, kimana_file, morning }
 
 // Returns why the example is refused, once `old_text` in it has been replaced.
 fn refusal(old_text: Str, new_text: Str) -> Text {
@@ -48,4 +48,12 @@ test "a journey that only touches the end of a stretch doesn't use it" {
 test "times are rounded up to the minute" {
   expect Pace {}.travel_time(:roller, 3, 0) == 30m and Pace {}.travel_time(:tipper, 0, 0.001) == 1m
   expect Stretch { from_km: 1, to_km: 1.51, loads: 1 }.time_at(60) == 31m
+}
+
+test "the working day is in local time" {
+  hours = Hours {}
+  expect hours.is_working(morning - 1h) and not hours.is_working(morning - 61m)
+  expect hours.knock_off(morning) == morning + 9h and not hours.is_working(morning + 9h)
+  expect hours.next_morning(morning - 7h) == morning - 1h
+  expect hours.next_morning(morning - 1h) == morning + 23h
 }

@@ -1,11 +1,11 @@
 // The state of the work, and the rules that every order has to pass. The planner only proposes.
 import json { Json }
-import ./jobs { Job, Order, Stage }
+import ./jobs { Job, Order, Stage, is_rolled_in_time }
 import ./ledger { Ledger }
 import ./road { Km, Road, Stretch }
 
 // What's known of a crew. While it has an order, `km` is where it set out from.
-pub data Unit { km: Km, order: Order? = none }
+pub data Unit { km: Km, order: Order? = none, has_water: Bool = false }
 
 pub type Works {
   pub readonly road: Road,
@@ -41,6 +41,11 @@ pub type Works {
     if heaps > 0 { @stages[i] is :heaped }
   }
 
+  // A stretch isn't watered, and so isn't finished, until it has all its gravel.
+  claim every i, stage in @stages {
+    if stage is :watering | :wet(_) | :finished { @ledger.spread[i] >= @road.stretches[i].loads }
+  }
+
   // Only tippers ever share a stretch.
   // allow(slow-guard): a road has few crews
   claim every a, first in @units {
@@ -61,7 +66,7 @@ fn is_passable(stretches: [Stretch], stages: [Stage], a: Km, b: Km) -> Bool {
       or (a <= stretch.from_km and b <= stretch.from_km)
       or (a >= stretch.to_km and b >= stretch.to_km)
       or stretch.has_diversion
-      or (i < stages.size and stages[i] is :untouched | :shaped)
+      or (i < stages.size and stages[i] is :untouched | :shaped | :finished)
   }
 }
 
@@ -69,7 +74,9 @@ fn suits(job: Job, stages: [Stage]) -> Bool {
   match job {
     :shape(i) => i < stages.size and stages[i] is :shaping
     :tip(i) | :spread(i) => i < stages.size and stages[i] is :heaped
-    :load(_) | :stockpile => true
+    :water(i, _) => i < stages.size and stages[i] is :watering
+    :roll(i) => i < stages.size and stages[i] is :wet(_)
+    :load(_) | :stockpile | :fill(_) | :approach(_) => true
   }
 }
 
@@ -118,14 +125,22 @@ fn Works.leaves_ways_out(self, closing: Size) -> Bool {
 // ## Giving orders
 
 pub type Refusal =
+  | after_hours
   | wrong_machine
   | crew_busy
   | not_ready
+  | no_roller_in_time
   | way_closed
   | truck_on_its_way
   | cuts_off_village
 
 pub fn Unit.job(self) -> Job? { @order?.job }
+
+// Returns whether a crew has no order, and isn't being kept for a stretch that's being watered.
+pub fn Works.is_free(self, crew: Size) -> Bool {
+  @units[crew].order is none
+    and not @units.any(unit => unit.job() is some(:water(_, roller)) and roller == crew)
+}
 
 pub fn Works.is_worked_on(self, stretch: Size) -> Bool {
   @units.any(unit => unit.order is some(order) and order.job.stretch() == stretch)
@@ -135,6 +150,10 @@ pub fn Works.is_worked_on(self, stretch: Size) -> Bool {
 pub fn Works.loads_wanted(self, stretch: Size) -> Int {
   on_the_way = @units.count(unit => unit.job() == :tip(stretch))
   @road.stretches[stretch].loads - @ledger.loads_on(stretch) - on_the_way
+}
+
+pub fn Works.is_ready_to_water(self, stretch: Size) -> Bool {
+  @stages[stretch] is :shaped and @ledger.spread[stretch] >= @road.stretches[stretch].loads
 }
 
 pub fn Works.loads_left(self, pit: Size) -> Int { @road.pits[pit].loads - @ledger.drawn[pit] }
@@ -150,16 +169,35 @@ fn Works.is_ready_for(self, crew: Size, job: Job) -> Bool {
       and @units.all(unit => unit.job() != :spread(i))
     :stockpile => @ledger.is_loaded(crew)
     :spread(i) => @stages[i] is :heaped and not @is_worked_on(i)
+    :fill(_) => not @units[crew].has_water
+    :water(i, _) => @units[crew].has_water and @is_ready_to_water(i)
+    :approach(_) => true
+    :roll(i) => @stages[i] is :wet(_) and not @is_worked_on(i)
+  }
+}
+
+fn Works.is_in_time(self, crew: Size, job: Job, now: Moment) -> Bool {
+  duration = job.duration(@road, @units[crew].km)
+  match job {
+    :water(i, roller) => @road.crews[roller].machine is :roller
+      and @is_free(roller)
+      and is_rolled_in_time(@road, i, @units[roller].km, @road.pace.reply_time() + duration, now)
+
+    // The water has been spent, so any roller that could still make it is worth sending.
+    :roll(i) => @stages[i] is :wet(roll_by) and now + duration <= roll_by
+    else => true
   }
 }
 
 // Returns why a crew can't be given this job now, or none if it can.
-pub fn Works.refusal(self, crew: Size, job: Job) -> Refusal? {
+pub fn Works.refusal(self, crew: Size, job: Job, now: Moment) -> Refusal? {
   unit = @units[crew]
   machine = @road.crews[crew].machine
+  if not @road.hours.is_working(now) { return :after_hours }
   if machine != job.machine() { return :wrong_machine }
-  if unit.order is not none { return :crew_busy }
+  if not @is_free(crew) { return :crew_busy }
   if not @is_ready_for(crew, job) { return :not_ready }
+  if not @is_in_time(crew, job, now) { return :no_roller_in_time }
   if machine.is_truck and not @is_clear(unit.km, job.destination(@road, unit.km)) {
     return :way_closed
   }
@@ -175,7 +213,35 @@ pub fn Works.refusal(self, crew: Size, job: Job) -> Refusal? {
 // A stretch closes, and a truck's way is held open, from the order until the crew's reply, however
 // late that is. So the rules hold whenever the crew really acts.
 pub fn Works.give(edit self, crew: Size, job: Job, now: Moment) -> Order {
-  if @refusal(crew, job) is some(reason) { fail reason }
+  // Watering is ordered only if a roller has nothing else to do, and can drive there and roll the
+  // whole stretch in less time than it takes to dry.
+  claim if succeeds and job is :water(i, roller) {
+    @road.crews[roller].machine is :roller
+      and @units[roller].order is none
+      and (every other, unit in @units {
+        if unit.job() is some(:water(_, kept)) and other != crew { kept != roller }
+      })
+      and can_roll_before_dry(@road, @road.stretches[i], @units[roller].km)
+  }
+
+  // A roller that's being kept for a watering isn't sent anywhere else.
+  claim if succeeds {
+    every unit in old @units {
+      if unit.job() is some(:water(_, kept)) { kept != crew }
+    }
+  }
+
+  // An order is for the whole journey, from where the crew was to where the job is.
+  claim if succeeds {
+    @units[crew].order == result
+      and @units[crew].km == (old @units)[crew].km
+      and result.job == job
+      and result.to == job.destination(@road, @units[crew].km)
+  }
+
+  claim if fails { identical(self, old self) }
+
+  if @refusal(crew, job, now) is some(reason) { fail reason }
 
   from = @units[crew].km
   order = Order {
@@ -189,7 +255,8 @@ pub fn Works.give(edit self, crew: Size, job: Job, now: Moment) -> Order {
     :shape(i) => @stages[i] = :shaping
     :load(pit) => @ledger.draw(crew, pit)
     :tip(i) => @stages[i] = :heaped
-    :stockpile | :spread(_) => {}
+    :water(i, _) => @stages[i] = :watering
+    :stockpile | :spread(_) | :fill(_) | :approach(_) | :roll(_) => {}
   }
 
   @orders_given = order.number
@@ -197,20 +264,55 @@ pub fn Works.give(edit self, crew: Size, job: Job, now: Moment) -> Order {
   order
 }
 
+// Says, without rounding, that the drive at `roller_kph` and the rolling fit in the drying time.
+// Both sides are in thousandths of a minute, times the roller's speed.
+spec fn can_roll_before_dry(road: Road, stretch: Stretch, roller_km: Km) -> Bool {
+  pace = road.pace
+  meters_away =
+    max(0, max(stretch.from_km.units - roller_km.units, roller_km.units - stretch.to_km.units))
+  meters_long = stretch.to_km.units - stretch.from_km.units
+  meters_away * 60 + meters_long * pace.roll_minutes_per_km * pace.roller_kph
+    < pace.drying_minutes * 1000 * pace.roller_kph
+}
+
 // ## What crews report
 
-pub fn Works.complete(edit self, crew: Size) {
+// Records that a crew finished its order at the time `at`.
+pub fn Works.complete(edit self, crew: Size, at: Moment) {
+  // A stretch only becomes finished by being rolled before it dries.
+  claim every i, stage in @stages {
+    if stage is :finished and (old @stages)[i] is not :finished {
+      (old @units)[crew].job() == :roll(i) and (old @stages)[i] is :wet(roll_by) and at <= roll_by
+    }
+  }
+
   order = @units[crew].order else panic("the crew has an order")
   @units[crew].order = none
   @units[crew].km = order.to
   match order.job {
     :shape(i) => @stages[i] = :shaped
-    :load(_) => {}
+    :load(_) | :approach(_) => {}
     :tip(i) => @ledger.tip(crew, i)
     :stockpile => @ledger.stockpile(crew, order.to)
     :spread(i) => {
       @ledger.spread_heaps(i)
       @stages[i] = :shaped
     }
+    :fill(_) => @units[crew].has_water = true
+    :water(i, _) => {
+      @units[crew].has_water = false
+      @stages[i] = :wet(at + @road.pace.drying_time())
+    }
+
+    // One that was rolled too late is left for `reopen_if_dry`.
+    :roll(i) => if @stages[i] is :wet(roll_by) and at <= roll_by { @stages[i] = :finished }
   }
+}
+
+// Reopens a stretch that has dried without being rolled, so that it will be watered again. Returns
+// whether it did.
+pub fn Works.reopen_if_dry(edit self, stretch: Size, now: Moment) -> Bool {
+  has_dried = @stages[stretch] is :wet(roll_by) and now > roll_by and not @is_worked_on(stretch)
+  if has_dried { @stages[stretch] = :shaped }
+  has_dried
 }

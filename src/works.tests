@@ -1,10 +1,12 @@
-import ./samples { g1, g2, kimana, morning, t1, t2, t3 }
+import ./samples { g1, g2, kimana, morning, r1, r2, t1, t2, t3, w1 }
 
 fn Works.start(edit self, crew: Size, job: Job) { _ = @give(crew, job, morning) }
+fn Works.finish(edit self, crew: Size) { @complete(crew, morning) }
+fn Works.why_not(self, crew: Size, job: Job) -> Refusal? { @refusal(crew, job, morning) }
 
 fn Works.carry_out(edit self, crew: Size, job: Job) {
   @start(crew, job)
-  @complete(crew)
+  @finish(crew)
 }
 
 test "a stretch is closed while it's shaped, and from its first load until it's spread" {
@@ -12,7 +14,7 @@ test "a stretch is closed while it's shaped, and from its first load until it's 
   expect works.give(g1, :shape(1), morning)
     == Order { number: 1, job: :shape(1), to: 0.5, due: morning + 15m + 2m + 60m }
   expect works.is_closed(1)
-  works.complete(g1)
+  works.finish(g1)
   expect not works.is_closed(1) and works.units[g1].km == 0.5
 
   works.carry_out(t1, :load(0))
@@ -25,42 +27,42 @@ test "a stretch is closed while it's shaped, and from its first load until it's 
 test "a truck isn't sent through a closed stretch, but may use a diversion" {
   var works = Works.new(kimana())
   works.start(g1, :shape(2))
-  expect works.refusal(t1, :load(1)) is none
+  expect works.why_not(t1, :load(1)) is none
   works.start(g2, :shape(7))
-  expect works.refusal(t1, :load(1)) == :way_closed and works.refusal(t3, :load(1)) is none
+  expect works.why_not(t1, :load(1)) == :way_closed and works.why_not(t3, :load(1)) is none
 }
 
 test "a stretch doesn't close in front of a truck" {
   var works = Works.new(kimana())
   works.start(t1, :load(1))
-  expect works.refusal(g1, :shape(4)) == :truck_on_its_way
-  works.complete(t1)
-  expect works.refusal(g1, :shape(4)) is none
+  expect works.why_not(g1, :shape(4)) == :truck_on_its_way
+  works.finish(t1)
+  expect works.why_not(g1, :shape(4)) is none
 }
 
 test "the road isn't closed on both sides of a village" {
   var works = Works.new(kimana())
   works.start(g1, :shape(3))
-  expect works.refusal(g2, :shape(1)) == :cuts_off_village
-  expect works.refusal(g2, :shape(6)) == :cuts_off_village
-  expect works.refusal(g2, :shape(5)) is none
+  expect works.why_not(g2, :shape(1)) == :cuts_off_village
+  expect works.why_not(g2, :shape(6)) == :cuts_off_village
+  expect works.why_not(g2, :shape(5)) is none
 }
 
 test "jobs come in their order, and only tippers share a stretch" {
   var works = Works.new(kimana())
   works.carry_out(t1, :load(0))
   works.carry_out(t2, :load(0))
-  expect works.refusal(t1, :tip(0)) == :not_ready and works.refusal(t1, :load(0)) == :not_ready
-  expect works.refusal(t1, :shape(0)) == :wrong_machine
+  expect works.why_not(t1, :tip(0)) == :not_ready and works.why_not(t1, :load(0)) == :not_ready
+  expect works.why_not(t1, :shape(0)) == :wrong_machine
 
   works.start(g1, :shape(0))
-  expect works.refusal(g1, :shape(1)) == :crew_busy and works.refusal(g2, :shape(0)) == :not_ready
-  works.complete(g1)
+  expect works.why_not(g1, :shape(1)) == :crew_busy and works.why_not(g2, :shape(0)) == :not_ready
+  works.finish(g1)
   works.start(t1, :tip(0))
-  expect works.refusal(t2, :tip(0)) is none and works.refusal(g1, :spread(0)) == :not_ready
-  works.complete(t1)
+  expect works.why_not(t2, :tip(0)) is none and works.why_not(g1, :spread(0)) == :not_ready
+  works.finish(t1)
   works.start(g1, :spread(0))
-  expect works.refusal(t2, :tip(0)) == :not_ready
+  expect works.why_not(t2, :tip(0)) == :not_ready
 }
 
 test "a pit gives no more than it holds, and a stretch gets no more than it needs" {
@@ -70,9 +72,66 @@ test "a pit gives no more than it holds, and a stretch gets no more than it need
   var works = Works.new(road)
   works.carry_out(t1, :load(0))
   works.carry_out(t2, :load(0))
-  expect works.refusal(t3, :load(0)) == :not_ready
+  expect works.why_not(t3, :load(0)) == :not_ready
 
   works.carry_out(g1, :shape(0))
   works.start(t1, :tip(0))
-  expect works.refusal(t2, :tip(0)) == :not_ready
+  expect works.why_not(t2, :tip(0)) == :not_ready
+}
+
+// Returns the example with S1 and S2 gravelled, the bowser full, and the rollers at km 0 and 4.
+fn ready_to_water() -> Works {
+  var works = Works.new(kimana())
+  for stretch in 0..2 {
+    works.carry_out(g1, :shape(stretch))
+    while works.loads_wanted(stretch) > 0 {
+      works.carry_out(t1, :load(0))
+      works.carry_out(t1, :tip(stretch))
+    }
+
+    works.carry_out(g1, :spread(stretch))
+  }
+
+  works.carry_out(w1, :fill(0))
+  works
+}
+
+test "watering needs all the gravel, and a free roller that's near enough" {
+  var works = ready_to_water()
+  works.carry_out(g2, :shape(4))
+  expect works.why_not(w1, :water(4, r1)) == :not_ready
+  expect works.why_not(w1, :water(0, g1)) == :no_roller_in_time
+
+  // R2 is 30 minutes from S2, which just fits, and 35 from S1.
+  expect works.why_not(w1, :water(1, r2)) is none
+  expect works.why_not(w1, :water(0, r2)) == :no_roller_in_time
+  works.start(r2, :approach(0))
+  expect works.why_not(w1, :water(1, r2)) == :no_roller_in_time
+  works.finish(r2)
+  works.start(w1, :water(0, r2))
+  expect works.why_not(r2, :approach(7)) == :crew_busy
+}
+
+test "nothing is ordered after hours, and watering only if the rolling will be done by then" {
+  works = ready_to_water()
+  knock_off = morning + 9h
+  needed = 15m + 4m + 30m + 30m + 60m
+  expect works.refusal(w1, :water(0, r1), knock_off - needed) is none
+  expect works.refusal(w1, :water(0, r1), knock_off - needed + 1s) == :no_roller_in_time
+  expect works.refusal(g2, :shape(7), knock_off) == :after_hours
+}
+
+test "a stretch is finished if it's rolled before it dries, and otherwise is watered again" {
+  var works = ready_to_water()
+  works.carry_out(w1, :water(0, r1))
+  expect works.refusal(r1, :roll(0), morning + 61m) == :no_roller_in_time
+  expect not works.reopen_if_dry(0, morning + 2h)
+  works.start(r1, :roll(0))
+  expect not works.reopen_if_dry(0, morning + 3h)
+
+  is_late = each(false, true)
+  works.complete(r1, if is_late { morning + 121m } else { morning + 2h })
+  expect works.reopen_if_dry(0, morning + 3h) == is_late
+  expect works.stages[0] == if is_late { :shaped } else { :finished }
+  expect not works.is_closed(0) and not works.units[w1].has_water
 }
