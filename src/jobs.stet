@@ -23,7 +23,9 @@ pub type Stage =
   | wet(roll_by: Moment)
   | finished
 
-pub data Order { number: Int, job: Job, to: Km, due: Moment }
+// An order that's called off still holds its stretch and its way, until the crew says it has
+// stopped.
+pub data Order { number: Int, job: Job, to: Km, due: Moment, is_called_off: Bool = false }
 
 pub Stage is Json
 pub Order is Json

@@ -5,7 +5,7 @@ import ./ledger { Ledger }
 import ./road { Km, Road, Stretch }
 
 // What's known of a crew. While it has an order, `km` is where it set out from.
-pub data Unit { km: Km, order: Order? = none, has_water: Bool = false }
+pub data Unit { km: Km, order: Order? = none, has_water: Bool = false, is_down: Bool = false }
 
 pub type Works {
   pub readonly road: Road,
@@ -13,6 +13,8 @@ pub type Works {
   pub readonly units: List<Unit>,
   pub readonly ledger: Ledger,
   pub readonly orders_given: Int = 0,
+  pub readonly empty_pits: Set<Size> = Set(),
+  pub readonly is_raining: Bool = false,
 }
   claim @stages.size == @road.stretches.size and @units.size == @road.crews.size
   claim @ledger.heaped.size == @stages.size and @ledger.spread.size == @stages.size
@@ -126,8 +128,9 @@ fn Works.leaves_ways_out(self, closing: Size) -> Bool {
 
 pub type Refusal =
   | after_hours
+  | raining
   | wrong_machine
-  | crew_busy
+  | crew_busy  // or broken down
   | not_ready
   | no_roller_in_time
   | way_closed
@@ -136,9 +139,10 @@ pub type Refusal =
 
 pub fn Unit.job(self) -> Job? { @order?.job }
 
-// Returns whether a crew has no order, and isn't being kept for a stretch that's being watered.
+// Returns whether a crew can work, has no order, and isn't being kept to roll after a watering.
 pub fn Works.is_free(self, crew: Size) -> Bool {
-  @units[crew].order is none
+  not @units[crew].is_down
+    and @units[crew].order is none
     and not @units.any(unit => unit.job() is some(:water(_, roller)) and roller == crew)
 }
 
@@ -156,7 +160,9 @@ pub fn Works.is_ready_to_water(self, stretch: Size) -> Bool {
   @stages[stretch] is :shaped and @ledger.spread[stretch] >= @road.stretches[stretch].loads
 }
 
-pub fn Works.loads_left(self, pit: Size) -> Int { @road.pits[pit].loads - @ledger.drawn[pit] }
+pub fn Works.loads_left(self, pit: Size) -> Int {
+  if @empty_pits.has(pit) { 0 } else { @road.pits[pit].loads - @ledger.drawn[pit] }
+}
 
 // Returns whether the crew and the stretch are both at the point where this job comes next.
 fn Works.is_ready_for(self, crew: Size, job: Job) -> Bool {
@@ -194,6 +200,7 @@ pub fn Works.refusal(self, crew: Size, job: Job, now: Moment) -> Refusal? {
   unit = @units[crew]
   machine = @road.crews[crew].machine
   if not @road.hours.is_working(now) { return :after_hours }
+  if @is_raining { return :raining }
   if machine != job.machine() { return :wrong_machine }
   if not @is_free(crew) { return :crew_busy }
   if not @is_ready_for(crew, job) { return :not_ready }
@@ -213,10 +220,11 @@ pub fn Works.refusal(self, crew: Size, job: Job, now: Moment) -> Refusal? {
 // A stretch closes, and a truck's way is held open, from the order until the crew's reply, however
 // late that is. So the rules hold whenever the crew really acts.
 pub fn Works.give(edit self, crew: Size, job: Job, now: Moment) -> Order {
-  // Watering is ordered only if a roller has nothing else to do, and can drive there and roll the
-  // whole stretch in less time than it takes to dry.
+  // Watering is ordered only if a working roller has nothing else to do, and can drive there and
+  // roll the whole stretch in less time than it takes to dry.
   claim if succeeds and job is :water(i, roller) {
     @road.crews[roller].machine is :roller
+      and not @units[roller].is_down
       and @units[roller].order is none
       and (every other, unit in @units {
         if unit.job() is some(:water(_, kept)) and other != crew { kept != roller }
@@ -301,7 +309,7 @@ pub fn Works.complete(edit self, crew: Size, at: Moment) {
     :fill(_) => @units[crew].has_water = true
     :water(i, _) => {
       @units[crew].has_water = false
-      @stages[i] = :wet(at + @road.pace.drying_time())
+      @stages[i] = :wet(if @is_raining { at } else { at + @road.pace.drying_time() })
     }
 
     // One that was rolled too late is left for `reopen_if_dry`.
@@ -309,10 +317,84 @@ pub fn Works.complete(edit self, crew: Size, at: Moment) {
   }
 }
 
-// Reopens a stretch that has dried without being rolled, so that it will be watered again. Returns
+// Records that a tipper got to its pit, and found no gravel there.
+pub fn Works.find_pit_empty(edit self, crew: Size) {
+  order = @units[crew].order else panic("the crew has an order")
+  :load(pit) = order.job else panic("the order is to load")
+  @units[crew].order = none
+  @units[crew].km = order.to
+  @ledger.undo_draw(crew)
+  @empty_pits.add(pit)
+}
+
+// The crew's order is dropped. A stretch that it was working on may be half done, so it stays
+// closed.
+pub fn Works.break_down(edit self, crew: Size) {
+  @units[crew].order = none
+  @units[crew].is_down = true
+}
+
+// Returns whether a crew has to say where it is before it can have another order.
+pub fn Unit.is_adrift(self) -> Bool { @is_down or @order?.is_called_off == true }
+
+// Records that a crew which was adrift is waiting at `km`, and whether its truck is full.
+pub fn Works.resume(edit self, crew: Size, km: Km, is_full: Bool) {
+  require @units[crew].is_adrift()
+
+  @units[crew] = Unit { km, has_water: is_full and @road.crews[crew].machine is :bowser }
+  if @ledger.is_loaded(crew) and not is_full { @ledger.lose(crew, km) }
+}
+
+// Soaked gravel can't be rolled, so rain ends the time for rolling just as drying does.
+pub fn Works.start_rain(edit self, at: Moment) {
+  @is_raining = true
+  for i in 0..@stages.size {
+    if @stages[i] is :wet(roll_by) { @stages[i] = :wet(min(roll_by, at)) }
+  }
+}
+
+// Rain ruts a shaped stretch that has no gravel on it yet, so that has to be shaped again.
+pub fn Works.end_rain(edit self) {
+  @is_raining = false
+  for i in 0..@stages.size {
+    if @stages[i] is :shaped and @ledger.spread[i] == 0 { @stages[i] = :untouched }
+  }
+}
+
+// ## Second thoughts
+
+// Returns whether a crew's order could no longer lead to a stretch that's rolled in time.
+// `may_not_have_begun` says to allow for the whole job again.
+pub fn Works.is_futile(self, crew: Size, may_not_have_begun: Bool, now: Moment) -> Bool {
+  unit = @units[crew]
+  job = unit.job() else return false
+  match job {
+    :water(i, roller) => {
+      if @is_raining or @units[roller].is_down { return true }
+      may_not_have_begun
+        and not is_rolled_in_time(@road, i, @units[roller].km, job.duration(@road, unit.km), now)
+    }
+    :roll(i) => @stages[i] is :wet(roll_by) and now > roll_by
+    else => false
+  }
+}
+
+pub fn Works.call_off(edit self, crew: Size) {
+  order = @units[crew].order else panic("the crew has an order")
+  @units[crew].order = Order { ..order, is_called_off: true }
+}
+
+// Reopens a stretch whose watering came to nothing, so that it will be watered again. Returns
 // whether it did.
 pub fn Works.reopen_if_dry(edit self, stretch: Size, now: Moment) -> Bool {
-  has_dried = @stages[stretch] is :wet(roll_by) and now > roll_by and not @is_worked_on(stretch)
+  if @is_worked_on(stretch) { return false }
+
+  has_dried = match @stages[stretch] {
+    :watering => true  // The bowser stopped partway.
+    :wet(roll_by) => now > roll_by
+    else => false
+  }
+
   if has_dried { @stages[stretch] = :shaped }
   has_dried
 }

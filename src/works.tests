@@ -135,3 +135,59 @@ test "a stretch is finished if it's rolled before it dries, and otherwise is wat
   expect works.stages[0] == if is_late { :shaped } else { :finished }
   expect not works.is_closed(0) and not works.units[w1].has_water
 }
+
+test "a stretch stays closed after its grader breaks down, until another has finished it" {
+  var works = Works.new(kimana())
+  works.start(g1, :shape(4))
+  works.break_down(g1)
+  expect works.is_closed(4) and works.why_not(g1, :shape(4)) == :crew_busy
+  works.carry_out(g2, :shape(4))
+  expect not works.is_closed(4)
+}
+
+test "a broken tipper's load is unaccounted for, unless it turns out to be still aboard" {
+  var works = Works.new(kimana())
+  works.carry_out(g1, :shape(4))
+  works.carry_out(t1, :load(0))
+  works.start(t1, :tip(4))
+  works.break_down(t1)
+  expect works.ledger.totals().unaccounted == 1 and works.loads_wanted(4) == 6
+
+  is_full = each(false, true)
+  works.resume(t1, 1, is_full)
+  expect works.ledger.lost.size == if is_full { 0 } else { 1 }
+  expect (works.why_not(t1, :tip(4)) is none) == is_full and works.units[t1].km == 1
+}
+
+test "nobody is sent back to a pit that was found empty" {
+  var works = Works.new(kimana())
+  works.start(t1, :load(1))
+  works.find_pit_empty(t1)
+  expect works.ledger.totals().drawn == 0 and works.units[t1].km == 4
+  expect works.why_not(t3, :load(1)) == :not_ready
+}
+
+test "rain stops orders, and undoes watering and bare shaping" {
+  var works = ready_to_water()
+  works.carry_out(g2, :shape(7))
+  works.carry_out(w1, :water(0, r1))
+  works.start(r1, :roll(0))
+  works.start_rain(morning + 10m)
+  expect works.why_not(g2, :shape(6)) == :raining and works.is_futile(r1, false, morning + 11m)
+
+  works.call_off(r1)
+  expect not works.reopen_if_dry(0, morning + 11m)
+  works.resume(r1, 0.5, false)
+  expect works.reopen_if_dry(0, morning + 12m)
+  works.end_rain()
+  expect works.is_ready_to_water(0) and works.is_ready_to_water(1) and works.stages[7] == :untouched
+}
+
+test "a watering is futile once its roller breaks down, or it's too late to begin" {
+  var works = ready_to_water()
+  works.start(w1, :water(0, r1))
+  expect not works.is_futile(w1, true, morning + 1h)
+  expect works.is_futile(w1, true, morning + 7h) and not works.is_futile(w1, false, morning + 7h)
+  works.break_down(r1)
+  expect works.is_futile(w1, false, morning)
+}
