@@ -2,6 +2,7 @@
 import cli
 import io
 import system
+import ./obstacles { obstacle }
 import ./road { Road }
 
 // Directs the crews that gravel a road, by text message.
@@ -26,7 +27,15 @@ fn check(plan: Road) -> u8 {
   Console.print(
     "{plan.name} needs {needed.with_noun("load", "loads")}, and its pits hold {in_pits}."
   )
-  0
+
+  var is_workable = needed <= in_pits
+  for i in 0..plan.stretches.size {
+    found = obstacle(plan, i) else continue
+    Console.print("{plan.stretch_name(i)} will be left: {found.advice(plan)}.")
+    is_workable = false
+  }
+
+  if is_workable { 0 } else { 1 }
 }
 
 fn perform(command: Command) -> u8 {

@@ -1,5 +1,5 @@
 // These tests run the real main on a simulated machine.
-import server/scenarios { CommandResult, run_command }
+import server/scenarios { CommandResult, run_command, write_file }
 import ./samples { kimana_file }
 
 with scenarios
@@ -20,5 +20,15 @@ test "check sums up a good road file, and refuses a bad one" {
     expect run_command("check x")
       == CommandResult { exit_code: 2, stderr: "gravel: \"x\": no such file or folder\n" }
     expect run_command("check bad.json").stderr.starts_with("gravel: bad road file: ")
+  })
+}
+
+test "check names the stretches that can't be done" {
+  with_tool(() => {
+    write_file("road.json", kimana_file.replace(`"Isinet", "km": 4`, `"Isinet", "km": 2.5`))
+    result = run_command("check road.json")
+    expect result.exit_code == 1
+    expect result.stdout.lines()[1..]
+      == ["S6 (km 2.5-3) will be left: it's the only way out of Oloile, so it needs a diversion."]
   })
 }

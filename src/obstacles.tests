@@ -1,0 +1,16 @@
+import ./samples { kimana }
+
+test "on a dead-end road, only a diversion lets work go on between a village and the junction" {
+  var road = kimana()
+  road.junctions.truncate(1)
+  expect obstacle(road, 1) == :only_way_out(0) and obstacle(road, 5) == :only_way_out(1)
+  expect obstacle(road, 2) is none and obstacle(road, 6) is none
+}
+
+test "a stretch that would dry under the roller, or outlast the day, is too long" {
+  var road = kimana()
+  road.pace.drying_minutes = 90
+  expect obstacle(road, 0) is none
+  if each(false, true) { road.pace.drying_minutes = 89 } else { road.hours.end = 9 }
+  expect obstacle(road, 0) == :too_long
+}
