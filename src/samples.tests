@@ -1,5 +1,5 @@
 // Roads and times that several test files share.
-import ./road { Road }
+import ./road { Crew, Km, Machine, Pace, Pit, Place, Road, Stretch }
 
 pub const kimana_file: [u8] = embed "../examples/kimana.json"
 
@@ -19,3 +19,59 @@ pub const r2 = 7
 
 // 08:00 in Kenya on 1 March 2027.
 pub const morning = Moment.from_seconds(1_803_877_200)
+
+// ## Generated roads
+
+pub type Few = Int where 0 <= it <= 3
+pub type Peg = Int where 0 <= it <= 6  // Pegs are half a kilometer apart.
+pub data Piece { extra_loads: Few, has_diversion: Bool }
+
+// Every list gets one more item, so that no road lacks something that it must have.
+pub data Sketch {
+  pieces: List<Piece>,
+  junctions: (Peg, List<Peg>),
+  villages: List<Peg>,
+  pits: ((Peg, u8), List<(Peg, Few)>),
+  water_points: (Peg, List<Peg>),
+  starts: [Peg; 4],
+  more_crews: List<(Machine, Peg)>,
+  dries_fast: Bool,
+}
+
+fn km_of(peg: Peg) -> Km { Km.units(peg * 500) }
+
+fn places(first: Peg?, rest: [Peg]) -> List<Place> {
+  var pegs = copy rest.first_items(2)
+  if first is some(peg) { pegs.push(peg) }
+  pegs.map(peg => Place { name: "P{peg}", km: km_of(peg) })
+}
+
+pub fn Sketch.road(self) -> Road {
+  var stretches = List<Stretch>(), crews = List<Crew>()
+  for i, piece in copy @pieces.first_items(5) + [Piece { extra_loads: 1, has_diversion: false }] {
+    (loads, has_diversion) = (1 + piece.extra_loads, piece.has_diversion)
+    stretches.push(Stretch { from_km: km_of(i), to_km: km_of(i + 1), loads, has_diversion })
+  }
+
+  one_of_each = Machine.all.map(machine => (machine, @starts[Int(machine)]))
+  for i, (machine, peg) in one_of_each + copy @more_crews.first_items(5) {
+    crews.push(Crew { name: "C{i}", machine, phone: "+25471{i}", km: km_of(peg) })
+  }
+
+  var pits: List<Pit> = [Pit { name: "Pit0", km: km_of(@pits.0.0), loads: 30 - @pits.0.1 % 31 }]
+  for i, (peg, loads) in @pits.1.first_items(2) {
+    pits.push(Pit { name: "Pit{i + 1}", km: km_of(peg), loads })
+  }
+
+  Road {
+    name: "Sketch",
+    supervisor: "+254700",
+    stretches,
+    junctions: places(@junctions.0, @junctions.1),
+    villages: places(none, @villages),
+    pits,
+    water_points: places(@water_points.0, @water_points.1),
+    crews,
+    pace: Pace { drying_minutes: if @dries_fast { 95 } else { 120 } },
+  }
+}

@@ -1,0 +1,266 @@
+// Chooses the next order. Nothing here has to be right for the road to be safe, since `Works.give`
+// checks every order. It has to be right for the road to be finished, and without much waiting.
+import ./jobs { Job }
+import ./obstacles { is_in_reach, obstacle }
+import ./road { Km, Machine, meters_between }
+import ./works { Works }
+
+pub data Assignment { crew: Size, job: Job }
+
+pub data Outlook {
+  silent: Set<Size> = Set(),  // crews that have stopped answering, and so aren't counted on
+  is_winding_down: Bool = false,
+}
+
+type Planner {
+  works: read Works,
+  outlook: read Outlook,
+  now: Moment,
+  in_hand: List<Size>,  // the stretches that are begun and not finished, most urgent first
+}
+
+// Returns the most urgent order that may be given now. Work that reopens the road comes first.
+pub fn next_assignment(works: Works, outlook: Outlook, now: Moment) -> Assignment? {
+  begun = stretches_where(works, i => works.stages[i] is not :untouched | :finished)
+  planner = Planner { works, outlook, now, in_hand: begun }
+  planner.roll()
+    else planner.reopen()
+    else planner.water()
+    else planner.bring_roller()
+    else planner.tip()
+    else planner.load()
+    else planner.fill()
+    else planner.spread_what_came()
+    else planner.begin_stretch()
+    else planner.stockpile()
+}
+
+// The stretches farthest from a pit come first, so that work on one doesn't block the next's
+// trucks.
+fn stretches_where(works: Works, is_wanted: fn(Size) -> Bool) -> List<Size> {
+  var found = List<(Int, Size)>()
+  for i, stretch in works.road.stretches {
+    if not is_wanted(i) { continue }
+    hauls = works.road.pits.map(pit => meters_between(pit.km, stretch.nearest_end(pit.km)))
+    found.push((-(hauls.min() else panic("a road has a pit")), i))
+  }
+
+  found.sorted().map(((_, i)) => i)
+}
+
+// ## Crews
+
+// Returns the crews of one kind that are neither broken down nor silent.
+fn Planner.working(self, machine: Machine) -> List<Size> {
+  var found = List<Size>()
+  for i, crew in @works.road.crews {
+    if crew.machine == machine and not @works.units[i].is_down and not @outlook.silent.has(i) {
+      found.push(i)
+    }
+  }
+
+  found
+}
+
+fn Planner.free(self, machine: Machine) -> List<Size> {
+  @working(machine).filter(crew => @works.is_free(crew))
+}
+
+// Returns where a crew will be once it has done its order.
+fn Planner.place(self, crew: Size) -> Km { @works.units[crew].order?.to else @works.units[crew].km }
+
+fn Planner.end_of(self, stretch: Size, from: Km) -> Km {
+  @works.road.stretches[stretch].nearest_end(from)
+}
+
+fn Planner.meters_to(self, stretch: Size, from: Km) -> Int {
+  meters_between(from, @end_of(stretch, from))
+}
+
+fn Planner.allows(self, crew: Size, job: Job) -> Bool { @works.refusal(crew, job, @now) is none }
+
+// Gives a job to the crew that would be done soonest, of those that may have it.
+fn Planner.assign(self, job: Job) -> Assignment? {
+  able = @free(job.machine()).filter(crew => @allows(crew, job))
+  Assignment { crew: try able.min_by(crew => job.duration(@works.road, @place(crew))), job }
+}
+
+// ## Supply lines
+
+fn Planner.hungry(self) -> List<Size> { @in_hand.filter(i => @works.loads_wanted(i) > 0) }
+
+fn Planner.stocked_pits(self) -> List<Size> {
+  var found = List<Size>()
+  for pit in 0..@works.road.pits.size {
+    if @works.loads_left(pit) > 0 { found.push(pit) }
+  }
+
+  found
+}
+
+// Returns whether a tipper has, or is fetching, a load that isn't yet bound for anywhere.
+fn Planner.has_spare_load(self, tipper: Size) -> Bool {
+  @works.ledger.is_loaded(tipper) and @works.units[tipper].job() is none | some(:load(_))
+}
+
+// Returns the loads that the stretches in hand need, beyond those that the tippers have.
+fn Planner.loads_to_fetch(self) -> Int {
+  @in_hand.sum(i => @works.loads_wanted(i))
+    - @working(:tipper).count(tipper => @has_spare_load(tipper))
+}
+
+fn Planner.can_reach(self, stretch: Size, from: Km, closing: Size? = none) -> Bool {
+  @works.is_clear(from, @end_of(stretch, from), closing)
+}
+
+fn Planner.can_supply(self, stretch: Size, closing: Size?) -> Bool {
+  @working(:tipper).any(tipper => {
+    from = @place(tipper)
+    if @has_spare_load(tipper) { return @can_reach(stretch, from, closing) }
+
+    @stocked_pits().any(pit => {
+      pit_km = @works.road.pits[pit].km
+      @works.is_clear(from, pit_km, closing) and @can_reach(stretch, pit_km, closing)
+    })
+  })
+}
+
+// Returns whether closing a stretch would keep gravel from one that's closed and waiting for it.
+fn Planner.cuts_supply(self, closing: Size) -> Bool {
+  @hungry().any(
+    i => i != closing
+      and @works.stages[i] is :heaped
+      and @can_supply(i, none)
+      and not @can_supply(i, closing)
+  )
+}
+
+// ## Graders
+
+fn Planner.reopen(self) -> Assignment? {
+  for i in @in_hand {
+    if @assign(:shape(i)) is some(found) { return found }
+    if @works.loads_wanted(i) == 0 and @assign(:spread(i)) is some(found) { return found }
+  }
+
+  none
+}
+
+// If no more gravel is on its way to a stretch, its heaps are spread to let traffic by. That also
+// frees any trucks that it has shut in, so two stretches never wait for each other.
+fn Planner.spread_what_came(self) -> Assignment? {
+  is_hauling = @working(:tipper).any(tipper => not @works.is_free(tipper))
+  for i in @in_hand {
+    is_coming = is_hauling and @can_supply(i, none)
+    if not is_coming and @assign(:spread(i)) is some(found) { return found }
+  }
+
+  none
+}
+
+// Returns the untouched stretches that there's enough gravel to finish.
+fn Planner.beginnable(self) -> List<Size> {
+  if @outlook.is_winding_down { return [] }
+
+  road = @works.road
+  gravel = @stocked_pits().sum(pit => @works.loads_left(pit)) - @loads_to_fetch()
+  stretches_where(
+    @works,
+    i => @works.stages[i] is :untouched
+      and road.stretches[i].loads <= gravel
+      and obstacle(road, i) is none,
+  )
+}
+
+// The graders keep only a little ahead of the tippers and rollers, since rain undoes their work.
+fn Planner.begin_stretch(self) -> Assignment? {
+  graders = @working(:grader).size
+  if @hungry().size >= graders or @in_hand.size >= 2 * graders + 1 { return none }
+  if @free(:grader).is_empty() or @working(:tipper).is_empty() { return none }
+
+  for i in @beginnable() {
+    if not @cuts_supply(i) and @assign(:shape(i)) is some(found) { return found }
+  }
+
+  none
+}
+
+// ## Tippers
+
+fn Planner.tip(self) -> Assignment? {
+  has_grader = not @working(:grader).is_empty()
+  for crew in @free(:tipper) {
+    targets = @hungry().filter(
+      i => @allows(crew, :tip(i))
+        and (@works.stages[i] is :heaped or (has_grader and not @cuts_supply(i)))
+    )
+    nearest = targets.min_by(i => @meters_to(i, @place(crew))) else continue
+    return Assignment { crew, job: :tip(nearest) }
+  }
+
+  none
+}
+
+// Picks the shortest round from a tipper to a pit, and on to a stretch that needs the load.
+fn Planner.load(self) -> Assignment? {
+  if @loads_to_fetch() <= 0 { return none }
+
+  var rounds = List<(Int, Assignment)>()
+  for crew in @free(:tipper) {
+    for pit in @stocked_pits().filter(pit => @allows(crew, :load(pit))) {
+      pit_km = @works.road.pits[pit].km
+      for i in @hungry().filter(i => @can_reach(i, pit_km)) {
+        meters = meters_between(@place(crew), pit_km) + @meters_to(i, pit_km)
+        rounds.push((meters, Assignment { crew, job: :load(pit) }))
+      }
+    }
+  }
+
+  rounds.min_by(round => round.0)?.1
+}
+
+fn Planner.stockpile(self) -> Assignment? {
+  found = try @assign(:stockpile)
+  if @hungry().is_empty() and @beginnable().is_empty() { found } else { none }
+}
+
+// ## Bowsers and rollers
+
+fn Planner.fill(self) -> Assignment? {
+  next = try @in_hand.first_where(i => @works.stages[i] is :shaped | :heaped)
+  var rounds = List<(Int, Assignment)>()
+  for crew in @free(:bowser) {
+    for point, place in @works.road.water_points {
+      if not @allows(crew, :fill(point)) { continue }
+      meters = meters_between(@place(crew), place.km) + @meters_to(next, place.km)
+      rounds.push((meters, Assignment { crew, job: :fill(point) }))
+    }
+  }
+
+  rounds.min_by(round => round.0)?.1
+}
+
+fn Planner.water(self) -> Assignment? {
+  for i in @in_hand.filter(i => @works.is_ready_to_water(i)) {
+    roller = try @free(:roller).min_by(roller => @meters_to(i, @place(roller)))
+    if not @cuts_supply(i) and @assign(:water(i, roller)) is some(found) { return found }
+  }
+
+  none
+}
+
+// Only the most urgent stretch calls for a roller, or one would go to and fro between two.
+fn Planner.bring_roller(self) -> Assignment? {
+  road = @works.road
+  next = try @in_hand.first_where(i => @works.is_ready_to_water(i) and obstacle(road, i) is none)
+  if @working(:roller).any(roller => is_in_reach(road, next, @place(roller))) { return none }
+  @assign(:approach(next))
+}
+
+fn Planner.roll(self) -> Assignment? {
+  for i in @in_hand {
+    if @assign(:roll(i)) is some(found) { return found }
+  }
+
+  none
+}

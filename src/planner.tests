@@ -1,0 +1,65 @@
+import ./samples { Sketch, g1, g2, kimana, morning, t1 }
+
+// Works until the planner has nothing to order, with every crew on time. Returns when it ended.
+fn work_out(edit works: Works, outlook: Outlook = Outlook {}) -> Moment {
+  var now = morning
+  loop {
+    while next_assignment(works, outlook, now) is some(next) {
+      _ = works.give(next.crew, next.job, now)
+    }
+
+    tomorrow = works.road.hours.next_morning(now)
+    if works.units.filter_map(unit => unit.order?.due).min() is some(due) {
+      now = due
+      works.complete(
+        works.units.find_where(unit => unit.order?.due == due) else panic("it's due"),
+        now,
+      )
+    } else if next_assignment(works, outlook, tomorrow) is not none {
+      now = tomorrow
+    } else {
+      return now
+    }
+  }
+}
+
+test "work begins farthest from the pits, and the tippers load meanwhile" {
+  var works = Works.new(kimana())
+  expect next_assignment(works, Outlook {}, morning) == Assignment { crew: g1, job: :shape(3) }
+  _ = works.give(g1, :shape(3), morning)
+  expect next_assignment(works, Outlook {}, morning) == Assignment { crew: t1, job: :load(0) }
+}
+
+test "the example is finished within four days, with no gravel over" {
+  var works = Works.new(kimana())
+  expect work_out(edit works) < morning + 4 * 24h
+  expect works.stages.all(stage => stage is :finished) and works.ledger.totals().drawn == 48
+}
+
+test "winding down finishes what's begun, and begins nothing" {
+  var works = Works.new(kimana())
+  _ = works.give(g2, :shape(6), morning)
+  _ = work_out(edit works, Outlook { is_winding_down: true })
+  expect works.stages[6] is :finished and works.stages.count(stage => stage is :untouched) == 7
+}
+
+test "a load that no stretch needs is stockpiled" {
+  var works = Works.new(kimana())
+  _ = works.give(t1, :load(0), morning)
+  _ = work_out(edit works, Outlook { is_winding_down: true })
+  expect works.ledger.stockpiled.size == 1
+}
+
+test "on any road, a stretch is left only for an obstacle or for lack of gravel" (sketch: Sketch) {
+  road = sketch.road()
+  var works = Works.new(road)
+  _ = work_out(edit works)
+
+  totals = works.ledger.totals()
+  gravel_left = road.pits.sum(pit => pit.loads) - totals.drawn
+  expect totals.drawn == totals.spread
+  for i, stage in works.stages {
+    has_excuse = obstacle(road, i) is not none or road.stretches[i].loads > gravel_left
+    expect stage is :finished or (stage is :untouched and has_excuse)
+  }
+}
