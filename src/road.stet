@@ -1,9 +1,11 @@
 // The road as the supervisor describes it: what lies along it, who works on it and how fast.
 import json { Json }
+import time
 
 // A place on the road, to the meter. The upper bounds in this file only keep the arithmetic in
 // range.
-pub type Km = Decimal(3) where 0 <= it <= 10_000
+pub type Km = Thousandths where 0 <= it <= 10_000
+pub type Thousandths = Decimal(3)
 pub type Loads = Int where 0 <= it <= 1_000_000
 pub type Minutes = Int where 1 <= it <= 100_000
 pub type Speed = Int where 1 <= it <= 200
@@ -18,7 +20,7 @@ pub type CallSign = Text where is_call_sign(it), "must be letters and then digit
 pub type Phone = Text where is_phone(it), "must be in international form, such as +254700000100"
 
 // The digit keeps a call sign apart from every word that a reply can begin with.
-fn is_call_sign(text: Str) -> Bool {
+pub fn is_call_sign(text: Str) -> Bool {
   letters = text.bytes.count(byte => byte.is_letter())
   0 < letters < text.size and text.bytes[letters..].all(byte => byte.is_digit())
 }
@@ -185,4 +187,9 @@ pub fn Hours.is_working(self, at: Moment) -> Bool {
 pub fn Hours.next_morning(self, at: Moment) -> Moment {
   today = @midnight(at) + 1h * @start
   if at < today { today } else { today + 24h }
+}
+
+pub fn Hours.clock_text(self, at: Moment) -> Text {
+  local = time.time_of_day(at + 1h * @utc_offset)
+  "{local.hour.zero_pad(2)}:{local.minute.zero_pad(2)}"
 }

@@ -1,0 +1,52 @@
+// The words of an order. Each can be followed without any earlier text, as those may have been
+// lost.
+import ./jobs { Order }
+import ./road { km_text }
+import ./works { Works }
+
+pub fn order_text(works: Works, crew: Size, order: Order) -> Text {
+  (number, from) = (order.number, works.units[crew].km)
+  heading = "{works.road.crews[crew].name} order {number}"
+  if order.is_called_off {
+    return "{heading} is called off. If it's done, reply DONE {number}. If not, stop and {how_to_resume(works, crew)}"
+  }
+
+  journey = if from == order.to {
+    "At km {km_text(from)},"
+  } else {
+    "Go from km {km_text(from)} to km {km_text(order.to)} and"
+  }
+
+  if_empty = if order.job is :load(_) { ", or EMPTY {number} if there's no gravel" } else { "" }
+  "{heading}: {journey} {work_text(works, order)}. Reply DONE {number}{if_empty}"
+}
+
+fn work_text(works: Works, order: Order) -> Text {
+  road = works.road
+  back = "then wait at km {km_text(order.to)}"
+  match order.job {
+    :shape(i) => "shape {road.stretch_name(i)}, {back}"
+    :load(pit) => "load at {road.pits[pit].name}"
+    :tip(i) => "tip on {road.stretch_name(i)}, {back}"
+    :stockpile => "stockpile your load off the road"
+    :spread(i) => "spread the gravel on {road.stretch_name(i)}, {back}"
+    :fill(point) => "fill up at {road.water_points[point].name}"
+    :water(i, _) => "water {road.stretch_name(i)}, {back}"
+    :approach(_) => "stand by"
+    :roll(i) => "roll {road.stretch_name(i)}{deadline_text(works, i)}, {back}"
+  }
+}
+
+fn deadline_text(works: Works, stretch: Size) -> Text {
+  :wet(roll_by) = works.stages[stretch] else panic("a stretch that's being rolled is wet")
+  " by {works.road.hours.clock_text(roll_by)}"
+}
+
+pub fn how_to_resume(works: Works, crew: Size) -> Text {
+  may_be_full = works.ledger.is_loaded(crew) or works.road.crews[crew].machine is :bowser
+  if may_be_full {
+    "reply READY (your km) FULL, or READY (your km) EMPTY"
+  } else {
+    "reply READY (your km)"
+  }
+}
