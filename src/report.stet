@@ -1,0 +1,115 @@
+// The account of the work: finished stretches, gravel used, and places that need attention.
+import ./obstacles { obstacle }
+import ./road { km_text }
+import ./works { Works }
+
+pub fn full_report(works: Works) -> Text {
+  road = works.road
+  var text = "{road.name}: {progress(works)}\n"
+  for i, stage in works.stages {
+    if stage is :finished {
+      text += "  {road.stretch_name(i)}, {loads(works.ledger.spread[i])}\n"
+    }
+  }
+
+  text += "{gravel(works)}\n"
+  for i, pit in road.pits {
+    note = if works.empty_pits.has(i) { ", then found empty" } else { "" }
+    text += "  {pit.name}: {works.ledger.drawn[i]} of {loads(pit.loads)}{note}\n"
+  }
+
+  places = attention(works)
+  text += if places.is_empty() { "Nothing needs attention.\n" } else { "Needs attention:\n" }
+  for place in places { text += "  {place}\n" }
+  text
+}
+
+// A version that's short enough to text.
+pub fn summary(works: Works) -> Text {
+  var closed = List<Text>(), down = List<Text>()
+  for i in 0..works.stages.size {
+    if works.is_closed(i) { closed.push("S{i + 1}") }
+  }
+
+  for i, crew in works.road.crews {
+    if works.units[i].is_down { down.push(crew.name) }
+  }
+
+  var text = "{progress(works)}. {gravel(works)}."
+  if not closed.is_empty() { text += " Closed: {closed.join(" ")}." }
+  if not down.is_empty() { text += " Down: {down.join(" ")}." }
+  if works.is_raining { text += " Stopped for rain." }
+  text
+}
+
+fn loads(count: Int) -> Text { count.with_noun("load", "loads") }
+
+fn progress(works: Works) -> Text {
+  finished = works.stages.count(stage => stage is :finished)
+  "{finished} of {works.stages.size.with_noun("stretch", "stretches")} finished"
+}
+
+fn gravel(works: Works) -> Text {
+  totals = works.ledger.totals()
+  "{loads(totals.drawn)} drawn: {totals.spread} spread, {totals.stockpiled} stockpiled, "
+    + "{totals.unaccounted} unaccounted for"
+}
+
+// Returns a line for each thing that someone has to see to.
+pub fn attention(works: Works) -> List<Text> {
+  road = works.road
+  var lines = List<Text>()
+  for i in 0..works.stages.size {
+    state = unfinished_state(works, i) else continue
+    closure = if works.is_closed(i) { " is CLOSED" } else { "" }
+    advice = if obstacle(road, i) is some(found) { "; {found.advice(road)}" } else { "" }
+    lines.push("{road.stretch_name(i)}{closure}: {state}{advice}")
+  }
+
+  for stray in works.ledger.stockpiled {
+    lines.push("km {km_text(stray.km)}: a load from {road.pits[stray.pit].name} is stockpiled")
+  }
+
+  for stray in works.ledger.lost {
+    lines.push(
+      "km {km_text(stray.km)}: {road.crews[stray.truck].name} was empty after a breakdown, so a "
+        + "load ordered from {road.pits[stray.pit].name} is unaccounted for"
+    )
+  }
+
+  for crew, unit in works.units {
+    state = crew_state(works, crew) else continue
+    lines.push("{road.crews[crew].name}, last at km {km_text(unit.km)}: {state}")
+  }
+
+  lines
+}
+
+fn unfinished_state(works: Works, stretch: Size) -> Text? {
+  needed = works.road.stretches[stretch].loads
+  spread = "{works.ledger.spread[stretch]} of {loads(needed)} spread"
+  match works.stages[stretch] {
+    :untouched => {
+      gravel_left = List.filled_by(works.road.pits.size, pit => works.loads_left(pit)).sum()
+      if needed > gravel_left { "not begun, and the pits can't supply it" } else { "not begun" }
+    }
+    :shaping => "partly shaped"
+    :shaped if works.is_ready_to_water(stretch) => "{spread}, still to be watered and rolled"
+    :shaped => "shaped, {spread}"
+    :heaped => "{spread}, and {works.ledger.heaped[stretch]} stockpiled on it in heaps"
+    :watering | :wet(_) => "{spread}, watered or being watered, and not rolled"
+    :finished => none
+  }
+}
+
+fn crew_state(works: Works, crew: Size) -> Text? {
+  unit = works.units[crew]
+  var facts = List<Text>()
+  if unit.is_down { facts.push("broken down") }
+  if unit.order is some(order) { facts.push("hasn't answered order {order.number}") }
+  if works.ledger.aboard[crew] is some(pit) {
+    facts.push("its load from {works.road.pits[pit].name} is unaccounted for")
+  }
+
+  if facts.is_empty() { none } else { facts.join("; ") }
+}

@@ -1,0 +1,44 @@
+import ./jobs { Job }
+import ./samples { g1, kimana, morning, r1, t1, t2, t3, w1 }
+
+fn carry_out(edit works: Works, steps: [(Size, Job)]) {
+  for (crew, job) in steps {
+    _ = works.give(crew, job, morning)
+    works.complete(crew, morning)
+  }
+}
+
+test "the report has what's finished, where each load went and what's left" {
+  var road = kimana()
+  road.stretches.truncate(4)
+  road.stretches[0].loads = 1
+  road.stretches[3].loads = 100
+  var works = Works.new(road)
+  carry_out(edit works, [(g1, :shape(0)), (t1, :load(0)), (t1, :tip(0)), (g1, :spread(0))])
+  carry_out(edit works, [(w1, :fill(0)), (w1, :water(0, r1)), (r1, :roll(0))])
+  carry_out(edit works, [(g1, :shape(1)), (t1, :load(0)), (t1, :tip(1))])
+  carry_out(edit works, [(t3, :load(1)), (t3, :stockpile), (t3, :load(1)), (t2, :load(0))])
+  works.break_down(t3)
+  works.resume(t3, 3, false)
+  works.break_down(t2)
+  _ = works.give(t1, :load(0), morning)
+
+  expect full_report(works).lines() == [
+    "Kimana-Isinet road: 1 of 4 stretches finished",
+    "  S1 (km 0-0.5), 1 load",
+    "6 loads drawn: 1 spread, 2 stockpiled, 3 unaccounted for",
+    "  Hill pit: 4 of 30 loads",
+    "  River pit: 2 of 25 loads",
+    "Needs attention:",
+    "  S2 (km 0.5-1) is CLOSED: 0 of 6 loads spread, and 1 stockpiled on it in heaps",
+    "  S3 (km 1-1.5): not begun",
+    "  S4 (km 1.5-2): not begun, and the pits can't supply it",
+    "  km 4: a load from River pit is stockpiled",
+    "  km 3: T3 was empty after a breakdown, so a load ordered from River pit is unaccounted for",
+    "  T1, last at km 0.5: hasn't answered order 15; its load from Hill pit is unaccounted for",
+    "  T2, last at km 0: broken down; its load from Hill pit is unaccounted for",
+  ]
+  expect summary(works)
+    == "1 of 4 stretches finished. 6 loads drawn: 1 spread, 2 stockpiled, 3 unaccounted for. "
+      + "Closed: S2. Down: T2."
+}
