@@ -1,0 +1,241 @@
+// The dispatcher's desk. Texts and the time come in, and texts go out. It uses no ports, so a real
+// job and a rehearsal both run on it.
+import json { Json }
+import ./jobs { Order }
+import ./outbox { Outbox, Party, everyone, party_of }
+import ./planner { Outlook, next_assignment }
+import ./replies { Report }
+import ./report
+import ./road { Km, Road, km_text }
+import ./wording { how_to_resume, order_text }
+import ./works { Works }
+
+pub type Desk {
+  pub readonly works: Works,
+  pub readonly outbox: Outbox,
+  is_winding_down: Bool = false,
+}
+
+pub Desk is Json
+
+pub fn Desk.new(road: Road) -> Desk { Desk { works: Works.new(road), outbox: Outbox.new() } }
+
+pub fn Desk.mark_sent(edit self, id: Int) { @outbox.remove(id) }
+
+fn Desk.name(self, crew: Size) -> Text { @works.road.crews[crew].name }
+
+// ## Texts that come in
+
+// A text that changes nothing. Its sender is told why.
+data Declined { why: Text }
+
+// Acts on a text that reached the gateway at the time `at`.
+pub fn Desk.hear(edit self, phone: Str, text: Str, at: Moment) {
+  // A stranger's text changes nothing, and gets no answer.
+  claim if phone != (old @works).road.supervisor
+      and (every crew in (old @works).road.crews { crew.phone != phone }) {
+    identical(self, old self)
+  }
+
+  sender = party_of(@works.road, phone) else return
+  @obey(sender, text, at) catch e { @outbox.post(sender, e.why) }
+}
+
+fn Desk.obey(edit self, sender: Party, text: Str, at: Moment) {
+  reply = replies.parse(text) else return @puzzle_over(sender, text)
+  if reply is :dry | :finish and sender is not :supervisor {
+    fail Declined { why: "Only the supervisor can say that." }
+  }
+
+  match reply {
+    :report(call_sign, news) => @take_report(sender, @subject(sender, call_sign), news, at)
+    :rain => @start_rain(sender, at)
+    :dry => @end_rain()
+    :status => @outbox.post(sender, report.summary(@works))
+    :finish => {
+      @is_winding_down = true
+      @outbox.post(sender, "The stretches that are begun will be finished, and no others.")
+    }
+  }
+}
+
+// A crew's own words may matter, so a person gets to read them.
+fn Desk.puzzle_over(edit self, sender: Party, text: Str) {
+  if sender is :crew(crew) {
+    @outbox.post(:supervisor, "{@name(crew)} says: {text}")
+    @outbox.post(
+      sender,
+      "Passed to the supervisor. I only understand DONE (order number), DOWN, READY (km), RAIN and STATUS.",
+    )
+  } else {
+    @outbox.post(
+      sender,
+      "Not understood. Send STATUS, RAIN, DRY, FINISH, or a call sign and that crew's reply, as in T1 DOWN.",
+    )
+  }
+}
+
+// Returns the crew that a report is about.
+fn Desk.subject(self, sender: Party, call_sign: Text?) -> Size {
+  // A crew answers only for itself.
+  claim if succeeds and sender is :crew(own) { result == own }
+
+  named = call_sign else {
+    :crew(own) = sender else fail Declined { why: "Put the crew's call sign first." }
+    return own
+  }
+
+  crew = @works.road.crews.find_where(crew => crew.name.upper_ascii() == named)
+    else fail Declined { why: "No crew is called {named}." }
+  if sender is :crew(own) and own != crew {
+    fail Declined { why: "Only the supervisor can answer for {named}." }
+  }
+
+  crew
+}
+
+fn Desk.take_report(edit self, sender: Party, crew: Size, news: Report, at: Moment) {
+  held = @works.units[crew].order
+  match news {
+    :done(number) => @complete(crew, @open_order(crew, number), at)
+    :pit_empty(number) => @find_pit_empty(crew, @open_order(crew, number))
+    :down => @break_down(crew)
+    :ready(km, is_full) => @resume(crew, km, is_full)
+  }
+
+  // Every report that's accepted ends the crew's order.
+  if held is some(order) { @outbox.withdraw(order.number) }
+  if sender is :supervisor and news is :done(_) { @outbox.post(sender, "Noted for {@name(crew)}.") }
+}
+
+fn Desk.open_order(self, crew: Size, number: Int) -> Order {
+  unit = @works.units[crew]
+  if unit.order is some(order) and order.number == number { return order }
+
+  instead = if unit.order is some(order) {
+    "is on order {order.number}"
+  } else if unit.is_down {
+    "is down. When it can work, {how_to_resume(@works, crew)}"
+  } else {
+    "is to wait for its next order"
+  }
+
+  fail Declined { why: "Order {number} isn't open. {@name(crew)} {instead}." }
+}
+
+fn Desk.complete(edit self, crew: Size, order: Order, at: Moment) {
+  @works.complete(crew, at)
+  if order.job is :roll(i) and @works.stages[i] is :finished {
+    @outbox.post(:supervisor, "{@works.road.stretch_name(i)} is finished and open.")
+  }
+}
+
+fn Desk.find_pit_empty(edit self, crew: Size, order: Order) {
+  :load(pit) = order.job else fail Declined { why: "Order {order.number} isn't for a pit." }
+  @works.find_pit_empty(crew)
+  @outbox.post(:supervisor, "{@name(crew)} found no gravel at {@works.road.pits[pit].name}.")
+}
+
+fn Desk.break_down(edit self, crew: Size) {
+  canceled = if @works.units[crew].order is some(order) {
+    " Order {order.number} is canceled."
+  } else {
+    ""
+  }
+
+  @works.break_down(crew)
+  @outbox.post(:supervisor, "{@name(crew)} is down.{canceled}")
+  @outbox.post(
+    :crew(crew),
+    "{@name(crew)} is down.{canceled} Keep off the road. When you can work, {how_to_resume(@works, crew)}",
+  )
+}
+
+fn Desk.resume(edit self, crew: Size, km: Km, is_full: Bool?) {
+  name = @name(crew)
+  if not @works.units[crew].is_adrift() {
+    fail Declined { why: "{name} isn't down. If it can't work, or has moved, send DOWN first." }
+  }
+
+  if @works.road.stretch_around(km) is some(i) {
+    fail Declined {
+      why: "That's inside {@works.road.stretch_name(i)}. Send READY from one end of it.",
+    }
+  }
+
+  has_load = @works.ledger.is_loaded(crew)
+  if has_load and is_full is none {
+    fail Declined { why: "Please {how_to_resume(@works, crew)}" }
+  }
+
+  if @works.road.crews[crew].machine is :tipper and is_full == true and not has_load {
+    fail Declined { why: "No load is on record for {name}. Ask the supervisor." }
+  }
+
+  @works.resume(crew, km, is_full == true)
+  loss = if has_load and is_full == false { " Its load is unaccounted for." } else { "" }
+  @outbox.post(:supervisor, "{name} is ready at km {km_text(km)}.{loss}")
+  @outbox.post(:crew(crew), "{name}: wait at km {km_text(km)} for your next order.")
+}
+
+fn Desk.start_rain(edit self, sender: Party, at: Moment) {
+  if @works.is_raining { fail Declined { why: "Work has already stopped for rain." } }
+
+  @works.start_rain(at)
+  for party in everyone(@works.road) {
+    advice = if party is :supervisor {
+      "Send DRY when the ground is fit to work."
+    } else {
+      "No new orders until it's dry. Pause the one you have if you need to."
+    }
+
+    @outbox.post(party, "Rain, says {sender.name(@works.road)}. {advice}")
+  }
+}
+
+fn Desk.end_rain(edit self) {
+  if not @works.is_raining { fail Declined { why: "Work hasn't stopped for rain." } }
+
+  @works.end_rain()
+  for party in everyone(@works.road) { @outbox.post(party, "It's dry, and work goes on.") }
+}
+
+// ## As time passes
+
+// Calls off orders that have become futile. This is all that may be done while the inbox can't be
+// read, since a breakdown or rain could be waiting in it.
+pub fn Desk.review(edit self, now: Moment) {
+  for crew in 0..@works.units.size {
+    order = @works.units[crew].order else continue
+    if not order.is_called_off and @works.is_futile(crew, @outbox.has_order(order.number), now) {
+      @works.call_off(crew)
+      @post_order(crew)
+    }
+  }
+}
+
+// Does what's due, once every text that has come has been heard.
+pub fn Desk.direct(edit self, now: Moment) {
+  @review(now)
+  for i in 0..@works.stages.size {
+    if @works.reopen_if_dry(i, now) {
+      name = @works.road.stretch_name(i)
+      @outbox.post(
+        :supervisor,
+        "{name} wasn't rolled in time. It's open, and will be watered again.",
+      )
+    }
+  }
+
+  while next_assignment(@works, @outlook(), now) is some(next) {
+    _ = @works.give(next.crew, next.job, now) catch e { panic("the planner asked first: {e}") }
+    @post_order(next.crew)
+  }
+}
+
+fn Desk.outlook(self) -> Outlook { Outlook { is_winding_down: @is_winding_down } }
+
+fn Desk.post_order(edit self, crew: Size) {
+  order = @works.units[crew].order else panic("the crew has an order")
+  @outbox.post(:crew(crew), order_text(@works, crew, order), order.number)
+}

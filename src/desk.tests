@@ -1,0 +1,121 @@
+import ./samples { kimana, morning }
+
+// Has someone text the desk, by their call sign or as "supervisor".
+fn Desk.text_from(edit self, who: Str, text: Str, at: Moment = morning) {
+  road = @works.road
+  party = everyone(road).first_where(party => party.name(road) == who) else panic("a known name")
+  @hear(party.phone(road), text, at)
+}
+
+// Sends all the waiting texts, and returns each after the name of whom it's for.
+fn Desk.flush(edit self) -> List<Text> {
+  lines = @outbox.waiting.map(text => "{text.to.name(@works.road)}> {text.text}")
+  for id in @outbox.waiting.map(text => text.id) { @mark_sent(id) }
+  lines
+}
+
+// Returns the example after its first orders: 1 for G1, 2 to 4 for T1 to T3, and 5 for G2.
+fn under_way() -> Desk {
+  var desk = Desk.new(kimana())
+  desk.direct(morning)
+  _ = desk.flush()
+  desk
+}
+
+// Returns a one-stretch job on which W1's order to water, with R1 to roll, is waiting to be sent.
+fn about_to_water() -> Desk {
+  var road = kimana()
+  road.stretches.truncate(1)
+  var desk = Desk.new(road)
+  loop {
+    desk.direct(morning)
+    if desk.works.stages[0] is :watering { return desk }
+    _ = desk.flush()
+    for crew in 0..road.crews.size {
+      order = desk.works.units[crew].order else continue
+      desk.text_from(desk.name(crew), "DONE {order.number}")
+    }
+  }
+}
+
+test "replies lead to the next orders" {
+  var desk = under_way()
+  desk.text_from("G1", "done 1")
+  desk.text_from("supervisor", "T1 done 2")
+  desk.direct(morning)
+  texts = desk.flush()
+  expect texts[0] == "supervisor> Noted for T1."
+  expect texts[1].starts_with("T1> T1 order 6: Go from km 0 to km 1.5 and tip on S4")
+}
+
+table Mistake   | who: Str     | text: Str   | answer: Str {
+  wrong_number  | "T1"         | "DONE 3"    | "Order 3 isn't open. T1 is on order 2."
+  no_order      | "R1"         | "DONE 1"    | "Order 1 isn't open. R1 is to wait for its next order."
+  not_a_pit     | "G1"         | "EMPTY 1"   | "Order 1 isn't for a pit."
+  for_another   | "T1"         | "T2 DONE 3" | "Only the supervisor can answer for T2."
+  crew_finishes | "T1"         | "FINISH"    | "Only the supervisor can say that."
+  crew_says_dry | "T1"         | "DRY"       | "Only the supervisor can say that."
+  not_down      | "T1"         | "READY 0"   | "T1 isn't down. If it can't work, or has moved, send DOWN first."
+  for_nobody    | "supervisor" | "DOWN"      | "Put the crew's call sign first."
+  unknown_crew  | "supervisor" | "T9 DOWN"   | "No crew is called T9."
+  no_rain       | "supervisor" | "DRY"       | "Work hasn't stopped for rain."
+}
+
+test "a text that's out of place changes nothing, and its sender is told why" {
+  mistake = each(Mistake.all)
+  var desk = under_way()
+  desk.text_from(mistake.who, mistake.text)
+  expect desk.flush() == ["{mistake.who}> {mistake.answer}"]
+  expect desk.works == under_way().works and not desk.is_winding_down
+}
+
+test "a stranger is ignored, and a crew's own words go to the supervisor" {
+  var desk = under_way()
+  desk.hear("+254799999999", "RAIN", morning)
+  expect desk == under_way()
+  desk.text_from("G1", "culvert is cracked")
+  expect desk.flush()[0] == "supervisor> G1 says: culvert is cracked"
+}
+
+test "a broken tipper has to say where it is, and what became of its load" {
+  var desk = under_way()
+  desk.text_from("T1", "down")
+  expect desk.flush()[0] == "supervisor> T1 is down. Order 2 is canceled."
+  desk.text_from("T1", "ready 0.5")
+  desk.text_from("T1", "ready 0.7 full")
+  expect desk.works.units[samples.t1].is_down and desk.flush().size == 2
+  desk.text_from("T1", "ready 0.5 empty")
+  expect desk.flush()[0] == "supervisor> T1 is ready at km 0.5. Its load is unaccounted for."
+}
+
+test "an order that has ended is never sent" {
+  var desk = Desk.new(kimana())
+  desk.direct(morning)
+  desk.text_from("supervisor", "T1 DOWN")
+  expect not desk.flush().any(text => text.contains("T1 order 2"))
+}
+
+test "an unsent watering is replaced by its calling off, after rain, a breakdown or a long delay" {
+  var desk = about_to_water()
+  cause = each("RAIN", "R1 DOWN", "STATUS")
+  desk.text_from("supervisor", cause)
+  desk.review(if cause == "STATUS" { morning + 8h } else { morning })
+  texts = desk.flush().filter(text => text.starts_with("W1> W1 order"))
+  expect texts.size == 1 and texts[0].contains("is called off")
+}
+
+test "the other roller takes over if one breaks down after the watering" {
+  var desk = about_to_water()
+  desk.text_from("W1", "DONE {desk.works.orders_given}")
+  desk.text_from("R1", "DOWN")
+  desk.direct(morning)
+  expect desk.flush().any(text => text.contains("Go from km 4 to km 0.5 and roll S1"))
+}
+
+test "a watering whose reply was read too late is done again" {
+  var desk = about_to_water()
+  desk.text_from("W1", "DONE {desk.works.orders_given}")
+  desk.direct(morning + 3h)
+  texts = desk.flush()
+  expect texts[0].contains("wasn't rolled in time") and texts[1].contains("fill up")
+}
