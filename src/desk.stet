@@ -10,15 +10,28 @@ import ./road { Km, Road, km_text }
 import ./wording { how_to_resume, order_text }
 import ./works { Works }
 
+const reminders_before_alarm = 2
+
+// When a crew will next be asked about its order, and how often it has been.
+data Chase { at: Moment, count: Int = 0 }
+
 pub type Desk {
   pub readonly works: Works,
   pub readonly outbox: Outbox,
+  last_heard: Moment,
+  chases: Map<Size, Chase> = Map(),  // for each crew that has an order
   is_winding_down: Bool = false,
+  has_dismissed_crews: Bool = false,
 }
 
 pub Desk is Json
 
-pub fn Desk.new(road: Road) -> Desk { Desk { works: Works.new(road), outbox: Outbox.new() } }
+pub fn Desk.new(road: Road, now: Moment) -> Desk {
+  Desk { works: Works.new(road), outbox: Outbox.new(), last_heard: now }
+}
+
+// Restarts the wait for an answer, when the program is run again.
+pub fn Desk.reopen(edit self, now: Moment) { @last_heard = now }
 
 pub fn Desk.mark_sent(edit self, id: Int) { @outbox.remove(id) }
 
@@ -38,6 +51,7 @@ pub fn Desk.hear(edit self, phone: Str, text: Str, at: Moment) {
   }
 
   sender = party_of(@works.road, phone) else return
+  @last_heard = max(@last_heard, at)
   @obey(sender, text, at) catch e { @outbox.post(sender, e.why) }
 }
 
@@ -50,7 +64,7 @@ fn Desk.obey(edit self, sender: Party, text: Str, at: Moment) {
   match reply {
     :report(call_sign, news) => @take_report(sender, @subject(sender, call_sign), news, at)
     :rain => @start_rain(sender, at)
-    :dry => @end_rain()
+    :dry => @end_rain(at)
     :status => @outbox.post(sender, report.summary(@works))
     :finish => {
       @is_winding_down = true
@@ -105,6 +119,7 @@ fn Desk.take_report(edit self, sender: Party, crew: Size, news: Report, at: Mome
 
   // Every report that's accepted ends the crew's order.
   if held is some(order) { @outbox.withdraw(order.number) }
+  @chases.swap_remove(crew)
   if sender is :supervisor and news is :done(_) { @outbox.post(sender, "Noted for {@name(crew)}.") }
 }
 
@@ -193,10 +208,11 @@ fn Desk.start_rain(edit self, sender: Party, at: Moment) {
   }
 }
 
-fn Desk.end_rain(edit self) {
+fn Desk.end_rain(edit self, at: Moment) {
   if not @works.is_raining { fail Declined { why: "Work hasn't stopped for rain." } }
 
   @works.end_rain()
+  for crew in @chases.keys() { @allow_time_from(crew, at) }
   for party in everyone(@works.road) { @outbox.post(party, "It's dry, and work goes on.") }
 }
 
@@ -207,9 +223,13 @@ fn Desk.end_rain(edit self) {
 pub fn Desk.review(edit self, now: Moment) {
   for crew in 0..@works.units.size {
     order = @works.units[crew].order else continue
-    if not order.is_called_off and @works.is_futile(crew, @outbox.has_order(order.number), now) {
+
+    // An order that's overdue may never have arrived, and a reminder would give it afresh.
+    may_not_have_begun = @outbox.has_order(order.number) or now >= @chase_of(crew).at
+    if not order.is_called_off and @works.is_futile(crew, may_not_have_begun, now) {
       @works.call_off(crew)
       @post_order(crew)
+      @chase_of(crew).at = now + @works.road.pace.reply_time() * 2
     }
   }
 }
@@ -227,15 +247,108 @@ pub fn Desk.direct(edit self, now: Moment) {
     }
   }
 
+  if not @works.is_raining {
+    for crew in @chases.keys() { @chase_if_overdue(crew, now) }
+  }
+
   while next_assignment(@works, @outlook(), now) is some(next) {
-    _ = @works.give(next.crew, next.job, now) catch e { panic("the planner asked first: {e}") }
+    order = @works.give(next.crew, next.job, now) catch e { panic("the planner asked first: {e}") }
     @post_order(next.crew)
+    @chases[next.crew] = Chase { at: order.due + @works.road.pace.reply_time() }
+    @has_dismissed_crews = false
   }
 }
 
-fn Desk.outlook(self) -> Outlook { Outlook { is_winding_down: @is_winding_down } }
+fn Desk.outlook(self) -> Outlook {
+  silent = @chases.keys().filter(crew => @chase_of(crew).count > reminders_before_alarm)
+  Outlook { silent: Set.of(silent), is_winding_down: @is_winding_down }
+}
 
-fn Desk.post_order(edit self, crew: Size) {
+fn Desk.post_order(edit self, crew: Size, prefix: Str = "") {
   order = @works.units[crew].order else panic("the crew has an order")
-  @outbox.post(:crew(crew), order_text(@works, crew, order), order.number)
+  @outbox.post(:crew(crew), "{prefix}{order_text(@works, crew, order)}", order.number)
+}
+
+// ## Crews that don't answer
+
+fn Desk.chase_of(self, crew: Size) -> edit Chase {
+  @chases.get(crew) else panic("a crew with an order has a chase")
+}
+
+// Gives a crew the time for its whole job again, after a night or after rain.
+fn Desk.allow_time_from(edit self, crew: Size, start: Moment) {
+  unit = @works.units[crew]
+  job = unit.job() else panic("a crew with a chase has an order")
+  @chase_of(crew).at = start + job.duration(@works.road, unit.km) + @works.road.pace.reply_time()
+}
+
+// Repeats an order twice, and then tells the supervisor, and again each day.
+fn Desk.chase_if_overdue(edit self, crew: Size, now: Moment) {
+  if now < @chase_of(crew).at { return }
+
+  tomorrow = @works.road.hours.next_morning(now)
+  if not @works.road.hours.is_working(now) { return @allow_time_from(crew, tomorrow) }
+
+  @post_order(crew, "Reminder, don't do it twice. ")
+  count = @chase_of(crew).count + 1
+  if count <= reminders_before_alarm {
+    @chases[crew] = Chase { at: now + @works.road.pace.reply_time() * 2, count }
+    return
+  }
+
+  @chases[crew] = Chase { at: tomorrow, count }
+  order = @works.units[crew].order else panic("a crew with a chase has an order")
+  name = @name(crew)
+  @outbox.post(
+    :supervisor,
+    "{name} hasn't answered order {order.number}. Please call {Party.crew(crew).phone(@works.road)}, "
+      + "then send {name} DONE {order.number} or {name} DOWN.",
+  )
+}
+
+// ## The end
+
+pub type Ending = nothing_more_to_do | nobody_answers
+
+// Returns why the run should stop, if it should. Call it after `direct`.
+pub fn Desk.ending(self, now: Moment) -> Ending? {
+  if not @has_work_ahead(now) { return :nothing_more_to_do }
+
+  patience = 1m * @works.road.pace.give_up_minutes
+  if not @works.is_raining and now - @last_heard > patience { :nobody_answers } else { none }
+}
+
+// Returns whether there would be anything to order on a dry morning, with every machine mended.
+fn Desk.has_work_ahead(self, now: Moment) -> Bool {
+  if @works.units.any(unit => unit.order is not none) { return true }
+  if @works.stages.any(stage => stage is :watering | :wet(_)) { return true }
+
+  var hoped = copy @works
+  if hoped.is_raining { hoped.end_rain() }
+  for crew, unit in @works.units {
+    if unit.is_down { hoped.resume(crew, unit.km, is_full: false) }
+  }
+
+  next_assignment(hoped, @outlook(), @works.road.hours.next_morning(now)) is not none
+}
+
+// Writes the last texts of a run.
+pub fn Desk.close(edit self, ending: Ending) {
+  summary = report.summary(@works)
+  match ending {
+    :nobody_answers => @outbox.post(:supervisor, "Nobody answers, so gravel has stopped. {summary}")
+    :nothing_more_to_do => if not @has_dismissed_crews {
+      @has_dismissed_crews = true
+      for party in everyone(@works.road) {
+        @outbox.post(
+          party,
+          if party is :supervisor {
+            "Work has ended. {summary}"
+          } else {
+            "Work has ended. Thank you."
+          },
+        )
+      }
+    }
+  }
 }

@@ -16,7 +16,7 @@ fn Desk.flush(edit self) -> List<Text> {
 
 // Returns the example after its first orders: 1 for G1, 2 to 4 for T1 to T3, and 5 for G2.
 fn under_way() -> Desk {
-  var desk = Desk.new(kimana())
+  var desk = Desk.new(kimana(), morning)
   desk.direct(morning)
   _ = desk.flush()
   desk
@@ -26,7 +26,7 @@ fn under_way() -> Desk {
 fn about_to_water() -> Desk {
   var road = kimana()
   road.stretches.truncate(1)
-  var desk = Desk.new(road)
+  var desk = Desk.new(road, morning)
   loop {
     desk.direct(morning)
     if desk.works.stages[0] is :watering { return desk }
@@ -89,7 +89,7 @@ test "a broken tipper has to say where it is, and what became of its load" {
 }
 
 test "an order that has ended is never sent" {
-  var desk = Desk.new(kimana())
+  var desk = Desk.new(kimana(), morning)
   desk.direct(morning)
   desk.text_from("supervisor", "T1 DOWN")
   expect not desk.flush().any(text => text.contains("T1 order 2"))
@@ -118,4 +118,70 @@ test "a watering whose reply was read too late is done again" {
   desk.direct(morning + 3h)
   texts = desk.flush()
   expect texts[0].contains("wasn't rolled in time") and texts[1].contains("fill up")
+}
+
+// Lets the time pass with no replies. Returns the texts that mention `word`, with when each was
+// sent.
+fn Desk.wait_in_silence(edit self, from: Moment, until: Moment, word: Str) -> List<Text> {
+  var now = from, texts = List<Text>()
+  while now < until {
+    @direct(now)
+    clock = @works.road.hours.clock_text(now)
+    texts += @flush().filter(text => text.contains(word)).map(text => "{clock} {text}")
+    now += 1m
+  }
+
+  texts
+}
+
+test "a silent crew is reminded, and then the supervisor is told, but never at night" {
+  var desk = under_way()
+  texts = desk.wait_in_silence(morning, morning + 24h, "order 1")
+  expect texts.map(text => text.first_bytes(18)) == [
+    "09:36 G1> Reminder",
+    "10:06 G1> Reminder",
+    "10:36 G1> Reminder",
+    "10:36 supervisor> ",
+    "07:00 G1> Reminder",
+    "07:00 supervisor> ",
+  ]
+  expect texts[3].ends_with("Please call +254700000101, then send G1 DONE 1 or G1 DOWN.")
+  expect desk.works.is_closed(3)
+}
+
+test "nobody is chased during rain, or until they've had time after it" {
+  var desk = under_way()
+  desk.text_from("T1", "RAIN")
+  expect desk.wait_in_silence(morning, morning + 3h, "Reminder").is_empty()
+  desk.text_from("supervisor", "DRY", morning + 3h)
+  expect desk.wait_in_silence(morning + 3h, morning + 4h, "G1> Reminder").is_empty()
+}
+
+test "a watering isn't repeated once it's too late in the day" {
+  var desk = about_to_water()
+  _ = desk.flush()
+  texts = desk.wait_in_silence(morning + 8h, morning + 9h, "W1> ")
+  expect not texts.is_empty() and texts.all(text => text.contains("is called off"))
+}
+
+test "the run waits out rain, but gives up after two dry days of silence" {
+  var desk = under_way()
+  expect desk.ending(morning + 48h) is none and desk.ending(morning + 49h) == :nobody_answers
+  desk.text_from("T1", "RAIN")
+  expect desk.ending(morning + 500h) is none
+}
+
+test "the run waits for a repair only if there's work for that machine" {
+  var desk = Desk.new(kimana(), morning)
+  for name in ["G1", "G2"] { desk.text_from(name, "DOWN") }
+  desk.direct(morning)
+  expect desk.works.orders_given == 0 and desk.ending(morning) is none
+  desk.text_from("supervisor", "FINISH")
+  expect desk.ending(morning) == :nothing_more_to_do
+}
+
+test "the crews are dismissed once, however often the job is run" {
+  var desk = Desk.new(kimana(), morning)
+  for _ in 0..2 { desk.close(:nothing_more_to_do) }
+  expect desk.flush().size == 9
 }

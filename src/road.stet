@@ -63,6 +63,8 @@ pub data Pace {
   drying_minutes: Minutes = 120,
   // The time allowed for a text to arrive and be acted on.
   reply_minutes: Minutes = 15,
+  // How long the program waits, in dry weather, with no text from anyone.
+  give_up_minutes: Minutes = 2880,
 }
 
 // Elsewhere a stretch, a pit, a water point or a crew is named by its position in these lists.
