@@ -94,5 +94,6 @@ pub fn is_rolled_in_time(
 ) -> Bool {
   rolling_time = road.pace.reply_time() * 2 + Job.roll(stretch).duration(road, roller_km)
   rolling_time <= road.pace.drying_time()
+    and road.hours.is_working(now)
     and now + watering_time + rolling_time <= road.hours.knock_off(now)
 }

@@ -188,6 +188,7 @@ test "a watering is futile once its roller breaks down, or it's too late to begi
   works.start(w1, :water(0, r1))
   expect not works.is_futile(w1, true, morning + 1h)
   expect works.is_futile(w1, true, morning + 7h) and not works.is_futile(w1, false, morning + 7h)
+  expect works.is_futile(w1, true, morning + 19h)
   works.break_down(r1)
   expect works.is_futile(w1, false, morning)
 }
