@@ -3,15 +3,25 @@ import cli
 import io
 import system
 import ./obstacles { obstacle }
+import ./rehearsal { Percent, rehearse }
+import ./report
 import ./road { Road }
+import ./works { Works }
 
 // Directs the crews that gravel a road, by text message.
 data Options { command: Command }
 
 type Command =
-  | check(road: cli.File)  // look for mistakes in a road file
+  | check(road: cli.File)                // look for mistakes in a road file
+  | rehearse(road: cli.File, Rehearsal)  // play the job through with imaginary crews
+
+data Rehearsal {
+  mishaps: Percent = 0,  // the percentage of orders that meet with a lost text, a breakdown or rain
+  seed: Int = 1,         // another seed gives other mishaps
+}
 
 Options is cli.Cli { command as "COMMAND" }
+Rehearsal is cli.Cli
 
 // A reason to stop with exit code 2.
 data Trouble { message: Text }
@@ -38,9 +48,21 @@ fn check(plan: Road) -> u8 {
   if is_workable { 0 } else { 1 }
 }
 
+fn print_report(works: Works) -> u8 {
+  for line in report.full_report(works).lines() { Console.print(line) }
+  if report.attention(works).is_empty() { 0 } else { 1 }
+}
+
 fn perform(command: Command) -> u8 {
   match command {
     :check(file) => check(read_road(file))
+    :rehearse(file, options) => {
+      plan = read_road(file)
+      start = plan.hours.next_morning(Clock.now())
+      print_report(
+        rehearse(plan, start, options.mishaps, options.seed, line => Console.print(line))
+      )
+    }
   }
 }
 

@@ -1,7 +1,9 @@
 // The words of an order. Each can be followed without any earlier text, as those may have been
 // lost.
+import printf
+import time
 import ./jobs { Order }
-import ./road { km_text }
+import ./road { Road, km_text }
 import ./works { Works }
 
 pub fn order_text(works: Works, crew: Size, order: Order) -> Text {
@@ -49,4 +51,11 @@ pub fn how_to_resume(works: Works, crew: Size) -> Text {
   } else {
     "reply READY (your km)"
   }
+}
+
+// Returns a text as a line for the operator's screen, with the local time.
+pub fn log_line(road: Road, at: Moment, heading: Str, text: Str) -> Text {
+  date = time.date(at + 1h * road.hours.utc_offset)
+  words = printf.replace_control_chars(text.words().list().join(" "))
+  "{date} {road.hours.clock_text(at)} {heading}: {words}"
 }
