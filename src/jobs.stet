@@ -1,6 +1,6 @@
 // What a crew can be told to do, and the stages that the jobs take a stretch through.
 import json { Json }
-import ./road { Km, Machine, Road }
+import ./road { Km, Machine, Road, Stretch }
 
 // Every job is one journey and one piece of work, so a crew's reply also says where the crew is.
 pub type Job =
@@ -92,8 +92,23 @@ pub fn is_rolled_in_time(
   watering_time: Duration,
   now: Moment,
 ) -> Bool {
+  claim if result {
+    can_roll_before_dry(road, road.stretches[stretch], roller_km)
+  }
+
   rolling_time = road.pace.reply_time() * 2 + Job.roll(stretch).duration(road, roller_km)
   rolling_time <= road.pace.drying_time()
     and road.hours.is_working(now)
     and now + watering_time + rolling_time <= road.hours.knock_off(now)
+}
+
+// Says, without rounding, that the drive at `roller_kph` and the rolling fit in the drying time.
+// Both sides are in thousandths of a minute, times the roller's speed.
+pub spec fn can_roll_before_dry(road: Road, stretch: Stretch, roller_km: Km) -> Bool {
+  pace = road.pace
+  meters_away =
+    max(0, max(stretch.from_km.units - roller_km.units, roller_km.units - stretch.to_km.units))
+  meters_long = stretch.to_km.units - stretch.from_km.units
+  meters_away * 60 + meters_long * pace.roll_minutes_per_km * pace.roller_kph
+    < pace.drying_minutes * 1000 * pace.roller_kph
 }

@@ -1,6 +1,6 @@
 // The state of the work, and the rules that every order has to pass. The planner only proposes.
 import json { Json }
-import ./jobs { Job, Order, Stage, is_rolled_in_time }
+import ./jobs { Job, Order, Stage, can_roll_before_dry, is_rolled_in_time }
 import ./ledger { Ledger }
 import ./road { Km, Road, Stretch }
 
@@ -60,16 +60,19 @@ pub type Works {
 
 pub Works is Json
 
-// The next three functions are the claims' own words. The code doesn't call them, so that one slip
+// The next four functions are the claims' own words. The code doesn't call them, so that one slip
 // can't change both it and them. They aren't spec functions because a saved job is tested by them.
 fn is_passable(stretches: [Stretch], stages: [Stage], a: Km, b: Km) -> Bool {
   every i, stretch in stretches {
-    a == b
-      or (a <= stretch.from_km and b <= stretch.from_km)
-      or (a >= stretch.to_km and b >= stretch.to_km)
-      or stretch.has_diversion
-      or (i < stages.size and stages[i] is :untouched | :shaped | :finished)
+    keeps_off(stretch, a, b) or (i < stages.size and stages[i] is :untouched | :shaped | :finished)
   }
+}
+
+fn keeps_off(stretch: Stretch, a: Km, b: Km) -> Bool {
+  a == b
+    or (a <= stretch.from_km and b <= stretch.from_km)
+    or (a >= stretch.to_km and b >= stretch.to_km)
+    or stretch.has_diversion
 }
 
 fn suits(job: Job, stages: [Stage]) -> Bool {
@@ -95,6 +98,22 @@ pub fn Works.new(road: Road) -> Works {
   }
 }
 
+// Says that every truck on its way, and every village, can do without a stretch.
+spec fn Works.can_spare(self, i: Size) -> Bool {
+  i < @stages.size
+    and (every crew, unit in @units {
+      if @road.crews[crew].machine is :tipper | :bowser and unit.order is some(order) {
+        keeps_off(@road.stretches[i], unit.km, order.to)
+      }
+    })
+    and (every village in @road.villages {
+      any junction in @road.junctions {
+        is_passable(@road.stretches, @stages, village.km, junction.km)
+          and keeps_off(@road.stretches[i], village.km, junction.km)
+      }
+    })
+}
+
 // ## Traffic
 
 pub fn Works.is_closed(self, stretch: Size) -> Bool {
@@ -103,6 +122,11 @@ pub fn Works.is_closed(self, stretch: Size) -> Bool {
 
 // Returns whether the road between two places is open, and would be if `closing` were under work.
 pub fn Works.is_clear(self, a: Km, b: Km, closing: Size? = none) -> Bool {
+  claim if result { is_passable(@road.stretches, @stages, a, b) }
+  claim if result and closing is some(i) and i < @stages.size {
+    keeps_off(@road.stretches[i], a, b)
+  }
+
   every i, stretch in @road.stretches {
     stretch.has_diversion
       or not stretch.lies_between(a, b)
@@ -197,6 +221,12 @@ fn Works.is_in_time(self, crew: Size, job: Job, now: Moment) -> Bool {
 
 // Returns why a crew can't be given this job now, or none if it can.
 pub fn Works.refusal(self, crew: Size, job: Job, now: Moment) -> Refusal? {
+  claim if result is none and @road.crews[crew].machine is :tipper | :bowser {
+    is_passable(@road.stretches, @stages, @units[crew].km, job.destination(@road, @units[crew].km))
+  }
+
+  claim if result is none and job.stretch() is some(i) { @can_spare(i) }
+
   unit = @units[crew]
   machine = @road.crews[crew].machine
   if not @road.hours.is_working(now) { return :after_hours }
@@ -270,17 +300,6 @@ pub fn Works.give(edit self, crew: Size, job: Job, now: Moment) -> Order {
   @orders_given = order.number
   @units[crew].order = order
   order
-}
-
-// Says, without rounding, that the drive at `roller_kph` and the rolling fit in the drying time.
-// Both sides are in thousandths of a minute, times the roller's speed.
-spec fn can_roll_before_dry(road: Road, stretch: Stretch, roller_km: Km) -> Bool {
-  pace = road.pace
-  meters_away =
-    max(0, max(stretch.from_km.units - roller_km.units, roller_km.units - stretch.to_km.units))
-  meters_long = stretch.to_km.units - stretch.from_km.units
-  meters_away * 60 + meters_long * pace.roll_minutes_per_km * pace.roller_kph
-    < pace.drying_minutes * 1000 * pace.roller_kph
 }
 
 // ## What crews report
