@@ -7,7 +7,10 @@
 - **May graders and rollers cross a closed stretch?** They do here, since the rule names trucks. A
   water bowser counts as a truck.
 - **Does a broken machine block the road?** It's taken to be pulled aside. A stretch that it left
-  half done stays closed until another machine has been over it.
+  half shaped or in heaps stays closed until a grader has been over it.
+- **When does drying begin?** At the bowser's DONE. But one that's overdue may have been forgotten,
+  so then it's counted from when the watering could first have ended. A bowser that's much slower
+  than the road file's pace will be made to water again.
 - **What if a crew never answers?** It may still be on the road, so its route is never closed and
   its stretch is never reopened until it, or the supervisor, says what happened. That can stall work.
 

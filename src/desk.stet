@@ -254,7 +254,7 @@ pub fn Desk.direct(edit self, now: Moment) {
   while next_assignment(@works, @outlook(), now) is some(next) {
     order = @works.give(next.crew, next.job, now) catch e { panic("the planner asked first: {e}") }
     @post_order(next.crew)
-    @chases[next.crew] = Chase { at: order.due + @works.road.pace.reply_time() }
+    @chases[next.crew] = Chase { at: order.overdue_at(@works.road.pace) }
     @has_dismissed_crews = false
   }
 }

@@ -1,6 +1,6 @@
 // What a crew can be told to do, and the stages that the jobs take a stretch through.
 import json { Json }
-import ./road { Km, Machine, Road, Stretch }
+import ./road { Km, Machine, Pace, Road, Stretch }
 
 // Every job is one journey and one piece of work, so a crew's reply also says where the crew is.
 pub type Job =
@@ -29,6 +29,9 @@ pub data Order { number: Int, job: Job, to: Km, due: Moment, is_called_off: Bool
 
 pub Stage is Json
 pub Order is Json
+
+// `due` allows for the order to get through, and this for the reply too.
+pub fn Order.overdue_at(self, pace: Pace) -> Moment { @due + pace.reply_time() }
 
 pub fn Job.machine(self) -> Machine {
   match self {

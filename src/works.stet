@@ -2,7 +2,7 @@
 import json { Json }
 import ./jobs { Job, Order, Stage, can_roll_before_dry, is_rolled_in_time }
 import ./ledger { Ledger }
-import ./road { Km, Road, Stretch }
+import ./road { Km, Pace, Road, Stretch }
 
 // What's known of a crew. While it has an order, `km` is where it set out from.
 pub data Unit { km: Km, order: Order? = none, has_water: Bool = false, is_down: Bool = false }
@@ -328,12 +328,20 @@ pub fn Works.complete(edit self, crew: Size, at: Moment) {
     :fill(_) => @units[crew].has_water = true
     :water(i, _) => {
       @units[crew].has_water = false
-      @stages[i] = :wet(if @is_raining { at } else { at + @road.pace.drying_time() })
+      @stages[i] = :wet(if @is_raining { at } else { dry_time(@road.pace, order, at) })
     }
 
     // One that was rolled too late is left for `reopen_if_dry`.
     :roll(i) => if @stages[i] is :wet(roll_by) and at <= roll_by { @stages[i] = :finished }
   }
+}
+
+// Returns when a stretch will be dry, if its bowser answered at the time `at`. An answer that had
+// to be asked for may be about work that ended long ago, so then the earliest end is assumed.
+fn dry_time(pace: Pace, watering: Order, at: Moment) -> Moment {
+  is_doubtful = watering.is_called_off or at > watering.overdue_at(pace)
+  watered_at = if is_doubtful { min(at, watering.due - pace.reply_time()) } else { at }
+  watered_at + pace.drying_time()
 }
 
 // Records that a tipper got to its pit, and found no gravel there.
@@ -386,12 +394,15 @@ pub fn Works.end_rain(edit self) {
 // `may_not_have_begun` says to allow for the whole job again.
 pub fn Works.is_futile(self, crew: Size, may_not_have_begun: Bool, now: Moment) -> Bool {
   unit = @units[crew]
-  job = unit.job() else return false
-  match job {
+  order = unit.order else return false
+  match order.job {
     :water(i, roller) => {
       if @is_raining or @units[roller].is_down { return true }
-      may_not_have_begun
-        and not is_rolled_in_time(@road, i, @units[roller].km, job.duration(@road, unit.km), now)
+      if not may_not_have_begun { return false }
+
+      duration = order.job.duration(@road, unit.km)
+      now + duration > order.overdue_at(@road.pace)
+        or not is_rolled_in_time(@road, i, @units[roller].km, duration, now)
     }
     :roll(i) => @stages[i] is :wet(roll_by) and now > roll_by
     else => false

@@ -136,6 +136,15 @@ test "a stretch is finished if it's rolled before it dries, and otherwise is wat
   expect not works.is_closed(0) and not works.units[w1].has_water
 }
 
+test "if the bowser answers late, the stretch may have been drying since it could first have ended" {
+  var works = ready_to_water()
+  works.start(w1, :water(0, r1))
+  earliest = morning + 4m + 30m
+  (delay, watered_at) = each((30m, earliest + 30m), (31m, earliest))
+  works.complete(w1, earliest + delay)
+  expect works.stages[0] == :wet(watered_at + 2h)
+}
+
 test "a stretch stays closed after its grader breaks down, until another has finished it" {
   var works = Works.new(kimana())
   works.start(g1, :shape(4))
@@ -186,7 +195,7 @@ test "rain stops orders, and undoes watering and bare shaping" {
 test "a watering is futile once its roller breaks down, or it's too late to begin" {
   var works = ready_to_water()
   works.start(w1, :water(0, r1))
-  expect not works.is_futile(w1, true, morning + 1h)
+  expect not works.is_futile(w1, true, morning + 30m) and works.is_futile(w1, true, morning + 31m)
   expect works.is_futile(w1, true, morning + 7h) and not works.is_futile(w1, false, morning + 7h)
   expect works.is_futile(w1, true, morning + 19h)
   works.break_down(r1)
