@@ -1,4 +1,6 @@
-import ./samples { kimana, morning }
+import random
+import ./field { Field, Luck }
+import ./samples { Sketch, kimana, morning }
 
 // Has someone text the desk, by their call sign or as "supervisor".
 fn Desk.text_from(edit self, who: Str, text: Str, at: Moment = morning) {
@@ -184,4 +186,66 @@ test "the crews are dismissed once, however often the job is run" {
   var desk = Desk.new(kimana(), morning)
   for _ in 0..2 { desk.close(:nothing_more_to_do) }
   expect desk.flush().size == 9
+}
+
+// ## Against the model of the real road
+
+// Runs a whole job, and returns its report once the model has agreed with it.
+fn work_through(road: Road, lucks: [Luck]) -> Text {
+  var desk = Desk.new(road, morning), site = Field.new(road, morning, lucks)
+  var now = morning, heard = 0
+  loop {
+    site.advance(now)
+    for sms in site.inbox[heard..] { desk.hear(sms.from, sms.text, sms.at) }
+    heard = site.inbox.size
+
+    desk.direct(now)
+    match desk.ending(now) {
+      some(:nothing_more_to_do) => break
+      some(:nobody_answers) => desk.reopen(now)  // The supervisor runs it again.
+      none => {}
+    }
+
+    for text in copy desk.outbox.waiting {
+      site.receive(text.to.phone(road), text.text, now)
+      desk.mark_sent(text.id)
+    }
+
+    now += if road.hours.is_working(now) { 5m } else { 1h }
+    expect now < morning + 24h * (10 + lucks.size)  // No mishap costs more than a day.
+  }
+
+  account = report.full_report(desk.works)
+  site.check_report(account)
+  account
+}
+
+test "on any road, with any luck, the rules hold on the ground" (
+  sketch: Sketch,
+  lucks: List<Luck>,
+) {
+  set_time_limit(120s)
+  _ = work_through(sketch.road(), lucks)
+}
+
+test "the example is finished, whichever order meets with a mishap" {
+  set_time_limit(120s)
+  var road = kimana()
+  for edit stretch in road.stretches { stretch.loads = 1 }
+  lucks = List.filled(each(0..60), Luck.fine) + [each(Luck.all)]
+  expect work_through(road, lucks).starts_with("Kimana-Isinet road: 8 of 8 stretches finished")
+}
+
+test "a long run of bad luck only delays the work" (seed: u32) {
+  set_time_limit(120s)
+  var road = kimana(), rng = random.new(seed)
+  for edit stretch in road.stretches { stretch.loads = 1 }
+  mishaps = Luck.all.filter(luck => luck is not :pit_empty)
+  lucks = List.filled_by(150, _ => if rng.below(3) == 0 {
+    mishaps[rng.below(mishaps.size)]
+  } else {
+    Luck.fine
+  })
+
+  expect work_through(road, lucks).starts_with("Kimana-Isinet road: 8 of 8 stretches finished")
 }
