@@ -1,7 +1,12 @@
 // The command line of `gravel`.
 import cli
+import client
 import io
+import sockets
 import system
+import ./gateway
+import ./journal { Progress }
+import ./live
 import ./obstacles { obstacle }
 import ./rehearsal { Percent, rehearse }
 import ./report
@@ -12,22 +17,31 @@ import ./works { Works }
 data Options { command: Command }
 
 type Command =
-  | check(road: cli.File)                // look for mistakes in a road file
-  | rehearse(road: cli.File, Rehearsal)  // play the job through with imaginary crews
+  | check(road: cli.File)                    // look for mistakes in a road file
+  | rehearse(road: cli.File, Rehearsal)      // play the job through with imaginary crews
+  | run(road: cli.File, job: cli.File, Run)  // direct the real crews, keeping the job in a folder
+  | report(job: cli.File)                    // say how a job stands
 
 data Rehearsal {
   mishaps: Percent = 0,  // the percentage of orders that meet with a lost text, a breakdown or rain
   seed: Int = 1,         // another seed gives other mishaps
 }
 
+data Run {
+  poll: Interval = 20s,  // how often to read the inbox
+}
+
+type Interval = Duration where it >= 1s, "must be at least 1s"
+
 Options is cli.Cli { command as "COMMAND" }
 Rehearsal is cli.Cli
+Run is cli.Cli
 
 // A reason to stop with exit code 2.
 data Trouble { message: Text }
 
 fn read_road(file: cli.File) -> Road {
-  source = io.read(file.path()) catch e { fail Trouble { message: "{e}" } }
+  source = io.read(file.path())
   road.parse(source) catch e { fail Trouble { message: "bad road file: {e.reason}" } }
 }
 
@@ -53,6 +67,35 @@ fn print_report(works: Works) -> u8 {
   if report.attention(works).is_empty() { 0 } else { 1 }
 }
 
+fn load_job(folder: Path) -> Progress? {
+  journal.load(folder) catch journal.Damaged(e) {
+    fail Trouble { message: "the job's file is damaged: {e.why}" }
+  }
+}
+
+fn run(plan: Road, folder: Path, poll: Duration) -> u8 {
+  sms = gateway.from_env() catch e { fail Trouble { message: "{e}" } }
+  io.make_folders(folder)
+  _lock = io.lock("{folder}/", 0s) catch io.Error { reason: :busy, .. } {
+    fail Trouble { message: "this job is already being run" }
+  }
+
+  // The client's own complaints would repeat at every try.
+  with Http = client.new_pool(quiet: true) {
+    progress = load_job(folder) else (live.begin(sms, plan) catch e {
+      fail Trouble { message: "can't read the inbox: {e.why}" }
+    })
+
+    if progress.desk.works.road != plan {
+      fail Trouble { message: "this job was begun with a different road file" }
+    }
+
+    (works, _) =
+      sockets.until_signal([:int, :term, :hup], 10s, () => live.run(sms, folder, progress, poll))
+    print_report(works)
+  }
+}
+
 fn perform(command: Command) -> u8 {
   match command {
     :check(file) => check(read_road(file))
@@ -63,10 +106,21 @@ fn perform(command: Command) -> u8 {
         rehearse(plan, start, options.mishaps, options.seed, line => Console.print(line))
       )
     }
+    :run(file, folder, options) => run(read_road(file), folder.path(), options.poll)
+    :report(folder) => {
+      progress = load_job(folder.path())
+        else fail Trouble { message: "no job has begun in that folder" }
+      print_report(progress.desk.works)
+    }
   }
 }
 
 fn main() -> u8 {
   options = cli.read<Options>("gravel") catch e { return cli.report(e) }
-  perform(options.command) catch e { io.report(2, "gravel: {system.unquoted_line(e.message)}") }
+  perform(options.command) catch e {
+    match e {
+      Trouble(trouble) => io.report(2, "gravel: {system.unquoted_line(trouble.message)}")
+      io.Error(failure) => io.report(2, "gravel: {failure}")
+    }
+  }
 }

@@ -1,6 +1,12 @@
 // These tests run the real main on a simulated machine.
-import server/scenarios { CommandResult, run_command, write_file }
-import ./samples { kimana_file }
+import json { Json }
+import web
+import server/scenarios {
+  CommandResult, FakeResponse, HostProcess, PeerRequest, Peers, peer_address, read_file,
+  run_command, set_peer, start_command, wait, write_file,
+}
+import ./field { Field, Luck }
+import ./samples { kimana, kimana_file }
 
 with scenarios
 
@@ -50,5 +56,167 @@ test "a rehearsal with mishaps still finishes the road" {
       and output.contains(": RAIN\n")
       and output.contains("Reminder")
     expect output.contains("Kimana-Isinet road: 8 of 8 stretches finished\n")
+  })
+}
+
+// ## Real jobs, against a fake gateway with the model of the road behind it
+
+const scene_start = Moment.from_seconds(1_803_891_600)
+
+// Two short stretches of the example, where the day starts as the scene does.
+fn short_road() -> Road {
+  var plan = kimana()
+  plan.stretches = [
+    road.Stretch { from_km: 0, to_km: 0.1, loads: 2 },
+    road.Stretch { from_km: 0.1, to_km: 0.2, loads: 1 },
+  ]
+  plan.hours.utc_offset = -2
+  plan
+}
+
+data Message is Json { id: Int, from: Text, text: Text, date: Moment }
+data Sent { to: Text, text: Text }
+
+shared type Telco { site: Field = Field.new(short_road(), scene_start), sent: List<Sent> = [] }
+
+Telco is Peers {
+  fn respond(edit self, request: PeerRequest) -> FakeResponse {
+    if request.header("apikey") != "placeholder-key" { return FakeResponse { status: 401 } }
+    match request.route {
+      ["GET", "version1", "messaging"] => @show_inbox(request)
+      ["POST", "version1", "messaging"] => @take_text(request)
+      else => FakeResponse { status: 404 }
+    }
+  }
+}
+
+with Peers = Telco {}
+
+fn gateway_reply(data: Str) -> FakeResponse {
+  FakeResponse { body: "\{\"SMSMessageData\": \{{data}\}\}" }
+}
+
+// The inbox comes three texts at a time.
+fn Telco.show_inbox(edit self, request: PeerRequest) -> FakeResponse {
+  @site.advance(request.at)
+  last_id = request.query.get("lastReceivedId")?.to_int() else return FakeResponse { status: 400 }
+  var page = List<Message>()
+  for i, sms in @site.inbox[last_id..].first_items(3) {
+    page.push(Message { id: last_id + i + 1, from: sms.from, text: sms.text, date: sms.at })
+  }
+
+  gateway_reply("\"Messages\": {json.encode(page)}")
+}
+
+fn form_field(request: PeerRequest, name: Str) -> Text {
+  pair = request.body.split('&').first_where(pair => pair.starts_with("{name}="))
+    else panic("the form has {name}")
+  web.form_decode(pair.trim_prefix("{name}="))
+}
+
+fn Telco.take_text(edit self, request: PeerRequest) -> FakeResponse {
+  (to, text) = (form_field(request, "to"), form_field(request, "message"))
+  @sent.push(Sent { to, text })
+  @site.receive(to, text, request.at)
+  gateway_reply(`"Recipients": [{"statusCode": 101, "status": "Success"}]`)
+}
+
+fn Telco.count_sent(self, words: Str) -> Int { @sent.count(sms => sms.text.contains(words)) }
+
+fn with_gateway(scene: fn()) {
+  variables: [Str] = [
+    "SMS_URL={peer_address("sms")}",
+    "SMS_USERNAME=roads",
+    "SMS_SHORT_CODE=20880",
+    "SMS_API_KEY=placeholder-key",
+  ]
+  scenarios.run(
+    main,
+    autostart: false,
+    settings: variables,
+    files: [("road.json", json.encode(short_road()))],
+    scene,
+  )
+}
+
+const run_job = "run road.json job --poll 5m"
+
+fn expect_finished(job: HostProcess) {
+  expect job.wait_for_exit(24h * 5) == 0
+  expect job.stdout().starts_with("Kimana-Isinet road: 2 of 2 stretches finished\n")
+  Peers.site.check_report(job.stdout())
+}
+
+test "a job is directed to its end, and each text is sent once" {
+  with_gateway(() => {
+    job = start_command(run_job)
+    expect_finished(job)
+    expect job.stderr().contains(" to G1: G1 order 1: ")
+      and job.stderr().contains(" from G1: Done 1\n")
+    expect Peers.sent.all(sms => Peers.sent.count(other => other == sms) == 1)
+    expect Peers.count_sent("Work has ended") == 9
+
+    // Once it has ended, running it again only reports.
+    count = Peers.sent.size
+    expect run_command("report job") == CommandResult { stdout: job.stdout() }
+    expect run_command(run_job) == CommandResult { stdout: job.stdout() }
+    expect Peers.sent.size == count
+  })
+}
+
+test "texts from before the job began are passed over" {
+  with_gateway(() => {
+    for _ in 0..4 { Peers.site.say(short_road().supervisor, "FINISH") }
+    expect_finished(start_command(run_job))
+  })
+}
+
+test "Ctrl-C prints the report, and the next run carries on" {
+  with_gateway(() => {
+    first = start_command(run_job)
+    wait(1m)
+    expect run_command(run_job)
+      == CommandResult { exit_code: 2, stderr: "gravel: this job is already being run\n" }
+    first.signal(:int)
+    expect first.wait_for_exit(1s) == 1 and first.stdout().contains("hasn't answered order 1")
+
+    wait(1h)
+    expect_finished(start_command(run_job))
+    expect Peers.count_sent("G1 order 1:") == 1
+  })
+}
+
+test "a job isn't begun without a gateway that works" {
+  with_gateway(() => {
+    set_peer("sms", :status(401))
+    result = run_command(run_job)
+    expect result.exit_code == 2 and result.stderr.starts_with("gravel: can't read the inbox: ")
+    expect run_command("report job").stderr == "gravel: no job has begun in that folder\n"
+  })
+}
+
+test "run needs its settings" {
+  with_tool(() => {
+    result = run_command(run_job)
+    expect result.exit_code == 2 and result.stderr.contains("SMS_URL")
+  })
+}
+
+test "a job isn't carried on with another road, or from a damaged file" {
+  with_gateway(() => {
+    job = start_command(run_job)
+    wait(1m)
+    job.signal(:term)
+    expect job.wait_for_exit(1s) == 1
+
+    write_file("other.json", kimana_file)
+    expect run_command("run other.json job").stderr
+      == "gravel: this job was begun with a different road file\n"
+
+    saved = read_file("job/job.json") else panic("the job was saved")
+    write_file("job/job.json", saved.replace(`"drawn":[`, `"drawn":[1`))
+    result = run_command(run_job)
+    expect result.exit_code == 2
+      and result.stderr.starts_with("gravel: the job's file is damaged: ")
   })
 }
