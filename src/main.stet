@@ -11,7 +11,13 @@ import ./obstacles { obstacle }
 import ./rehearsal { Percent, rehearse }
 import ./report
 import ./road { Road }
+import ./senders
 import ./works { Works }
+
+// The senders are only ever handed an outbox that has been saved, with the state that goes with it.
+claim before senders.Tray.refill(texts) {
+  any journal.save(_, saved) returned _ { texts == saved.desk.outbox.waiting }
+}
 
 // Directs the crews that gravel a road, by text message.
 data Options { command: Command }

@@ -1,9 +1,11 @@
 // These tests run the real main on a simulated machine.
 import json { Json }
+import tasks
 import web
 import server/scenarios {
-  CommandResult, FakeResponse, HostProcess, PeerRequest, Peers, peer_address, read_file,
-  run_command, set_peer, start_command, wait, write_file,
+  Behavior, power_loss, set_disk_fault, set_peer_behavior, CommandResult, FakeResponse, HostProcess,
+  PeerRequest, Peers, peer_address, read_file, run_command, set_peer, start_command, wait,
+  write_file,
 }
 import ./field { Field, Luck }
 import ./samples { kimana, kimana_file }
@@ -77,7 +79,12 @@ fn short_road() -> Road {
 data Message is Json { id: Int, from: Text, text: Text, date: Moment }
 data Sent { to: Text, text: Text }
 
-shared type Telco { site: Field = Field.new(short_road(), scene_start), sent: List<Sent> = [] }
+shared type Telco {
+  site: Field = Field.new(short_road(), scene_start),
+  is_inbox_down: Bool = false,
+  stalled_phone: Text? = none,
+  sent: List<Sent> = [],
+}
 
 Telco is Peers {
   fn respond(edit self, request: PeerRequest) -> FakeResponse {
@@ -98,6 +105,8 @@ fn gateway_reply(data: Str) -> FakeResponse {
 
 // The inbox comes three texts at a time.
 fn Telco.show_inbox(edit self, request: PeerRequest) -> FakeResponse {
+  if @is_inbox_down { return FakeResponse { status: 503 } }
+
   @site.advance(request.at)
   last_id = request.query.get("lastReceivedId")?.to_int() else return FakeResponse { status: 400 }
   var page = List<Message>()
@@ -116,6 +125,8 @@ fn form_field(request: PeerRequest, name: Str) -> Text {
 
 fn Telco.take_text(edit self, request: PeerRequest) -> FakeResponse {
   (to, text) = (form_field(request, "to"), form_field(request, "message"))
+  if to == @stalled_phone { return FakeResponse { status: 504, delay_ms: 60_000 } }
+
   @sent.push(Sent { to, text })
   @site.receive(to, text, request.at)
   gateway_reply(`"Recipients": [{"statusCode": 101, "status": "Success"}]`)
@@ -218,5 +229,116 @@ test "a job isn't carried on with another road, or from a damaged file" {
     result = run_command(run_job)
     expect result.exit_code == 2
       and result.stderr.starts_with("gravel: the job's file is damaged: ")
+  })
+}
+
+// ## Failures
+
+test "a phone that can't be reached holds up no other" {
+  with_gateway(() => {
+    Peers.stalled_phone = short_road().crews[0].phone
+    job = start_command(run_job)
+    wait(1s)
+    expect Peers.count_sent("G1 order") == 0 and Peers.count_sent("T1 order") == 1
+
+    wait(1m)
+    Peers.stalled_phone = none
+    expect_finished(job)
+    expect job.stderr().count("can't text G1 yet") == 1
+  })
+}
+
+test "no new order is given while the inbox can't be read" {
+  with_gateway(() => {
+    job = start_command(run_job)
+    wait(1m)
+    count = Peers.sent.size
+    Peers.is_inbox_down = true
+    wait(3h, jumps: 100)
+    expect Peers.sent.size == count
+
+    Peers.is_inbox_down = false
+    expect_finished(job)
+    expect job.stderr().count("no new orders until the inbox can be read") == 1
+  })
+}
+
+test "an order that can't be saved isn't sent" {
+  with_gateway(() => {
+    job = start_command(run_job)
+    wait(1m)
+    count = Peers.sent.size
+    set_disk_fault(:full)
+    expect job.wait_for_exit(1h) == 2 and Peers.sent.size == count
+
+    set_disk_fault(:ok)
+    expect_finished(start_command(run_job))
+  })
+}
+
+test "the road is finished through mishaps, with a gateway that often fails" {
+  with_gateway(() => {
+    lucks = Luck.all.filter(luck => luck is not :pit_empty).flat_map(luck => [luck, :fine])
+    Peers.site = Field.new(short_road(), scene_start, List.filled(each(0..6), Luck.fine) + lucks)
+    job = start_command(run_job)
+    wait(1s)
+    set_peer("sms", :flaky(25))
+    exit_code = job.wait_for_exit(24h * 5)
+    output = job.stdout()
+    expect output.starts_with("Kimana-Isinet road: 2 of 2 stretches finished\n")
+    Peers.site.check_report(output)
+
+    // All that's left to see to is any load that went missing in a breakdown.
+    places = (output.cut_text("Needs attention:\n").1 else "").lines()
+    expect places.all(place => place.contains("was empty after a breakdown"))
+    expect exit_code == if places.is_empty() { 0 } else { 1 }
+  })
+}
+
+test "of two runs that start together, one directs the job" {
+  with_gateway(() => {
+    jobs = simulate(only: [], () => {
+      started = tasks.map_index(2, _ => start_command(run_job))
+      wait(1m)
+      started
+    })
+
+    [winner] = jobs.filter(job => job.exit_code() is none) else panic("just one is running")
+    expect_finished(winner)
+    expect Peers.count_sent("G1 order 1:") == 1
+  })
+}
+
+fn Telco.last_order_sent(self) -> Int {
+  numbers = @sent.filter_map(sms => (try sms.text.cut_text(" order ").1).cut(':').0.to_int())
+  numbers.max() else 0
+}
+
+fn last_order_saved() -> Int {
+  saved = read_file("job/job.json") else return 0
+  (json.decode_saved<Progress>(saved) catch e {
+    panic("the file is whole: {e}")
+  }).desk.works.orders_given
+}
+
+test "whatever fails, no order is forgotten and the road is finished" {
+  set_time_limit(120s)
+  with_gateway(() => {
+    // The faults come as the job begins, or once it's well under way.
+    if each(false, true) {
+      first = start_command(run_job)
+      wait(50m, jumps: 100)
+      first.signal(:int)
+      wait(10m)
+    }
+
+    simulate(() => {
+      _ = start_command(run_job)
+      wait(6m)
+    })
+
+    power_loss()
+    expect last_order_saved() >= Peers.last_order_sent()
+    expect_finished(start_command(run_job))
   })
 }
