@@ -30,6 +30,8 @@ pub fn Desk.new(road: Road, now: Moment) -> Desk {
   Desk { works: Works.new(road), outbox: Outbox.new(), last_heard: now }
 }
 
+pub fn Desk.revise(edit self, newer: Road) { @works.revise(newer) }
+
 // Restarts the wait for an answer, when the program is run again.
 pub fn Desk.reopen(edit self, now: Moment) { @last_heard = now }
 

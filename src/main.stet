@@ -4,7 +4,7 @@ import client
 import io
 import sockets
 import system
-import ./gateway
+import ./gateway { Gateway }
 import ./journal { Progress }
 import ./live
 import ./obstacles { obstacle }
@@ -79,6 +79,21 @@ fn load_job(folder: Path) -> Progress? {
   }
 }
 
+fn open_job(sms: Gateway, plan: Road, folder: Path) -> Progress {
+  var progress = load_job(folder) else {
+    return live.begin(sms, plan) catch e {
+      fail Trouble { message: "can't read the inbox: {e.why}" }
+    }
+  }
+
+  progress.desk.revise(plan)
+  if progress.desk.works.road != plan {
+    fail Trouble { message: "once a job has begun, only its phones, hours and pace can change" }
+  }
+
+  progress
+}
+
 fn run(plan: Road, folder: Path, poll: Duration) -> u8 {
   sms = gateway.from_env() catch e { fail Trouble { message: "{e}" } }
   io.make_folders(folder)
@@ -88,14 +103,7 @@ fn run(plan: Road, folder: Path, poll: Duration) -> u8 {
 
   // The client's own complaints would repeat at every try.
   with Http = client.new_pool(quiet: true) {
-    progress = load_job(folder) else (live.begin(sms, plan) catch e {
-      fail Trouble { message: "can't read the inbox: {e.why}" }
-    })
-
-    if progress.desk.works.road != plan {
-      fail Trouble { message: "this job was begun with a different road file" }
-    }
-
+    progress = open_job(sms, plan, folder)
     (works, _) =
       sockets.until_signal([:int, :term, :hup], 10s, () => live.run(sms, folder, progress, poll))
     print_report(works)

@@ -213,6 +213,21 @@ test "run needs its settings" {
   })
 }
 
+test "a crew's phone can be changed between runs" {
+  with_gateway(() => {
+    var plan = short_road()
+    plan.crews[0].phone = "+254799999999"
+    plan.pace.reply_minutes = 10
+    write_file("mistaken.json", json.encode(plan))
+    first = start_command("run mistaken.json job")
+    wait(1m)
+    first.signal(:int)
+    expect first.wait_for_exit(1s) == 1
+
+    expect_finished(start_command(run_job))
+  })
+}
+
 test "a job isn't carried on with another road, or from a damaged file" {
   with_gateway(() => {
     job = start_command(run_job)
@@ -222,7 +237,7 @@ test "a job isn't carried on with another road, or from a damaged file" {
 
     write_file("other.json", kimana_file)
     expect run_command("run other.json job").stderr
-      == "gravel: this job was begun with a different road file\n"
+      == "gravel: once a job has begun, only its phones, hours and pace can change\n"
 
     saved = read_file("job/job.json") else panic("the job was saved")
     write_file("job/job.json", saved.replace(`"drawn":[`, `"drawn":[1`))

@@ -114,6 +114,19 @@ spec fn Works.can_spare(self, i: Size) -> Bool {
     })
 }
 
+// Takes the phones, the hours and the pace from a newer road file. Orders and loads refer to the
+// rest, so that can't change.
+pub fn Works.revise(edit self, newer: Road) {
+  @road.supervisor = newer.supervisor
+  @road.hours = newer.hours
+  @road.pace = newer.pace
+  for edit crew in @road.crews {
+    if newer.crews.first_where(other => other.name == crew.name) is some(same) {
+      crew.phone = same.phone
+    }
+  }
+}
+
 // ## Traffic
 
 pub fn Works.is_closed(self, stretch: Size) -> Bool {
