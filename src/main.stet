@@ -55,7 +55,7 @@ fn check(plan: Road) -> u8 {
   needed = plan.stretches.sum(stretch => stretch.loads)
   in_pits = plan.pits.sum(pit => pit.loads)
   Console.print(
-    "{plan.name} needs {needed.with_noun("load", "loads")}, and its pits hold {in_pits}."
+    "{plan.name} needs {needed.with_noun("load", "loads")}, and its pits hold {in_pits.with_commas()}."
   )
 
   var is_workable = needed <= in_pits

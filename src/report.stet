@@ -15,7 +15,7 @@ pub fn full_report(works: Works) -> Text {
   text += "{gravel(works)}\n"
   for i, pit in road.pits {
     note = if works.empty_pits.has(i) { ", then found empty" } else { "" }
-    text += "  {pit.name}: {works.ledger.drawn[i]} of {loads(pit.loads)}{note}\n"
+    text += "  {pit.name}: {Int(works.ledger.drawn[i]).with_commas()} of {loads(pit.loads)}{note}\n"
   }
 
   places = attention(works)
@@ -51,8 +51,8 @@ fn progress(works: Works) -> Text {
 
 fn gravel(works: Works) -> Text {
   totals = works.ledger.totals()
-  "{loads(totals.drawn)} drawn: {totals.spread} spread, {totals.stockpiled} stockpiled, "
-    + "{totals.unaccounted} unaccounted for"
+  "{loads(totals.drawn)} drawn: {totals.spread.with_commas()} spread, {totals.stockpiled.with_commas()} stockpiled, "
+    + "{totals.unaccounted.with_commas()} unaccounted for"
 }
 
 // Returns a line for each thing that someone has to see to.
