@@ -290,6 +290,9 @@ pub fn Works.give(edit self, crew: Size, job: Job, now: Moment) -> Order {
       and result.to == job.destination(@road, @units[crew].km)
   }
 
+  // No load is ordered without being entered against its pit.
+  claim if succeeds and job is :load(pit) { @ledger.drawn[pit] == (old @ledger).drawn[pit] + 1 }
+
   claim if fails { identical(self, old self) }
 
   if @refusal(crew, job, now) is some(reason) { fail reason }
