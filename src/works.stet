@@ -48,6 +48,13 @@ pub type Works {
     if stage is :watering | :wet(_) | :finished { @ledger.spread[i] >= @road.stretches[i].loads }
   }
 
+  // Nothing but a crew's answer finishes a stretch.
+  claim every method except [complete] {
+    every i, stage in @stages {
+      if stage is :finished { (old @stages)[i] is :finished }
+    }
+  }
+
   // Only tippers ever share a stretch.
   // allow(slow-guard): a road has few crews
   claim every a, first in @units {
