@@ -22,3 +22,28 @@
 4. Every load drawn from a pit is recorded as spread, stockpiled or unaccounted for.
 5. No crew gets an order that the program could forget, even if the power fails.
 6. Only the supervisor and the crews can change the work, and a crew answers only for itself.
+
+## Other rules
+- Every day is a working day. Orders and reminders are only written in working hours, but a job
+  other than watering may be ordered though it will run past them.
+- One tank waters one stretch, and one truckload is one load.
+- A stretch is only begun if the pits can supply all of it. One that's a village's only way out, or
+  is too long to water and roll in time, is left and reported.
+- If no more gravel can reach a stretch for now, its heaps are spread so that traffic can pass.
+- A stretch that isn't rolled in time is reopened, and watered again.
+- Rain calls off a watering, spoils a stretch that's wet and not yet rolled, and ruts a shaped one
+  that has no gravel, which is then shaped again.
+- Heaps on a stretch count as stockpiled. A load that no stretch needs is stockpiled where its truck
+  stands, and isn't picked up again.
+- A load counts as drawn from when it's ordered, and as unaccounted for while it's on a truck. It
+  stays so if the truck is empty after a breakdown, even if it never reached the pit.
+- A pit that's reported empty isn't used again.
+- An overdue order is repeated twice. Then the supervisor is told, and again each morning. An overdue
+  watering is called off instead of being repeated.
+- A run ends when nothing more could be ordered, even with every machine mended, or after
+  `give_up_minutes` with no text, unless work has stopped for rain.
+- A reply is only acted on if all of it is understood. Anything else from a crew is passed to the
+  supervisor. Texts that were in the inbox before the job began are passed over.
+- No new order is given while the inbox can't be read, since news of a breakdown could be in it.
+- A text is tried until the gateway takes it, unless it says that the number is bad or has opted out.
+- Two jobs that share a gateway account need different phones, the supervisor's included.
