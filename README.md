@@ -60,7 +60,7 @@ The proofs are about the program's record of the road, which is only as true as 
 
 | Proved | Only tested |
 |-|-|
-| From a truck's order until it's answered, no stretch on its way is closed. A stretch with no diversion is closed while a crew has an order on it, or heaps lie on it. | That the text says what the order does. |
+| From a truck's order until it's answered, no stretch on its way is closed. A stretch with no diversion is closed while a crew has an order on it, or heaps lie on it. | Working out where each job is, and wording its text. |
 | Every village always has an open road to a junction. | |
 | Watering is ordered only if a working roller is free, and can drive there and roll the stretch in less than the drying time. A stretch is finished only with all its gravel, and rolled by its deadline. | Setting that deadline, allowing for texts and the end of the day, sending the roller, and calling a watering off. |
 | Every load that's ordered is entered, and the loads drawn always equal those spread, stockpiled and unaccounted for. | That a reply puts its load under the right one of those, and the report's wording. |
