@@ -32,7 +32,8 @@
 - If no more gravel can reach a stretch for now, its heaps are spread so that traffic can pass.
 - A stretch that isn't rolled in time is reopened, and watered again.
 - Rain calls off a watering, spoils a stretch that's wet and not yet rolled, and ruts a shaped one
-  that has no gravel, which is then shaped again.
+  that has no gravel, which is then shaped again. A watering that was out during rain is spoiled even
+  if its DONE comes after DRY. A shaping whose DONE comes after DRY stands.
 - Heaps on a stretch count as stockpiled. A load that no stretch needs is stockpiled where its truck
   stands, and isn't picked up again.
 - A load counts as drawn from when it's ordered, and as unaccounted for while it's on a truck. It

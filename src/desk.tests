@@ -114,6 +114,33 @@ test "the other roller takes over if one breaks down after the watering" {
   expect desk.flush().any(text => text.contains("Go from km 4 to km 0.5 and roll S1"))
 }
 
+test "a watering that was out during rain is done again, whenever its bowser answers" {
+  var desk = about_to_water()
+  _ = desk.flush()
+  done = "W1 DONE {desk.works.orders_given}"
+  texts: List<Text> = each([done, "RAIN", "DRY"], ["RAIN", done, "DRY"], ["RAIN", "DRY", done])
+  is_read_together = each(false, true)
+  var now = morning + 30m
+  for text in texts {
+    desk.text_from("supervisor", text, now)
+    if not is_read_together and text != done { desk.direct(now) }
+    now += 1m
+  }
+
+  desk.direct(now)
+  sent = desk.flush()
+  expect desk.works.is_ready_to_water(0) and not sent.any(text => text.contains("roll S1"))
+  expect sent.any(text => text.contains("will be watered again"))
+}
+
+test "rain calls off a watering, even if it's over by the time that it's heard of" {
+  var desk = about_to_water()
+  _ = desk.flush()
+  for text in ["RAIN", "DRY"] { desk.text_from("supervisor", text) }
+  desk.direct(morning)
+  expect desk.flush().any(text => text.starts_with("W1> ") and text.contains("is called off"))
+}
+
 test "a watering whose reply was read too late is done again" {
   var desk = about_to_water()
   desk.text_from("W1", "DONE {desk.works.orders_given}")

@@ -25,7 +25,14 @@ pub type Stage =
 
 // An order that's called off still holds its stretch and its way, until the crew says it has
 // stopped.
-pub data Order { number: Int, job: Job, to: Km, due: Moment, is_called_off: Bool = false }
+pub data Order {
+  number: Int,
+  job: Job,
+  to: Km,
+  due: Moment,
+  is_called_off: Bool = false,
+  has_outlasted_rain: Bool = false,  // whether it was out during rain that has since ended
+}
 
 pub Stage is Json
 pub Order is Json

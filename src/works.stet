@@ -349,9 +349,11 @@ pub fn Works.complete(edit self, crew: Size, at: Moment) {
       @stages[i] = :shaped
     }
     :fill(_) => @units[crew].has_water = true
+
+    // The water may have gone on before the rain, so then the stretch is left for `reopen_if_dry`.
     :water(i, _) => {
       @units[crew].has_water = false
-      @stages[i] = :wet(if @is_raining { at } else { dry_time(@road.pace, order, at) })
+      if not @has_rained_on(order) { @stages[i] = :wet(dry_time(@road.pace, order, at)) }
     }
 
     // One that was rolled too late is left for `reopen_if_dry`.
@@ -403,11 +405,17 @@ pub fn Works.start_rain(edit self, at: Moment) {
   }
 }
 
+fn Works.has_rained_on(self, order: Order) -> Bool { @is_raining or order.has_outlasted_rain }
+
 // Rain ruts a shaped stretch that has no gravel on it yet, so that has to be shaped again.
 pub fn Works.end_rain(edit self) {
   @is_raining = false
   for i in 0..@stages.size {
     if @stages[i] is :shaped and @ledger.spread[i] == 0 { @stages[i] = :untouched }
+  }
+
+  for edit unit in @units {
+    if edit unit.order is some(order) { order.has_outlasted_rain = true }
   }
 }
 
@@ -420,7 +428,7 @@ pub fn Works.is_futile(self, crew: Size, may_not_have_begun: Bool, now: Moment) 
   order = unit.order else return false
   match order.job {
     :water(i, roller) => {
-      if @is_raining or @units[roller].is_down { return true }
+      if @has_rained_on(order) or @units[roller].is_down { return true }
       if not may_not_have_begun { return false }
 
       duration = order.job.duration(@road, unit.km)
@@ -443,7 +451,7 @@ pub fn Works.reopen_if_dry(edit self, stretch: Size, now: Moment) -> Bool {
   if @is_worked_on(stretch) { return false }
 
   has_dried = match @stages[stretch] {
-    :watering => true  // The bowser stopped partway.
+    :watering => true  // The bowser stopped partway, or it rained.
     :wet(roll_by) => now > roll_by
     else => false
   }
