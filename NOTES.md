@@ -34,6 +34,9 @@
 - Rain calls off a watering, spoils a stretch that's wet and not yet rolled, and ruts a shaped one
   that has no gravel, which is then shaped again. A watering that was out during rain is spoiled even
   if its DONE comes after DRY. A shaping whose DONE comes after DRY stands.
+- A watering that's out is judged afresh by a new pace or new hours, and by where its roller now is,
+  and is called off if that leaves no time to roll. A shorter drying time brings a wet stretch's
+  deadline forward, and a roller that's still out then is called off. A longer one doesn't put it back.
 - Heaps on a stretch count as stockpiled. A load that no stretch needs is stockpiled where its truck
   stands, and isn't picked up again.
 - A load counts as drawn from when it's ordered, and as unaccounted for while it's on a truck. It

@@ -30,7 +30,15 @@ pub fn Desk.new(road: Road, now: Moment) -> Desk {
   Desk { works: Works.new(road), outbox: Outbox.new(), last_heard: now }
 }
 
-pub fn Desk.revise(edit self, newer: Road) { @works.revise(newer) }
+pub fn Desk.revise(edit self, newer: Road) {
+  @works.revise(newer)
+  for crew in 0..@works.units.size {
+    order = @works.units[crew].order else continue
+    if order.job is :water(_, _) and not order.is_called_off {
+      @chase_of(crew).at = order.overdue_at(@works.road.pace)
+    }
+  }
+}
 
 // Restarts the wait for an answer, when the program is run again.
 pub fn Desk.reopen(edit self, now: Moment) { @last_heard = now }

@@ -1,5 +1,6 @@
 import random
 import ./field { Field, Luck }
+import ./road { Hour, Hours, Pace }
 import ./samples { Sketch, kimana, morning }
 
 // Has someone text the desk, by their call sign or as "supervisor".
@@ -138,7 +139,7 @@ test "rain calls off a watering, even if it's over by the time that it's heard o
   _ = desk.flush()
   for text in ["RAIN", "DRY"] { desk.text_from("supervisor", text) }
   desk.direct(morning)
-  expect desk.flush().any(text => text.starts_with("W1> ") and text.contains("is called off"))
+  expect desk.calls_off_bowser()
 }
 
 test "a watering whose reply was read too late is done again" {
@@ -147,6 +148,77 @@ test "a watering whose reply was read too late is done again" {
   desk.direct(morning + 3h)
   texts = desk.flush()
   expect texts[0].contains("wasn't rolled in time") and texts[1].contains("fill up")
+}
+
+// Sends all the waiting texts, and returns whether one calls off W1's order.
+fn Desk.calls_off_bowser(edit self) -> Bool {
+  @flush().any(text => text.starts_with("W1> W1 order") and text.contains("is called off"))
+}
+
+// The watering is due to end at 08:49, and the texts and the rolling take 90 minutes more.
+table Revision      | pace: Pace                         | end: Hour | is_futile: Bool {
+  nothing           | Pace {}                            | 17        | false
+  dries_in_time     | Pace { drying_minutes: 90 }        | 17        | false
+  dries_too_soon    | Pace { drying_minutes: 89 }        | 17        | true
+  dries_at_once     | Pace { drying_minutes: 30 }        | 17        | true
+  slow_roller       | Pace { roll_minutes_per_km: 181 }  | 17        | true
+  slow_texts        | Pace { reply_minutes: 31 }         | 17        | true
+  short_day         | Pace {}                            | 11        | false
+  too_short_a_day   | Pace {}                            | 10        | true
+  slow_bowser       | Pace { water_minutes_per_km: 142 } | 11        | false
+  too_slow_a_bowser | Pace { water_minutes_per_km: 143 } | 11        | true
+}
+
+fn Desk.revise_to(edit self, pace: Pace, end: Hour = 17) {
+  @revise(Road { ..@works.road, pace, hours: Hours { end } })
+}
+
+test "a watering is called off if new hours or a new pace leave no time to roll" {
+  revision = each(Revision.all)
+  var desk = about_to_water()
+  _ = desk.flush()
+  desk.revise_to(revision.pace, revision.end)
+  desk.review(morning + 5m)
+  expect desk.calls_off_bowser() == revision.is_futile
+}
+
+test "a watering is overdue by the new pace, and not the old" {
+  (water_minutes_per_km, overdue_at) = each((20, morning + 44m), (120, morning + 94m))
+  var desk = about_to_water()
+  _ = desk.flush()
+  desk.revise_to(Pace { water_minutes_per_km })
+  desk.direct(overdue_at - 1s)
+  expect not desk.flush().any(text => text.starts_with("W1> "))
+  desk.direct(overdue_at)
+  expect desk.calls_off_bowser()
+}
+
+test "a change in the time for texts doesn't move the earliest end of a watering" {
+  var desk = about_to_water()
+  desk.revise_to(Pace { reply_minutes: each(1, 15, 25) })
+  desk.text_from("W1", "DONE {desk.works.orders_given}", morning + 2h)
+  expect desk.works.stages[0] == :wet(morning + 34m + 2h)
+}
+
+test "a shorter drying time brings a deadline forward, and a longer one leaves it" {
+  (drying_minutes, roll_by) = each((90, morning + 90m), (180, morning + 2h))
+  var desk = about_to_water()
+  desk.text_from("W1", "DONE {desk.works.orders_given}")
+  desk.direct(morning)
+  desk.revise_to(Pace { drying_minutes })
+
+  is_late = each(false, true)
+  desk.text_from("R1", "DONE {desk.works.orders_given}", roll_by + if is_late { 1s } else { 0s })
+  expect desk.works.stages[0] == if is_late { :wet(roll_by) } else { :finished }
+}
+
+test "a watering is called off if its roller turns up too far away" {
+  (km, is_too_far) = each(("3.5", false), ("4", true))
+  var desk = about_to_water()
+  _ = desk.flush()
+  for text in ["DOWN", "READY {km}"] { desk.text_from("R1", text) }
+  desk.review(morning)
+  expect desk.calls_off_bowser() == is_too_far
 }
 
 // Lets the time pass with no replies. Returns the texts that mention `word`, with when each was

@@ -85,6 +85,11 @@ pub fn Job.duration(self, road: Road, from: Km) -> Duration {
   pace.travel_time(@machine(), from, @destination(road, from)) + work
 }
 
+// Returns how long after its order a job is due, with the time for the text to get through.
+pub fn Job.time_allowed(self, road: Road, from: Km) -> Duration {
+  road.pace.reply_time() + @duration(road, from)
+}
+
 pub fn Stage.is_under_work(self) -> Bool {
   match self {
     :untouched | :shaped | :finished => false

@@ -228,6 +228,24 @@ test "a crew's phone can be changed between runs" {
   })
 }
 
+test "a watering is called off if the job is carried on with too short a drying time" {
+  with_gateway(() => {
+    first = start_command(run_job)
+    while Peers.count_sent(" water S") == 0 { wait(1m) }
+    first.signal(:int)
+    expect first.wait_for_exit(1s) == 1
+
+    var plan = short_road()
+    plan.pace.drying_minutes = 30
+    write_file("road.json", json.encode(plan))
+    second = start_command(run_job)
+    wait(1s)
+    expect Peers.count_sent("is called off") == 1
+    expect second.wait_for_exit(24h) == 1 and Peers.count_sent(" roll S") == 0
+    expect second.stdout().contains("it's too long to water and roll in time")
+  })
+}
+
 test "a job isn't carried on with another road, or from a damaged file" {
   with_gateway(() => {
     job = start_command(run_job)

@@ -124,6 +124,7 @@ spec fn Works.can_spare(self, i: Size) -> Bool {
 // Takes the phones, the hours and the pace from a newer road file. Orders and loads refer to the
 // rest, so that can't change.
 pub fn Works.revise(edit self, newer: Road) {
+  older = copy @road
   @road.supervisor = newer.supervisor
   @road.hours = newer.hours
   @road.pace = newer.pace
@@ -131,6 +132,19 @@ pub fn Works.revise(edit self, newer: Road) {
     if newer.crews.first_where(other => other.name == crew.name) is some(same) {
       crew.phone = same.phone
     }
+  }
+
+  // A watering is judged by when it's due, so that has to go by the new pace.
+  for edit unit in @units {
+    if edit unit.order is some(order) and order.job is :water(_, _) {
+      order.due += order.job.time_allowed(@road, unit.km) - order.job.time_allowed(older, unit.km)
+    }
+  }
+
+  // A deadline is never put back, since it may be the time when rain began.
+  sooner = max(0s, older.pace.drying_time() - newer.pace.drying_time())
+  for i in 0..@stages.size {
+    if @stages[i] is :wet(roll_by) { @stages[i] = :wet(roll_by - sooner) }
   }
 }
 
@@ -227,14 +241,14 @@ fn Works.is_ready_for(self, crew: Size, job: Job) -> Bool {
 }
 
 fn Works.is_in_time(self, crew: Size, job: Job, now: Moment) -> Bool {
-  duration = job.duration(@road, @units[crew].km)
+  from = @units[crew].km
   match job {
     :water(i, roller) => @road.crews[roller].machine is :roller
       and @is_free(roller)
-      and is_rolled_in_time(@road, i, @units[roller].km, @road.pace.reply_time() + duration, now)
+      and is_rolled_in_time(@road, i, @units[roller].km, job.time_allowed(@road, from), now)
 
     // The water has been spent, so any roller that could still make it is worth sending.
-    :roll(i) => @stages[i] is :wet(roll_by) and now + duration <= roll_by
+    :roll(i) => @stages[i] is :wet(roll_by) and now + job.duration(@road, from) <= roll_by
     else => true
   }
 }
@@ -309,7 +323,7 @@ pub fn Works.give(edit self, crew: Size, job: Job, now: Moment) -> Order {
     number: @orders_given + 1,
     job,
     to: job.destination(@road, from),
-    due: now + @road.pace.reply_time() + job.duration(@road, from),
+    due: now + job.time_allowed(@road, from),
   }
 
   match job {
@@ -429,6 +443,9 @@ pub fn Works.is_futile(self, crew: Size, may_not_have_begun: Bool, now: Moment) 
   match order.job {
     :water(i, roller) => {
       if @has_rained_on(order) or @units[roller].is_down { return true }
+
+      // The pace, the hours or the roller's place may have changed since it was ordered.
+      if not is_rolled_in_time(@road, i, @units[roller].km, 0s, order.due) { return true }
       if not may_not_have_begun { return false }
 
       duration = order.job.duration(@road, unit.km)
