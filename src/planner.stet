@@ -257,8 +257,10 @@ fn Planner.bring_roller(self) -> Assignment? {
   @assign(:approach(next))
 }
 
+// The stretch that the fewest rollers could reach in time has the first pick of them.
 fn Planner.roll(self) -> Assignment? {
-  for i in @in_hand {
+  wet = @in_hand.filter(i => @works.stages[i] is :wet(_))
+  for i in wet.sorted_by(i => @free(:roller).count(roller => @allows(roller, :roll(i)))) {
     if @assign(:roll(i)) is some(found) { return found }
   }
 

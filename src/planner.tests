@@ -1,4 +1,5 @@
-import ./samples { Sketch, g1, g2, kimana, morning, t1 }
+import ./road { Crew }
+import ./samples { Sketch, g1, g2, kimana, morning, r1, r2, t1, w1 }
 
 // Works until the planner has nothing to order, with every crew on time. Returns when it ended.
 fn work_out(edit works: Works, outlook: Outlook = Outlook {}) -> Moment {
@@ -62,4 +63,37 @@ test "on any road, a stretch is left only for an obstacle or for lack of gravel"
     has_excuse = obstacle(road, i) is not none or road.stretches[i].loads > gravel_left
     expect stage is :finished or (stage is :untouched and has_excuse)
   }
+}
+
+test "a roller isn't taken from a wet stretch that no other could reach in time" {
+  var road = kimana()
+  road.villages = []
+  road.crews[r1].km = 1.5
+  road.crews.push(Crew { name: "W2", machine: :bowser, phone: "+254700000109", km: 2 })
+  for edit stretch in road.stretches { stretch.has_diversion = true }
+  var works = Works.new(road)
+  for (bowser, stretch, roller) in [(w1, 0, r1), (8, 3, r2)] {
+    carry_out(edit works, g1, :shape(stretch))
+    while works.loads_wanted(stretch) > 0 {
+      for job in [Job.load(0), :tip(stretch)] { carry_out(edit works, t1, job) }
+    }
+
+    carry_out(edit works, g1, :spread(stretch))
+    carry_out(edit works, bowser, :fill(0))
+    _ = works.give(bowser, :water(stretch, roller), morning)
+  }
+
+  // Both answers are read together. R1 is the nearer to both, and by now R2 is too far from S1.
+  for bowser in [w1, 8] { works.complete(bowser, morning) }
+  now = morning + 30m
+  while next_assignment(works, Outlook {}, now) is some(next) {
+    _ = works.give(next.crew, next.job, now)
+  }
+
+  expect works.units[r1].job() == :roll(0) and works.units[r2].job() == :roll(3)
+}
+
+fn carry_out(edit works: Works, crew: Size, job: Job) {
+  _ = works.give(crew, job, morning)
+  works.complete(crew, morning)
 }
