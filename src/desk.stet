@@ -8,7 +8,7 @@ import ./replies { Report }
 import ./report
 import ./road { Km, Road, km_text }
 import ./wording { how_to_resume, order_text }
-import ./works { Works }
+import ./works { Works, holds_course }
 
 const reminders_before_alarm = 2
 
@@ -23,6 +23,12 @@ pub type Desk {
   is_winding_down: Bool = false,
   has_dismissed_crews: Bool = false,
 }
+  // Only a text ends an order, or moves a crew. No time limit does.
+  claim every pub method except [hear] {
+    every crew, was in old @works.units {
+      crew < @works.units.size and holds_course(was, @works.units[crew])
+    }
+  }
 
 pub Desk is Json
 

@@ -27,6 +27,16 @@ pub type Works {
     }
   }
 
+  // That way is the whole journey, to where the job is.
+  claim every unit in @units {
+    if unit.order is some(order) { leads_to_job(@road, order.job, unit.km, order.to) }
+  }
+
+  // An order stands, and its crew is counted from where it set out, until the crew reports.
+  claim every method except [complete, find_pit_empty, break_down, resume] {
+    every crew, was in old @units { holds_course(was, @units[crew]) }
+  }
+
   // Every village has an open road to some junction.
   // allow(slow-guard): a road has few villages and junctions
   claim every village in @road.villages {
@@ -67,8 +77,10 @@ pub type Works {
 
 pub Works is Json
 
-// The next four functions are the claims' own words. The code doesn't call them, so that one slip
-// can't change both it and them. They aren't spec functions because a saved job is tested by them.
+// ## The claims' own words
+// The code doesn't call these, so that one slip can't change both it and them. Those that a saved
+// job is tested by aren't spec functions.
+
 fn is_passable(stretches: [Stretch], stages: [Stage], a: Km, b: Km) -> Bool {
   every i, stretch in stretches {
     keeps_off(stretch, a, b) or (i < stages.size and stages[i] is :untouched | :shaped | :finished)
@@ -82,6 +94,30 @@ fn keeps_off(stretch: Stretch, a: Km, b: Km) -> Bool {
     or stretch.has_diversion
 }
 
+// A crew stops at the near end of its stretch, so that it needn't cross it.
+fn leads_to_job(road: Road, job: Job, from: Km, to: Km) -> Bool {
+  match job {
+    :load(pit) => pit < road.pits.size and to == road.pits[pit].km
+    :fill(point) => point < road.water_points.size and to == road.water_points[point].km
+    :stockpile => to == from
+    :shape(i) | :tip(i) | :spread(i) | :water(i, _) | :approach(i) | :roll(i) => {
+      stretch = road.stretches.get(i) else return false
+      if from <= stretch.from_km { return to == stretch.from_km }
+      if from >= stretch.to_km { to == stretch.to_km } else { to == from }
+    }
+  }
+}
+
+pub spec fn holds_course(was: Unit, unit: Unit) -> Bool {
+  unit.km == was.km
+    and if was.order is some(order) {
+      unit.order is some(kept)
+        and kept.number == order.number
+        and kept.job == order.job
+        and kept.to == order.to
+    }
+}
+
 fn suits(job: Job, stages: [Stage]) -> Bool {
   match job {
     :shape(i) => i < stages.size and stages[i] is :shaping
@@ -93,8 +129,13 @@ fn suits(job: Job, stages: [Stage]) -> Bool {
 }
 
 fn clash(a: Job, b: Job) -> Bool {
-  a.stretch() is not none and a.stretch() == b.stretch() and not (a is :tip(_) and b is :tip(_))
+  a is :shape(i) | :tip(i) | :spread(i) | :water(i, _) | :roll(i)
+    and b is :shape(j) | :tip(j) | :spread(j) | :water(j, _) | :roll(j)
+    and i == j
+    and not (a is :tip(_) and b is :tip(_))
 }
+
+// ## Beginning and carrying on
 
 pub fn Works.new(road: Road) -> Works {
   Works {
@@ -308,7 +349,7 @@ pub fn Works.give(edit self, crew: Size, job: Job, now: Moment) -> Order {
     @units[crew].order == result
       and @units[crew].km == (old @units)[crew].km
       and result.job == job
-      and result.to == job.destination(@road, @units[crew].km)
+      and leads_to_job(@road, job, @units[crew].km, result.to)
   }
 
   // No load is ordered without being entered against its pit.
@@ -350,6 +391,9 @@ pub fn Works.complete(edit self, crew: Size, at: Moment) {
     }
   }
 
+  // Its next journey begins where this one ended.
+  claim (old @units)[crew].order?.to == @units[crew].km
+
   order = @units[crew].order else panic("the crew has an order")
   @units[crew].order = none
   @units[crew].km = order.to
@@ -385,6 +429,8 @@ fn dry_time(pace: Pace, watering: Order, at: Moment) -> Moment {
 
 // Records that a tipper got to its pit, and found no gravel there.
 pub fn Works.find_pit_empty(edit self, crew: Size) {
+  claim (old @units)[crew].order?.to == @units[crew].km
+
   order = @units[crew].order else panic("the crew has an order")
   :load(pit) = order.job else panic("the order is to load")
   @units[crew].order = none
@@ -406,6 +452,7 @@ pub fn Unit.is_adrift(self) -> Bool { @is_down or @order?.is_called_off == true 
 // Records that a crew which was adrift is waiting at `km`, and whether its truck is full.
 pub fn Works.resume(edit self, crew: Size, km: Km, is_full: Bool) {
   require @units[crew].is_adrift()
+  claim @units[crew].km == km
 
   @units[crew] = Unit { km, has_water: is_full and @road.crews[crew].machine is :bowser }
   if @ledger.is_loaded(crew) and not is_full { @ledger.lose(crew, km) }
