@@ -1,6 +1,6 @@
 // What a crew can be told to do, and the stages that the jobs take a stretch through.
 import json { Json }
-import ./road { Km, Machine, Pace, Road, Stretch }
+import ./road { Hours, Km, Machine, Minutes, Pace, Road, Speed, Stretch }
 
 // Every job is one journey and one piece of work, so a crew's reply also says where the crew is.
 pub type Job =
@@ -70,6 +70,10 @@ pub fn Job.destination(self, road: Road, from: Km) -> Km {
 
 // Returns how long a crew at `from` should take, with the journey.
 pub fn Job.duration(self, road: Road, from: Km) -> Duration {
+  claim if self is :water(i, _) {
+    result.micros() == micros(minutes_to_water(road.pace, road.stretches[i], from))
+  }
+
   pace = road.pace
   work = match self {
     :shape(stretch) => road.stretches[stretch].time_at(pace.shape_minutes_per_km)
@@ -111,10 +115,68 @@ pub fn is_rolled_in_time(
     can_roll_before_dry(road, road.stretches[stretch], roller_km)
   }
 
+  claim if is_on_calendar(now) and watering_time >= 0s {
+    rolling = minutes_until_rolled(road.pace, road.stretches[stretch], roller_km)
+    result
+      == (rolling <= road.pace.drying_minutes
+        and fits_in_day(road.hours, now, watering_time.micros() + micros(rolling)))
+  }
+
   rolling_time = road.pace.reply_time() * 2 + Job.roll(stretch).duration(road, roller_km)
   rolling_time <= road.pace.drying_time()
     and road.hours.is_working(now)
     and now + watering_time + rolling_time <= road.hours.knock_off(now)
+}
+
+// ## The claims' own words
+// These are worked out from the road file's numbers alone, with none of the code's arithmetic.
+
+// Says that a watering which is ordered now leaves time to roll, in the drying time and in this
+// working day. It takes three texts: the order, the bowser's answer and the roller's order.
+pub spec fn leaves_time_to_roll(
+  road: Road,
+  stretch: Stretch,
+  bowser_km: Km,
+  roller_km: Km,
+  now: Moment,
+) -> Bool {
+  watering = road.pace.reply_minutes + minutes_to_water(road.pace, stretch, bowser_km)
+  rolling = minutes_until_rolled(road.pace, stretch, roller_km)
+  rolling <= road.pace.drying_minutes and fits_in_day(road.hours, now, micros(watering + rolling))
+}
+
+pub spec fn minutes_to_water(pace: Pace, stretch: Stretch, bowser_km: Km) -> Int {
+  minutes_to_reach(stretch, bowser_km, pace.truck_kph)
+    + minutes_to_cover(stretch, pace.water_minutes_per_km)
+}
+
+// This is counted from the end of the watering.
+pub spec fn minutes_until_rolled(pace: Pace, stretch: Stretch, roller_km: Km) -> Int {
+  2 * pace.reply_minutes
+    + minutes_to_reach(stretch, roller_km, pace.roller_kph)
+    + minutes_to_cover(stretch, pace.roll_minutes_per_km)
+}
+
+spec fn minutes_to_reach(stretch: Stretch, km: Km, kph: Speed) -> Int {
+  meters = max(0, max(stretch.from_km.units - km.units, km.units - stretch.to_km.units))
+  (meters * 60).ceil_div(kph * 1000)
+}
+
+spec fn minutes_to_cover(stretch: Stretch, minutes_per_km: Minutes) -> Int {
+  ((stretch.to_km.units - stretch.from_km.units) * minutes_per_km).ceil_div(1000)
+}
+
+// Says that work which begins at `start`, and takes so many microseconds, is in working hours.
+pub spec fn fits_in_day(hours: Hours, start: Moment, length: Int) -> Bool {
+  time_of_day = (start.micros() + micros(hours.utc_offset * 60)).floor_mod(micros(24 * 60))
+  micros(hours.start * 60) <= time_of_day and time_of_day + length <= micros(hours.end * 60)
+}
+
+pub spec fn micros(minutes: Int) -> Int { minutes * 60_000_000 }
+
+// Says that a time is within 10,000 years of 1970. Sums of times are clamped further out.
+pub spec fn is_on_calendar(at: Moment) -> Bool {
+  at.micros().abs() <= micros(10_000 * 366 * 24 * 60)
 }
 
 // Says, without rounding, that the drive at `roller_kph` and the rolling fit in the drying time.

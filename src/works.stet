@@ -1,6 +1,9 @@
 // The state of the work, and the rules that every order has to pass. The planner only proposes.
 import json { Json }
-import ./jobs { Job, Order, Stage, can_roll_before_dry, is_rolled_in_time }
+import ./jobs {
+  Job, Order, Stage, can_roll_before_dry, is_on_calendar, is_rolled_in_time, leaves_time_to_roll,
+  micros, minutes_to_water,
+}
 import ./ledger { Ledger }
 import ./road { Km, Pace, Road, Stretch }
 
@@ -302,6 +305,13 @@ pub fn Works.refusal(self, crew: Size, job: Job, now: Moment) -> Refusal? {
 
   claim if result is none and job.stretch() is some(i) { @can_spare(i) }
 
+  // A watering is never refused for lack of time if a free roller has enough.
+  claim if result == :no_roller_in_time and job is :water(i, roller) and is_on_calendar(now) {
+    @road.crews[roller].machine is not :roller
+      or not @is_free(roller)
+      or not leaves_time_to_roll(@road, @road.stretches[i], @units[crew].km, @units[roller].km, now)
+  }
+
   unit = @units[crew]
   machine = @road.crews[crew].machine
   if not @road.hours.is_working(now) { return :after_hours }
@@ -335,6 +345,17 @@ pub fn Works.give(edit self, crew: Size, job: Job, now: Moment) -> Order {
         if unit.job() is some(:water(_, kept)) and other != crew { kept != roller }
       })
       and can_roll_before_dry(@road, @road.stretches[i], @units[roller].km)
+  }
+
+  // There's also time for the texts, and for all of it to be done before the day ends.
+  claim if succeeds and job is :water(i, roller) and is_on_calendar(now) {
+    leaves_time_to_roll(@road, @road.stretches[i], @units[crew].km, @units[roller].km, now)
+  }
+
+  // A watering is due once its text has had time to arrive, and the bowser to do it.
+  claim if succeeds and job is :water(i, _) and is_on_calendar(now) {
+    minutes = minutes_to_water(@road.pace, @road.stretches[i], @units[crew].km)
+    result.due.micros() == now.micros() + micros(@road.pace.reply_minutes + minutes)
   }
 
   // A roller that's being kept for a watering isn't sent anywhere else.
