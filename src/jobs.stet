@@ -70,10 +70,6 @@ pub fn Job.destination(self, road: Road, from: Km) -> Km {
 
 // Returns how long a crew at `from` should take, with the journey.
 pub fn Job.duration(self, road: Road, from: Km) -> Duration {
-  claim if self is :water(i, _) {
-    result.micros() == micros(minutes_to_water(road.pace, road.stretches[i], from))
-  }
-
   pace = road.pace
   work = match self {
     :shape(stretch) => road.stretches[stretch].time_at(pace.shape_minutes_per_km)
@@ -91,6 +87,10 @@ pub fn Job.duration(self, road: Road, from: Km) -> Duration {
 
 // Returns how long after its order a job is due, with the time for the text to get through.
 pub fn Job.time_allowed(self, road: Road, from: Km) -> Duration {
+  claim if self is :water(i, _) {
+    result.micros() == micros(minutes_until_watered(road.pace, road.stretches[i], from))
+  }
+
   road.pace.reply_time() + @duration(road, from)
 }
 
@@ -140,13 +140,15 @@ pub spec fn leaves_time_to_roll(
   roller_km: Km,
   now: Moment,
 ) -> Bool {
-  watering = road.pace.reply_minutes + minutes_to_water(road.pace, stretch, bowser_km)
+  watering = minutes_until_watered(road.pace, stretch, bowser_km)
   rolling = minutes_until_rolled(road.pace, stretch, roller_km)
   rolling <= road.pace.drying_minutes and fits_in_day(road.hours, now, micros(watering + rolling))
 }
 
-pub spec fn minutes_to_water(pace: Pace, stretch: Stretch, bowser_km: Km) -> Int {
-  minutes_to_reach(stretch, bowser_km, pace.truck_kph)
+// This is counted from the order.
+pub spec fn minutes_until_watered(pace: Pace, stretch: Stretch, bowser_km: Km) -> Int {
+  pace.reply_minutes
+    + minutes_to_reach(stretch, bowser_km, pace.truck_kph)
     + minutes_to_cover(stretch, pace.water_minutes_per_km)
 }
 
@@ -164,6 +166,23 @@ spec fn minutes_to_reach(stretch: Stretch, km: Km, kph: Speed) -> Int {
 
 spec fn minutes_to_cover(stretch: Stretch, minutes_per_km: Minutes) -> Int {
   ((stretch.to_km.units - stretch.from_km.units) * minutes_per_km).ceil_div(1000)
+}
+
+// Says that `roll_by` is the drying time after a bowser's answer. If that was late, or the order
+// was called off, the time is counted from when the watering could first have ended.
+pub spec fn is_deadline_for(
+  pace: Pace,
+  watering: Order,
+  answered: Moment,
+  roll_by: Moment,
+) -> Bool {
+  due = watering.due.micros()
+  is_prompt = answered.micros() <= due + micros(pace.reply_minutes) and not watering.is_called_off
+  earliest_end = min(answered.micros(), due - micros(pace.reply_minutes))
+  watered = if is_prompt { answered.micros() } else { earliest_end }
+  if is_on_calendar(answered) and is_on_calendar(watering.due) {
+    roll_by.micros() == watered + micros(pace.drying_minutes)
+  }
 }
 
 // Says that work which begins at `start`, and takes so many microseconds, is in working hours.

@@ -1,8 +1,8 @@
 // The state of the work, and the rules that every order has to pass. The planner only proposes.
 import json { Json }
 import ./jobs {
-  Job, Order, Stage, can_roll_before_dry, is_on_calendar, is_rolled_in_time, leaves_time_to_roll,
-  micros, minutes_to_water,
+  Job, Order, Stage, can_roll_before_dry, is_deadline_for, is_on_calendar, is_rolled_in_time,
+  leaves_time_to_roll, micros, minutes_until_watered,
 }
 import ./ledger { Ledger }
 import ./road { Km, Pace, Road, Stretch }
@@ -65,6 +65,22 @@ pub type Works {
   claim every method except [complete] {
     every i, stage in @stages {
       if stage is :finished { (old @stages)[i] is :finished }
+    }
+  }
+
+  // Nothing but a crew's answer sets a deadline for rolling, and nothing else puts one back.
+  claim every method except [complete] {
+    every i, stage in @stages {
+      if stage is :wet(roll_by) { (old @stages)[i] is :wet(was) and roll_by <= was }
+    }
+  }
+
+  // Rain that fell while an order was out is remembered for as long as the order is.
+  claim every method {
+    every crew, was in old @units {
+      if was.order is some(order) and @units[crew].order is some(kept) {
+        if old @is_raining or order.has_outlasted_rain { @is_raining or kept.has_outlasted_rain }
+      }
     }
   }
 
@@ -168,6 +184,26 @@ spec fn Works.can_spare(self, i: Size) -> Bool {
 // Takes the phones, the hours and the pace from a newer road file. Orders and loads refer to the
 // rest, so that can't change.
 pub fn Works.revise(edit self, newer: Road) {
+  claim @road.pace == newer.pace and @road.hours == newer.hours
+
+  // A deadline comes forward by as much as the drying time is cut.
+  claim every i, stage in @stages {
+    if stage is :wet(roll_by) and (old @stages)[i] is :wet(was) and is_on_calendar(was) {
+      cut = (old @road).pace.drying_minutes - newer.pace.drying_minutes
+      roll_by.micros() == was.micros() - micros(max(cut, 0))
+    }
+  }
+
+  // A watering's due time moves by as much as the time for it does.
+  claim every crew, was in old @units {
+    if was.order is some(order) and order.job is :water(i, _) and is_on_calendar(order.due) {
+      before = minutes_until_watered((old @road).pace, @road.stretches[i], was.km)
+      after = minutes_until_watered(newer.pace, @road.stretches[i], was.km)
+      @units[crew].order is some(kept)
+        and kept.due.micros() == order.due.micros() + micros(after - before)
+    }
+  }
+
   older = copy @road
   @road.supervisor = newer.supervisor
   @road.hours = newer.hours
@@ -354,8 +390,8 @@ pub fn Works.give(edit self, crew: Size, job: Job, now: Moment) -> Order {
 
   // A watering is due once its text has had time to arrive, and the bowser to do it.
   claim if succeeds and job is :water(i, _) and is_on_calendar(now) {
-    minutes = minutes_to_water(@road.pace, @road.stretches[i], @units[crew].km)
-    result.due.micros() == now.micros() + micros(@road.pace.reply_minutes + minutes)
+    minutes = minutes_until_watered(@road.pace, @road.stretches[i], @units[crew].km)
+    result.due.micros() == now.micros() + micros(minutes)
   }
 
   // A roller that's being kept for a watering isn't sent anywhere else.
@@ -410,6 +446,33 @@ pub fn Works.complete(edit self, crew: Size, at: Moment) {
     if stage is :finished and (old @stages)[i] is not :finished {
       (old @units)[crew].job() == :roll(i) and (old @stages)[i] is :wet(roll_by) and at <= roll_by
     }
+  }
+
+  // A stretch only gets a deadline from its bowser's answer, if no rain fell since the order.
+  // That's never more than the drying time after the answer.
+  claim every i, stage in @stages {
+    if stage is :wet(roll_by) and stage != (old @stages)[i] {
+      (old @units)[crew].order is some(order)
+        and order.job is :water(watered, _)
+        and watered == i
+        and not @is_raining
+        and not order.has_outlasted_rain
+        and if is_on_calendar(at) {
+          roll_by.micros() <= at.micros() + micros(@road.pace.drying_minutes)
+        }
+    }
+  }
+
+  // A dry-weather watering always gets a deadline, and exactly the one that's due.
+  claim if (old @units)[crew].order is some(order) and order.job is :water(i, _) {
+    if not @is_raining and not order.has_outlasted_rain {
+      @stages[i] is :wet(roll_by) and is_deadline_for(@road.pace, order, at, roll_by)
+    }
+  }
+
+  // A stretch that's rolled by its deadline is finished.
+  claim if (old @units)[crew].job() is some(:roll(i)) and (old @stages)[i] is :wet(roll_by) {
+    if at <= roll_by { @stages[i] is :finished }
   }
 
   // Its next journey begins where this one ended.
@@ -481,6 +544,11 @@ pub fn Works.resume(edit self, crew: Size, km: Km, is_full: Bool) {
 
 // Soaked gravel can't be rolled, so rain ends the time for rolling just as drying does.
 pub fn Works.start_rain(edit self, at: Moment) {
+  claim @is_raining
+  claim every stage in @stages {
+    if stage is :wet(roll_by) { roll_by <= at }
+  }
+
   @is_raining = true
   for i in 0..@stages.size {
     if @stages[i] is :wet(roll_by) { @stages[i] = :wet(min(roll_by, at)) }
