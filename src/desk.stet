@@ -4,7 +4,7 @@ import json { Json }
 import ./jobs { Order }
 import ./outbox { Outbox, Party, everyone, party_of }
 import ./planner { Outlook, next_assignment }
-import ./replies { Report }
+import ./replies { Reply, Report }
 import ./report
 import ./road { Km, Road, km_text }
 import ./wording { how_to_resume, order_text }
@@ -23,6 +23,11 @@ pub type Desk {
   is_winding_down: Bool = false,
   has_dismissed_crews: Bool = false,
 }
+  // Only a text stops or restarts work for rain, or winds the job down.
+  claim every pub method except [hear] {
+    @works.is_raining == old @works.is_raining and @is_winding_down == old @is_winding_down
+  }
+
   // Only a text ends an order, or moves a crew. No time limit does.
   claim every pub method except [hear] {
     every crew, was in old @works.units {
@@ -53,6 +58,29 @@ pub fn Desk.mark_sent(edit self, id: Int) { @outbox.remove(id) }
 
 fn Desk.name(self, crew: Size) -> Text { @works.road.crews[crew].name }
 
+// ## The claims' own words
+
+spec fn is_on_the_job(road: Road, phone: Str) -> Bool {
+  phone == road.supervisor or any crew in road.crews { crew.phone == phone }
+}
+
+// Returns what a reply says about a crew, if its sender may speak for that crew.
+spec fn report_on(road: Road, crew: Size, phone: Str, reply: Reply?) -> Report? {
+  some(:report(call_sign, news)) = reply else return none
+  member = road.crews.get(crew) else return none
+  is_named = call_sign is some(named) and member.name.upper_ascii() == named
+  is_speaker = if phone == road.supervisor { is_named } else { phone == member.phone }
+  if is_speaker { news } else { none }
+}
+
+spec fn leaves_alone(was: Works, works: Works, crew: Size) -> Bool {
+  crew < min(was.units.size, works.units.size)
+    and holds_course(was.units[crew], works.units[crew])
+    and works.units[crew].is_down == was.units[crew].is_down
+    and works.units[crew].has_water == was.units[crew].has_water
+    and works.ledger.aboard[crew] == was.ledger.aboard[crew]
+}
+
 // ## Texts that come in
 
 // A text that changes nothing. Its sender is told why.
@@ -66,13 +94,35 @@ pub fn Desk.hear(edit self, phone: Str, text: Str, at: Moment) {
     identical(self, old self)
   }
 
+  spec was = old @works
+  spec reply = replies.parse(text)
+
+  // Only the supervisor ends a stop for rain or winds the job down, and only by saying so.
+  claim if was.is_raining and not @works.is_raining {
+    phone == was.road.supervisor and reply is some(:dry)
+  }
+
+  claim if @is_winding_down != old @is_winding_down {
+    phone == was.road.supervisor and reply is some(:finish)
+  }
+
+  // The supervisor is obeyed, and so is anyone on the job who reports rain.
+  claim if phone == was.road.supervisor and reply is some(:dry) { not @works.is_raining }
+  claim if phone == was.road.supervisor and reply is some(:finish) { @is_winding_down }
+  claim if is_on_the_job(was.road, phone) and reply is some(:rain) { @works.is_raining }
+
+  // A crew's order, place and cargo only change by its own report, or the supervisor's for it.
+  claim every crew, _ in was.units {
+    if report_on(was.road, crew, phone, reply) is none { leaves_alone(was, @works, crew) }
+  }
+
   sender = party_of(@works.road, phone) else return
   @last_heard = max(@last_heard, at)
-  @obey(sender, text, at) catch e { @outbox.post(sender, e.why) }
+  understood = replies.parse(text) else return @puzzle_over(sender, text)
+  @obey(sender, understood, at) catch e { @outbox.post(sender, e.why) }
 }
 
-fn Desk.obey(edit self, sender: Party, text: Str, at: Moment) {
-  reply = replies.parse(text) else return @puzzle_over(sender, text)
+fn Desk.obey(edit self, sender: Party, reply: Reply, at: Moment) {
   if reply is :dry | :finish and sender is not :supervisor {
     fail Declined { why: "Only the supervisor can say that." }
   }
@@ -110,6 +160,11 @@ fn Desk.subject(self, sender: Party, call_sign: Text?) -> Size {
   // A crew answers only for itself.
   claim if succeeds and sender is :crew(own) { result == own }
 
+  // The supervisor answers for the crew that's named.
+  claim if succeeds and sender is :supervisor {
+    call_sign is some(named) and @works.road.crews[result].name.upper_ascii() == named
+  }
+
   named = call_sign else {
     :crew(own) = sender else fail Declined { why: "Put the crew's call sign first." }
     return own
@@ -125,6 +180,10 @@ fn Desk.subject(self, sender: Party, call_sign: Text?) -> Size {
 }
 
 fn Desk.take_report(edit self, sender: Party, crew: Size, news: Report, at: Moment) {
+  claim every other, _ in old @works.units {
+    if other != crew { leaves_alone(old @works, @works, other) }
+  }
+
   held = @works.units[crew].order
   match news {
     :done(number) => @complete(crew, @open_order(crew, number), at)

@@ -559,6 +559,8 @@ fn Works.has_rained_on(self, order: Order) -> Bool { @is_raining or order.has_ou
 
 // Rain ruts a shaped stretch that has no gravel on it yet, so that has to be shaped again.
 pub fn Works.end_rain(edit self) {
+  claim not @is_raining
+
   @is_raining = false
   for i in 0..@stages.size {
     if @stages[i] is :shaped and @ledger.spread[i] == 0 { @stages[i] = :untouched }
