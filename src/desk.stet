@@ -1,14 +1,15 @@
 // The dispatcher's desk. Texts and the time come in, and texts go out. It uses no ports, so a real
 // job and a rehearsal both run on it.
 import json { Json }
-import ./jobs { Order }
+import ./jobs { Job, Order }
+import ./ledger { Ledger }
 import ./outbox { Outbox, Party, everyone, party_of }
 import ./planner { Outlook, next_assignment }
 import ./replies { Reply, Report }
 import ./report
 import ./road { Km, Road, km_text }
 import ./wording { how_to_resume, order_text }
-import ./works { Works, holds_course }
+import ./works { Unit, Works, holds_course }
 
 const reminders_before_alarm = 2
 
@@ -27,6 +28,9 @@ pub type Desk {
   claim every pub method except [hear] {
     @works.is_raining == old @works.is_raining and @is_winding_down == old @is_winding_down
   }
+
+  // Only a text moves a load that has been drawn, or strikes it off its pit.
+  claim every pub method except [hear] { only_draws(old @works.ledger, @works.ledger) }
 
   // Only a text ends an order, or moves a crew. No time limit does.
   claim every pub method except [hear] {
@@ -81,6 +85,46 @@ spec fn leaves_alone(was: Works, works: Works, crew: Size) -> Bool {
     and works.ledger.aboard[crew] == was.ledger.aboard[crew]
 }
 
+// Returns the job that a report says is done, if it has the number of the crew's open order.
+spec fn job_done(unit: Unit, news: Report) -> Job? {
+  if unit.order is some(order) and news == :done(order.number) { order.job } else { none }
+}
+
+spec fn only_draws(was: Ledger, ledger: Ledger) -> Bool {
+  ledger.heaped == was.heaped
+    and ledger.spread == was.spread
+    and ledger.stockpiled == was.stockpiled
+    and ledger.lost == was.lost
+    and ledger.drawn.size == was.drawn.size
+    and every pit, count in was.drawn { ledger.drawn[pit] >= count }
+}
+
+// Says that `ledger` has what a crew's report calls for, and no other change to its counts.
+spec fn is_entered(was: Works, ledger: Ledger, crew: Size, news: Report) -> Bool {
+  unit = was.units.get(crew) else return false
+  (before, done) = (was.ledger, job_done(unit, news))
+  is_answered_empty = unit.order is some(order) and news == :pit_empty(order.number)
+  is_lost = news is :ready(_, some(false)) and before.aboard[crew] is not none
+
+  ledger.drawn.size == before.drawn.size
+    and (every pit, count in before.drawn {
+      ledger.drawn[pit] == count - one_if(is_answered_empty and unit.job() == :load(pit))
+    })
+    and ledger.heaped.size == before.heaped.size
+    and ledger.spread.size == before.spread.size
+    and (every i, heaps in before.heaped {
+      moved = if done == :spread(i) { Int(heaps) } else { 0 }
+      ledger.heaped[i] == heaps + one_if(done == :tip(i)) - moved
+        and ledger.spread[i] == before.spread[i] + moved
+    })
+    and ledger.stockpiled.size == before.stockpiled.size + one_if(done == :stockpile)
+    and ledger.lost.size == before.lost.size + one_if(is_lost)
+}
+
+spec fn one_if(condition: Bool) -> Int {
+  if condition { 1 } else { 0 }
+}
+
 // ## Texts that come in
 
 // A text that changes nothing. Its sender is told why.
@@ -114,6 +158,13 @@ pub fn Desk.hear(edit self, phone: Str, text: Str, at: Moment) {
   // A crew's order, place and cargo only change by its own report, or the supervisor's for it.
   claim every crew, _ in was.units {
     if report_on(was.road, crew, phone, reply) is none { leaves_alone(was, @works, crew) }
+  }
+
+  // A load is only heaped by its tipper's DONE, spread by a grader's, or struck off by EMPTY for
+  // its own order.
+  claim @works.ledger == was.ledger or any crew, _ in was.units {
+    report_on(was.road, crew, phone, reply) is some(news)
+      and is_entered(was, @works.ledger, crew, news)
   }
 
   sender = party_of(@works.road, phone) else return
@@ -183,6 +234,12 @@ fn Desk.take_report(edit self, sender: Party, crew: Size, news: Report, at: Mome
   claim every other, _ in old @works.units {
     if other != crew { leaves_alone(old @works, @works, other) }
   }
+
+  claim if succeeds { is_entered(old @works, @works.ledger, crew, news) }
+  claim if fails { identical(self, old self) }
+
+  // DONE for an open order is always accepted.
+  claim if job_done((old @works.units)[crew], news) is not none { succeeds }
 
   held = @works.units[crew].order
   match news {

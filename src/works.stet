@@ -5,7 +5,7 @@ import ./jobs {
   leaves_time_to_roll, micros, minutes_until_watered,
 }
 import ./ledger { Ledger }
-import ./road { Km, Pace, Road, Stretch }
+import ./road { Km, Machine, Pace, Road, Stretch }
 
 // What's known of a crew. While it has an order, `km` is where it set out from.
 pub data Unit { km: Km, order: Order? = none, has_water: Bool = false, is_down: Bool = false }
@@ -54,6 +54,13 @@ pub type Works {
   }
   claim every i, heaps in @ledger.heaped {
     if heaps > 0 { @stages[i] is :heaped }
+  }
+
+  // Each order is for the right machine, and a tipper has the load that its order is about.
+  claim every crew, unit in @units {
+    if unit.order is some(order) {
+      is_equipped(order.job, @road.crews[crew].machine, @ledger.aboard[crew])
+    }
   }
 
   // A stretch isn't watered, and so isn't finished, until it has all its gravel.
@@ -144,6 +151,17 @@ fn suits(job: Job, stages: [Stage]) -> Bool {
     :water(i, _) => i < stages.size and stages[i] is :watering
     :roll(i) => i < stages.size and stages[i] is :wet(_)
     :load(_) | :stockpile | :fill(_) | :approach(_) => true
+  }
+}
+
+// `load_from` is the pit that the crew's load is entered against.
+fn is_equipped(job: Job, machine: Machine, load_from: Size?) -> Bool {
+  match job {
+    :shape(_) | :spread(_) => machine is :grader
+    :load(pit) => machine is :tipper and load_from == pit
+    :tip(_) | :stockpile => machine is :tipper and load_from is not none
+    :fill(_) | :water(_, _) => machine is :bowser
+    :approach(_) | :roll(_) => machine is :roller
   }
 }
 
@@ -409,8 +427,11 @@ pub fn Works.give(edit self, crew: Size, job: Job, now: Moment) -> Order {
       and leads_to_job(@road, job, @units[crew].km, result.to)
   }
 
-  // No load is ordered without being entered against its pit.
+  // No load is ordered without being entered against its pit, and no other order enters one.
   claim if succeeds and job is :load(pit) { @ledger.drawn[pit] == (old @ledger).drawn[pit] + 1 }
+  claim every pit, count in @ledger.drawn {
+    if job != :load(pit) { count == (old @ledger).drawn[pit] }
+  }
 
   claim if fails { identical(self, old self) }
 
