@@ -1,7 +1,7 @@
 // The dispatcher's desk. Texts and the time come in, and texts go out. It uses no ports, so a real
 // job and a rehearsal both run on it.
 import json { Json }
-import ./jobs { Job, Order }
+import ./jobs { Job, Order, Stage, is_deadline_for }
 import ./ledger { Ledger }
 import ./outbox { Outbox, Party, everyone, party_of }
 import ./planner { Outlook, next_assignment }
@@ -31,6 +31,9 @@ pub type Desk {
 
   // Only a text moves a load that has been drawn, or strikes it off its pit.
   claim every pub method except [hear] { only_draws(old @works.ledger, @works.ledger) }
+
+  // Only a text gives a stretch time to be rolled, or finishes it.
+  claim every pub method except [hear] { gains_nothing(old @works.stages, @works.stages) }
 
   // Only a text ends an order, or moves a crew. No time limit does.
   claim every pub method except [hear] {
@@ -88,6 +91,36 @@ spec fn leaves_alone(was: Works, works: Works, crew: Size) -> Bool {
 // Returns the job that a report says is done, if it has the number of the crew's open order.
 spec fn job_done(unit: Unit, news: Report) -> Job? {
   if unit.order is some(order) and news == :done(order.number) { order.job } else { none }
+}
+
+// Says that no stretch is newly wet or finished, and that no deadline has been put back.
+spec fn gains_nothing(was: [Stage], stages: [Stage]) -> Bool {
+  stages.size == was.size and every i, stage in stages { is_no_gain(was[i], stage) }
+}
+
+spec fn is_no_gain(was: Stage, stage: Stage) -> Bool {
+  match stage {
+    :wet(roll_by) => was is :wet(earlier) and roll_by <= earlier
+    :finished => was is :finished
+    :untouched | :shaping | :shaped | :heaped | :watering => true
+  }
+}
+
+// Says that a stretch has only gained what a crew's report, at the time `at`, calls for.
+spec fn is_earned(was: Works, stages: [Stage], crew: Size, news: Report, at: Moment) -> Bool {
+  unit = was.units.get(crew) else return false
+  stages.size == was.stages.size and every i, stage in stages {
+    is_no_gain(was.stages[i], stage) or match job_done(unit, news) {
+      some(:water(watered, _)) => watered == i
+        and unit.order is some(order)
+        and not (was.is_raining or order.has_outlasted_rain)
+        and stage is :wet(roll_by)
+        and is_deadline_for(was.road.pace, order, at, roll_by)
+      some(:roll(rolled)) =>
+        rolled == i and stage is :finished and was.stages[i] is :wet(roll_by) and at <= roll_by
+      else => false
+    }
+  }
 }
 
 spec fn only_draws(was: Ledger, ledger: Ledger) -> Bool {
@@ -167,6 +200,20 @@ pub fn Desk.hear(edit self, phone: Str, text: Str, at: Moment) {
       and is_entered(was, @works.ledger, crew, news)
   }
 
+  // A deadline only comes of a bowser's DONE, and goes by the time of that text. A stretch is only
+  // finished by a roller's DONE that's sent by then.
+  claim gains_nothing(was.stages, @works.stages) or any crew, _ in was.units {
+    report_on(was.road, crew, phone, reply) is some(news)
+      and is_earned(was, @works.stages, crew, news, at)
+  }
+
+  // Rain leaves no time to roll what's wet.
+  claim if @works.is_raining and not was.is_raining {
+    every stage in @works.stages {
+      if stage is :wet(roll_by) { roll_by <= at }
+    }
+  }
+
   sender = party_of(@works.road, phone) else return
   @last_heard = max(@last_heard, at)
   understood = replies.parse(text) else return @puzzle_over(sender, text)
@@ -236,6 +283,7 @@ fn Desk.take_report(edit self, sender: Party, crew: Size, news: Report, at: Mome
   }
 
   claim if succeeds { is_entered(old @works, @works.ledger, crew, news) }
+  claim if succeeds { is_earned(old @works, @works.stages, crew, news, at) }
   claim if fails { identical(self, old self) }
 
   // DONE for an open order is always accepted.
