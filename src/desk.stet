@@ -1,7 +1,7 @@
 // The dispatcher's desk. Texts and the time come in, and texts go out. It uses no ports, so a real
 // job and a rehearsal both run on it.
 import json { Json }
-import ./jobs { Job, Order, Stage, is_deadline_for }
+import ./jobs { Job, Order, Stage, is_deadline_for, is_on_calendar }
 import ./ledger { Ledger }
 import ./outbox { Outbox, Party, everyone, party_of }
 import ./planner { Outlook, next_assignment }
@@ -401,7 +401,11 @@ fn Desk.end_rain(edit self, at: Moment) {
 // Calls off orders that have become futile. This is all that may be done while the inbox can't be
 // read, since a breakdown or rain could be waiting in it.
 pub fn Desk.review(edit self, now: Moment) {
+  claim @works.wastes_no_water()
+
   for crew in 0..@works.units.size {
+    invariant every earlier in 0..crew { @works.has_no_futile_watering(earlier) }
+
     order = @works.units[crew].order else continue
 
     // An order that's overdue may never have arrived, and a reminder would give it afresh.
@@ -416,8 +420,12 @@ pub fn Desk.review(edit self, now: Moment) {
 
 // Does what's due, once every text that has come has been heard.
 pub fn Desk.direct(edit self, now: Moment) {
+  claim if is_on_calendar(now) { @works.wastes_no_water() }
+
   @review(now)
   for i in 0..@works.stages.size {
+    invariant @works.wastes_no_water()
+
     if @works.reopen_if_dry(i, now) {
       name = @works.road.stretch_name(i)
       @outbox.post(
@@ -428,10 +436,16 @@ pub fn Desk.direct(edit self, now: Moment) {
   }
 
   if not @works.is_raining {
-    for crew in @chases.keys() { @chase_if_overdue(crew, now) }
+    for crew in @chases.keys() {
+      invariant @works.wastes_no_water()
+
+      @chase_if_overdue(crew, now)
+    }
   }
 
   while next_assignment(@works, @outlook(), now) is some(next) {
+    invariant if is_on_calendar(now) { @works.wastes_no_water() }
+
     order = @works.give(next.crew, next.job, now) catch e { panic("the planner asked first: {e}") }
     @post_order(next.crew)
     @chases[next.crew] = Chase { at: order.overdue_at(@works.road.pace) }

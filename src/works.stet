@@ -1,8 +1,8 @@
 // The state of the work, and the rules that every order has to pass. The planner only proposes.
 import json { Json }
 import ./jobs {
-  Job, Order, Stage, can_roll_before_dry, is_deadline_for, is_on_calendar, is_rolled_in_time,
-  leaves_time_to_roll, micros, minutes_until_watered,
+  Job, Order, Stage, can_roll_before_dry, fits_in_day, minutes_until_rolled, is_deadline_for,
+  is_on_calendar, is_rolled_in_time, leaves_time_to_roll, micros, minutes_until_watered,
 }
 import ./ledger { Ledger }
 import ./road { Km, Machine, Pace, Road, Stretch }
@@ -412,6 +412,8 @@ pub fn Works.give(edit self, crew: Size, job: Job, now: Moment) -> Order {
     result.due.micros() == now.micros() + micros(minutes)
   }
 
+  claim if (old self).wastes_no_water() and is_on_calendar(now) { @wastes_no_water() }
+
   // A roller that's being kept for a watering isn't sent anywhere else.
   claim if succeeds {
     every unit in old @units {
@@ -594,9 +596,30 @@ pub fn Works.end_rain(edit self) {
 
 // ## Second thoughts
 
+pub spec fn Works.wastes_no_water(self) -> Bool {
+  every crew, _ in @units { @has_no_futile_watering(crew) }
+}
+
+// Says that a crew has no watering that's going to waste, unless it has been called off. No rain
+// has fallen on it, and its roller is working and could finish in time from where it is, by today's
+// pace.
+pub spec fn Works.has_no_futile_watering(self, crew: Size) -> Bool {
+  some(order) = @units.get(crew)?.order else return true
+  :water(i, roller) = order.job else return true
+  if order.is_called_off or not is_on_calendar(order.due) { return true }
+  if roller >= @units.size { return false }
+
+  rolling = minutes_until_rolled(@road.pace, @road.stretches[i], @units[roller].km)
+  not (@is_raining or order.has_outlasted_rain or @units[roller].is_down)
+    and rolling <= @road.pace.drying_minutes
+    and fits_in_day(@road.hours, order.due, micros(rolling))
+}
+
 // Returns whether a crew's order could no longer lead to a stretch that's rolled in time.
 // `may_not_have_begun` says to allow for the whole job again.
 pub fn Works.is_futile(self, crew: Size, may_not_have_begun: Bool, now: Moment) -> Bool {
+  claim result or @has_no_futile_watering(crew)
+
   unit = @units[crew]
   order = unit.order else return false
   match order.job {
