@@ -1,3 +1,4 @@
+import json
 import random
 import ./field { Field, Luck }
 import ./road { Hour, Hours, Pace }
@@ -285,6 +286,106 @@ test "the crews are dismissed once, however often the job is run" {
   var desk = Desk.new(kimana(), morning)
   for _ in 0..2 { desk.close(:nothing_more_to_do) }
   expect desk.flush().size == 9
+}
+
+// ## One watering, through any turn of events
+
+type Turn =
+  | rain
+  | dry
+  | bowser_answers
+  | rollers_answer
+  | rollers_break
+  | rollers_are_mended
+  | time_passes
+  | restart(Drying)
+
+table Drying | minutes: Int {
+  too_fast   | 30
+  just_right | 90
+  slow       | 180
+}
+
+// What the supervisor would know from the texts alone.
+type Diary {
+  now: Moment = morning,
+  is_raining: Bool = false,
+  drying_minutes: Int = 120,
+  is_watering_spoiled: Bool = false,
+  watered_at: Moment? = none,  // none once it has rained
+}
+
+fn Diary.is_damp(self) -> Bool {
+  @watered_at is some(at) and @now <= at + 1m * @drying_minutes
+}
+
+// Has a crew say DONE, if it has an order, and returns the job.
+fn Desk.answer(edit self, crew: Size, at: Moment) -> Job? {
+  order = try @works.units[crew].order
+  @text_from(@name(crew), "DONE {order.number}", at)
+  order.job
+}
+
+fn Desk.take_turn(edit self, edit diary: Diary, turn: Turn) {
+  diary.now += if turn is :time_passes { 40m } else { 1s }
+  match turn {
+    :rain | :dry => {
+      @text_from("supervisor", if turn is :rain { "RAIN" } else { "DRY" }, diary.now)
+      diary.is_raining = turn is :rain
+      if turn is :rain {
+        diary = Diary { ..diary, is_watering_spoiled: true, watered_at: none }
+      }
+    }
+    :bowser_answers => if @answer(samples.w1, diary.now) is some(:water(_, _)) {
+      diary.watered_at = if diary.is_watering_spoiled { none } else { diary.now }
+    }
+    :rollers_answer => for crew in [samples.r1, samples.r2] {
+      if @answer(crew, diary.now) is some(:roll(_)) and @works.stages[0] is :finished {
+        expect diary.is_damp()
+      }
+    }
+    :rollers_break => for name in ["R1", "R2"] { @text_from(name, "DOWN", diary.now) }
+    :rollers_are_mended => for name in ["R1", "R2"] { @text_from(name, "READY 2", diary.now) }
+    :time_passes => {}
+    :restart(drying) => {
+      self = json.decode<Desk>(json.encode(self))
+      diary.drying_minutes = drying.minutes
+      @revise_to(Pace { drying_minutes: drying.minutes })
+    }
+  }
+}
+
+fn Desk.direct_by(edit self, edit diary: Diary) {
+  @direct(diary.now)
+  for text in @flush().filter(text => not text.contains("Reminder")) {
+    if text.contains(" roll S1") { expect diary.is_damp() and not diary.is_raining }
+    if text.contains(" water S1") {
+      expect diary.drying_minutes >= 90 and not diary.is_raining
+      diary.is_watering_spoiled = false
+    }
+  }
+}
+
+// Each round is the texts that one reading of the inbox finds.
+test "only damp gravel is rolled, and the stretch is finished in the end" (
+  rounds: List<List<Turn>>,
+) {
+  var desk = about_to_water(), diary = Diary {}
+  _ = desk.flush()
+  for round in rounds {
+    for turn in round { desk.take_turn(edit diary, turn) }
+    desk.direct_by(edit diary)
+  }
+
+  for turn in [Turn.dry, :rollers_are_mended, :restart(:slow)] { desk.take_turn(edit diary, turn) }
+  limit = diary.now + 48h
+  while desk.works.stages[0] is not :finished {
+    expect diary.now < limit
+    desk.direct_by(edit diary)
+    for turn in [Turn.time_passes, :bowser_answers, :rollers_answer] {
+      desk.take_turn(edit diary, turn)
+    }
+  }
 }
 
 // ## Against the model of the real road
