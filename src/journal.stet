@@ -21,6 +21,7 @@ pub fn load(folder: Path) -> Progress? {
 
 pub fn save(folder: Path, progress: Progress) {
   claim if succeeds { io.save returned _ }
+  claim before io.save(_, contents) { contents == json.encode(progress).bytes }
 
   io.save("{folder}/job.json", json.encode(progress))
 }

@@ -18,12 +18,16 @@ pub type Stack { waiting: List<Outgoing> = [], done: Set<Int> = Set() }
 pub fn Stack.new() -> Stack { Stack {} }
 
 pub fn Stack.refill(edit self, take texts: List<Outgoing>) {
+  claim @waiting == old texts
+
   @done.retain(id => texts.any(text => text.id == id))
   @waiting = texts
   changed.wake_all()
 }
 
 pub fn Stack.next_for(self, party: Party) -> Outgoing? {
+  claim if result is some(text) { text.to == party and @waiting.has(text) }
+
   @waiting.first_where(text => text.to == party and not @done.has(text.id))
 }
 
@@ -51,6 +55,13 @@ pub fn keep_sending(sms: Gateway, road: Road) {
 
 // A text is looked up again for each try, since its order may have been called off meanwhile.
 fn keep_sending_to(sms: Gateway, road: Road, party: Party) {
+  // Nothing is sent but what the tray gave for this phone.
+  claim before Gateway.send(_, phone, words) {
+    any Tray.next_for(asked) returned some(given) {
+      asked == party and words == given.text and phone == party.phone(road)
+    }
+  }
+
   name = party.name(road)
   var failures = 0
   while not tasks.is_canceled() and changed.wait_for_item(() => Tray.next_for(party)) is :ok(text) {
