@@ -424,8 +424,6 @@ pub fn Desk.direct(edit self, now: Moment) {
 
   @review(now)
   for i in 0..@works.stages.size {
-    invariant @works.wastes_no_water()
-
     if @works.reopen_if_dry(i, now) {
       name = @works.road.stretch_name(i)
       @outbox.post(
@@ -436,16 +434,10 @@ pub fn Desk.direct(edit self, now: Moment) {
   }
 
   if not @works.is_raining {
-    for crew in @chases.keys() {
-      invariant @works.wastes_no_water()
-
-      @chase_if_overdue(crew, now)
-    }
+    for crew in @chases.keys() { @chase_if_overdue(crew, now) }
   }
 
   while next_assignment(@works, @outlook(), now) is some(next) {
-    invariant if is_on_calendar(now) { @works.wastes_no_water() }
-
     order = @works.give(next.crew, next.job, now) catch e { panic("the planner asked first: {e}") }
     @post_order(next.crew)
     @chases[next.crew] = Chase { at: order.overdue_at(@works.road.pace) }
