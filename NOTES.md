@@ -21,7 +21,8 @@
    if it has all its gravel and was rolled before it dried.
 4. Every load drawn from a pit is recorded as spread, stockpiled or unaccounted for.
 5. No crew gets an order that the program could forget, even if the power fails.
-6. Only the supervisor and the crews can change the work, and a crew answers only for itself.
+6. Only the supervisor and the crews can change the work, and a crew answers only for itself. Only
+   the supervisor can send DRY and FINISH.
 
 ## Other rules
 - Every day is a working day. Orders and reminders are only written in working hours, but a job

@@ -56,17 +56,25 @@ Reply DONE 8`. One may arrive twice, and is only to be done once.
 | `T1 DONE 8`, `T1 DOWN`, `T1 READY 1.5` | The supervisor answers for a crew. |
 
 ## What's proved, and what's tested
-The proofs are about the program's record of the road, which is only as true as the crews' replies.
+The proofs are about the program's record of the road, which is only as true as the crews' replies
+and the road file's pace. They begin once a text has been read as a reply, and stop at the order that
+is recorded: reading replies and wording texts are only tested. Those that add up times hold for
+dates within 10,000 years of 1970.
 
 | Proved | Only tested |
 |-|-|
-| From a truck's order until it's answered, no stretch on its way is closed. A stretch with no diversion is closed while a crew has an order on it, or heaps lie on it. | Working out where each job is, and wording its text. |
-| Every village always has an open road to a junction. | |
-| Watering is ordered only if a working roller is free, and can drive there and roll the stretch in less than the drying time. A stretch is finished only with all its gravel, and rolled by its deadline. | Setting that deadline, allowing for texts and the end of the day, sending the roller, and calling a watering off. |
-| Every load that's ordered is entered, and the loads drawn always equal those spread, stockpiled and unaccounted for. | That a reply puts its load under the right one of those, and the report's wording. |
-| The tasks that send texts are only handed ones that have been saved. | That a job carries on after a kill, a power cut, a full disk or a failing gateway. |
-| A stranger's text changes nothing, and a crew's report is never taken to be about another crew. | Who may send `DRY` and `FINISH`. |
+| **Trucks.** An order covers the whole journey to its pit, its water point or the near end of its stretch. It stands until its crew or the supervisor reports, and until then no stretch on a truck's way is closed. A stretch with no diversion is closed while a crew has an order on it, or heaps lie on it. | That a journey that's safe is allowed. |
+| **Villages.** Every village always has an open road to a junction. | |
+| **Ordering a watering.** It's ordered only if a working roller is free, and two texts, the roller's drive and the rolling fit in the drying time. With the bowser's own order and work, all of that also fits in the working day. | Choosing that roller, and sending it once the bowser has answered. |
+| **Calling one off.** Whenever the work is reviewed, a watering is called off if it has rained since the order, its roller is down, or that roller couldn't finish in time from where it is, by the present pace and hours. | Reviewing after each reading of the inbox, telling the bowser, and calling off a watering that's unsent or overdue, or a rolling that's too late. |
+| **The deadline.** Only the bowser's DONE sets one, and not if it has rained since the order. It's the drying time after that text, or after the watering's earliest end if the answer was overdue or the order was called off. Rain brings it forward to when the rain was reported, a shorter drying time brings it forward by the difference, and nothing puts it back. A stretch is finished only with all its gravel, by a roller's DONE that's sent by its deadline. | Taking a text's time from the gateway, and taking up a new road file when a run begins. |
+| **Loads.** Every load that's ordered is entered, and the loads drawn always equal those spread, stockpiled and unaccounted for. A load is heaped or stockpiled only by DONE for its tipper's order, and spread only by DONE for a grader's order on those heaps. It's struck off a pit only by EMPTY for its own order, and recorded as lost only by READY with EMPTY. | The report's wording, and where it says that a stray load is. |
+| **Saving.** The only texts that are sent are those of an outbox that has been saved, with the rest of the job. | That a job carries on after a kill, a power cut, a full disk or a failing gateway. |
+| **Who is obeyed.** A stranger's text changes nothing. Only a crew's own report, or the supervisor's in its name, ends its order or changes its place, its cargo or whether it's down. `DRY` and `FINISH` are obeyed from the supervisor, and from nobody else. `RAIN` is obeyed from anyone on the job. | That a crew's other reports are accepted when they should be. |
 
 That the road gets finished at all is only tested. Whole jobs are run on generated roads, with lost
 texts, breakdowns and rain, against a model that sees only the texts and checks the rules on the
-ground. The road file and a saved job are checked each time they're read.
+ground. One stretch is also taken through generated turns of rain, breakdowns and restarts with a new
+drying time.
+
+The road file and a saved job are checked at run time, each time they're read.
