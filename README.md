@@ -70,7 +70,7 @@ dates within 10,000 years of 1970.
 | **The deadline.** Only the bowser's DONE sets one, and not if it has rained since the order. It's the drying time after that text, or after the watering's earliest end if the answer was overdue or the order was called off. Rain brings it forward to when the rain was reported, a shorter drying time brings it forward by the difference, and nothing puts it back. A stretch is finished only with all its gravel, by a roller's DONE that's sent by its deadline. | Taking a text's time from the gateway, and taking up a new road file when a run begins. |
 | **Loads.** Every load that's ordered is entered, and the loads drawn always equal those spread, stockpiled and unaccounted for. A load is heaped or stockpiled only by DONE for its tipper's order, and spread only by DONE for a grader's order on those heaps. It's struck off a pit only by EMPTY for its own order, and recorded as lost only by READY with EMPTY. | The report's wording, and where it says that a stray load is. |
 | **Saving.** The only texts that are sent are those of an outbox that has been saved, with the rest of the job. | That a job carries on after a kill, a power cut, a full disk or a failing gateway. |
-| **Who is obeyed.** A stranger's text changes nothing. Only a crew's own report, or the supervisor's in its name, ends its order or changes its place, its cargo or whether it's down. `DRY` and `FINISH` are obeyed from the supervisor, and from nobody else. `RAIN` is obeyed from anyone on the job. | That a crew's other reports are accepted when they should be. |
+| **Who is obeyed.** A stranger's text changes nothing. No text but a crew's own report, or the supervisor's in its name, ends its order or changes its place, its cargo or whether it's down. `DRY` and `FINISH` are obeyed from the supervisor, and from nobody else. `RAIN` is obeyed from anyone on the job. | That a crew's other reports are accepted when they should be. |
 
 That the road gets finished at all is only tested. Whole jobs are run on generated roads, with lost
 texts, breakdowns and rain, against a model that sees only the texts and checks the rules on the

@@ -5,4 +5,3 @@ limits src/main.stet
   may read args
   may edit $2
   may connect to $SMS_URL with SMS_API_KEY
-  only src/senders may use src/gateway.Gateway.send

@@ -286,6 +286,10 @@ fn Desk.take_report(edit self, sender: Party, crew: Size, news: Report, at: Mome
   claim if succeeds { is_earned(old @works, @works.stages, crew, news, at) }
   claim if fails { identical(self, old self) }
 
+  // A crew is down when it says so, and is where it says that it is.
+  claim if news is :down { succeeds and @works.units[crew].is_down }
+  claim if succeeds and news is :ready(km, _) { @works.units[crew].km == km }
+
   // DONE for an open order is always accepted.
   claim if job_done((old @works.units)[crew], news) is not none { succeeds }
 

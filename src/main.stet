@@ -19,6 +19,9 @@ claim before senders.Tray.refill(texts) {
   any journal.save(_, saved) returned _ { texts == saved.desk.outbox.waiting }
 }
 
+// And they're the only way for a text to go out.
+claim never uses Gateway.send except [senders.keep_sending_to]
+
 // Directs the crews that gravel a road, by text message.
 data Options { command: Command }
 

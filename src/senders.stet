@@ -14,8 +14,13 @@ pub shared port Tray = Stack { refill, next_for, mark_sent, sent, unsent_count }
 
 // The saved outbox, and which of its texts have been sent since it was saved.
 pub type Stack { waiting: List<Outgoing> = [], done: Set<Int> = Set() }
+  claim every method except [refill] { @waiting == old @waiting }
 
-pub fn Stack.new() -> Stack { Stack {} }
+pub fn Stack.new() -> Stack {
+  claim result.waiting.is_empty()
+
+  Stack {}
+}
 
 pub fn Stack.refill(edit self, take texts: List<Outgoing>) {
   claim @waiting == old texts
