@@ -92,6 +92,22 @@ test "a broken tipper has to say where it is, and what became of its load" {
   expect desk.flush()[0] == "supervisor> T1 is ready at km 0.5. Its load is unaccounted for."
 }
 
+test "a truck that's mended inside a closed stretch waits there until it's open" {
+  var desk = under_way()
+  desk.text_from("T3", "DOWN")
+  _ = desk.flush()
+
+  // G1 is shaping S4, from km 1.5 to 2.
+  desk.text_from("T3", "READY 1.7 EMPTY")
+  desk.direct(morning)
+  expect desk.flush().filter(text => text.starts_with("T3> "))
+    == ["T3> T3: wait off the road at km 1.7 for your next order."]
+
+  desk.text_from("G1", "DONE 1")
+  desk.direct(morning)
+  expect desk.flush().any(text => text.contains("Go from km 1.7 to km 0 and load"))
+}
+
 test "an order that has ended is never sent" {
   var desk = Desk.new(kimana(), morning)
   desk.direct(morning)
