@@ -10,7 +10,8 @@ pub type Luck =
   | reply_lost
   | slow
   | breakdown
-  | spill  // a breakdown in which the cargo is lost
+  | spill     // a breakdown in which the cargo is lost
+  | stranded  // a breakdown in the middle of its stretch, or else of its journey
   | roller_breaks
   | rain
   | pit_empty
@@ -85,7 +86,7 @@ fn Field.answer(edit self, crew: Size, text: Str) { @say(@road.crews[crew].phone
 fn Field.crossed(self, a: Km, b: Km) -> List<Size> {
   var found = List<Size>()
   for i, stretch in @road.stretches {
-    is_between = min(a, b) <= stretch.from_km and stretch.to_km <= max(a, b)
+    is_between = a != b and min(a, b) < stretch.to_km and stretch.from_km < max(a, b)
     if is_between and not stretch.has_diversion { found.push(i) }
   }
 
@@ -203,6 +204,8 @@ fn Field.work_time(self, verb: Verb, stretch: Size?) -> Duration {
 pub fn Field.receive(edit self, phone: Str, text: Str, at: Moment) {
   @advance(at)
   crew = @road.crews.find_where(crew => crew.phone == phone) else return
+  if stretch_after(text, "That's inside S") is some(i) { return @drive_out(crew, i) }
+
   number = word_after(text, "{@road.crews[crew].name} order ")?.to_int() else return
   if number < @hands[crew].last_order { return }
 
@@ -220,6 +223,17 @@ pub fn Field.receive(edit self, phone: Str, text: Str, at: Moment) {
   } else if is_new {
     @begin(crew, number, text, luck)
   }
+}
+
+// A crew that's told to get out of a stretch does so, though that's not an order.
+fn Field.drive_out(edit self, crew: Size, i: Size) {
+  to = @road.stretches[i].from_km
+  if @road.crews[crew].machine is :tipper | :bowser {
+    expect not @crossed(@hands[crew].km, to).any(crossed => @is_blocked(crossed))
+  }
+
+  @hands[crew].km = to
+  @say_ready(crew)
 }
 
 fn Field.stop(edit self, crew: Size) {
@@ -248,7 +262,7 @@ fn Field.begin(edit self, crew: Size, number: Int, text: Str, luck: Luck) {
   }
 
   ends_at = match luck {
-    :breakdown | :spill => @now + 1m
+    :breakdown | :spill | :stranded => @now + 1m
     :slow => planned_end + 45m
     else => planned_end + 2m
   }
@@ -317,7 +331,17 @@ fn Field.end(edit self, crew: Size, task: Task) {
     if task.verb is not :water { @spilled += 1 }
   }
 
-  if task.luck is :breakdown | :spill { return @break_down(crew) }
+  if task.luck is :stranded {
+    (a, b) = if task.stretch is some(i) {
+      (@road.stretches[i].from_km, @road.stretches[i].to_km)
+    } else {
+      (@hands[crew].km, task.to)
+    }
+
+    @hands[crew].km = Km.units((a.units + b.units) / 2)
+  }
+
+  if task.luck is :breakdown | :spill | :stranded { return @break_down(crew) }
 
   is_pit_empty = task.verb is :load and task.luck is :pit_empty
   @hands[crew].km = task.to
