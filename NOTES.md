@@ -38,6 +38,8 @@
 - A watering that's out is judged afresh by a new pace or new hours, and by where its roller now is,
   and is called off if that leaves no time to roll. A shorter drying time brings a wet stretch's
   deadline forward, and a roller that's still out then is called off. A longer one doesn't put it back.
+- A truck that's READY inside a stretch waits there, off the road, and is only ordered along that
+  stretch while it's open. A grader or a roller is told to send READY from one end.
 - Heaps on a stretch count as stockpiled. A load that no stretch needs is stockpiled where its truck
   stands, and isn't picked up again.
 - A load counts as drawn from when it's ordered, and as unaccounted for while it's on a truck. It

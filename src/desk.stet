@@ -356,7 +356,9 @@ fn Desk.resume(edit self, crew: Size, km: Km, is_full: Bool?) {
     fail Declined { why: "{name} isn't down. If it can't work, or has moved, send DOWN first." }
   }
 
-  if @works.road.stretch_around(km) is some(i) {
+  // A truck may only move on an order, which waits for its way to be open and then keeps it so.
+  around = @works.road.stretch_around(km)
+  if around is some(i) and not @works.road.crews[crew].machine.is_truck {
     fail Declined {
       why: "That's inside {@works.road.stretch_name(i)}. Send READY from one end of it.",
     }
@@ -374,7 +376,8 @@ fn Desk.resume(edit self, crew: Size, km: Km, is_full: Bool?) {
   @works.resume(crew, km, is_full == true)
   loss = if has_load and is_full == false { " Its load is unaccounted for." } else { "" }
   @outbox.post(:supervisor, "{name} is ready at km {km_text(km)}.{loss}")
-  @outbox.post(:crew(crew), "{name}: wait at km {km_text(km)} for your next order.")
+  aside = if around is none { "" } else { " off the road" }
+  @outbox.post(:crew(crew), "{name}: wait{aside} at km {km_text(km)} for your next order.")
 }
 
 fn Desk.start_rain(edit self, sender: Party, at: Moment) {

@@ -86,8 +86,7 @@ test "a broken tipper has to say where it is, and what became of its load" {
   desk.text_from("T1", "down")
   expect desk.flush()[0] == "supervisor> T1 is down. Order 2 is canceled."
   desk.text_from("T1", "ready 0.5")
-  desk.text_from("T1", "ready 0.7 full")
-  expect desk.works.units[samples.t1].is_down and desk.flush().size == 2
+  expect desk.works.units[samples.t1].is_down and desk.flush().size == 1
   desk.text_from("T1", "ready 0.5 empty")
   expect desk.flush()[0] == "supervisor> T1 is ready at km 0.5. Its load is unaccounted for."
 }
@@ -106,6 +105,15 @@ test "a truck that's mended inside a closed stretch waits there until it's open"
   desk.text_from("G1", "DONE 1")
   desk.direct(morning)
   expect desk.flush().any(text => text.contains("Go from km 1.7 to km 0 and load"))
+}
+
+test "a grader that's mended inside a stretch has to go to one end of it" {
+  var desk = under_way()
+  desk.text_from("G1", "DOWN")
+  _ = desk.flush()
+  desk.text_from("G1", "READY 1.7")
+  expect desk.flush() == ["G1> That's inside S4 (km 1.5-2). Send READY from one end of it."]
+  expect desk.works.units[samples.g1].is_down
 }
 
 test "an order that has ended is never sent" {

@@ -153,6 +153,17 @@ pub fn Field.check_report(self, report: Str) {
   expect drawn >= @drawn and unaccounted - (drawn - @drawn) == @spilled + @loads_aboard()
 }
 
+// Returns the name and the place of each crew that's down, as a report gives them.
+pub fn Field.broken_down(self) -> List<Text> {
+  var found = List<Text>()
+  for crew, hand in @hands {
+    if hand.down_since is none { continue }
+    found.push("{@road.crews[crew].name}, last at km {hand.km.text().without_trailing_zeros()}")
+  }
+
+  found
+}
+
 fn Field.loads_aboard(self) -> Int {
   List
     .filled_by(@hands.size, crew => @hands[crew].is_full and @road.crews[crew].machine is :tipper)

@@ -321,9 +321,10 @@ test "the road is finished through mishaps, with a gateway that often fails" {
     expect output.starts_with("Kimana-Isinet road: 2 of 2 stretches finished\n")
     Peers.site.check_report(output)
 
-    // All that's left to see to is any load that went missing in a breakdown.
+    // All that's left to see to is any load that went missing, and any machine that's still down.
     places = (output.cut_text("Needs attention:\n").1 else "").lines()
-    expect places.all(place => place.contains("was empty after a breakdown"))
+    expect places.filter(place => not place.contains("was empty after a breakdown")).join("\n")
+      == Peers.site.broken_down().map(crew => "  {crew}: broken down").join("\n")
     expect exit_code == if places.is_empty() { 0 } else { 1 }
   })
 }
