@@ -275,6 +275,18 @@ test "a silent crew is reminded, and then the supervisor is told, but never at n
   expect desk.works.is_closed(3)
 }
 
+test "a crew is chased even if its job takes longer than a working day" {
+  var desk = Desk.new(Road { ..kimana(), pace: Pace { shape_minutes_per_km: 1200 } }, morning)
+  texts = desk.wait_in_silence(morning, morning + 36h, "order 1")
+  expect texts.map(text => text.first_bytes(18)) == [
+    "08:00 G1> G1 order",
+    "15:30 G1> Reminder",
+    "16:00 G1> Reminder",
+    "16:30 G1> Reminder",
+    "16:30 supervisor> ",
+  ]
+}
+
 test "nobody is chased during rain, or until they've had time after it" {
   var desk = under_way()
   desk.text_from("T1", "RAIN")
