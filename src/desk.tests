@@ -287,6 +287,30 @@ test "a crew is chased even if its job takes longer than a working day" {
   ]
 }
 
+type HalfDay = Int where 0 <= it <= 11
+
+test "the supervisor hears of a silent crew by the end of the day after its order is overdue" (
+  start: HalfDay,
+  extra_hours: HalfDay,
+  hours_to_shape: Hour,
+  ordered_after: HalfDay,
+) {
+  var road = kimana()
+  road.stretches.truncate(1)
+  road.hours = Hours { start, end: min(start + 3 + extra_hours, 24) }
+  road.pace.shape_minutes_per_km = 10 + 120 * hours_to_shape
+  var now = road.hours.next_morning(morning) + 1h * min(ordered_after, extra_hours + 1)
+  var desk = Desk.new(road, now)
+  desk.direct(now)
+  order = desk.works.units[samples.g1].order else panic("G1 begins the stretch")
+  limit = road.hours.knock_off(road.hours.next_morning(order.overdue_at(road.pace)))
+  while not desk.flush().any(text => text.starts_with("supervisor> G1 hasn't answered")) {
+    now += 10m
+    expect now < limit
+    desk.direct(now)
+  }
+}
+
 test "nobody is chased during rain, or until they've had time after it" {
   var desk = under_way()
   desk.text_from("T1", "RAIN")
