@@ -46,7 +46,8 @@
   stays so if the truck is empty after a breakdown, even if it never reached the pit.
 - A pit that's reported empty isn't used again.
 - An overdue order is repeated twice. Then the supervisor is told, and again each morning. An overdue
-  watering is called off instead of being repeated.
+  watering is called off instead of being repeated. A crew that's overdue after hours gets the time
+  for its job again the next day, but is chased before that day ends, however long the job is.
 - A run ends when nothing more could be ordered, even with every machine mended, or after
   `give_up_minutes` with no text, unless work has stopped for rain.
 - A reply is only acted on if all of it is understood. Anything else from a crew is passed to the

@@ -475,12 +475,20 @@ fn Desk.allow_time_from(edit self, crew: Size, start: Moment) {
   @chase_of(crew).at = start + job.duration(@works.road, unit.km) + @works.road.pace.reply_time()
 }
 
+// However long the job is, the reminders and the alarm have to fit in the day.
+fn Desk.chase_next_day(edit self, crew: Size, morning: Moment) {
+  chasing_time = @works.road.pace.reply_time() * 2 * (reminders_before_alarm + 1)
+  latest = max(morning, @works.road.hours.knock_off(morning) - chasing_time)
+  @allow_time_from(crew, morning)
+  @chase_of(crew).at = min(@chase_of(crew).at, latest)
+}
+
 // Repeats an order twice, and then tells the supervisor, and again each day.
 fn Desk.chase_if_overdue(edit self, crew: Size, now: Moment) {
   if now < @chase_of(crew).at { return }
 
   tomorrow = @works.road.hours.next_morning(now)
-  if not @works.road.hours.is_working(now) { return @allow_time_from(crew, tomorrow) }
+  if not @works.road.hours.is_working(now) { return @chase_next_day(crew, tomorrow) }
 
   @post_order(crew, "Reminder, don't do it twice. ")
   count = @chase_of(crew).count + 1
