@@ -14,3 +14,12 @@ test "a stretch that would dry under the roller, or outlast the day, is too long
   if each(false, true) { road.pace.drying_minutes = 89 } else { road.hours.end = 9 }
   expect obstacle(road, 0) == :too_long
 }
+
+test "a stretch is too long if it would have to be ordered on the very stroke of the morning" {
+  var road = kimana()
+  road.hours.end = 9
+  road.pace.reply_minutes = 10
+  expect obstacle(road, 0) == :too_long
+  road.pace.water_minutes_per_km = 58
+  expect obstacle(road, 0) is none
+}

@@ -1,4 +1,4 @@
-import ./road { Crew }
+import ./road { Crew, Hours, Pace, Place, Road, Stretch }
 import ./samples { Sketch, g1, g2, kimana, morning, r1, r2, t1, w1 }
 
 // Works until the planner has nothing to order, with every crew on time. Returns when it ended.
@@ -63,6 +63,33 @@ test "on any road, a stretch is left only for an obstacle or for lack of gravel"
     has_excuse = obstacle(road, i) is not none or road.stretches[i].loads > gravel_left
     expect stage is :finished or (stage is :untouched and has_excuse)
   }
+}
+
+// Returns the example with other stretches, no villages, and every crew at km 0.
+fn plain_road(stretches: [(Km, Km)]) -> Road {
+  var road = Road { ..kimana(), villages: [] }
+  road.stretches = stretches.map(((from_km, to_km)) => Stretch { from_km, to_km, loads: 1 })
+  for edit crew in road.crews { crew.km = 0 }
+  road
+}
+
+test "a stretch that takes nearly all day is watered, though the water is far away" {
+  var road = plain_road([(0, 3)])
+  road.pace.drying_minutes = 480
+  road.water_points = [Place { name: "the dam", km: 13 }]
+  var works = Works.new(road)
+  _ = work_out(edit works)
+  expect obstacle(road, 0) is none and works.stages[0] is :finished
+}
+
+test "stretches that a new pace has made too long don't hold up the others" {
+  var road = plain_road([(0, 0.1), (0.5, 1), (1, 1.5), (1.5, 2)])
+  road.crews.remove(g2)
+  var works = Works.new(road)
+  for i in 1..4 { carry_out(edit works, g1, :shape(i)) }
+  works.revise(Road { ..road, pace: Pace { drying_minutes: 60 } })
+  _ = work_out(edit works)
+  expect works.stages[0] is :finished
 }
 
 test "a roller isn't taken from a wet stretch that no other could reach in time" {
