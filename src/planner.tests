@@ -1,22 +1,32 @@
 import ./road { Crew, Hours, Pace, Place, Road, Stretch }
-import ./samples { Sketch, g1, g2, kimana, morning, r1, r2, t1, w1 }
+import ./samples { Few, Sketch, g1, g2, kimana, morning, r1, r2, t1, w1 }
 
 // Works until the planner has nothing to order, with every crew on time. Returns when it ended.
-fn work_out(edit works: Works, outlook: Outlook = Outlook {}) -> Moment {
-  var now = morning
+// As in a real run, a day's first order comes a little after the day starts.
+fn work_out(
+  edit works: Works,
+  outlook: Outlook = Outlook {},
+  start: Moment = morning,
+  max_orders: Int? = none,
+) -> Moment {
+  var now = start
   loop {
+    for i in 0..works.stages.size { _ = works.reopen_if_dry(i, now) }
     while next_assignment(works, outlook, now) is some(next) {
       _ = works.give(next.crew, next.job, now)
     }
 
-    tomorrow = works.road.hours.next_morning(now)
+    if max_orders is some(limit) and works.orders_given >= limit { return now }
+
+    tomorrow = works.road.hours.next_morning(now) + 20s
     if works.units.filter_map(unit => unit.order?.due).min() is some(due) {
       now = due
       works.complete(
         works.units.find_where(unit => unit.order?.due == due) else panic("it's due"),
         now,
       )
-    } else if next_assignment(works, outlook, tomorrow) is not none {
+    } else if next_assignment(works, outlook, tomorrow) is not none
+        or works.stages.any(stage => stage is :wet(_)) {
       now = tomorrow
     } else {
       return now
@@ -62,6 +72,45 @@ test "on any road, a stretch is left only for an obstacle or for lack of gravel"
   for i, stage in works.stages {
     has_excuse = obstacle(road, i) is not none or road.stretches[i].loads > gravel_left
     expect stage is :finished or (stage is :untouched and has_excuse)
+  }
+}
+
+// Short days and slow trucks make distances matter, as long stretches would.
+data Tempo { day: Few, trucks: Few, texts: Few, drying: Few }
+
+fn Tempo.set_on(self, road: Road) -> Road {
+  pace = Pace {
+    truck_kph: [1, 3, 10, 25][@trucks],
+    reply_minutes: 5 + 5 * @texts,
+    drying_minutes: 60 + 40 * @drying,
+  }
+
+  Road { ..road, hours: Hours { start: 7, end: 9 + @day }, pace }
+}
+
+test "nor with any hours and pace, even if they change partway" (
+  sketch: Sketch,
+  are_short: [Bool; 6],
+  first: Tempo,
+  max_orders: u8,
+  second: Tempo,
+) {
+  var road = first.set_on(sketch.road())
+  for i in 0..road.stretches.size {
+    if are_short[i] {
+      road.stretches[i].to_km = Km.units(road.stretches[i].from_km.units + 100)
+    }
+  }
+
+  var works = Works.new(road)
+  stopped_at = work_out(edit works, max_orders: Int(max_orders))
+  works.revise(second.set_on(road))
+  _ = work_out(edit works, start: stopped_at)
+
+  gravel_left = road.pits.sum(pit => pit.loads) - works.ledger.totals().drawn
+  for i, stage in works.stages {
+    lacks_gravel = stage is :untouched and road.stretches[i].loads > gravel_left
+    expect stage is :finished or obstacle(works.road, i) is not none or lacks_gravel
   }
 }
 
