@@ -30,6 +30,8 @@
 - One tank waters one stretch, and one truckload is one load.
 - A stretch is only begun if the pits can supply all of it. One that's a village's only way out, or
   is too long to water and roll in time, is left and reported.
+- A roller, or a full bowser, that's too far off for a stretch to be watered and rolled in time is
+  first told to stand by at it.
 - If no more gravel can reach a stretch for now, its heaps are spread so that traffic can pass.
 - A stretch that isn't rolled in time is reopened, and watered again.
 - Rain calls off a watering, spoils a stretch that's wet and not yet rolled, and ruts a shaped one

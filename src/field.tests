@@ -263,7 +263,8 @@ fn Field.begin(edit self, crew: Size, number: Int, text: Str, luck: Luck) {
   verb = Verb.all.first_where(verb => text.contains(verb.words)) else panic("it says what")
   stretch = if verb.words.ends_with("S") { stretch_after(text, verb.words) } else { none }
   expect from == @hands[crew].km and @hands[crew].task is none
-  expect @hands[crew].is_full == (verb is :tip | :stockpile | :water)
+  brings_water = verb is :stand_by and @road.crews[crew].machine is :bowser
+  expect @hands[crew].is_full == (brings_water or verb is :tip | :stockpile | :water)
 
   planned_end = @now + @drive_time(crew, to) + @work_time(verb, stretch)
   if stretch is some(i) {
@@ -356,7 +357,10 @@ fn Field.end(edit self, crew: Size, task: Task) {
 
   is_pit_empty = task.verb is :load and task.luck is :pit_empty
   @hands[crew].km = task.to
-  @hands[crew].is_full = task.verb is :load | :fill and not is_pit_empty
+  if task.verb is not :stand_by {
+    @hands[crew].is_full = task.verb is :load | :fill and not is_pit_empty
+  }
+
   if task.verb is :load and not is_pit_empty { @drawn += 1 }
   if task.verb is :stockpile { @stockpiled += 1 }
   if task.stretch is some(i) { @work_on(i, task.verb) }

@@ -12,6 +12,7 @@ pub type Job =
   | fill(water_point: Size)
   | water(stretch: Size, roller: Size)  // the roller gets no other order until this one ends
   | approach(stretch: Size)             // bring a roller close enough for watering to be ordered
+  | bring_water(stretch: Size)          // and a full bowser, if the day is too short for its drive
   | roll(stretch: Size)
 
 pub type Stage =
@@ -44,7 +45,7 @@ pub fn Job.machine(self) -> Machine {
   match self {
     :shape(_) | :spread(_) => :grader
     :load(_) | :tip(_) | :stockpile => :tipper
-    :fill(_) | :water(_, _) => :bowser
+    :fill(_) | :bring_water(_) | :water(_, _) => :bowser
     :approach(_) | :roll(_) => :roller
   }
 }
@@ -53,14 +54,14 @@ pub fn Job.machine(self) -> Machine {
 pub fn Job.stretch(self) -> Size? {
   match self {
     :shape(i) | :tip(i) | :spread(i) | :water(i, _) | :roll(i) => i
-    :load(_) | :stockpile | :fill(_) | :approach(_) => none
+    :load(_) | :stockpile | :fill(_) | :approach(_) | :bring_water(_) => none
   }
 }
 
 // Returns where a crew at `from` has to go. It also waits there afterward.
 pub fn Job.destination(self, road: Road, from: Km) -> Km {
   match self {
-    :shape(i) | :tip(i) | :spread(i) | :water(i, _) | :approach(i) | :roll(i) =>
+    :shape(i) | :tip(i) | :spread(i) | :water(i, _) | :approach(i) | :bring_water(i) | :roll(i) =>
       road.stretches[i].nearest_end(from)
     :load(pit) => road.pits[pit].km
     :stockpile => from
@@ -78,7 +79,7 @@ pub fn Job.duration(self, road: Road, from: Km) -> Duration {
     :spread(stretch) => road.stretches[stretch].time_at(pace.spread_minutes_per_km)
     :fill(_) => 1m * pace.fill_minutes
     :water(stretch, _) => road.stretches[stretch].time_at(pace.water_minutes_per_km)
-    :approach(_) => 0s
+    :approach(_) | :bring_water(_) => 0s
     :roll(stretch) => road.stretches[stretch].time_at(pace.roll_minutes_per_km)
   }
 

@@ -10,16 +10,16 @@ pub fn obstacle(road: Road, index: Size) -> Obstacle? {
     village => road.junctions.all(junction => stretch.lies_between(village.km, junction.km))
   )
   if trapped is some(village) and not stretch.has_diversion { return :only_way_out(village) }
-  if not is_in_reach(road, index, stretch.from_km) { return :too_long }
+  if not is_in_reach(road, index, stretch.from_km, stretch.from_km) { return :too_long }
   none
 }
 
-// Returns whether a roller at `km` is near enough for a stretch to be watered first thing in the
-// day.
-pub fn is_in_reach(road: Road, index: Size, km: Km) -> Bool {
-  on_the_spot = Job.water(index, 0).duration(road, road.stretches[index].from_km)
-  morning = road.hours.next_morning(Moment.epoch())
-  is_rolled_in_time(road, index, km, road.pace.reply_time() + on_the_spot, morning)
+// Returns whether a full bowser and a roller are near enough for a stretch to be watered first
+// thing in the day. A real run gives no order on the very stroke, so that's a minute in.
+pub fn is_in_reach(road: Road, index: Size, bowser_km: Km, roller_km: Km) -> Bool {
+  first_thing = road.hours.next_morning(Moment.epoch()) + 1m
+  watering_time = Job.water(index, 0).time_allowed(road, bowser_km)
+  is_rolled_in_time(road, index, roller_km, watering_time, first_thing)
 }
 
 pub fn Obstacle.advice(self, road: Road) -> Text {

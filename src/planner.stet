@@ -26,7 +26,7 @@ pub fn next_assignment(works: Works, outlook: Outlook, now: Moment) -> Assignmen
   planner.roll()
     else planner.reopen()
     else planner.water()
-    else planner.bring_roller()
+    else planner.bring_into_reach()
     else planner.tip()
     else planner.load()
     else planner.fill()
@@ -47,6 +47,9 @@ fn stretches_where(works: Works, is_wanted: fn(Size) -> Bool) -> List<Size> {
 
   found.sorted().map(((_, i)) => i)
 }
+
+// Leaves out the stretches in hand that a new pace or new hours have made impossible to finish.
+fn Planner.workable(self) -> List<Size> { @in_hand.filter(i => obstacle(@works.road, i) is none) }
 
 // ## Crews
 
@@ -175,7 +178,7 @@ fn Planner.beginnable(self) -> List<Size> {
 // The graders keep only a little ahead of the tippers and rollers, since rain undoes their work.
 fn Planner.begin_stretch(self) -> Assignment? {
   graders = @working(:grader).size
-  if @hungry().size >= graders or @in_hand.size >= 2 * graders + 1 { return none }
+  if @hungry().size >= graders or @workable().size >= 2 * graders + 1 { return none }
   if @free(:grader).is_empty() or @working(:tipper).is_empty() { return none }
 
   for i in @beginnable() {
@@ -249,12 +252,20 @@ fn Planner.water(self) -> Assignment? {
   none
 }
 
-// Only the most urgent stretch calls for a roller, or one would go to and fro between two.
-fn Planner.bring_roller(self) -> Assignment? {
+// Brings up a roller, and then a full bowser, if they're too far off for watering to be ordered.
+// Only the most urgent stretch calls for them, or they would go to and fro between two.
+fn Planner.bring_into_reach(self) -> Assignment? {
   road = @works.road
-  next = try @in_hand.first_where(i => @works.is_ready_to_water(i) and obstacle(road, i) is none)
-  if @working(:roller).any(roller => is_in_reach(road, next, @place(roller))) { return none }
-  @assign(:approach(next))
+  next = try @workable().first_where(i => @works.is_ready_to_water(i))
+  rollers = @working(:roller).map(roller => @place(roller))
+  roller_km = try rollers.min_by(km => @meters_to(next, km))
+  if not is_in_reach(road, next, road.stretches[next].from_km, roller_km) {
+    return @assign(:approach(next))
+  }
+
+  full = @working(:bowser).filter(bowser => @works.units[bowser].has_water)
+  if full.any(bowser => is_in_reach(road, next, @place(bowser), roller_km)) { return none }
+  @assign(:bring_water(next))
 }
 
 // The stretch that the fewest rollers could reach in time has the first pick of them.

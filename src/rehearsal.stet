@@ -87,7 +87,7 @@ fn Cast.read_order(edit self, works: Works, crew: Size, now: Moment) {
 // The crew is still where it set out from.
 fn ready_text(works: Works, crew: Size, order: Order) -> Text {
   cargo = match order.job {
-    :tip(_) | :stockpile | :water(_, _) => " FULL"
+    :tip(_) | :stockpile | :bring_water(_) | :water(_, _) => " FULL"
     :load(_) | :fill(_) => " EMPTY"
     :shape(_) | :spread(_) | :approach(_) | :roll(_) => ""
   }

@@ -34,7 +34,7 @@ fn work_text(works: Works, order: Order) -> Text {
     :spread(i) => "spread the gravel on {road.stretch_name(i)}, {back}"
     :fill(point) => "fill up at {road.water_points[point].name}"
     :water(i, _) => "water {road.stretch_name(i)}, {back}"
-    :approach(_) => "stand by"
+    :approach(_) | :bring_water(_) => "stand by"
     :roll(i) => "roll {road.stretch_name(i)}{deadline_text(works, i)}, {back}"
   }
 }

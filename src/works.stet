@@ -126,7 +126,7 @@ fn leads_to_job(road: Road, job: Job, from: Km, to: Km) -> Bool {
     :load(pit) => pit < road.pits.size and to == road.pits[pit].km
     :fill(point) => point < road.water_points.size and to == road.water_points[point].km
     :stockpile => to == from
-    :shape(i) | :tip(i) | :spread(i) | :water(i, _) | :approach(i) | :roll(i) => {
+    :shape(i) | :tip(i) | :spread(i) | :water(i, _) | :approach(i) | :bring_water(i) | :roll(i) => {
       stretch = road.stretches.get(i) else return false
       if from <= stretch.from_km { return to == stretch.from_km }
       if from >= stretch.to_km { to == stretch.to_km } else { to == from }
@@ -150,7 +150,7 @@ fn suits(job: Job, stages: [Stage]) -> Bool {
     :tip(i) | :spread(i) => i < stages.size and stages[i] is :heaped
     :water(i, _) => i < stages.size and stages[i] is :watering
     :roll(i) => i < stages.size and stages[i] is :wet(_)
-    :load(_) | :stockpile | :fill(_) | :approach(_) => true
+    :load(_) | :stockpile | :fill(_) | :approach(_) | :bring_water(_) => true
   }
 }
 
@@ -160,7 +160,7 @@ fn is_equipped(job: Job, machine: Machine, load_from: Size?) -> Bool {
     :shape(_) | :spread(_) => machine is :grader
     :load(pit) => machine is :tipper and load_from == pit
     :tip(_) | :stockpile => machine is :tipper and load_from is not none
-    :fill(_) | :water(_, _) => machine is :bowser
+    :fill(_) | :bring_water(_) | :water(_, _) => machine is :bowser
     :approach(_) | :roll(_) => machine is :roller
   }
 }
@@ -334,6 +334,7 @@ fn Works.is_ready_for(self, crew: Size, job: Job) -> Bool {
     :fill(_) => not @units[crew].has_water
     :water(i, _) => @units[crew].has_water and @is_ready_to_water(i)
     :approach(_) => true
+    :bring_water(_) => @units[crew].has_water
     :roll(i) => @stages[i] is :wet(_) and not @is_worked_on(i)
   }
 }
@@ -452,7 +453,7 @@ pub fn Works.give(edit self, crew: Size, job: Job, now: Moment) -> Order {
     :load(pit) => @ledger.draw(crew, pit)
     :tip(i) => @stages[i] = :heaped
     :water(i, _) => @stages[i] = :watering
-    :stockpile | :spread(_) | :fill(_) | :approach(_) | :roll(_) => {}
+    :stockpile | :spread(_) | :fill(_) | :approach(_) | :bring_water(_) | :roll(_) => {}
   }
 
   @orders_given = order.number
@@ -506,7 +507,7 @@ pub fn Works.complete(edit self, crew: Size, at: Moment) {
   @units[crew].km = order.to
   match order.job {
     :shape(i) => @stages[i] = :shaped
-    :load(_) | :approach(_) => {}
+    :load(_) | :approach(_) | :bring_water(_) => {}
     :tip(i) => @ledger.tip(crew, i)
     :stockpile => @ledger.stockpile(crew, order.to)
     :spread(i) => {
