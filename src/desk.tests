@@ -1,7 +1,7 @@
 import json
 import random
 import ./field { Field, Luck }
-import ./road { Hour, Hours, Pace }
+import ./road { Hour, Hours, Loads, Pace }
 import ./samples { Sketch, kimana, morning }
 
 // Has someone text the desk, by their call sign or as "supervisor".
@@ -339,6 +339,47 @@ test "the run waits for a repair only if there's work for that machine" {
   desk.direct(morning)
   expect desk.works.orders_given == 0 and desk.ending(morning) is none
   desk.text_from("supervisor", "FINISH")
+  expect desk.ending(morning) == :nothing_more_to_do
+}
+
+// Returns a job of one stretch, with the gravel for it and no more.
+fn with_just_enough_gravel(loads: Loads) -> Desk {
+  var road = kimana()
+  road.stretches.truncate(1)
+  road.pits.truncate(1)
+  road.stretches[0].loads = loads
+  road.pits[0].loads = loads
+  Desk.new(road, morning)
+}
+
+// Has every order answered at once, until there are no more.
+fn Desk.work_until_idle(edit self) {
+  loop {
+    @direct(morning)
+    crew = @works.units.find_where(unit => unit.order is not none) else return
+    _ = @answer(crew, morning)
+  }
+}
+
+test "the run waits for a broken tipper that has the last load" {
+  var desk = with_just_enough_gravel(1)
+  desk.direct(morning)
+  _ = desk.answer(samples.t1, morning)
+  desk.text_from("T1", "DOWN")
+  desk.work_until_idle()
+  expect desk.ending(morning) is none
+
+  desk.text_from("T1", "READY 0 FULL")
+  desk.work_until_idle()
+  expect desk.works.stages[0] is :finished and desk.ending(morning) == :nothing_more_to_do
+}
+
+test "the run doesn't wait for a broken tipper whose load has been made up" {
+  var desk = Desk.new(kimana(), morning)
+  desk.direct(morning)
+  desk.text_from("T1", "DOWN")
+  desk.work_until_idle()
+  expect desk.works.stages.all(stage => stage is :finished)
   expect desk.ending(morning) == :nothing_more_to_do
 }
 
