@@ -1,7 +1,7 @@
 import json
 import random
 import ./field { Field, Luck }
-import ./road { Hour, Hours, Loads, Pace }
+import ./road { Hour, Hours, Loads, Machine, Pace }
 import ./samples { Sketch, kimana, morning }
 
 // Has someone text the desk, by their call sign or as "supervisor".
@@ -381,6 +381,30 @@ test "the run doesn't wait for a broken tipper whose load has been made up" {
   desk.work_until_idle()
   expect desk.works.stages.all(stage => stage is :finished)
   expect desk.ending(morning) == :nothing_more_to_do
+}
+
+test "the crews aren't sent home while a repair could still finish a stretch" {
+  var desk = with_just_enough_gravel(2)
+  for _ in 0..each(0..12) {
+    desk.direct(morning)
+    busy = desk.works.units.find_where(unit => unit.order is not none) else break
+    _ = desk.answer(busy, morning)
+  }
+
+  machine = each(Machine.all)
+  names = desk.works.road.crews.filter(crew => crew.machine == machine).map(crew => crew.name)
+  broken = names.first_items(each(1, 2, 3))
+  for name in broken { desk.text_from(name, "DOWN") }
+  desk.work_until_idle()
+  if desk.ending(morning) is none { return }
+
+  stages = copy desk.works.stages
+  for name in broken {
+    for cargo in ["FULL", "EMPTY"] { desk.text_from(name, "READY 0 {cargo}") }
+  }
+
+  desk.work_until_idle()
+  expect desk.works.stages == stages
 }
 
 test "the crews are dismissed once, however often the job is run" {
