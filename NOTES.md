@@ -51,7 +51,8 @@
   watering is called off instead of being repeated. A crew that's overdue after hours gets the time
   for its job again the next day, but is chased before that day ends, however long the job is.
 - A run ends when nothing more could be ordered, even with every machine mended, or after
-  `give_up_minutes` with no text, unless work has stopped for rain.
+  `give_up_minutes` with no text, unless work has stopped for rain. It waits for the load on a
+  broken tipper only if a stretch needs it.
 - A reply is only acted on if all of it is understood. Anything else from a crew is passed to the
   supervisor. Texts that were in the inbox before the job began are passed over.
 - No new order is given while the inbox can't be read, since news of a breakdown could be in it.

@@ -524,13 +524,19 @@ fn Desk.has_work_ahead(self, now: Moment) -> Bool {
   if @works.units.any(unit => unit.order is not none) { return true }
   if @works.stages.any(stage => stage is :watering | :wet(_)) { return true }
 
+  // A broken tipper may still have its load, but that's only worth waiting for if it's needed.
+  @next_job_if_mended(now, keeps_cargo: false) is not none
+    or @next_job_if_mended(now, keeps_cargo: true) is not none | some(:stockpile)
+}
+
+fn Desk.next_job_if_mended(self, now: Moment, keeps_cargo: Bool) -> Job? {
   var hoped = copy @works
   if hoped.is_raining { hoped.end_rain() }
   for crew, unit in @works.units {
-    if unit.is_down { hoped.resume(crew, unit.km, is_full: false) }
+    if unit.is_down { hoped.resume(crew, unit.km, is_full: keeps_cargo) }
   }
 
-  next_assignment(hoped, @outlook(), @works.road.hours.next_morning(now)) is not none
+  next_assignment(hoped, @outlook(), @works.road.hours.next_morning(now))?.job
 }
 
 // Writes the last texts of a run.
