@@ -407,6 +407,18 @@ test "the crews aren't sent home while a repair could still finish a stretch" {
   expect desk.works.stages == stages
 }
 
+test "a stretch that rain has rutted is still begun, and is finished after FINISH" {
+  var desk = with_just_enough_gravel(1)
+  desk.direct(morning)
+  for text in ["G1 DONE 1", "FINISH", "RAIN"] { desk.text_from("supervisor", text) }
+  desk.text_from("T1", "DONE 2")
+  desk.text_from("supervisor", "DRY")
+  expect report.attention(desk.works)[0] == "S1 (km 0-0.5): rutted by rain, and to be shaped again"
+
+  desk.work_until_idle()
+  expect desk.works.stages[0] is :finished and desk.works.ledger.stockpiled.is_empty()
+}
+
 test "the crews are dismissed once, however often the job is run" {
   var desk = Desk.new(kimana(), morning)
   for _ in 0..2 { desk.close(:nothing_more_to_do) }
