@@ -68,6 +68,13 @@ pub type Works {
     if stage is :watering | :wet(_) | :finished { @ledger.spread[i] >= @road.stretches[i].loads }
   }
 
+  // A stretch that has been begun is never taken for one that hasn't.
+  claim every method {
+    every i, stage in @stages {
+      if stage is :untouched { (old @stages)[i] is :untouched }
+    }
+  }
+
   // Nothing but a crew's answer finishes a stretch.
   claim every method except [complete] {
     every i, stage in @stages {
