@@ -35,8 +35,8 @@
 - If no more gravel can reach a stretch for now, its heaps are spread so that traffic can pass.
 - A stretch that isn't rolled in time is reopened, and watered again.
 - Rain calls off a watering, spoils a stretch that's wet and not yet rolled, and ruts a shaped one
-  that has no gravel, which is then shaped again. A watering that was out during rain is spoiled even
-  if its DONE comes after DRY. A shaping whose DONE comes after DRY stands.
+  that has no gravel, which is then shaped again, even after FINISH. A watering that was out during
+  rain is spoiled even if its DONE comes after DRY. A shaping whose DONE comes after DRY stands.
 - A watering that's out is judged afresh by a new pace or new hours, and by where its roller now is,
   and is called off if that leaves no time to roll. A shorter drying time brings a wet stretch's
   deadline forward, and a roller that's still out then is called off. A longer one doesn't put it back.

@@ -102,7 +102,7 @@ spec fn is_no_gain(was: Stage, stage: Stage) -> Bool {
   match stage {
     :wet(roll_by) => was is :wet(earlier) and roll_by <= earlier
     :finished => was is :finished
-    :untouched | :shaping | :shaped | :heaped | :watering => true
+    :untouched | :shaping | :shaped | :rutted | :heaped | :watering => true
   }
 }
 

@@ -19,6 +19,7 @@ pub type Stage =
   | untouched
   | shaping
   | shaped  // level and open, with whatever gravel has been spread so far
+  | rutted  // open, but rained on between its shaping and its gravel
   | heaped  // from the order for a first load until the grader has spread them all
   | watering
   | wet(roll_by: Moment)
@@ -97,7 +98,7 @@ pub fn Job.time_allowed(self, road: Road, from: Km) -> Duration {
 
 pub fn Stage.is_under_work(self) -> Bool {
   match self {
-    :untouched | :shaped | :finished => false
+    :untouched | :shaped | :rutted | :finished => false
     :shaping | :heaped | :watering | :wet(_) => true
   }
 }

@@ -31,6 +31,7 @@ pub fn next_assignment(works: Works, outlook: Outlook, now: Moment) -> Assignmen
     else planner.load()
     else planner.fill()
     else planner.spread_what_came()
+    else planner.shape_again()
     else planner.begin_stretch()
     else planner.stockpile()
 }
@@ -142,7 +143,7 @@ fn Planner.cuts_supply(self, closing: Size) -> Bool {
 
 fn Planner.reopen(self) -> Assignment? {
   for i in @in_hand {
-    if @assign(:shape(i)) is some(found) { return found }
+    if @works.stages[i] is :shaping and @assign(:shape(i)) is some(found) { return found }
     if @works.loads_wanted(i) == 0 and @assign(:spread(i)) is some(found) { return found }
   }
 
@@ -156,6 +157,14 @@ fn Planner.spread_what_came(self) -> Assignment? {
   for i in @in_hand {
     is_coming = is_hauling and @can_supply(i, none)
     if not is_coming and @assign(:spread(i)) is some(found) { return found }
+  }
+
+  none
+}
+
+fn Planner.shape_again(self) -> Assignment? {
+  for i in @in_hand.filter(i => @works.stages[i] is :rutted) {
+    if not @cuts_supply(i) and @assign(:shape(i)) is some(found) { return found }
   }
 
   none

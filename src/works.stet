@@ -116,7 +116,8 @@ pub Works is Json
 
 fn is_passable(stretches: [Stretch], stages: [Stage], a: Km, b: Km) -> Bool {
   every i, stretch in stretches {
-    keeps_off(stretch, a, b) or (i < stages.size and stages[i] is :untouched | :shaped | :finished)
+    keeps_off(stretch, a, b)
+      or (i < stages.size and stages[i] is :untouched | :shaped | :rutted | :finished)
   }
 }
 
@@ -330,7 +331,7 @@ pub fn Works.loads_left(self, pit: Size) -> Int {
 // Returns whether the crew and the stretch are both at the point where this job comes next.
 fn Works.is_ready_for(self, crew: Size, job: Job) -> Bool {
   match job {
-    :shape(i) => @stages[i] is :untouched | :shaping and not @is_worked_on(i)
+    :shape(i) => @stages[i] is :untouched | :shaping | :rutted and not @is_worked_on(i)
     :load(pit) => not @ledger.is_loaded(crew) and @loads_left(pit) > 0
     :tip(i) => @ledger.is_loaded(crew)
       and @stages[i] is :shaped | :heaped
@@ -594,7 +595,7 @@ pub fn Works.end_rain(edit self) {
 
   @is_raining = false
   for i in 0..@stages.size {
-    if @stages[i] is :shaped and @ledger.spread[i] == 0 { @stages[i] = :untouched }
+    if @stages[i] is :shaped and @ledger.spread[i] == 0 { @stages[i] = :rutted }
   }
 
   for edit unit in @units {

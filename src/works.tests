@@ -189,7 +189,7 @@ test "rain stops orders, and undoes watering and bare shaping" {
   works.resume(r1, 0.5, false)
   expect works.reopen_if_dry(0, morning + 12m)
   works.end_rain()
-  expect works.is_ready_to_water(0) and works.is_ready_to_water(1) and works.stages[7] == :untouched
+  expect works.is_ready_to_water(0) and works.is_ready_to_water(1) and works.stages[7] == :rutted
 }
 
 test "a watering is futile once its roller breaks down, or it's too late to begin" {
