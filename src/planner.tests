@@ -1,4 +1,4 @@
-import ./road { Crew, Hours, Pace, Place, Road, Stretch }
+import ./road { Crew, Hours, Pace, Pit, Place, Road, Stretch }
 import ./samples { Few, Sketch, g1, g2, kimana, morning, r1, r2, t1, w1 }
 
 // Works until the planner has nothing to order, with every crew on time. Returns when it ended.
@@ -167,6 +167,42 @@ test "a roller isn't taken from a wet stretch that no other could reach in time"
   }
 
   expect works.units[r1].job() == :roll(0) and works.units[r2].job() == :roll(3)
+}
+
+// Waters some stretches at once. Each pair is where one begins, and where its own roller is. The
+// answers are read together, `delay` after they're sent. Returns how many stretches get a roller.
+fn rollers_sent(pairs: [(Km, Km)], delay: Duration) -> Int {
+  var road = plain_road(pairs.map(((km, _)) => (km, Km.units(km.units + 500))))
+  road.pits = [Pit { name: "Pit", km: 30, loads: 9 }]
+  road.crews = road.crews.filter(crew => crew.machine is :grader | :tipper)
+  first = road.crews.size
+  for i, (_, km) in pairs {
+    road.stretches[i].has_diversion = true
+    road.crews.push(Crew { name: "W{i}", machine: :bowser, phone: "+25471{i}", km: 0 })
+    road.crews.push(Crew { name: "R{i}", machine: :roller, phone: "+25472{i}", km })
+  }
+
+  var works = Works.new(road)
+  for i in 0..pairs.size {
+    bowser = first + 2 * i
+    for (crew, job) in [(g1, Job.shape(i)), (t1, :load(0)), (t1, :tip(i)), (g1, :spread(i))] {
+      carry_out(edit works, crew, job)
+    }
+
+    carry_out(edit works, bowser, :fill(0))
+    _ = works.give(bowser, :water(i, bowser + 1), morning)
+  }
+
+  for i in 0..pairs.size { works.complete(first + 2 * i, morning) }
+  while next_assignment(works, Outlook {}, morning + delay) is some(next) {
+    _ = works.give(next.crew, next.job, morning + delay)
+  }
+
+  works.units.count(unit => unit.job() is some(:roll(_)))
+}
+
+test "three stretches that are wet at once all get a roller" {
+  expect rollers_sent([(2.5, 0), (5, 4), (6, 8)], 30m) == 3
 }
 
 fn carry_out(edit works: Works, crew: Size, job: Job) {
