@@ -1,3 +1,4 @@
+import random
 import ./road { Crew, Hours, Pace, Pit, Place, Road, Stretch }
 import ./samples { Few, Sketch, g1, g2, kimana, morning, r1, r2, t1, w1 }
 
@@ -203,6 +204,19 @@ fn rollers_sent(pairs: [(Km, Km)], delay: Duration) -> Int {
 
 test "three stretches that are wet at once all get a roller" {
   expect rollers_sent([(2.5, 0), (5, 4), (6, 8)], 30m) == 3
+}
+
+// A roller that's kept for a watering is up to 3 km off, and has half an hour in hand for texts.
+test "every stretch gets a roller while the one that was kept for it could still make it" (
+  seed: u32,
+) {
+  var rng = random.new(seed), pairs = List<(Km, Km)>(), meters = 3000
+  for _ in 0..rng.between(1, 6) {
+    meters += 500 * rng.between(1, 5)
+    pairs.push((Km.units(meters), Km.units(meters + 500 * rng.between(-6, 7))))
+  }
+
+  expect rollers_sent(pairs, each(0m, 15m, 30m)) == pairs.size
 }
 
 fn carry_out(edit works: Works, crew: Size, job: Job) {
