@@ -1,5 +1,6 @@
 // Chooses the next order. Nothing here has to be right for the road to be safe, since `Works.give`
 // checks every order. It has to be right for the road to be finished, and without much waiting.
+import graph
 import ./jobs { Job }
 import ./obstacles { is_in_reach, obstacle }
 import ./road { Km, Machine, meters_between }
@@ -277,12 +278,21 @@ fn Planner.bring_into_reach(self) -> Assignment? {
   @assign(:bring_water(next))
 }
 
-// The stretch that the fewest rollers could reach in time has the first pick of them.
+// Pairs as many wet stretches with rollers as can be, with the least driving, and returns one pair.
 fn Planner.roll(self) -> Assignment? {
+  rollers = @free(:roller)
   wet = @in_hand.filter(i => @works.stages[i] is :wet(_))
-  for i in wet.sorted_by(i => @free(:roller).count(roller => @allows(roller, :roll(i)))) {
-    if @assign(:roll(i)) is some(found) { return found }
+  costs = wet.flat_map(i => rollers.map(roller => @rolling_cost(i, roller)))
+  for row, column in graph.min_cost_assignment(wet.size, rollers.size, costs) {
+    (crew, job) = (rollers[Int(column else continue)], Job.roll(wet[row]))
+    if @allows(crew, job) { return Assignment { crew, job } }
   }
 
   none
+}
+
+// A roller that can't make it costs more than any drives that it could save.
+fn Planner.rolling_cost(self, stretch: Size, roller: Size) -> u32 {
+  if not @allows(roller, :roll(stretch)) { return u32.max_value() }
+  u32(@meters_to(stretch, @place(roller)))
 }
