@@ -213,6 +213,16 @@ test "run needs its settings" {
   })
 }
 
+test "a job isn't run if the inbox would be read too seldom to send a roller in time" {
+  with_gateway(() => {
+    job = start_command("run road.json job --poll 3h")
+    wait(24h * 5, jumps: 100)
+    expect Peers.count_sent("wasn't rolled in time") == 0
+    expect job.exit_code() == 2 and Peers.sent.is_empty()
+    expect job.stderr() == "gravel: --poll can't be longer than reply_minutes, which is 15\n"
+  })
+}
+
 test "a crew's phone can be changed between runs" {
   with_gateway(() => {
     var plan = short_road()
