@@ -223,6 +223,21 @@ test "a job isn't run if the inbox would be read too seldom to send a roller in 
   })
 }
 
+test "no watering is wasted at any --poll that's accepted, even with no drying time to spare" {
+  with_gateway(() => {
+    (reply_minutes, poll) = (each(5, 15), each(4, 5, 15, 20, 45))
+    var plan = short_road()
+    plan.pace = road.Pace { reply_minutes, drying_minutes: 2 * reply_minutes + 13 }
+    write_file("road.json", json.encode(plan))
+    Peers.site = Field.new(plan, scene_start)
+
+    job = start_command("run road.json job --poll {poll}m")
+    wait(10h, jumps: 200)
+    expect Peers.count_sent("wasn't rolled in time") == 0
+    if poll <= reply_minutes { expect_finished(job) } else { expect job.exit_code() == 2 }
+  })
+}
+
 test "a crew's phone can be changed between runs" {
   with_gateway(() => {
     var plan = short_road()
