@@ -22,7 +22,8 @@ out/gravel report job                    # how it stands, at any time
 
 The folder `job` keeps the state, so after Ctrl-C or a power cut the same command carries on. Only
 the phones, hours and pace in the road file can be changed between runs. The exit code is 0 if all
-is well, 1 if something needs attention, and 2 if the command couldn't do its work.
+is well, 1 if something needs attention, and 2 if the command couldn't do its work. The inbox is
+read every 20 seconds, or as `--poll` says, which can't be longer than `reply_minutes`.
 
 ## The road file
 Start from examples/kimana.json. Places are in km along the road, and never inside a stretch. A

@@ -98,6 +98,13 @@ fn open_job(sms: Gateway, plan: Road, folder: Path) -> Progress {
 }
 
 fn run(plan: Road, folder: Path, poll: Duration) -> u8 {
+  // A watering allows just this long for the bowser's answer to be acted on.
+  if poll > plan.pace.reply_time() {
+    fail Trouble {
+      message: "--poll can't be longer than reply_minutes, which is {plan.pace.reply_minutes}",
+    }
+  }
+
   sms = gateway.from_env() catch e { fail Trouble { message: "{e}" } }
   io.make_folders(folder)
   _lock = io.lock("{folder}/", 0s) catch io.Error { reason: :busy, .. } {
