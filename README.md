@@ -64,7 +64,7 @@ dates within 10,000 years of 1970.
 
 | Proved | Only tested |
 |-|-|
-| **Trucks.** An order covers the whole journey to its pit, its water point or the near end of its stretch. It stands until its crew or the supervisor reports, and until then no stretch on a truck's way is closed. A stretch with no diversion is closed while a crew has an order on it, or heaps lie on it. | That a journey that's safe is allowed. |
+| **Trucks.** An order covers the whole journey to its pit, its water point or the near end of its stretch. It stands until its crew or the supervisor reports, and until then no stretch on a truck's way is closed. A stretch with no diversion is closed while a crew has an order on it, while it's half shaped or heaps lie on it, and while it's wet and can still be rolled. | That a journey that's safe is allowed, and that no text but an order tells a truck to move. |
 | **Villages.** Every village always has an open road to a junction. | |
 | **Ordering a watering.** It's ordered only if a working roller is free, and two texts, the roller's drive and the rolling fit in the drying time. With the bowser's own order and work, all of that also fits in the working day. | Choosing that roller, and sending it once the bowser has answered. |
 | **Calling one off.** Whenever the work is reviewed, a watering is called off if it has rained since the order, its roller is down, or that roller couldn't finish in time from where it is, by the present pace and hours. | Reviewing after each reading of the inbox, telling the bowser, and calling off a watering that's unsent or overdue, or a rolling that's too late. |

@@ -56,6 +56,19 @@ pub type Works {
     if heaps > 0 { @stages[i] is :heaped }
   }
 
+  // A half-shaped stretch stays under work until a crew answers, and a wet one until it's rolled or
+  // has dried, even if nobody is on it.
+  claim every method except [complete] {
+    every i, stage in @stages {
+      if (old @stages)[i] is :shaping { stage is :shaping }
+    }
+  }
+  claim every method except [complete, reopen_if_dry] {
+    every i, stage in @stages {
+      if (old @stages)[i] is :wet(_) { stage is :wet(_) }
+    }
+  }
+
   // Each order is for the right machine, and a tipper has the load that its order is about.
   claim every crew, unit in @units {
     if unit.order is some(order) {
@@ -507,6 +520,18 @@ pub fn Works.complete(edit self, crew: Size, at: Moment) {
     if at <= roll_by { @stages[i] is :finished }
   }
 
+  // A half-shaped stretch is only opened by its own grader's answer, and a wet one by being
+  // finished.
+  claim every i, stage in @stages {
+    if (old @stages)[i] is :shaping and stage is not :shaping {
+      (old @units)[crew].job() == :shape(i)
+    }
+  }
+
+  claim every i, stage in @stages {
+    if (old @stages)[i] is :wet(_) { stage is :wet(_) | :finished }
+  }
+
   // Its next journey begins where this one ended.
   claim (old @units)[crew].order?.to == @units[crew].km
 
@@ -656,6 +681,10 @@ pub fn Works.call_off(edit self, crew: Size) {
 // Reopens a stretch whose watering came to nothing, so that it will be watered again. Returns
 // whether it did.
 pub fn Works.reopen_if_dry(edit self, stretch: Size, now: Moment) -> Bool {
+  claim every i, stage in @stages {
+    if (old @stages)[i] is :wet(roll_by) and now <= roll_by { stage is :wet(_) }
+  }
+
   if @is_worked_on(stretch) { return false }
 
   has_dried = match @stages[stretch] {
