@@ -3,7 +3,8 @@
 ## Open questions
 - **Which SMS gateway?** The spec names none. The program speaks Africa's Talking's API, which is
   the usual one in Kenya. It was written from memory, with no way to reach the real service, so try
-  it on their sandbox before a crew depends on it.
+  it on their sandbox before a crew depends on it. If its inbox ever leaves out a message's text,
+  sender or date, even a stranger's, nothing after that is read and no more orders are given.
 - **May graders and rollers cross a closed stretch?** They do here, since the rule names trucks. A
   water bowser counts as a truck.
 - **Does a broken machine block the road?** It's taken to be pulled aside. A stretch that it left
@@ -13,6 +14,24 @@
   than the road file's pace will be made to water again.
 - **What if a crew never answers?** It may still be on the road, so its route is never closed and
   its stretch is never reopened until it, or the supervisor, says what happened. That can stall work.
+- **Should a load that never left the pit be given back?** A tipper that breaks down on its way to
+  load, and is READY EMPTY, costs the pit a load on paper. With no gravel to spare, a stretch is then
+  left short though the pit has enough. The program can't tell that from a spill without a new reply.
+- **Should a running job take more changes?** A mistaken EMPTY or FINISH can't be undone, and a pit's
+  loads, a diversion or a new crew can't be added. A new job forgets the ledger.
+- **Who gets the last gravel?** If it runs short after two stretches are begun, the nearer gets each
+  load, so both may be left short where one could have been finished.
+- **Should a shaping stand if its DONE comes after DRY?** It does, as the grader may have paused for
+  the rain. If the reply was only late, gravel goes on a rutted stretch.
+- **Should a roller be told when a new drying time moves its deadline?** It isn't. With a shorter
+  time it rolls on until it's called off, and with a longer one it still has the old deadline. Either
+  can cost a second watering.
+- **How far from the road can a crew be?** READY takes any km, so `READY 35` for 3.5 is believed, and
+  the truck's way is only checked from km 35. The crew and the supervisor are both told that place.
+- **Should nights and long jobs count toward `give_up_minutes`?** They do. At 600 the run stops in the
+  first night, though every crew has answered.
+- **Should the supervisor be reminded to send DRY?** There's just one text, and then the run waits for
+  as long as it takes.
 
 ## Rules that must always hold
 1. No truck is sent through a closed stretch, and no stretch closes in front of a truck on its way.
