@@ -84,6 +84,7 @@ shared type Telco {
   is_inbox_down: Bool = false,
   stalled_phone: Text? = none,
   sent: List<Sent> = [],
+  garbled: Map<Int, Text> = Map(),  // by id, the members that a message is shown with
 }
 
 Telco is Peers {
@@ -109,12 +110,25 @@ fn Telco.show_inbox(edit self, request: PeerRequest) -> FakeResponse {
 
   @site.advance(request.at)
   last_id = request.query.get("lastReceivedId")?.to_int() else return FakeResponse { status: 400 }
-  var page = List<Message>()
+  var page = List<Text>()
   for i, sms in @site.inbox[last_id..].first_items(3) {
-    page.push(Message { id: last_id + i + 1, from: sms.from, text: sms.text, date: sms.at })
+    id = last_id + i + 1
+    page.push(
+      if @garbled.get(id) is some(members) {
+        "\{\"id\": {id}, {members}\}"
+      } else {
+        json.encode(Message { id, from: sms.from, text: sms.text, date: sms.at })
+      }
+    )
   }
 
-  gateway_reply("\"Messages\": {json.encode(page)}")
+  gateway_reply("\"Messages\": [{page.join(", ")}]")
+}
+
+// Adds a message that has an id and these members.
+fn Telco.garble(edit self, members: Str) {
+  @site.say("", "")
+  @garbled[@site.inbox.size] = members
 }
 
 fn form_field(request: PeerRequest, name: Str) -> Text {
@@ -318,6 +332,15 @@ test "no new order is given while the inbox can't be read" {
     Peers.is_inbox_down = false
     expect_finished(job)
     expect job.stderr().count("no new orders until the inbox can be read") == 1
+  })
+}
+
+test "a stranger's message with no text doesn't stop the job" {
+  with_gateway(() => {
+    job = start_command(run_job)
+    wait(1m)
+    Peers.garble(`"from": "+1", "date": "2027-01-09T09:00:00Z"`)
+    expect_finished(job)
   })
 }
 
