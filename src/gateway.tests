@@ -1,3 +1,4 @@
+import json
 import web { Http }
 
 fn gateway() -> Gateway {
@@ -32,6 +33,45 @@ test "the inbox is read from the last text, oldest first" {
 
 test "a text isn't read twice" with Http = answering(200, two_texts) {
   expect gateway().texts_after(8) fails Unavailable { .. }
+}
+
+// Returns the ids that are read after 7, if a message with these members comes before 9.
+fn ids_read_around(members: [u8]) -> List<Int> {
+  last = `{"id": 9, "from": "+254701", "text": "DOWN", "date": "2027-03-01T05:01:00Z"}`
+  body = concat([`{"SMSMessageData": {"Messages": [{`, members, "\}, {last}]\}\}"])
+  with Http = web.FakeHttp { replies: [:response(web.Response { status: 200, body })] } {
+    gateway().texts_after(7).map(text => text.id)
+  }
+}
+
+type Member = from | text | date | to
+
+test "whatever else a message has or lacks, an id lets the next be read" (
+  members: List<(Member, json.Sample)>,
+) {
+  rest = members.map(((member, value)) => ", \"{member.name}\": {value.tree().json()}")
+  expect ids_read_around("\"id\": 8{rest.join("")}") == [8, 9]
+}
+
+test "nor do stray bytes or deep nesting hold up the next" {
+  value: List<u8> = each(
+    concat([`"`, [0xff, 0xc3], `"`]),
+    concat([`"\ud83d"`]),
+    concat(["[".repeat(2000), "]".repeat(2000)]),
+  )
+  expect ids_read_around(concat(["\"id\": 8, \"{each(Member.all).name}\": ", value])) == [8, 9]
+}
+
+test "nor does one that has been read already" {
+  whole = `"from": "+254701", "text": "RAIN", "date": "2027-03-01T05:00:00Z"`
+  expect ids_read_around("\"id\": {each(-1, 0, 7)}, {whole}") == [9]
+}
+
+test "a message with no id makes the inbox unreadable" {
+  id = each("", `"id": null, `, `"id": "eight", `)
+  expect ids_read_around(
+    id + `"from": "+254701", "text": "RAIN", "date": "2027-03-01T05:00:00Z"`
+  ) fails Unavailable { .. }
 }
 
 test "an answer that isn't understood isn't an empty inbox" {

@@ -344,6 +344,39 @@ test "a stranger's message with no text doesn't stop the job" {
   })
 }
 
+// PHONE stands for the sender's number.
+table Flaw  | members: Str {
+  no_text   | `"from": "PHONE", "date": "2027-03-01T09:00:00Z"`
+  null_text | `"from": "PHONE", "text": null, "date": "2027-03-01T09:00:00Z"`
+  no_sender | `"text": "RAIN", "date": "2027-03-01T09:00:00Z"`
+  no_date   | `"from": "PHONE", "text": "RAIN"`
+  bad_date  | `"from": "PHONE", "text": "RAIN", "date": "Monday"`
+}
+
+test "a broken message is logged and never obeyed, and a sender on the job is asked once" {
+  set_time_limit(120s)
+  with_gateway(() => {
+    phone: Text = each(short_road().supervisor, short_road().crews[0].phone, "+1")
+    (flaw, is_before_job) = (each(Flaw.all), each(false, true))
+    if is_before_job { Peers.garble(flaw.members.replace("PHONE", phone)) }
+    first = start_command(run_job)
+    wait(1m)
+    if not is_before_job { Peers.garble(flaw.members.replace("PHONE", phone)) }
+    wait(10m)
+    first.signal(:int)
+    expect first.wait_for_exit(1s) == 1
+
+    second = start_command(run_job)
+    expect_finished(second)
+    expect (first.stderr() + second.stderr()).count(" broken message ") == 1
+    expect Peers.count_sent("Rain") == 0
+
+    is_asked = not is_before_job and phone != "+1" and flaw is not :no_sender
+    asked = Peers.sent.filter(sms => sms.text.contains("send it again")).map(sms => sms.to)
+    expect asked == if is_asked { [phone] } else { [] }
+  })
+}
+
 test "an order that can't be saved isn't sent" {
   with_gateway(() => {
     job = start_command(run_job)
