@@ -3,8 +3,7 @@
 ## Open questions
 - **Which SMS gateway?** The spec names none. The program speaks Africa's Talking's API, which is
   the usual one in Kenya. It was written from memory, with no way to reach the real service, so try
-  it on their sandbox before a crew depends on it. If its inbox ever leaves out a message's text,
-  sender or date, even a stranger's, nothing after that is read and no more orders are given.
+  it on their sandbox before a crew depends on it.
 - **May graders and rollers cross a closed stretch?** They do here, since the rule names trucks. A
   water bowser counts as a truck.
 - **Does a broken machine block the road?** It's taken to be pulled aside. A stretch that it left
@@ -42,6 +41,7 @@
 5. No crew gets an order that the program could forget, even if the power fails.
 6. Only the supervisor and the crews can change the work, and a crew answers only for itself. Only
    the supervisor can send DRY and FINISH.
+7. No message that has an id can keep later ones from being read.
 
 ## Other rules
 - Every day is a working day. Orders and reminders are only written in working hours, but a job
@@ -74,6 +74,11 @@
   broken tipper only if a stretch needs it.
 - A reply is only acted on if all of it is understood. Anything else from a crew is passed to the
   supervisor. Texts that were in the inbox before the job began are passed over.
+- A message whose text, sender or date is missing or unreadable is logged and never obeyed. If a crew
+  or the supervisor sent it during the job, they're asked once to send it again, and it counts as a
+  text for `give_up_minutes`.
+- A message that the gateway gives again is passed over. One with no whole number for an id makes the
+  inbox unreadable.
 - No new order is given while the inbox can't be read, since news of a breakdown could be in it.
 - A text is tried until the gateway takes it, unless it says that the number is bad or has opted out.
 - Two jobs that share a gateway account need different phones, the supervisor's included.

@@ -220,6 +220,16 @@ pub fn Desk.hear(edit self, phone: Str, text: Str, at: Moment) {
   @obey(sender, understood, at) catch e { @outbox.post(sender, e.why) }
 }
 
+// Answers a message that came from this phone, and was too broken to be heard.
+pub fn Desk.ask_again(edit self, phone: Str, now: Moment) {
+  claim identical(@works, old @works)
+  claim if not is_on_the_job((old @works).road, phone) { identical(self, old self) }
+
+  sender = party_of(@works.road, phone) else return
+  @last_heard = max(@last_heard, now)
+  @outbox.post(sender, "A text of yours couldn't be read. Please send it again.")
+}
+
 fn Desk.obey(edit self, sender: Party, reply: Reply, at: Moment) {
   if reply is :dry | :finish and sender is not :supervisor {
     fail Declined { why: "Only the supervisor can say that." }

@@ -25,29 +25,47 @@ pub fn from_env() -> Gateway {
 
 // ## Reading
 
-// `date` is when the text reached the gateway. Later texts have higher ids.
-pub data Incoming { id: Int, from: Text, text: Text, date: Moment }
+// Later messages have higher ids.
+pub data Incoming { id: Int, content: Content }
 
-data InboxReply { page: Page }
-data Page { texts: List<Incoming> }
-InboxReply is Json { page as "SMSMessageData" }
-Page is Json { texts as "Messages" }
+// A broken message lacks a sender, a text or a date that can be read. `source` is its JSON.
+pub type Content = whole(Sms) | broken(from: Text?, source: Text)
 
-// Returns the next few texts after the one whose id is `last_id`, oldest first. It's only empty if
-// there are no more.
+// `date` is when the text reached the gateway.
+pub data Sms is Json { from: Text, text: Text, date: Moment }
+
+// Returns the next few messages after the one whose id is `last_id`, oldest first. It's only empty
+// if there are no more.
 pub fn Gateway.texts_after(self, last_id: Int) -> List<Incoming> {
-  reply = @api.get_json<InboxReply>(
-    "/version1/messaging?username={@username}&lastReceivedId={last_id}"
-  ) catch e {
+  // Acting on a text twice could stop work for yesterday's rain.
+  claim if succeeds {
+    every message in result { message.id > last_id }
+  }
+
+  body = @api.request(
+    "/version1/messaging?username={@username}&lastReceivedId={last_id}",
+    web.Request { decompress: true, allow_close_delimited: true },
+  )
+      .full_body()
+      .utf8_lossy() catch e {
     fail Unavailable { why: e.operator_message() }
   }
 
-  // Acting on a text twice could stop work for yesterday's rain.
-  if reply.page.texts.any(text => text.id <= last_id) {
-    fail Unavailable { why: "the gateway gave a text that has been read already" }
-  }
+  page = parse_page(body) catch e { fail Unavailable { why: "the inbox isn't as expected: {e}" } }
+  page.filter(message => message.id > last_id).sorted_by(message => message.id)
+}
 
-  reply.page.texts.sorted_by(text => text.id)
+// Only a message's id has to be right, so that nothing else in it can hold up the others.
+fn parse_page(body: Str) -> List<Incoming> {
+  lenient = json.Options { allow_duplicates: true, keep_deeper_raw: true }
+  page = json.parse_with(body, lenient)
+  page.at("SMSMessageData").at("Messages").list(f: message => {
+    content = Content.whole(message.decode<Sms>()) catch _ {
+      Content.broken(message.at("from").as_text(), message.json())
+    }
+
+    Incoming { id: message.at("id").decode<Int>(), content }
+  })
 }
 
 // ## Sending

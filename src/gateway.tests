@@ -1,5 +1,6 @@
 import json
 import web { Http }
+import ./samples { morning }
 
 fn gateway() -> Gateway {
   api = web.Client { site: web.site("https://sms.example") }
@@ -24,7 +25,10 @@ const two_texts = `
 test "the inbox is read from the last text, oldest first" {
   var http = answering(200, two_texts)
   with Http = edit http {
-    expect gateway().texts_after(7).map(text => text.text) == ["DONE 1", "DOWN"]
+    expect gateway().texts_after(7).map(message => message.content) == [
+      :whole(Sms { from: "+254701", text: "DONE 1", date: morning }),
+      :whole(Sms { from: "+254701", text: "DOWN", date: morning + 1m }),
+    ]
   }
 
   expect http.sent[0].url
@@ -32,7 +36,7 @@ test "the inbox is read from the last text, oldest first" {
 }
 
 test "a text isn't read twice" with Http = answering(200, two_texts) {
-  expect gateway().texts_after(8) fails Unavailable { .. }
+  expect gateway().texts_after(8).map(message => message.id) == [9]
 }
 
 // Returns the ids that are read after 7, if a message with these members comes before 9.
@@ -75,7 +79,7 @@ test "a message with no id makes the inbox unreadable" {
 }
 
 test "an answer that isn't understood isn't an empty inbox" {
-  with Http = answering(each(200, 401, 500), "\{\}") {
+  with Http = answering(each(200, 401, 500), each("\{\}", `{"Messages": null}`, "\{")) {
     expect gateway().texts_after(0) fails Unavailable { .. }
   }
 }

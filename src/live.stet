@@ -1,7 +1,7 @@
 // Runs a real job. One task owns the desk and reads the inbox, while the others send.
 import tasks
 import ./desk { Desk }
-import ./gateway { Gateway }
+import ./gateway { Content, Gateway }
 import ./journal { Progress }
 import ./outbox { party_of }
 import ./road { Road }
@@ -14,8 +14,29 @@ const parting_time = 2m
 // Returns a new job. The texts that are already in the inbox were about something else.
 pub fn begin(sms: Gateway, road: Road) -> Progress {
   var last_text = 0
-  while sms.texts_after(last_text).last() is some(text) { last_text = text.id }
+  loop {
+    messages = sms.texts_after(last_text)
+    for message in messages {
+      if message.content is :broken(_, _) { log_incoming(road, message.content) }
+    }
+
+    last_text = messages.last()?.id else break
+  }
+
   Progress { desk: Desk.new(road, Clock.now()), last_text }
+}
+
+fn log_incoming(road: Road, content: Content) {
+  match content {
+    :whole(sms) => log(road, "from {sender_name(road, sms.from)}", sms.text)
+    :broken(some(phone), source) =>
+      log(road, "a broken message from {sender_name(road, phone)}", source)
+    :broken(none, source) => log(road, "a broken message with no sender", source)
+  }
+}
+
+fn sender_name(road: Road, phone: Str) -> Text {
+  party_of(road, phone)?.name(road) else "a stranger, {phone}"
 }
 
 type Director {
@@ -79,16 +100,16 @@ fn Director.read_inbox(edit self, sms: Gateway) {
     @is_cut_off = false
     if texts.is_empty() { return }
 
-    for text in texts {
-      log(
-        road,
-        "from {party_of(road, text.from)?.name(road) else "a stranger, {text.from}"}",
-        text.text,
-      )
+    for message in texts {
+      log_incoming(road, message.content)
+      match message.content {
+        // The gateway's clock may be ahead of this one.
+        :whole(text) => @progress.desk.hear(text.from, text.text, min(text.date, Clock.now()))
+        :broken(some(phone), _) => @progress.desk.ask_again(phone, Clock.now())
+        :broken(none, _) => {}
+      }
 
-      // The gateway's clock may be ahead of this one.
-      @progress.desk.hear(text.from, text.text, min(text.date, Clock.now()))
-      @progress.last_text = text.id
+      @progress.last_text = message.id
     }
   }
 }

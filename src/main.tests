@@ -457,3 +457,18 @@ test "whatever fails, no order is forgotten and the road is finished" {
     expect_finished(start_command(run_job))
   })
 }
+
+test "a job can be carried on after a text with the earliest or the latest of dates" {
+  with_gateway(() => {
+    job = start_command(run_job)
+    wait(1m)
+    date = each("0000-01-01T00:00:00Z", "0000-01-01T00:00:00+23:00", "9999-12-31T23:59:59-23:00")
+    Peers.garble(`"from": "+254700000100", "text": "RAIN", ` + "\"date\": \"{date}\"")
+    wait(10m)
+    job.signal(:int)
+    expect job.wait_for_exit(1s) == 1
+
+    Peers.site.say(short_road().supervisor, "DRY")
+    expect_finished(start_command(run_job))
+  })
+}
