@@ -116,6 +116,16 @@ test "a grader that's mended inside a stretch has to go to one end of it" {
   expect desk.works.units[samples.g1].is_down
 }
 
+test "a mistyped place beyond the road isn't believed" {
+  var desk = under_way()
+  desk.text_from("T3", "DOWN")
+  _ = desk.flush()
+  desk.text_from("T3", "READY 35 EMPTY")
+  desk.direct(morning)
+  expect desk.flush().filter(text => text.starts_with("T3> "))
+    == ["T3> Km 35 is off this road, which runs from km 0 to km 4. Send READY again."]
+}
+
 test "an order that has ended is never sent" {
   var desk = Desk.new(kimana(), morning)
   desk.direct(morning)
