@@ -1,7 +1,7 @@
 import json
 import random
 import ./field { Field, Luck }
-import ./road { Hour, Hours, Loads, Machine, Pace }
+import ./road { Hour, Hours, Loads, Machine, Pace, Place, Stretch, Thousandths }
 import ./samples { Sketch, kimana, morning }
 
 // Has someone text the desk, by their call sign or as "supervisor".
@@ -124,6 +124,60 @@ test "a mistyped place beyond the road isn't believed" {
   desk.direct(morning)
   expect desk.flush().filter(text => text.starts_with("T3> "))
     == ["T3> Km 35 is off this road, which runs from km 0 to km 4. Send READY again."]
+}
+
+// Returns every km that's written in a road's file.
+fn kms_in_file(road: Road) -> List<Thousandths> {
+  json.encode(road).split_text("km\":").list()[1..].filter_map(rest => {
+    number = rest[..rest.find_in(ascii_set(",\}")) else rest.size]
+    if number.contains(".") { Thousandths.read(number) } else { none }  // A pace has no point.
+  })
+}
+
+// Moves the road 2 km along, and puts one thing in its file at `km`.
+fn with_outlier(sketch: Sketch, kind: Int, km: Km) -> Road {
+  var road = sketch.road()
+  for edit stretch in road.stretches {
+    stretch = Stretch { ..stretch, from_km: stretch.from_km + 2, to_km: stretch.to_km + 2 }
+  }
+
+  for edit place in road.junctions { place.km += 2 }
+  for edit place in road.villages { place.km += 2 }
+  for edit place in road.water_points { place.km += 2 }
+  for edit pit in road.pits { pit.km += 2 }
+  for edit crew in road.crews { crew.km += 2 }
+  match kind {
+    0 => road.junctions[0].km = km
+    1 => road.villages.push(Place { name: "Far", km })
+    2 => road.water_points[0].km = km
+    3 => road.pits[0].km = km
+    4 => road.crews[0].km = km
+    else => {}
+  }
+
+  road
+}
+
+test "READY is believed from the lowest km in the road file to the highest, and nowhere else" (
+  sketch: Sketch,
+  is_relayed: Bool,
+) {
+  road = with_outlier(sketch, each(0..6), each(1, 9))
+  kms = kms_in_file(road).sorted()
+  (low, high) = (kms[0], kms[kms.size - 1])
+  var desk = Desk.new(road, morning)
+  desk.text_from("C1", "DOWN")
+  _ = desk.flush()
+
+  was = copy desk.works
+  km: Thousandths = each(-1, low - 0.001, low, high, high + 0.001, 35_000)
+  desk.text_from(if is_relayed { "supervisor" } else { "C1" }, "C1 READY {km} EMPTY")
+  if low <= km <= high {
+    expect not desk.works.units[1].is_down and desk.works.units[1].km == km
+  } else {
+    [answer] = desk.flush() else panic("there's one answer")
+    expect desk.works == was and answer.contains("from km {km_text(low)} to km {km_text(high)}.")
+  }
 }
 
 test "an order that has ended is never sent" {
