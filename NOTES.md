@@ -25,8 +25,6 @@
 - **Should a roller be told when a new drying time moves its deadline?** It isn't. With a shorter
   time it rolls on until it's called off, and with a longer one it still has the old deadline. Either
   can cost a second watering.
-- **How far from the road can a crew be?** READY takes any km, so `READY 35` for 3.5 is believed, and
-  the truck's way is only checked from km 35. The crew and the supervisor are both told that place.
 - **Should nights and long jobs count toward `give_up_minutes`?** They do. At 600 the run stops in the
   first night, though every crew has answered.
 - **Should the supervisor be reminded to send DRY?** There's just one text, and then the run waits for

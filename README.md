@@ -56,6 +56,9 @@ Reply DONE 8`. One may arrive twice, and is only to be done once.
 | `FINISH` | Supervisor only: finish the stretches that are begun, and no others. |
 | `T1 DONE 8`, `T1 DOWN`, `T1 READY 1.5` | The supervisor answers for a crew. |
 
+`READY` is refused outside the range from the lowest km in the road file to the highest, and the
+answer gives that range. A wrong km within the range is still believed.
+
 ## What's proved, and what's tested
 The proofs are about the program's record of the road, which is only as true as the crews' replies
 and the road file's pace. They begin once a text has been read as a reply, and stop at the order that

@@ -7,7 +7,7 @@ import ./outbox { Outbox, Party, everyone, party_of }
 import ./planner { Outlook, next_assignment }
 import ./replies { Reply, Report }
 import ./report
-import ./road { Km, Road, km_text }
+import ./road { Km, Road, Thousandths, km_text }
 import ./wording { how_to_resume, order_text }
 import ./works { Unit, Works, holds_course }
 
@@ -78,6 +78,16 @@ spec fn report_on(road: Road, crew: Size, phone: Str, reply: Reply?) -> Report? 
   is_named = call_sign is some(named) and member.name.upper_ascii() == named
   is_speaker = if phone == road.supervisor { is_named } else { phone == member.phone }
   if is_speaker { news } else { none }
+}
+
+// Says that some km in the road file passes a test.
+spec fn has_km(road: Road, passes: fn(Km) -> Bool) -> Bool {
+  (any stretch in road.stretches { passes(stretch.from_km) or passes(stretch.to_km) })
+    or (any junction in road.junctions { passes(junction.km) })
+    or (any village in road.villages { passes(village.km) })
+    or (any pit in road.pits { passes(pit.km) })
+    or (any point in road.water_points { passes(point.km) })
+    or (any crew in road.crews { passes(crew.km) })
 }
 
 spec fn leaves_alone(was: Works, works: Works, crew: Size) -> Bool {
@@ -300,6 +310,11 @@ fn Desk.take_report(edit self, sender: Party, crew: Size, news: Report, at: Mome
   claim if news is :down { succeeds and @works.units[crew].is_down }
   claim if succeeds and news is :ready(km, _) { @works.units[crew].km == km }
 
+  // It's never believed to be beyond the lowest or the highest km in the road file.
+  claim if succeeds and news is :ready(km, _) {
+    has_km((old @works).road, low => low <= km) and has_km((old @works).road, high => high >= km)
+  }
+
   // DONE for an open order is always accepted.
   claim if job_done((old @works.units)[crew], news) is not none { succeeds }
 
@@ -308,7 +323,7 @@ fn Desk.take_report(edit self, sender: Party, crew: Size, news: Report, at: Mome
     :done(number) => @complete(crew, @open_order(crew, number), at)
     :pit_empty(number) => @find_pit_empty(crew, @open_order(crew, number))
     :down => @break_down(crew)
-    :ready(km, is_full) => @resume(crew, km, is_full)
+    :ready(km, is_full) => @resume(crew, @place_on_road(km), is_full)
   }
 
   // Every report that's accepted ends the crew's order.
@@ -358,6 +373,14 @@ fn Desk.break_down(edit self, crew: Size) {
     :crew(crew),
     "{@name(crew)} is down.{canceled} Keep off the road. When you can work, {how_to_resume(@works, crew)}",
   )
+}
+
+fn Desk.place_on_road(self, km: Thousandths) -> Km {
+  (low, high) = @works.road.range()
+  if low <= km <= high { return km }
+
+  range = "from km {km_text(low)} to km {km_text(high)}"
+  fail Declined { why: "Km {km_text(km)} is off this road, which runs {range}. Send READY again." }
 }
 
 fn Desk.resume(edit self, crew: Size, km: Km, is_full: Bool?) {

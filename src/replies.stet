@@ -1,9 +1,13 @@
 // Reads the texts that crews and the supervisor send. A text is only acted on if all of it is
 // understood, since "done 4 except the culvert" doesn't mean done.
-import ./road { Km }
+import ./road { Thousandths }
 
 // What a crew says about itself, or the supervisor says for it.
-pub type Report = done(order: Int) | pit_empty(order: Int) | down | ready(km: Km, is_full: Bool?)
+pub type Report =
+  | done(order: Int)
+  | pit_empty(order: Int)
+  | down
+  | ready(km: Thousandths, is_full: Bool?)
 
 pub type Reply = report(call_sign: Text?, Report) | rain | dry | status | finish
 
@@ -41,7 +45,7 @@ fn parse_report(words: [Str]) -> Report? {
 }
 
 fn parse_ready(words: [Str]) -> Report? {
-  km = try Km.of(try road.Thousandths.read(try words.first()))
+  km = try Thousandths.read(try words.first())
   match words[1..] {
     [] => :ready(km, none)
     ["FULL"] => :ready(km, true)

@@ -4,6 +4,7 @@ test "replies are read in any case, with stray spaces and marks" {
   expect parse("t1: down!") == :report("T1", :down)
   expect parse("ready km 2.5 full") == :report(none, :ready(2.5, true))
   expect parse("W1 READY 0") == :report("W1", :ready(0, none))
+  expect parse("ready -1") == :report(none, :ready(-1, none))
   expect parse("Rain") == :rain and parse("dry") == :dry
   expect parse("status") == :status and parse("FINISH") == :finish
 }
@@ -18,7 +19,6 @@ test "a text that says more or less than a reply isn't guessed at" {
     "rain stopped",
     "slow down",
     "ready",
-    "ready -1",
     "ready 2,5",
     "ready 2.5 half",
     "done 99999999999999999999",

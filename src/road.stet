@@ -110,12 +110,7 @@ fn Road.misplacement(self) -> Text? {
     }
   }
 
-  places = @junctions
-    + @villages
-    + @water_points
-    + @pits.map(pit => Place { name: pit.name, km: pit.km })
-    + @crews.map(crew => Place { name: crew.name, km: crew.km })
-  for place in places {
+  for place in @places() {
     if @stretch_around(place.km) is some(i) {
       return "{place.name} is inside {@stretch_name(i)}, so split it at km {km_text(place.km)}"
     }
@@ -134,12 +129,28 @@ fn Road.mix_up(self) -> Text? {
   none
 }
 
+fn Road.places(self) -> List<Place> {
+  @junctions
+    + @villages
+    + @water_points
+    + @pits.map(pit => Place { name: pit.name, km: pit.km })
+    + @crews.map(crew => Place { name: crew.name, km: crew.km })
+}
+
+// Returns the lowest and the highest km in the road file.
+pub fn Road.range(self) -> (Km, Km) {
+  kms = @places().map(place => place.km)
+    + @stretches.map(stretch => stretch.from_km)
+    + @stretches.map(stretch => stretch.to_km)
+  (kms.min() else panic("a road has a junction"), kms.max() else panic("a road has a junction"))
+}
+
 // Returns the stretch that a place is inside. The ends of a stretch are outside it.
 pub fn Road.stretch_around(self, km: Km) -> Size? {
   @stretches.find_where(stretch => stretch.from_km < km < stretch.to_km)
 }
 
-pub fn km_text(km: Km) -> Text { km.text().without_trailing_zeros() }
+pub fn km_text(km: Thousandths) -> Text { km.text().without_trailing_zeros() }
 
 pub fn Road.stretch_name(self, index: Size) -> Text {
   stretch = @stretches[index]
