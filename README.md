@@ -28,7 +28,8 @@ read every 20 seconds, or as `--poll` says, which can't be longer than `reply_mi
 ## The road file
 Start from examples/kimana.json. Places are in km along the road, and never inside a stretch. A
 junction is a way out to another road. A stretch with `has_diversion` lets traffic by while it's
-under work. Two more fields are optional, and these are their defaults:
+under work. No two pits can have one name, ignoring capitals and extra spaces. Two more fields are
+optional, and these are their defaults:
 
 ```json
 "hours": {"start": 7, "end": 17, "utc_offset": 3},

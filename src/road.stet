@@ -1,6 +1,7 @@
 // The road as the supervisor describes it: what lies along it, who works on it and how fast.
 import json { Json }
 import time
+import unicode
 
 // A place on the road, to the meter. The upper bounds in this file only keep the arithmetic in
 // range.
@@ -126,8 +127,16 @@ fn Road.mix_up(self) -> Text? {
     if not phones.add(crew.phone) { return "{crew.name} needs a phone of its own" }
   }
 
+  var pits = Set<Text>()
+  for pit in @pits {
+    if not pits.add(name_key(pit.name)) { return "two pits are called {pit.name}" }
+  }
+
   none
 }
+
+// Two names are the same if they differ only in capitals and extra spaces.
+fn name_key(name: Str) -> Text { unicode.name_key(unicode.words(name).join(" ")) }
 
 fn Road.places(self) -> List<Place> {
   @junctions

@@ -22,6 +22,13 @@ test "a road that contradicts itself is refused" {
   expect refusal(`{"name": "the spring", "km": 2}`, "") == "the road has no water points"
 }
 
+test "two pits can't have one name, whatever its capitals and spaces" {
+  name = each("Hill pit", "HILL  PIT", " hill pit ")
+  expect refusal("River pit", name) == "two pits are called {name}"
+  expect refusal("River pit", each("Hill pit 2", "Hillpit")) == "accepted"
+  expect refusal("the spring", "Hill pit") == "accepted"
+}
+
 test "a bad value is refused, with its place in the file" {
   expect refusal(`"to_km": 0.5`, `"to_km": 0`).contains("stretches[0]")
   expect refusal(`"loads": 7`, `"loads": 0`).contains("at least one load")
