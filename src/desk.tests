@@ -489,6 +489,28 @@ test "the crews are dismissed once, however often the job is run" {
   expect desk.flush().size == 9
 }
 
+// ## Putting things right
+
+// Returns a job that has ended with one of its two loads spread, though its pit has the other.
+fn left_short(is_empty_mistaken: Bool) -> Desk {
+  var desk = with_just_enough_gravel(2)
+  desk.direct(morning)
+  texts: List<Text> = if is_empty_mistaken { ["EMPTY 2"] } else { ["DOWN", "READY 0 EMPTY"] }
+  for text in texts { desk.text_from("T1", text) }
+  desk.work_until_idle()
+  expect desk.ending(morning) == :nothing_more_to_do and desk.works.ledger.spread[0] == 1
+  _ = desk.flush()
+  desk
+}
+
+test "GRAVEL restarts a job after a mistaken EMPTY, or a load that never left the pit" {
+  var desk = left_short(each(true, false))
+  desk.text_from("supervisor", "GRAVEL 12 Hill pit")
+  expect desk.flush() == ["supervisor> 12 more loads may be ordered from Hill pit."]
+  desk.work_until_idle()
+  expect desk.works.stages[0] is :finished
+}
+
 // ## One watering, through any turn of events
 
 type Turn =
