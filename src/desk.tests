@@ -2,7 +2,7 @@ import json
 import random
 import ./field { Field, Luck }
 import ./road { Hour, Hours, Loads, Machine, Pace, Place, Stretch, Thousandths }
-import ./samples { Sketch, kimana, morning }
+import ./samples { Few, Sketch, kimana, morning }
 
 // Has someone text the desk, by their call sign or as "supervisor".
 fn Desk.text_from(edit self, who: Str, text: Str, at: Moment = morning) {
@@ -507,6 +507,66 @@ test "GRAVEL restarts a job after a mistaken EMPTY, or a load that never left th
   var desk = left_short(each(true, false))
   desk.text_from("supervisor", "GRAVEL 12 Hill pit")
   expect desk.flush() == ["supervisor> 12 more loads may be ordered from Hill pit."]
+  desk.work_until_idle()
+  expect desk.works.stages[0] is :finished
+}
+
+type PitTurn =
+  | crews_answer
+  | found_empty
+  | load_lost
+  | supervisor_counts(Few)
+  | crew_counts(Few)
+  | restart
+
+// What the supervisor would know of a pit from the texts alone.
+type Tally { drawn: Int = 0, limit: Int, is_empty: Bool = false }
+
+fn Desk.take_pit_turn(edit self, edit tally: Tally, turn: PitTurn) {
+  match turn {
+    :crews_answer => for crew in 0..@works.units.size { _ = @answer(crew, morning) }
+    :found_empty => for crew in [samples.t1, samples.t2] {
+      if @works.units[crew].order is some(order) and order.job is :load(_) {
+        @text_from(@name(crew), "EMPTY {order.number}")
+        tally = Tally { ..tally, drawn: tally.drawn - 1, is_empty: true }
+        return
+      }
+    }
+    :load_lost => for text in ["DOWN", "READY 0 EMPTY"] { @text_from("T1", text) }
+    :supervisor_counts(loads) => {
+      ledger = copy @works.ledger
+      @text_from("supervisor", "GRAVEL {loads} Hill pit")
+      expect @works.ledger == ledger
+      tally = Tally { drawn: tally.drawn, limit: tally.drawn + loads }
+    }
+    :crew_counts(loads) => @text_from("T1", "GRAVEL {loads} Hill pit")
+    :restart => {
+      self = json.decode<Desk>(json.encode(self))
+      @revise(with_just_enough_gravel(4).works.road)
+    }
+  }
+}
+
+test "a pit gives what the supervisor last said it has, and can always be put right" (
+  turns: List<PitTurn>,
+) {
+  var desk = with_just_enough_gravel(4), tally = Tally { limit: 4 }
+  for turn in turns {
+    desk.take_pit_turn(edit tally, turn)
+    desk.direct(morning)
+    for _ in desk.flush().filter(text => text.contains(" load at Hill pit")) {
+      expect tally.drawn < tally.limit and not tally.is_empty
+      tally.drawn += 1
+    }
+
+    note = if tally.is_empty { ", then found empty" } else { "" }
+    expect report.full_report(desk.works)
+      .lines()
+      .has("  Hill pit: {tally.drawn} of {tally.limit.with_noun("load", "loads")}{note}")
+  }
+
+  desk.work_until_idle()
+  desk.text_from("supervisor", "GRAVEL {4 - desk.works.ledger.spread[0]} Hill pit")
   desk.work_until_idle()
   expect desk.works.stages[0] is :finished
 }
