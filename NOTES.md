@@ -15,9 +15,9 @@
   its stretch is never reopened until it, or the supervisor, says what happened. That can stall work.
 - **Should a load that never left the pit be given back?** A tipper that breaks down on its way to
   load, and is READY EMPTY, costs the pit a load on paper. With no gravel to spare, a stretch is then
-  left short though the pit has enough. The program can't tell that from a spill without a new reply.
-- **Should a running job take more changes?** A mistaken EMPTY or FINISH can't be undone, and a pit's
-  loads, a diversion or a new crew can't be added. A new job forgets the ledger.
+  left short until GRAVEL. The program can't tell that from a spill without a new reply.
+- **Should a running job take more changes?** A mistaken FINISH can't be undone, and
+  a diversion or a new crew can't be added. A new job forgets the ledger.
 - **Who gets the last gravel?** If it runs short after two stretches are begun, the nearer gets each
   load, so both may be left short where one could have been finished.
 - **Should a shaping stand if its DONE comes after DRY?** It does, as the grader may have paused for
@@ -38,8 +38,9 @@
 4. Every load drawn from a pit is recorded as spread, stockpiled or unaccounted for.
 5. No crew gets an order that the program could forget, even if the power fails.
 6. Only the supervisor and the crews can change the work, and a crew answers only for itself. Only
-   the supervisor can send DRY and FINISH.
+   the supervisor can send DRY, FINISH and GRAVEL.
 7. No message that has an id can keep later ones from being read.
+8. GRAVEL doesn't change the count of loads drawn, spread, stockpiled or unaccounted for.
 
 ## Other rules
 - Every day is a working day. Orders and reminders are only written in working hours, but a job
@@ -63,7 +64,12 @@
   stands, and isn't picked up again.
 - A load counts as drawn from when it's ordered, and as unaccounted for while it's on a truck. It
   stays so if the truck is empty after a breakdown, even if it never reached the pit.
-- A pit that's reported empty isn't used again.
+- A pit that's reported empty isn't used again until GRAVEL names it. Its report line then counts
+  from what was drawn: with 26 drawn, `GRAVEL 12 Hill pit` gives `Hill pit: 26 of 38 loads`. Loads that
+  are ordered and not yet fetched are among the 26, and their orders stand.
+- In GRAVEL, capitals, extra spaces, a last full stop and a comma for thousands don't matter. A bad
+  count or an unknown pit changes nothing, and the answer says why. From a crew, that's passed to the
+  supervisor as its own words.
 - An overdue order is repeated twice. Then the supervisor is told, and again each morning. An overdue
   watering is called off instead of being repeated. A crew that's overdue after hours gets the time
   for its job again the next day, but is chased before that day ends, however long the job is.

@@ -5,7 +5,7 @@ import ./jobs { Job, Order, Stage, is_deadline_for, is_on_calendar }
 import ./ledger { Ledger }
 import ./outbox { Outbox, Party, everyone, party_of }
 import ./planner { Outlook, next_assignment }
-import ./replies { Reply, Report }
+import ./replies { Count, Reply, Report }
 import ./report
 import ./road { Km, Road, Thousandths, km_text }
 import ./wording { how_to_resume, order_text }
@@ -227,6 +227,8 @@ pub fn Desk.hear(edit self, phone: Str, text: Str, at: Moment) {
   sender = party_of(@works.road, phone) else return
   @last_heard = max(@last_heard, at)
   understood = replies.parse(text) else return @puzzle_over(sender, text)
+  if sender is :crew(_) and @is_remark(understood) { return @puzzle_over(sender, text) }
+
   @obey(sender, understood, at) catch e { @outbox.post(sender, e.why) }
 }
 
@@ -241,7 +243,7 @@ pub fn Desk.ask_again(edit self, phone: Str, now: Moment) {
 }
 
 fn Desk.obey(edit self, sender: Party, reply: Reply, at: Moment) {
-  if reply is :dry | :finish and sender is not :supervisor {
+  if reply is :dry | :finish | :gravel(_, _) and sender is not :supervisor {
     fail Declined { why: "Only the supervisor can say that." }
   }
 
@@ -254,7 +256,13 @@ fn Desk.obey(edit self, sender: Party, reply: Reply, at: Moment) {
       @is_winding_down = true
       @outbox.post(sender, "The stretches that are begun will be finished, and no others.")
     }
+    :gravel(loads, pit) => @recount(loads, pit)
   }
+}
+
+// Returns whether a text only begins like a reply, as "gravel is too wet" does.
+fn Desk.is_remark(self, reply: Reply) -> Bool {
+  reply is :gravel(loads, pit) and (loads is none or @works.road.pit_called(pit) is none)
 }
 
 // A crew's own words may matter, so a person gets to read them.
@@ -268,7 +276,7 @@ fn Desk.puzzle_over(edit self, sender: Party, text: Str) {
   } else {
     @outbox.post(
       sender,
-      "Not understood. Send STATUS, RAIN, DRY, FINISH, or a call sign and that crew's reply, as in T1 DOWN.",
+      "Not understood. Send STATUS, RAIN, DRY, FINISH, GRAVEL (loads) (pit), or a call sign and that crew's reply, as in T1 DOWN.",
     )
   }
 }
@@ -411,6 +419,19 @@ fn Desk.resume(edit self, crew: Size, km: Km, is_full: Bool?) {
   @outbox.post(:supervisor, "{name} is ready at km {km_text(km)}.{loss}")
   aside = if around is none { "" } else { " off the road" }
   @outbox.post(:crew(crew), "{name}: wait{aside} at km {km_text(km)} for your next order.")
+}
+
+fn Desk.recount(edit self, count: Count?, name: Str) {
+  loads = count else fail Declined {
+    why: "The count must be a whole number from 0 to {replies.max_count.with_commas()}. Send GRAVEL (loads) (pit).",
+  }
+
+  if name.is_empty() { fail Declined { why: "Put the pit's name after the count." } }
+
+  pit = @works.road.pit_called(name) else fail Declined { why: "No pit is called {name}." }
+  @works.recount(pit, loads)
+  more = loads.with_noun("more load", "more loads")
+  @outbox.post(:supervisor, "{more} may be ordered from {@works.road.pits[pit].name}.")
 }
 
 fn Desk.start_rain(edit self, sender: Party, at: Moment) {

@@ -1,7 +1,7 @@
 import json
 import random
 import ./field { Field, Luck }
-import ./road { Hour, Hours, Loads, Machine, Pace, Place, Stretch, Thousandths }
+import ./road { Hour, Hours, Loads, Machine, Pace, Pit, Place, Stretch, Thousandths }
 import ./samples { Few, Sketch, kimana, morning }
 
 // Has someone text the desk, by their call sign or as "supervisor".
@@ -52,17 +52,20 @@ test "replies lead to the next orders" {
   expect texts[1].starts_with("T1> T1 order 6: Go from km 0 to km 1.5 and tip on S4")
 }
 
-table Mistake   | who: Str     | text: Str   | answer: Str {
-  wrong_number  | "T1"         | "DONE 3"    | "Order 3 isn't open. T1 is on order 2."
-  no_order      | "R1"         | "DONE 1"    | "Order 1 isn't open. R1 is to wait for its next order."
-  not_a_pit     | "G1"         | "EMPTY 1"   | "Order 1 isn't for a pit."
-  for_another   | "T1"         | "T2 DONE 3" | "Only the supervisor can answer for T2."
-  crew_finishes | "T1"         | "FINISH"    | "Only the supervisor can say that."
-  crew_says_dry | "T1"         | "DRY"       | "Only the supervisor can say that."
-  not_down      | "T1"         | "READY 0"   | "T1 isn't down. If it can't work, or has moved, send DOWN first."
-  for_nobody    | "supervisor" | "DOWN"      | "Put the crew's call sign first."
-  unknown_crew  | "supervisor" | "T9 DOWN"   | "No crew is called T9."
-  no_rain       | "supervisor" | "DRY"       | "Work hasn't stopped for rain."
+table Mistake   | who: Str     | text: Str           | answer: Str {
+  wrong_number  | "T1"         | "DONE 3"            | "Order 3 isn't open. T1 is on order 2."
+  no_order      | "R1"         | "DONE 1"            | "Order 1 isn't open. R1 is to wait for its next order."
+  not_a_pit     | "G1"         | "EMPTY 1"           | "Order 1 isn't for a pit."
+  for_another   | "T1"         | "T2 DONE 3"         | "Only the supervisor can answer for T2."
+  crew_finishes | "T1"         | "FINISH"            | "Only the supervisor can say that."
+  crew_says_dry | "T1"         | "DRY"               | "Only the supervisor can say that."
+  not_down      | "T1"         | "READY 0"           | "T1 isn't down. If it can't work, or has moved, send DOWN first."
+  for_nobody    | "supervisor" | "DOWN"              | "Put the crew's call sign first."
+  unknown_crew  | "supervisor" | "T9 DOWN"           | "No crew is called T9."
+  no_rain       | "supervisor" | "DRY"               | "Work hasn't stopped for rain."
+  crew_counts   | "T1"         | "GRAVEL 9 Hill pit" | "Only the supervisor can say that."
+  no_pit        | "supervisor" | "GRAVEL 9"          | "Put the pit's name after the count."
+  unknown_pit   | "supervisor" | "GRAVEL 9 Hill"     | "No pit is called Hill."
 }
 
 test "a text that's out of place changes nothing, and its sender is told why" {
@@ -77,8 +80,9 @@ test "a stranger is ignored, and a crew's own words go to the supervisor" {
   var desk = under_way()
   desk.hear("+254799999999", "RAIN", morning)
   expect desk == under_way()
-  desk.text_from("G1", "culvert is cracked")
-  expect desk.flush()[0] == "supervisor> G1 says: culvert is cracked"
+  words = each("culvert is cracked", "gravel is too wet", "Gravel 3 loads short")
+  desk.text_from("G1", words)
+  expect desk.flush()[0] == "supervisor> G1 says: {words}"
 }
 
 test "a broken tipper has to say where it is, and what became of its load" {
@@ -509,6 +513,38 @@ test "GRAVEL restarts a job after a mistaken EMPTY, or a load that never left th
   expect desk.flush() == ["supervisor> 12 more loads may be ordered from Hill pit."]
   desk.work_until_idle()
   expect desk.works.stages[0] is :finished
+}
+
+test "GRAVEL finds its pit whatever the capitals and spaces, and by any marks in its name" {
+  var road = kimana()
+  names: List<Text> = ["Hill pit", "Pit 1", "Pit  #1", "Pit 1.", "Ndĩa (old)"]
+  road.pits = names.map(name => Pit { name, km: 0, loads: 1 })
+  (text, pit, loads) = each(
+    (" gravel  0  HILL   pit\n", 0, 0),
+    ("Gravel 100000 Hill pit.", 0, 100_000),
+    ("GRAVEL 100,000 pit 1", 1, 100_000),
+    ("GRAVEL 7 pit #1", 2, 7),
+    ("GRAVEL 7 pit 1.", 3, 7),
+    ("GRAVEL 7 NDĨA (OLD)", 4, 7),
+  )
+
+  var desk = Desk.new(road, morning)
+  desk.text_from("supervisor", text)
+  expect desk.flush()
+    == ["supervisor> {loads.with_commas()} more loads may be ordered from {names[pit]}."]
+  for i in 0..names.size {
+    expect desk.works.loads_left(i) == if i == pit { loads } else { 1 }
+  }
+}
+
+test "a bad count changes nothing" {
+  var desk = under_way()
+  count = each("", "-1", "100001", "1.5", "2,5", "ten", "1e3", "99999999999999999999")
+  desk.text_from("supervisor", each("GRAVEL {count} Hill pit", "GRAVEL {count}"))
+  expect desk.flush() == [
+    "supervisor> The count must be a whole number from 0 to 100,000. Send GRAVEL (loads) (pit).",
+  ]
+  expect desk.works == under_way().works
 }
 
 type PitTurn =

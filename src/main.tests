@@ -304,6 +304,29 @@ test "a job isn't carried on with another road, or from a damaged file" {
   })
 }
 
+test "GRAVEL after work has ended carries the job on at the next run, and lasts through a restart" {
+  with_gateway(() => {
+    supervisor = short_road().supervisor
+
+    // Of the first five orders, three are to load.
+    Peers.site = Field.new(short_road(), scene_start, List.filled(5, Luck.pit_empty))
+    ended = start_command(run_job)
+    expect ended.wait_for_exit(24h * 5) == 1 and Peers.count_sent("Work has ended") == 9
+    expect ended.stdout().contains("  Hill pit: 0 of 30 loads, then found empty\n")
+
+    Peers.site.say(supervisor, "GRAVEL 12 Hill pit")
+    next = start_command(run_job)
+    wait(1m)
+    next.signal(:int)
+    expect next.wait_for_exit(1s) == 1
+
+    last = start_command(run_job)
+    expect_finished(last)
+    expect last.stdout().contains("  Hill pit: 3 of 12 loads\n")
+    expect Peers.count_sent("12 more loads") == 1 and Peers.count_sent("Work has ended") == 18
+  })
+}
+
 // ## Failures
 
 test "a phone that can't be reached holds up no other" {

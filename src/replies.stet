@@ -1,5 +1,6 @@
 // Reads the texts that crews and the supervisor send. A text is only acted on if all of it is
 // understood, since "done 4 except the culvert" doesn't mean done.
+import unicode
 import ./road { Thousandths }
 
 // What a crew says about itself, or the supervisor says for it.
@@ -9,9 +10,20 @@ pub type Report =
   | down
   | ready(km: Thousandths, is_full: Bool?)
 
-pub type Reply = report(call_sign: Text?, Report) | rain | dry | status | finish
+pub const max_count = 100_000
+pub type Count = Int where 0 <= it <= max_count
+
+pub type Reply =
+  | report(call_sign: Text?, Report)
+  | rain
+  | dry
+  | status
+  | finish
+  | gravel(loads: Count?, pit: Text)  // `loads` is none if it's missing or bad
 
 pub fn parse(text: Str) -> Reply? {
+  if parse_gravel(unicode.words(text)) is some(reply) { return reply }
+
   capitals = text.trim().trim_suffix(".").upper_ascii()
   words =
     capitals.words().map(word => word.trim_chars(punctuation)).filter(word => not word.is_empty())
@@ -52,4 +64,18 @@ fn parse_ready(words: [Str]) -> Report? {
     ["EMPTY"] => :ready(km, false)
     else => none
   }
+}
+
+// A pit's name may have marks in it, so it's left as it was typed.
+fn parse_gravel(words: [Str]) -> Reply? {
+  if (try words.first()).trim_chars(punctuation).upper_ascii() != "GRAVEL" { return none }
+
+  count = words.get(1) else return :gravel(none, "")
+  :gravel(parse_count(count), words[2..].join(" "))
+}
+
+// Commas can only mark thousands, since "2,5" may mean two and a half.
+fn parse_count(word: Str) -> Count? {
+  count = try Count.of(try word.replace(",", "").parse_digits(10))
+  if word.contains(",") and word != count.with_commas() { none } else { count }
 }

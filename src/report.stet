@@ -15,7 +15,8 @@ pub fn full_report(works: Works) -> Text {
   text += "{gravel(works)}\n"
   for i, pit in road.pits {
     note = if works.empty_pits.has(i) { ", then found empty" } else { "" }
-    text += "  {pit.name}: {Int(works.ledger.drawn[i]).with_commas()} of {loads(pit.loads)}{note}\n"
+    drawn = Int(works.ledger.drawn[i]).with_commas()
+    text += "  {pit.name}: {drawn} of {loads(works.pit_size(i))}{note}\n"
   }
 
   places = attention(works)

@@ -138,6 +138,12 @@ fn Road.mix_up(self) -> Text? {
 // Two names are the same if they differ only in capitals and extra spaces.
 fn name_key(name: Str) -> Text { unicode.name_key(unicode.words(name).join(" ")) }
 
+// A full stop after the name may be just the end of a text.
+pub fn Road.pit_called(self, name: Str) -> Size? {
+  @pits.find_where(pit => name_key(pit.name) == name_key(name))
+    else @pits.find_where(pit => name_key(pit.name) == name_key(name.trim_suffix(".")))
+}
+
 fn Road.places(self) -> List<Place> {
   @junctions
     + @villages

@@ -5,7 +5,7 @@ import ./jobs {
   is_on_calendar, is_rolled_in_time, leaves_time_to_roll, micros, minutes_until_watered,
 }
 import ./ledger { Ledger }
-import ./road { Km, Machine, Pace, Road, Stretch }
+import ./road { Km, Loads, Machine, Pace, Road, Stretch }
 
 // What's known of a crew. While it has an order, `km` is where it set out from.
 pub data Unit { km: Km, order: Order? = none, has_water: Bool = false, is_down: Bool = false }
@@ -17,6 +17,7 @@ pub type Works {
   pub readonly ledger: Ledger,
   pub readonly orders_given: Int = 0,
   pub readonly empty_pits: Set<Size> = Set(),
+  pub readonly recounts: Map<Size, u32> = Map(),  // by pit, in place of the road file's loads
   pub readonly is_raining: Bool = false,
 }
   claim @stages.size == @road.stretches.size and @units.size == @road.crews.size
@@ -337,8 +338,13 @@ pub fn Works.is_ready_to_water(self, stretch: Size) -> Bool {
   @stages[stretch] is :shaped and @ledger.spread[stretch] >= @road.stretches[stretch].loads
 }
 
+// Returns how many loads may be drawn from a pit in the whole job.
+pub fn Works.pit_size(self, pit: Size) -> Int {
+  if @recounts.get(pit) is some(loads) { Int(loads) } else { @road.pits[pit].loads }
+}
+
 pub fn Works.loads_left(self, pit: Size) -> Int {
-  if @empty_pits.has(pit) { 0 } else { @road.pits[pit].loads - @ledger.drawn[pit] }
+  if @empty_pits.has(pit) { 0 } else { @pit_size(pit) - @ledger.drawn[pit] }
 }
 
 // Returns whether the crew and the stretch are both at the point where this job comes next.
@@ -578,6 +584,12 @@ pub fn Works.find_pit_empty(edit self, crew: Size) {
   @units[crew].km = order.to
   @ledger.undo_draw(crew)
   @empty_pits.add(pit)
+}
+
+// Records that a pit has so many loads beyond those that are drawn, whatever was on record.
+pub fn Works.recount(edit self, pit: Size, loads: Loads) {
+  @recounts[pit] = @ledger.drawn[pit] + u32(loads)
+  @empty_pits.swap_remove(pit)
 }
 
 // The crew's order is dropped. A stretch that it was working on may be half done, so it stays
