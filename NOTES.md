@@ -67,6 +67,8 @@
 - A pit that's reported empty isn't used again until GRAVEL names it. Its report line then counts
   from what was drawn: with 26 drawn, `GRAVEL 12 Hill pit` gives `Hill pit: 26 of 38 loads`. Loads that
   are ordered and not yet fetched are among the 26, and their orders stand.
+- If a begun stretch lacks more loads than the pits and all the tippers hold, broken or not, the report
+  adds ", and the pits can't supply it". Heaps on it aren't lacking. Each stretch is judged by itself.
 - In GRAVEL, capitals, extra spaces, a last full stop and a comma for thousands don't matter. A bad
   count or an unknown pit changes nothing, and the answer says why. From a crew, that's passed to the
   supervisor as its own words.

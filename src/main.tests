@@ -41,6 +41,19 @@ test "check names the stretches that can't be done" {
   })
 }
 
+test "check refuses two pits of one name" {
+  with_tool(() => {
+    write_file("road.json", kimana_file.replace("River pit", "HILL  PIT"))
+    expect run_command("check road.json") == CommandResult {
+      exit_code: 2,
+      stderr: "gravel: bad road file: two pits are called HILL  PIT\n",
+    }
+
+    write_file("road.json", kimana_file.replace("River pit", "Hill pit 2"))
+    expect run_command("check road.json").exit_code == 0
+  })
+}
+
 test "a rehearsal shows the texts, and ends with the report" {
   with_tool(() => {
     result = run_command("rehearse road.json")
@@ -58,6 +71,22 @@ test "a rehearsal with mishaps still finishes the road" {
       and output.contains(": RAIN\n")
       and output.contains("Reminder")
     expect output.contains("Kimana-Isinet road: 8 of 8 stretches finished\n")
+  })
+}
+
+// Each job was saved by a build from before GRAVEL, and has its report beside it.
+const saved_jobs = embed "../test/jobs/"
+
+fn saved_file(name: Str) -> List<u8> {
+  copy (saved_jobs.first_where(file => file.0 == name) else panic("test/jobs has {name}")).1
+}
+
+test "an older job's report says which begun stretches the pits can't supply" {
+  with_tool(() => {
+    name = each("found_empty", "never_loaded", "on_broken_tipper", "lost_beside_heaps")
+    write_file("job/job.json", saved_file("{name}.json"))
+    expect run_command("report job")
+      == CommandResult { exit_code: 1, stdout: saved_file("{name}.txt").utf8_lossy() }
   })
 }
 

@@ -63,8 +63,9 @@ pub fn attention(works: Works) -> List<Text> {
   for i in 0..works.stages.size {
     state = unfinished_state(works, i) else continue
     closure = if works.is_closed(i) { " is CLOSED" } else { "" }
+    shortage = if lacks_gravel(works, i) { ", and the pits can't supply it" } else { "" }
     advice = if obstacle(road, i) is some(found) { "; {found.advice(road)}" } else { "" }
-    lines.push("{road.stretch_name(i)}{closure}: {state}{advice}")
+    lines.push("{road.stretch_name(i)}{closure}: {state}{shortage}{advice}")
   }
 
   for stray in works.ledger.stockpiled {
@@ -90,10 +91,7 @@ fn unfinished_state(works: Works, stretch: Size) -> Text? {
   needed = works.road.stretches[stretch].loads
   spread = "{works.ledger.spread[stretch]} of {loads(needed)} spread"
   match works.stages[stretch] {
-    :untouched => {
-      gravel_left = List.filled_by(works.road.pits.size, pit => works.loads_left(pit)).sum()
-      if needed > gravel_left { "not begun, and the pits can't supply it" } else { "not begun" }
-    }
+    :untouched => "not begun"
     :shaping => "partly shaped"
     :shaped if works.is_ready_to_water(stretch) => "{spread}, still to be watered and rolled"
     :shaped => "shaped, {spread}"
@@ -102,6 +100,14 @@ fn unfinished_state(works: Works, stretch: Size) -> Text? {
     :watering | :wet(_) => "{spread}, watered or being watered, and not rolled"
     :finished => none
   }
+}
+
+// Loads on tippers, even broken ones, only count for a stretch that's begun.
+fn lacks_gravel(works: Works, stretch: Size) -> Bool {
+  lacking = works.road.stretches[stretch].loads - works.ledger.loads_on(stretch)
+  in_pits = List.filled_by(works.road.pits.size, pit => works.loads_left(pit)).sum()
+  on_tippers = works.ledger.aboard.count(pit => pit is not none)
+  lacking > if works.stages[stretch] is :untouched { in_pits } else { in_pits + on_tippers }
 }
 
 fn crew_state(works: Works, crew: Size) -> Text? {

@@ -42,3 +42,34 @@ test "the report has what's finished, where each load went and what's left" {
     == "1 of 4 stretches finished. 6 loads drawn: 1 spread, 2 stockpiled, 3 unaccounted for. "
       + "Closed: S2. Down: T2."
 }
+
+test "a begun stretch is short only if it lacks more than the pits and all the tippers hold" {
+  (in_pit, is_short) = each((5, true), (6, false))
+  var road = kimana()
+  road.pits[0].loads = in_pit
+  road.pits[1].loads = 0
+  var works = Works.new(road)
+  _ = works.give(g1, :shape(1), morning)
+  steps: [(Size, Job)] = [
+    (t1, :load(0)),
+    (t1, :tip(1)),
+    (t2, :load(0)),
+    (g1, :spread(1)),
+    (t1, :load(0)),
+  ]
+  (count, state) = each(
+    (none, " is CLOSED: partly shaped"),
+    (some(1), ": shaped, 0 of 6 loads spread"),
+    (some(3), " is CLOSED: 0 of 6 loads spread, and 1 stockpiled on it in heaps"),
+    (some(5), ": shaped, 1 of 6 loads spread"),
+  )
+
+  if count is some(taken) {
+    works.complete(g1, morning)
+    carry_out(edit works, steps[..taken])
+  }
+
+  works.break_down(t2)
+  shortage = if is_short { ", and the pits can't supply it" } else { "" }
+  expect attention(works)[1] == "S2 (km 0.5-1){state}{shortage}"
+}
