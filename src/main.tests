@@ -356,6 +356,30 @@ test "GRAVEL after work has ended carries the job on at the next run, and lasts 
   })
 }
 
+test "RESUME after work has ended carries the job on at the next run, and lasts through a restart" {
+  with_gateway(() => {
+    var plan = short_road()
+    plan.crews.remove(samples.g2)
+    write_file("road.json", json.encode(plan))
+    Peers.site = Field.new(plan, scene_start)
+    ended = start_command(run_job)
+    wait(1m)
+    Peers.site.say(plan.supervisor, "FINISH")
+    expect ended.wait_for_exit(24h * 5) == 1 and ended.stdout().contains(": not begun\n")
+
+    // It's heard at night, when nothing can be ordered.
+    wait(10h)
+    Peers.site.say(plan.supervisor, "RESUME")
+    next = start_command(run_job)
+    wait(1m)
+    next.signal(:int)
+    expect next.wait_for_exit(1s) == 1
+
+    expect_finished(start_command(run_job))
+    expect Peers.count_sent("FINISH is canceled") == 1
+  })
+}
+
 // ## Failures
 
 test "a phone that can't be reached holds up no other" {
