@@ -607,6 +607,33 @@ test "a pit gives what the supervisor last said it has, and can always be put ri
   expect desk.works.stages[0] is :finished
 }
 
+data Whim { is_resume: Bool, is_from_crew: Bool, is_after_work: Bool }
+
+test "the supervisor's last FINISH or RESUME decides whether the road is done" (whims: List<Whim>) {
+  var road = kimana()
+  for edit stretch in road.stretches { stretch.loads = 1 }
+  var desk = Desk.new(road, morning), is_winding_down = true
+  desk.text_from("supervisor", "FINISH")
+  for whim in whims {
+    if whim.is_after_work and is_winding_down { desk.work_until_idle() }
+    if desk.ending(morning) is some(ending) { desk.close(ending) }
+    _ = desk.flush()
+
+    (who, works) = (if whim.is_from_crew { "T1" } else { "supervisor" }, copy desk.works)
+    desk.text_from(who, if whim.is_resume { "RESUME" } else { "FINISH" })
+    [answer] = desk.flush() else panic("there's one answer")
+    expect answer.starts_with("{who}> ") and desk.works == works
+    if not whim.is_from_crew { is_winding_down = not whim.is_resume }
+    desk = json.decode<Desk>(json.encode(desk))
+    desk.direct(morning)
+  }
+
+  begun = desk.works.stages.count(stage => stage is not :untouched)
+  desk.work_until_idle()
+  finished = desk.works.stages.count(stage => stage is :finished)
+  expect finished == if is_winding_down { begun } else { 8 }
+}
+
 // ## One watering, through any turn of events
 
 type Turn =
