@@ -16,8 +16,7 @@
 - **Should a load that never left the pit be given back?** A tipper that breaks down on its way to
   load, and is READY EMPTY, costs the pit a load on paper. With no gravel to spare, a stretch is then
   left short until GRAVEL. The program can't tell that from a spill without a new reply.
-- **Should a running job take more changes?** A mistaken FINISH can't be undone, and
-  a diversion or a new crew can't be added. A new job forgets the ledger.
+- **Should a running job take more changes?** A diversion or a new crew can't be added. A new job forgets the ledger.
 - **Who gets the last gravel?** If it runs short after two stretches are begun, the nearer gets each
   load, so both may be left short where one could have been finished.
 - **Should a shaping stand if its DONE comes after DRY?** It does, as the grader may have paused for
@@ -38,9 +37,9 @@
 4. Every load drawn from a pit is recorded as spread, stockpiled or unaccounted for.
 5. No crew gets an order that the program could forget, even if the power fails.
 6. Only the supervisor and the crews can change the work, and a crew answers only for itself. Only
-   the supervisor can send DRY, FINISH and GRAVEL.
+   the supervisor can send DRY, FINISH, RESUME and GRAVEL.
 7. No message that has an id can keep later ones from being read.
-8. GRAVEL doesn't change the count of loads drawn, spread, stockpiled or unaccounted for.
+8. Neither GRAVEL nor RESUME changes the count of loads drawn, spread, stockpiled or unaccounted for.
 
 ## Other rules
 - Every day is a working day. Orders and reminders are only written in working hours, but a job
@@ -69,6 +68,7 @@
   are ordered and not yet fetched are among the 26, and their orders stand.
 - If a begun stretch lacks more loads than the pits and all the tippers hold, broken or not, the report
   adds ", and the pits can't supply it". Heaps on it aren't lacking. Each stretch is judged by itself.
+- RESUME with no FINISH in force changes nothing, and is answered so.
 - In GRAVEL, capitals, extra spaces, a last full stop and a comma for thousands don't matter. A bad
   count or an unknown pit changes nothing, and the answer says why. From a crew, that's passed to the
   supervisor as its own words.

@@ -55,8 +55,12 @@ Reply DONE 8`. One may arrive twice, and is only to be done once.
 | `RAIN` | No new orders until the supervisor sends `DRY`. |
 | `STATUS` | Asks how the work stands. |
 | `FINISH` | Supervisor only: finish the stretches that are begun, and no others. |
+| `RESUME` | Supervisor only: cancel a FINISH. |
 | `GRAVEL 12 Hill pit` | Supervisor only: 12 more loads may be ordered from that pit, beyond those already drawn, even if it was found empty. The count is from 0 to 100,000. |
 | `T1 DONE 8`, `T1 DOWN`, `T1 READY 1.5` | The supervisor answers for a crew. |
+
+`GRAVEL` and `RESUME` last through a restart with the same road file. If they're sent after work has
+ended, they take effect at the next `run`, which carries on.
 
 `READY` is refused outside the range from the lowest km in the road file to the highest, and the
 answer gives that range. A wrong km within the range is still believed.

@@ -184,18 +184,20 @@ pub fn Desk.hear(edit self, phone: Str, text: Str, at: Moment) {
   spec was = old @works
   spec reply = replies.parse(text)
 
-  // Only the supervisor ends a stop for rain or winds the job down, and only by saying so.
+  // Only the supervisor ends a stop for rain or winds the job down or up, and only by saying so.
   claim if was.is_raining and not @works.is_raining {
     phone == was.road.supervisor and reply is some(:dry)
   }
 
   claim if @is_winding_down != old @is_winding_down {
-    phone == was.road.supervisor and reply is some(:finish)
+    phone == was.road.supervisor
+      and if @is_winding_down { reply is some(:finish) } else { reply is some(:resume) }
   }
 
   // The supervisor is obeyed, and so is anyone on the job who reports rain.
   claim if phone == was.road.supervisor and reply is some(:dry) { not @works.is_raining }
   claim if phone == was.road.supervisor and reply is some(:finish) { @is_winding_down }
+  claim if phone == was.road.supervisor and reply is some(:resume) { not @is_winding_down }
   claim if is_on_the_job(was.road, phone) and reply is some(:rain) { @works.is_raining }
 
   // A crew's order, place and cargo only change by its own report, or the supervisor's for it.
@@ -243,7 +245,7 @@ pub fn Desk.ask_again(edit self, phone: Str, now: Moment) {
 }
 
 fn Desk.obey(edit self, sender: Party, reply: Reply, at: Moment) {
-  if reply is :dry | :finish | :gravel(_, _) and sender is not :supervisor {
+  if reply is :dry | :finish | :resume | :gravel(_, _) and sender is not :supervisor {
     fail Declined { why: "Only the supervisor can say that." }
   }
 
@@ -255,6 +257,12 @@ fn Desk.obey(edit self, sender: Party, reply: Reply, at: Moment) {
     :finish => {
       @is_winding_down = true
       @outbox.post(sender, "The stretches that are begun will be finished, and no others.")
+    }
+    :resume => {
+      if not @is_winding_down { fail Declined { why: "There's no FINISH to cancel." } }
+
+      @is_winding_down = false
+      @outbox.post(sender, "FINISH is canceled, and other stretches may be begun.")
     }
     :gravel(loads, pit) => @recount(loads, pit)
   }
@@ -276,7 +284,7 @@ fn Desk.puzzle_over(edit self, sender: Party, text: Str) {
   } else {
     @outbox.post(
       sender,
-      "Not understood. Send STATUS, RAIN, DRY, FINISH, GRAVEL (loads) (pit), or a call sign and that crew's reply, as in T1 DOWN.",
+      "Not understood. Send STATUS, RAIN, DRY, FINISH, RESUME, GRAVEL (loads) (pit), or a call sign and that crew's reply, as in T1 DOWN.",
     )
   }
 }

@@ -63,6 +63,8 @@ table Mistake   | who: Str     | text: Str           | answer: Str {
   for_nobody    | "supervisor" | "DOWN"              | "Put the crew's call sign first."
   unknown_crew  | "supervisor" | "T9 DOWN"           | "No crew is called T9."
   no_rain       | "supervisor" | "DRY"               | "Work hasn't stopped for rain."
+  no_finish     | "supervisor" | "RESUME"            | "There's no FINISH to cancel."
+  crew_resumes  | "T1"         | "RESUME"            | "Only the supervisor can say that."
   crew_counts   | "T1"         | "GRAVEL 9 Hill pit" | "Only the supervisor can say that."
   no_pit        | "supervisor" | "GRAVEL 9"          | "Put the pit's name after the count."
   unknown_pit   | "supervisor" | "GRAVEL 9 Hill"     | "No pit is called Hill."

@@ -19,6 +19,7 @@ pub type Reply =
   | dry
   | status
   | finish
+  | resume
   | gravel(loads: Count?, pit: Text)  // `loads` is none if it's missing or bad
 
 pub fn parse(text: Str) -> Reply? {
@@ -32,6 +33,7 @@ pub fn parse(text: Str) -> Reply? {
     ["DRY"] => :dry
     ["STATUS"] => :status
     ["FINISH"] => :finish
+    ["RESUME"] => :resume
     else => {
       if parse_report(words) is some(report) { return :report(none, report) }
       call_sign = try words.first()

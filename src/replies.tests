@@ -6,7 +6,7 @@ test "replies are read in any case, with stray spaces and marks" {
   expect parse("W1 READY 0") == :report("W1", :ready(0, none))
   expect parse("ready -1") == :report(none, :ready(-1, none))
   expect parse("Rain") == :rain and parse("dry") == :dry
-  expect parse("status") == :status and parse("FINISH") == :finish
+  expect parse("status") == :status and parse("FINISH") == :finish and parse("Resume.") == :resume
 }
 
 test "a text that says more or less than a reply isn't guessed at" {
