@@ -64,6 +64,18 @@ test "a rehearsal shows the texts, and ends with the report" {
   })
 }
 
+test "a rehearsal doesn't give up in the night on crews who have all answered" {
+  with_tool(() => {
+    write_file("road.json", json.encode(Road {
+      ..kimana(),
+      pace: road.Pace { give_up_minutes: 600 },
+    }))
+
+    result = run_command("rehearse road.json")
+    expect result.exit_code == 0 and not result.stdout.contains("Nobody answers")
+  })
+}
+
 test "a rehearsal with mishaps still finishes the road" {
   with_tool(() => {
     output = run_command("rehearse road.json --mishaps 15 --seed 3").stdout
