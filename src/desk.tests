@@ -1,7 +1,7 @@
 import json
 import random
 import ./field { Field, Luck }
-import ./road { Hour, Hours, Loads, Machine, Pace, Pit, Place, Stretch, Thousandths }
+import ./road { Hour, Hours, Loads, Machine, Pace, Pit, Place, Stretch, Thousandths, UtcOffset }
 import ./samples { Few, Sketch, kimana, morning }
 
 // Has someone text the desk, by their call sign or as "supervisor".
@@ -401,6 +401,31 @@ test "the run waits out rain, but gives up after two dry days of silence" {
   expect desk.ending(morning + 48h) is none and desk.ending(morning + 49h) == :nobody_answers
   desk.text_from("T1", "RAIN")
   expect desk.ending(morning + 500h) is none
+}
+
+type Patience = Int where 1 <= it <= 1500
+
+test "the run gives up just when the working minutes of silence pass the limit" (
+  start: HalfDay,
+  extra_hours: Hour,
+  utc_offset: UtcOffset,
+  heard_after: u16,
+  patience: Patience,
+) {
+  var road = kimana(), now = morning + 1m * Int(heard_after), worked = 0
+  road.hours = Hours { start, end: min(start + 3 + extra_hours, 24), utc_offset }
+  road.pace.give_up_minutes = patience
+  var desk = Desk.new(road, morning)
+  desk.direct(road.hours.next_morning(morning))
+  desk.text_from("T1", "STATUS", now)
+  while worked <= patience {
+    expect desk.ending(now) is none
+    hour = (now.seconds() / 3600 + utc_offset) % 24
+    if road.hours.start <= hour < road.hours.end { worked += 1 }
+    now += 1m
+  }
+
+  expect desk.ending(now) == :nobody_answers
 }
 
 test "the run waits for a repair only if there's work for that machine" {
