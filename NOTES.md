@@ -24,8 +24,6 @@
 - **Should a roller be told when a new drying time moves its deadline?** It isn't. With a shorter
   time it rolls on until it's called off, and with a longer one it still has the old deadline. Either
   can cost a second watering.
-- **Should nights and long jobs count toward `give_up_minutes`?** They do. At 600 the run stops in the
-  first night, though every crew has answered.
 - **Should the supervisor be reminded to send DRY?** There's just one text, and then the run waits for
   as long as it takes.
 
@@ -76,8 +74,8 @@
   watering is called off instead of being repeated. A crew that's overdue after hours gets the time
   for its job again the next day, but is chased before that day ends, however long the job is.
 - A run ends when nothing more could be ordered, even with every machine mended, or after
-  `give_up_minutes` with no text, unless work has stopped for rain. It waits for the load on a
-  broken tipper only if a stretch needs it.
+  `give_up_minutes` with no text, unless work has stopped for rain. Only minutes within working hours
+  count, but those of a long job do. It waits for the load on a broken tipper only if a stretch needs it.
 - A reply is only acted on if all of it is understood. Anything else from a crew is passed to the
   supervisor. Texts that were in the inbox before the job began are passed over.
 - A message whose text, sender or date is missing or unreadable is logged and never obeyed. If a crew

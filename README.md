@@ -38,7 +38,7 @@ optional, and these are their defaults:
   "load_minutes": 10, "tip_minutes": 5, "fill_minutes": 20,
   "shape_minutes_per_km": 120, "spread_minutes_per_km": 120,
   "water_minutes_per_km": 60, "roll_minutes_per_km": 120,
-  "drying_minutes": 120, "reply_minutes": 15, "give_up_minutes": 2880
+  "drying_minutes": 120, "reply_minutes": 15, "give_up_minutes": 1200
 }
 ```
 

@@ -578,7 +578,8 @@ pub fn Desk.ending(self, now: Moment) -> Ending? {
   if not @has_work_ahead(now) { return :nothing_more_to_do }
 
   patience = 1m * @works.road.pace.give_up_minutes
-  if not @works.is_raining and now - @last_heard > patience { :nobody_answers } else { none }
+  silence = @works.road.hours.time_worked(@last_heard, now)
+  if not @works.is_raining and silence > patience { :nobody_answers } else { none }
 }
 
 // Returns whether there would be anything to order on a dry morning, with every machine mended.

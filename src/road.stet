@@ -64,9 +64,12 @@ pub data Pace {
   drying_minutes: Minutes = 120,
   // The time allowed for a text to arrive and be acted on.
   reply_minutes: Minutes = 15,
-  // How long the program waits, in dry weather, with no text from anyone.
+  // How long the program waits, in dry working hours, with no text from anyone. The format of saved
+  // jobs fixes this default, so a road file gets `usual_give_up_minutes` instead.
   give_up_minutes: Minutes = 2880,
 }
+
+const usual_give_up_minutes = 1200
 
 // Elsewhere a stretch, a pit, a water point or a crew is named by its position in these lists.
 pub data Road {
@@ -88,9 +91,18 @@ pub data BadRoad { reason: Text }
 
 // Reads a road file, and refuses one that contradicts itself.
 pub fn parse(source: [u8]) -> Road {
-  road = json.decode_strict<Road>(source) catch e { fail BadRoad { reason: "{e}" } }
+  road = decode(source) catch e { fail BadRoad { reason: "{e}" } }
   mistake = road.lack() else road.misplacement() else road.mix_up()
   if mistake is some(reason) { fail BadRoad { reason } }
+
+  road
+}
+
+fn decode(source: [u8]) -> Road {
+  var road = json.decode_strict<Road>(source)
+  if json.parse(source).at("pace").get("give_up_minutes") is none {
+    road.pace.give_up_minutes = usual_give_up_minutes
+  }
 
   road
 }
@@ -205,16 +217,26 @@ fn Hours.midnight(self, at: Moment) -> Moment {
   (at + 1h * @utc_offset).round_down(24h) - 1h * @utc_offset
 }
 
+pub fn Hours.day_start(self, at: Moment) -> Moment { @midnight(at) + 1h * @start }
+
 pub fn Hours.knock_off(self, at: Moment) -> Moment { @midnight(at) + 1h * @end }
 
-pub fn Hours.is_working(self, at: Moment) -> Bool {
-  @midnight(at) + 1h * @start <= at < @knock_off(at)
-}
+pub fn Hours.is_working(self, at: Moment) -> Bool { @day_start(at) <= at < @knock_off(at) }
 
 // Returns the first start of a working day after `at`.
 pub fn Hours.next_morning(self, at: Moment) -> Moment {
-  today = @midnight(at) + 1h * @start
+  today = @day_start(at)
   if at < today { today } else { today + 24h }
+}
+
+// Returns how much of the time between two moments is within working hours.
+pub fn Hours.time_worked(self, from: Moment, until: Moment) -> Duration {
+  days = (@midnight(until) - @midnight(from)) / 24h
+  1h * (@end - @start) * days + @worked_that_day(until) - @worked_that_day(from)
+}
+
+fn Hours.worked_that_day(self, at: Moment) -> Duration {
+  max(0s, min(at, @knock_off(at)) - @day_start(at))
 }
 
 pub fn Hours.clock_text(self, at: Moment) -> Text {

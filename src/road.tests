@@ -9,7 +9,13 @@ fn refusal(old_text: Str, new_text: Str) -> Text {
 test "the example is read, with the usual hours and pace" {
   road = kimana()
   expect road.stretch_name(1) == "S2 (km 0.5-1)" and road.stretches[2].has_diversion
-  expect road.hours == Hours {} and road.pace == Pace {}
+  expect road.hours == Hours {} and road.pace == Pace { give_up_minutes: 1200 }
+}
+
+test "give_up_minutes is 1200 unless the file says otherwise" {
+  (pace, minutes) = each((`"truck_kph": 30`, 1200), (`"give_up_minutes": 2880`, 2880))
+  source = kimana_file.replace(`"crews":`, "\"pace\": \{{pace}\}, \"crews\":")
+  expect parse(source).pace.give_up_minutes == minutes
 }
 
 test "a road that contradicts itself is refused" {
