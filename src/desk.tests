@@ -389,6 +389,15 @@ test "nobody is chased during rain, or until they've had time after it" {
   expect desk.wait_in_silence(morning + 3h, morning + 4h, "G1> Reminder").is_empty()
 }
 
+test "a supervisor who forgets DRY is reminded each morning" {
+  var desk = under_way()
+  desk.text_from("T1", "RAIN")
+  _ = desk.flush()
+  reminder =
+    "07:00 supervisor> Work is still stopped for rain. Send DRY when the ground is fit to work."
+  expect desk.wait_in_silence(morning, morning + 48h, "DRY") == [reminder, reminder]
+}
+
 test "a watering isn't repeated once it's too late in the day" {
   var desk = about_to_water()
   _ = desk.flush()
