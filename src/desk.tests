@@ -398,6 +398,47 @@ test "a supervisor who forgets DRY is reminded each morning" {
   expect desk.wait_in_silence(morning, morning + 48h, "DRY") == [reminder, reminder]
 }
 
+type RainTurn =
+  | rain
+  | dry
+  | hours_pass(Hour)  // with the program stopped
+  | inbox_is_read
+  | inbox_fails
+  | restart(start: HalfDay)
+
+test "each working day that starts in a stop for rain has one reminder, as soon as it can" (
+  turns: List<RainTurn>,
+) {
+  var desk = under_way(), hours = Hours {}, hour = 8  // The first day's midnight is hour 0.
+  var rain_hour: Int? = none, reminded_days = Set<Int>()
+  for turn in turns.flat_map(turn => [turn, turn]) {
+    now = morning + 1h * (hour - 8)
+    match turn {
+      :rain | :dry => {
+        desk.text_from("supervisor", if turn is :rain { "RAIN" } else { "DRY" }, now)
+        rain_hour = if turn is :rain { rain_hour else hour } else { none }
+      }
+      :hours_pass(count) => hour += count
+      :restart(start) => {
+        hours = Hours { start }
+        desk = json.decode<Desk>(json.encode(desk))
+        desk.revise(Road { ..desk.works.road, hours })
+        desk.reopen(now)
+      }
+      :inbox_is_read | :inbox_fails => {
+        if turn is :inbox_is_read { desk.direct(now) } else { desk.review(now) }
+        is_due = rain_hour is some(began)
+          and began < hour / 24 * 24 + hours.start
+          and hours.start <= hour % 24 < hours.end
+          and reminded_days.add(hour / 24)
+        reminders =
+          desk.flush().count(text => text.starts_with("supervisor> Work is still stopped"))
+        expect reminders == if is_due { 1 } else { 0 }
+      }
+    }
+  }
+}
+
 test "a watering isn't repeated once it's too late in the day" {
   var desk = about_to_water()
   _ = desk.flush()
