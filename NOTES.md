@@ -24,8 +24,6 @@
 - **Should a roller be told when a new drying time moves its deadline?** It isn't. With a shorter
   time it rolls on until it's called off, and with a longer one it still has the old deadline. Either
   can cost a second watering.
-- **Should the supervisor be reminded to send DRY?** There's just one text, and then the run waits for
-  as long as it takes.
 
 ## Rules that must always hold
 1. No truck is sent through a closed stretch, and no stretch closes in front of a truck on its way.
@@ -52,6 +50,9 @@
 - Rain calls off a watering, spoils a stretch that's wet and not yet rolled, and ruts a shaped one
   that has no gravel, which is then shaped again, even after FINISH. A watering that was out during
   rain is spoiled even if its DONE comes after DRY. A shaping whose DONE comes after DRY stands.
+- While work is stopped for rain, the supervisor gets one reminder to send DRY on each working day
+  that starts after the RAIN. It comes when the day starts, or as soon after as the program is running
+  within that day's hours, even if the inbox can't be read. A job that has ended gets none.
 - A watering that's out is judged afresh by a new pace or new hours, and by where its roller now is,
   and is called off if that leaves no time to roll. A shorter drying time brings a wet stretch's
   deadline forward, and a roller that's still out then is called off. A longer one doesn't put it back.

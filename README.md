@@ -52,7 +52,7 @@ Reply DONE 8`. One may arrive twice, and is only to be done once.
 | `EMPTY 8` | The pit in order 8 has no gravel. |
 | `DOWN` | The machine can't work, and is off the road. Its order is canceled. |
 | `READY 1.5`, `READY 1.5 FULL`, `READY 1.5 EMPTY` | It's waiting at km 1.5, after a breakdown or an order that was called off. |
-| `RAIN` | No new orders until the supervisor sends `DRY`. |
+| `RAIN` | No new orders until the supervisor sends `DRY`. There's a reminder on each working day that starts after it. |
 | `STATUS` | Asks how the work stands. |
 | `FINISH` | Supervisor only: finish the stretches that are begun, and no others. |
 | `RESUME` | Supervisor only: cancel a FINISH. |

@@ -12,6 +12,7 @@ import ./wording { how_to_resume, order_text }
 import ./works { Unit, Works, holds_course }
 
 const reminders_before_alarm = 2
+const how_to_end_rain = "Send DRY when the ground is fit to work."
 
 // When a crew will next be asked about its order, and how often it has been.
 data Chase { at: Moment, count: Int = 0 }
@@ -23,6 +24,8 @@ pub type Desk {
   chases: Map<Size, Chase> = Map(),  // for each crew that has an order
   is_winding_down: Bool = false,
   has_dismissed_crews: Bool = false,
+  rain_began: Moment? = none,  // while work is stopped for it
+  reminded_of_rain: Moment? = none,
 }
   // Only a text stops or restarts work for rain, or winds the job down.
   claim every pub method except [hear] {
@@ -59,7 +62,11 @@ pub fn Desk.revise(edit self, newer: Road) {
 }
 
 // Restarts the wait for an answer, when the program is run again.
-pub fn Desk.reopen(edit self, now: Moment) { @last_heard = now }
+pub fn Desk.reopen(edit self, now: Moment) {
+  // An older build didn't save the time of the RAIN, which was no later than this.
+  if @works.is_raining and @rain_began is none { @rain_began = @last_heard }
+  @last_heard = now
+}
 
 pub fn Desk.mark_sent(edit self, id: Int) { @outbox.remove(id) }
 
@@ -446,9 +453,10 @@ fn Desk.start_rain(edit self, sender: Party, at: Moment) {
   if @works.is_raining { fail Declined { why: "Work has already stopped for rain." } }
 
   @works.start_rain(at)
+  @rain_began = at
   for party in everyone(@works.road) {
     advice = if party is :supervisor {
-      "Send DRY when the ground is fit to work."
+      how_to_end_rain
     } else {
       "No new orders until it's dry. Pause the one you have if you need to."
     }
@@ -461,14 +469,15 @@ fn Desk.end_rain(edit self, at: Moment) {
   if not @works.is_raining { fail Declined { why: "Work hasn't stopped for rain." } }
 
   @works.end_rain()
+  @rain_began = none
   for crew in @chases.keys() { @allow_time_from(crew, at) }
   for party in everyone(@works.road) { @outbox.post(party, "It's dry, and work goes on.") }
 }
 
 // ## As time passes
 
-// Calls off orders that have become futile. This is all that may be done while the inbox can't be
-// read, since a breakdown or rain could be waiting in it.
+// Calls off orders that have become futile, and reminds the supervisor of rain. This is all that
+// may be done while the inbox can't be read, since a breakdown or rain could be waiting in it.
 pub fn Desk.review(edit self, now: Moment) {
   claim @works.wastes_no_water()
 
@@ -485,6 +494,20 @@ pub fn Desk.review(edit self, now: Moment) {
       @chase_of(crew).at = now + @works.road.pace.reply_time() * 2
     }
   }
+
+  if @is_rain_reminder_due(now) {
+    @reminded_of_rain = now
+    @outbox.post(:supervisor, "Work is still stopped for rain. {how_to_end_rain}")
+  }
+}
+
+// A day has one reminder, even if its hours are changed.
+fn Desk.is_rain_reminder_due(self, now: Moment) -> Bool {
+  began = @rain_began else return false
+  hours = @works.road.hours
+  if @reminded_of_rain is some(last) and last >= hours.midnight(now) { return false }
+
+  hours.is_working(now) and began < hours.day_start(now) and @has_work_ahead(now)
 }
 
 // Does what's due, once every text that has come has been heard.

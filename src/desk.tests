@@ -398,6 +398,26 @@ test "a supervisor who forgets DRY is reminded each morning" {
   expect desk.wait_in_silence(morning, morning + 48h, "DRY") == [reminder, reminder]
 }
 
+test "a job that an older build stopped for rain has its reminders too" {
+  var desk = under_way()
+  desk.text_from("T1", "RAIN")
+  _ = desk.flush()
+  desk.rain_began = none
+  (now, count) = each((morning + 1h, 0), (morning + 25h, 1))
+  desk.reopen(now)
+  expect desk.wait_in_silence(now, now + 1h, "DRY").size == count
+}
+
+test "there's no reminder of rain once work has ended, unless GRAVEL carries it on" {
+  var desk = left_short(true)
+  desk.close(:nothing_more_to_do)
+  desk.text_from("supervisor", "RAIN")
+  _ = desk.flush()
+  expect desk.wait_in_silence(morning + 24h, morning + 25h, "DRY").is_empty()
+  desk.text_from("supervisor", "GRAVEL 1 Hill pit", morning + 25h)
+  expect desk.wait_in_silence(morning + 25h, morning + 26h, "DRY").size == 1
+}
+
 type RainTurn =
   | rain
   | dry

@@ -213,7 +213,7 @@ pub fn Pace.reply_time(self) -> Duration { 1m * @reply_minutes }
 pub fn Pace.drying_time(self) -> Duration { 1m * @drying_minutes }
 
 // Returns the local midnight that began the day that `at` is in.
-fn Hours.midnight(self, at: Moment) -> Moment {
+pub fn Hours.midnight(self, at: Moment) -> Moment {
   (at + 1h * @utc_offset).round_down(24h) - 1h * @utc_offset
 }
 
