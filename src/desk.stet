@@ -35,6 +35,11 @@ pub type Desk {
   // Only a text moves a load that has been drawn, or strikes it off its pit.
   claim every pub method except [hear] { only_draws(old @works.ledger, @works.ledger) }
 
+  // Only a text changes what a pit is taken to hold.
+  claim every pub method except [hear] {
+    @works.recounts == old @works.recounts and @works.empty_pits == old @works.empty_pits
+  }
+
   // Only a text gives a stretch time to be rolled, or finishes it.
   claim every pub method except [hear] { gains_nothing(old @works.stages, @works.stages) }
 
@@ -140,6 +145,12 @@ spec fn is_earned(was: Works, stages: [Stage], crew: Size, news: Report, at: Mom
   }
 }
 
+// Says that no pit has a new count, and that those which were found empty still are.
+spec fn keeps_pit_counts(was: Works, works: Works) -> Bool {
+  identical(works.recounts, was.recounts)
+    and every pit in was.empty_pits { works.empty_pits.has(pit) }
+}
+
 spec fn only_draws(was: Ledger, ledger: Ledger) -> Bool {
   ledger.heaped == was.heaped
     and ledger.spread == was.spread
@@ -207,6 +218,14 @@ pub fn Desk.hear(edit self, phone: Str, text: Str, at: Moment) {
   claim if phone == was.road.supervisor and reply is some(:resume) { not @is_winding_down }
   claim if is_on_the_job(was.road, phone) and reply is some(:rain) { @works.is_raining }
 
+  // Only the supervisor's GRAVEL changes a pit's count, or lets an empty one be used again.
+  claim if phone != was.road.supervisor or reply is not some(:gravel(_, _)) {
+    keeps_pit_counts(was, @works)
+  }
+
+  // Neither GRAVEL nor RESUME changes any count of loads, whoever sends it.
+  claim if reply is some(:gravel(_, _) | :resume) { @works.ledger == was.ledger }
+
   // A crew's order, place and cargo only change by its own report, or the supervisor's for it.
   claim every crew, _ in was.units {
     if report_on(was.road, crew, phone, reply) is none { leaves_alone(was, @works, crew) }
@@ -252,6 +271,10 @@ pub fn Desk.ask_again(edit self, phone: Str, now: Moment) {
 }
 
 fn Desk.obey(edit self, sender: Party, reply: Reply, at: Moment) {
+  claim if sender is not :supervisor or reply is not :gravel(_, _) {
+    keeps_pit_counts(old @works, @works)
+  }
+
   if reply is :dry | :finish | :resume | :gravel(_, _) and sender is not :supervisor {
     fail Declined { why: "Only the supervisor can say that." }
   }
@@ -325,6 +348,7 @@ fn Desk.take_report(edit self, sender: Party, crew: Size, news: Report, at: Mome
     if other != crew { leaves_alone(old @works, @works, other) }
   }
 
+  claim keeps_pit_counts(old @works, @works)
   claim if succeeds { is_entered(old @works, @works.ledger, crew, news) }
   claim if succeeds { is_earned(old @works, @works.stages, crew, news, at) }
   claim if fails { identical(self, old self) }

@@ -457,6 +457,16 @@ pub fn Works.give(edit self, crew: Size, job: Job, now: Moment) -> Order {
       and leads_to_job(@road, job, @units[crew].km, result.to)
   }
 
+  // No load is ordered from a pit that's found empty, or beyond its latest count.
+  claim if succeeds and job is :load(pit) {
+    not @empty_pits.has(pit)
+      and if @recounts.get(pit) is some(count) {
+        @ledger.drawn[pit] <= count
+      } else {
+        @ledger.drawn[pit] <= @road.pits[pit].loads
+      }
+  }
+
   // No load is ordered without being entered against its pit, and no other order enters one.
   claim if succeeds and job is :load(pit) { @ledger.drawn[pit] == (old @ledger).drawn[pit] + 1 }
   claim every pit, count in @ledger.drawn {
@@ -588,6 +598,11 @@ pub fn Works.find_pit_empty(edit self, crew: Size) {
 
 // Records that a pit has so many loads beyond those that are drawn, whatever was on record.
 pub fn Works.recount(edit self, pit: Size, loads: Loads) {
+  claim @loads_left(pit) == loads and not @empty_pits.has(pit)
+  claim every other, _ in @road.pits {
+    if other != pit { @loads_left(other) == (old self).loads_left(other) }
+  }
+
   @recounts[pit] = @ledger.drawn[pit] + u32(loads)
   @empty_pits.swap_remove(pit)
 }
