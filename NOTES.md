@@ -1,29 +1,11 @@
 # Notes
 
 ## Open questions
-- **Which SMS gateway?** The spec names none. The program speaks Africa's Talking's API, which is
-  the usual one in Kenya. It was written from memory, with no way to reach the real service, so try
-  it on their sandbox before a crew depends on it.
-- **May graders and rollers cross a closed stretch?** They do here, since the rule names trucks. A
-  water bowser counts as a truck.
-- **Does a broken machine block the road?** It's taken to be pulled aside. A stretch that it left
-  half shaped or in heaps stays closed until a grader has been over it.
-- **When does drying begin?** At the bowser's DONE. But one that's overdue may have been forgotten,
-  so then it's counted from when the watering could first have ended. A bowser that's much slower
-  than the road file's pace will be made to water again.
-- **What if a crew never answers?** It may still be on the road, so its route is never closed and
-  its stretch is never reopened until it, or the supervisor, says what happened. That can stall work.
-- **Should a load that never left the pit be given back?** A tipper that breaks down on its way to
-  load, and is READY EMPTY, costs the pit a load on paper. With no gravel to spare, a stretch is then
-  left short until GRAVEL. The program can't tell that from a spill without a new reply.
-- **Should a running job take more changes?** A diversion or a new crew can't be added. A new job forgets the ledger.
-- **Who gets the last gravel?** If it runs short after two stretches are begun, the nearer gets each
-  load, so both may be left short where one could have been finished.
-- **Should a shaping stand if its DONE comes after DRY?** It does, as the grader may have paused for
-  the rain. If the reply was only late, gravel goes on a rutted stretch.
-- **Should a roller be told when a new drying time moves its deadline?** It isn't. With a shorter
-  time it rolls on until it's called off, and with a longer one it still has the old deadline. Either
-  can cost a second watering.
+- **Should a reminder to send DRY come after hours?** If the program first runs after a day has ended,
+  that day has none, since reminders keep to working hours. The next comes in the morning.
+- **Should a job that was begun with two pits of one name be carried on?** `report` reads it, but its
+  road file is now refused, and a pit can't be renamed between runs. Renaming it in both the road file
+  and job.json, by hand, lets it go on.
 
 ## Rules that must always hold
 1. No truck is sent through a closed stretch, and no stretch closes in front of a truck on its way.
@@ -40,28 +22,38 @@
 ## Other rules
 - Every day is a working day. Orders and reminders are only written in working hours, but a job
   other than watering may be ordered though it will run past them.
+- Graders and rollers may cross a closed stretch. A water bowser counts as a truck.
+- A broken machine is taken to be pulled aside. A stretch that it left half shaped or in heaps stays
+  closed until a grader has been over it.
 - One tank waters one stretch, and one truckload is one load.
 - A stretch is only begun if the pits can supply all of it. One that's a village's only way out, or
   is too long to water and roll in time, is left and reported.
+- If gravel runs short after two stretches are begun, the nearer gets each load, so both may be left
+  short where one could have been finished.
 - A roller, or a full bowser, that's too far off for a stretch to be watered and rolled in time is
   first told to stand by at it.
 - If no more gravel can reach a stretch for now, its heaps are spread so that traffic can pass.
+- Drying begins at the bowser's DONE. If that's overdue, it's counted from when the watering could
+  first have ended, so a bowser that's much slower than the road file's pace has to water again.
 - A stretch that isn't rolled in time is reopened, and watered again.
 - Rain calls off a watering, spoils a stretch that's wet and not yet rolled, and ruts a shaped one
   that has no gravel, which is then shaped again, even after FINISH. A watering that was out during
-  rain is spoiled even if its DONE comes after DRY. A shaping whose DONE comes after DRY stands.
+  rain is spoiled even if its DONE comes after DRY. A shaping whose DONE comes after DRY stands,
+  so if that reply was only late, gravel goes on a rutted stretch.
 - While work is stopped for rain, the supervisor gets one reminder to send DRY on each working day
   that starts after the RAIN. It comes when the day starts, or as soon after as the program is running
   within that day's hours, even if the inbox can't be read. A job that has ended gets none.
 - A watering that's out is judged afresh by a new pace or new hours, and by where its roller now is,
   and is called off if that leaves no time to roll. A shorter drying time brings a wet stretch's
   deadline forward, and a roller that's still out then is called off. A longer one doesn't put it back.
+  The roller isn't told of either, which can cost a second watering.
 - A truck that's READY inside a stretch waits there, off the road, and is only ordered along that
   stretch while it's open. A grader or a roller is told to send READY from one end.
 - Heaps on a stretch count as stockpiled. A load that no stretch needs is stockpiled where its truck
   stands, and isn't picked up again.
 - A load counts as drawn from when it's ordered, and as unaccounted for while it's on a truck. It
-  stays so if the truck is empty after a breakdown, even if it never reached the pit.
+  stays so if the truck is empty after a breakdown, even if it never reached the pit. Only GRAVEL
+  makes up for that load.
 - A pit that's reported empty isn't used again until GRAVEL names it. Its report line then counts
   from what was drawn: with 26 drawn, `GRAVEL 12 Hill pit` gives `Hill pit: 26 of 38 loads`. Loads that
   are ordered and not yet fetched are among the 26, and their orders stand.
@@ -74,6 +66,11 @@
 - An overdue order is repeated twice. Then the supervisor is told, and again each morning. An overdue
   watering is called off instead of being repeated. A crew that's overdue after hours gets the time
   for its job again the next day, but is chased before that day ends, however long the job is.
+- A crew that never answers may still be on the road. So its route is never closed and its stretch is
+  never reopened until it, or the supervisor, says what happened. That can stall work.
+- A diversion or a crew can't be added to a job that has begun, and a new job forgets the ledger.
+- If work has ended and the next run can't read the inbox, it logs that and only reports. A GRAVEL or
+  a RESUME then waits for a run that can.
 - A run ends when nothing more could be ordered, even with every machine mended, or after
   `give_up_minutes` with no text, unless work has stopped for rain. Only minutes within working hours
   count, but those of a long job do. It waits for the load on a broken tipper only if a stretch needs it.
@@ -85,5 +82,7 @@
 - A message that the gateway gives again is passed over. One with no whole number for an id makes the
   inbox unreadable.
 - No new order is given while the inbox can't be read, since news of a breakdown could be in it.
+- The gateway is Africa's Talking, whose API was written from memory. Try it on their sandbox before a
+  crew depends on it.
 - A text is tried until the gateway takes it, unless it says that the number is bad or has opted out.
 - Two jobs that share a gateway account need different phones, the supervisor's included.

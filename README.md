@@ -23,7 +23,8 @@ out/gravel report job                    # how it stands, at any time
 The folder `job` keeps the state, so after Ctrl-C or a power cut the same command carries on. Only
 the phones, hours and pace in the road file can be changed between runs. The exit code is 0 if all
 is well, 1 if something needs attention, and 2 if the command couldn't do its work. The inbox is
-read every 20 seconds, or as `--poll` says, which can't be longer than `reply_minutes`.
+read every 20 seconds, or as `--poll` says, which can't be longer than `reply_minutes`. In dry
+weather, a run gives up after `give_up_minutes` of working hours with no text.
 
 ## The road file
 Start from examples/kimana.json. Places are in km along the road, and never inside a stretch. A
@@ -62,6 +63,9 @@ Reply DONE 8`. One may arrive twice, and is only to be done once.
 `GRAVEL` and `RESUME` last through a restart with the same road file. If they're sent after work has
 ended, they take effect at the next `run`, which carries on.
 
+A message that comes with its text, sender or date missing or unreadable is logged and never obeyed.
+If a crew or the supervisor sent it during the job, they're asked to send it again.
+
 `READY` is refused outside the range from the lowest km in the road file to the highest, and the
 answer gives that range. A wrong km within the range is still believed.
 
@@ -74,17 +78,22 @@ dates within 10,000 years of 1970.
 | Proved | Only tested |
 |-|-|
 | **Trucks.** An order covers the whole journey to its pit, its water point or the near end of its stretch. It stands until its crew or the supervisor reports, and until then no stretch on a truck's way is closed. A stretch with no diversion is closed while a crew has an order on it, while it's half shaped or heaps lie on it, and while it's wet and can still be rolled. | That a journey that's safe is allowed, and that no text but an order tells a truck to move. |
+| **Places.** No READY is believed below the lowest km in the road file, or above the highest. | That one within the range is accepted, and the answer to one that isn't. |
 | **Villages.** Every village always has an open road to a junction. | |
 | **Ordering a watering.** It's ordered only if a working roller is free, and two texts, the roller's drive and the rolling fit in the drying time. With the bowser's own order and work, all of that also fits in the working day. | Choosing that roller, and sending it once the bowser has answered. |
 | **Calling one off.** Whenever the work is reviewed, a watering is called off if it has rained since the order, its roller is down, or that roller couldn't finish in time from where it is, by the present pace and hours. | Reviewing after each reading of the inbox, telling the bowser, and calling off a watering that's unsent or overdue, or a rolling that's too late. |
 | **The deadline.** Only the bowser's DONE sets one, and not if it has rained since the order. It's the drying time after that text, or after the watering's earliest end if the answer was overdue or the order was called off. Rain brings it forward to when the rain was reported, a shorter drying time brings it forward by the difference, and nothing puts it back. A stretch is finished only with all its gravel, by a roller's DONE that's sent by its deadline. | Taking a text's time from the gateway, and taking up a new road file when a run begins. |
 | **Loads.** Every load that's ordered is entered, and the loads drawn always equal those spread, stockpiled and unaccounted for. A load is heaped or stockpiled only by DONE for its tipper's order, and spread only by DONE for a grader's order on those heaps. It's struck off a pit only by EMPTY for its own order, and recorded as lost only by READY with EMPTY. | The report's wording, and where it says that a stray load is. |
+| **Pits.** No load is ordered from a pit that's found empty, or beyond its latest count. Only the supervisor's `GRAVEL` gives a pit a new count, or lets an empty one be used again. Neither it nor `RESUME` changes any count of loads drawn, spread, stockpiled or unaccounted for. | That `GRAVEL` is obeyed, for the pit and the count that it names. |
 | **Saving.** The only texts that are sent are those of an outbox that has been saved, with the rest of the job. | That a job carries on after a kill, a power cut, a full disk or a failing gateway. |
-| **Who is obeyed.** A stranger's text changes nothing. No text but a crew's own report, or the supervisor's in its name, ends its order or changes its place, its cargo or whether it's down. `DRY` and `FINISH` are obeyed from the supervisor, and from nobody else. `RAIN` is obeyed from anyone on the job. | That a crew's other reports are accepted when they should be. |
+| **Who is obeyed.** A stranger's text changes nothing. No text but a crew's own report, or the supervisor's in its name, ends its order or changes its place, its cargo or whether it's down. `DRY`, `FINISH` and `RESUME` are obeyed from the supervisor, and from nobody else. `RAIN` is obeyed from anyone on the job. | That a crew's other reports are accepted when they should be. |
 
 That the road gets finished at all is only tested. Whole jobs are run on generated roads, with lost
 texts, breakdowns and rain, against a model that sees only the texts and checks the rules on the
 ground. One stretch is also taken through generated turns of rain, breakdowns and restarts with a new
 drying time.
+
+That no message with an id keeps later ones from being read is only tested, on generated messages.
+So are the reminders to send DRY and the time at which a run gives up, under generated hours.
 
 The road file and a saved job are checked at run time, each time they're read.
