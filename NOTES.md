@@ -1,11 +1,10 @@
 # Notes
 
 ## Open questions
-- **Should a reminder to send DRY come after hours?** If the program first runs after a day has ended,
-  that day has none, since reminders keep to working hours. The next comes in the morning.
-- **Should a job that was begun with two pits of one name be carried on?** `report` reads it, but its
-  road file is now refused, and a pit can't be renamed between runs. Renaming it in both the road file
-  and job.json, by hand, lets it go on.
+- **Should a right side be begun if the pits can no longer supply all of it?** It is, since its stretch
+  is begun, and it gets what gravel there is. The other choice is to leave it alone until GRAVEL.
+- **How much room do vehicles need to pass?** Two stretches touch only if one ends at the very km where
+  the other begins. With any gap, even a meter, both may be one lane at once.
 
 ## Rules that must always hold
 1. No truck is sent through a closed stretch, and no stretch closes in front of a truck on its way.
@@ -18,6 +17,9 @@
    the supervisor can send DRY, FINISH, RESUME and GRAVEL.
 7. No message that has an id can keep later ones from being read.
 8. Neither GRAVEL nor RESUME changes the count of loads drawn, spread, stockpiled or unaccounted for.
+9. A half-width stretch always has a side open to traffic.
+10. Two stretches that touch are never one lane at once.
+11. A half-width stretch is finished only if each side had all its gravel and was rolled before it dried.
 
 ## Other rules
 - Every day is a working day. Orders and reminders are only written in working hours, but a job
@@ -25,9 +27,16 @@
 - Graders and rollers may cross a closed stretch. A water bowser counts as a truck.
 - A broken machine is taken to be pulled aside. A stretch that it left half shaped or in heaps stays
   closed until a grader has been over it.
-- One tank waters one stretch, and one truckload is one load.
-- A stretch is only begun if the pits can supply all of it. One that's a village's only way out, or
-  is too long to water and roll in time, is left and reported.
+- One tank waters one stretch, or one side of a half-width stretch. One truckload is one load.
+- A stretch is only begun if the pits can supply all of it, beyond all that the begun stretches still
+  need, on both their sides. One that's too long to water and roll in time is left and reported, and so
+  is a village's only way out, unless it has a diversion or `half_width`.
+- What these rules say of shaping, gravel, watering, rolling, rain, breakdowns and silence on a stretch
+  goes for the side in hand of a half-width one, with "one lane" for "closed". None undoes a finished side.
+- A side that's waiting for the next stretch to have two lanes again doesn't hold up other work. A closed
+  stretch, or one with a diversion, doesn't make it wait.
+- A right side that a new pace or new hours have made too long isn't begun. Its gravel is still kept back.
+- The supervisor is told once that a side is begun, and not when it's shaped again.
 - If gravel runs short after two stretches are begun, the nearer gets each load, so both may be left
   short where one could have been finished.
 - A roller, or a full bowser, that's too far off for a stretch to be watered and rolled in time is
@@ -42,7 +51,8 @@
   so if that reply was only late, gravel goes on a rutted stretch.
 - While work is stopped for rain, the supervisor gets one reminder to send DRY on each working day
   that starts after the RAIN. It comes when the day starts, or as soon after as the program is running
-  within that day's hours, even if the inbox can't be read. A job that has ended gets none.
+  within that day's hours, even if the inbox can't be read. A job that has ended gets none, and nor does
+  a day on which the program only runs after hours.
 - A watering that's out is judged afresh by a new pace or new hours, and by where its roller now is,
   and is called off if that leaves no time to roll. A shorter drying time brings a wet stretch's
   deadline forward, and a roller that's still out then is called off. A longer one doesn't put it back.
@@ -50,7 +60,7 @@
 - A truck that's READY inside a stretch waits there, off the road, and is only ordered along that
   stretch while it's open. A grader or a roller is told to send READY from one end.
 - Heaps on a stretch count as stockpiled. A load that no stretch needs is stockpiled where its truck
-  stands, and isn't picked up again.
+  stands, and isn't picked up again. One that a right side will need stays on its truck.
 - A load counts as drawn from when it's ordered, and as unaccounted for while it's on a truck. It
   stays so if the truck is empty after a breakdown, even if it never reached the pit. Only GRAVEL
   makes up for that load.
@@ -69,6 +79,10 @@
 - A crew that never answers may still be on the road. So its route is never closed and its stretch is
   never reopened until it, or the supervisor, says what happened. That can stall work.
 - A diversion or a crew can't be added to a job that has begun, and a new job forgets the ledger.
+- A stretch is begun once its first shaping is ordered. From then on its `half_width` can't change, even
+  when it's finished.
+- A job that was begun with two pits of one name can be reported, but not run until one is renamed by
+  hand, in both the road file and job.json.
 - If work has ended and the next run can't read the inbox, it logs that and only reports. A GRAVEL or
   a RESUME then waits for a run that can.
 - A run ends when nothing more could be ordered, even with every machine mended, or after
