@@ -61,6 +61,10 @@ fn check(plan: Road) -> u8 {
     "{plan.name} needs {needed.with_noun("load", "loads")}, and its pits hold {in_pits.with_commas()}."
   )
 
+  if plan.list_stretches(i => plan.stretches[i].half_width) is some(names) {
+    Console.print("Half width: {names}.")
+  }
+
   var is_workable = needed <= in_pits
   for i in 0..plan.stretches.size {
     found = obstacle(plan, i) else continue

@@ -54,6 +54,42 @@ test "check refuses two pits of one name" {
   })
 }
 
+// Writes a road file with these stretches, a junction at km 0 and one crew of each kind.
+fn write_road(stretches: [Str], more: Str = "") {
+  rest = `"name": "Short road", "supervisor": "+254700", "junctions": [{"name": "Town", "km": 0}], `
+    + `"pits": [{"name": "Pit", "km": 0, "loads": 40}], "water_points": [{"name": "Dam", "km": 0}], `
+    + `"crews": [{"name": "G1", "machine": "grader", "phone": "+254710", "km": 0}, `
+    + `{"name": "T1", "machine": "tipper", "phone": "+254711", "km": 0}, `
+    + `{"name": "W1", "machine": "bowser", "phone": "+254712", "km": 0}, `
+    + `{"name": "R1", "machine": "roller", "phone": "+254713", "km": 0}]`
+  write_file("road.json", "\{\"stretches\": [{stretches.join(", ")}], {rest}{more}\}")
+}
+
+test "check refuses half_width with one load, or with a diversion" {
+  with_tool(() => {
+    (members, reason) = each(
+      (`"loads": 1`, "needs at least two loads"),
+      (`"loads": 6, "has_diversion": true`, "can't have both"),
+    )
+    write_road([`{"from_km": 0, "to_km": 0.5, "half_width": true, ` + members + "\}"])
+    result = run_command("check road.json")
+    expect result.exit_code == 2 and result.stdout.is_empty() and result.stderr.contains(reason)
+  })
+}
+
+test "check lists the half-width stretches" {
+  with_tool(() => {
+    write_road([
+      `{"from_km": 0, "to_km": 0.5, "loads": 7, "half_width": true}`,
+      `{"from_km": 0.5, "to_km": 1, "loads": 6, "half_width": false}`,
+      `{"from_km": 1, "to_km": 1.5, "loads": 2, "half_width": true, "has_diversion": false}`,
+    ])
+    expect run_command("check road.json") == CommandResult {
+      stdout: "Short road needs 15 loads, and its pits hold 40.\nHalf width: S1 S3.\n",
+    }
+  })
+}
+
 test "a rehearsal shows the texts, and ends with the report" {
   with_tool(() => {
     result = run_command("rehearse road.json")

@@ -27,17 +27,16 @@ pub fn full_report(works: Works) -> Text {
 
 // A version that's short enough to text.
 pub fn summary(works: Works) -> Text {
-  var closed = List<Text>(), down = List<Text>()
-  for i in 0..works.stages.size {
-    if works.is_closed(i) { closed.push("S{i + 1}") }
-  }
-
+  var down = List<Text>()
   for i, crew in works.road.crews {
     if works.units[i].is_down { down.push(crew.name) }
   }
 
   var text = "{progress(works)}. {gravel(works)}."
-  if not closed.is_empty() { text += " Closed: {closed.join(" ")}." }
+  if works.road.list_stretches(i => works.is_closed(i)) is some(names) {
+    text += " Closed: {names}."
+  }
+
   if not down.is_empty() { text += " Down: {down.join(" ")}." }
   if works.is_raining { text += " Stopped for rain." }
   text

@@ -38,10 +38,19 @@ pub table Machine | is_truck: Bool {
   roller          | false
 }
 
-// A stretch with a diversion lets traffic by while it's under work.
-pub data Stretch { from_km: Km, to_km: Km, loads: Loads, has_diversion: Bool = false }
+// A stretch with a diversion lets traffic by while it's under work. So does a half-width one, which
+// is worked one side at a time.
+pub data Stretch {
+  from_km: Km,
+  to_km: Km,
+  loads: Loads,
+  has_diversion: Bool = false,
+  half_width: Bool = false,
+}
   where from_km < to_km, "from_km must be less than to_km",
-    loads > 0, "a stretch needs at least one load"
+    loads > 0, "a stretch needs at least one load",
+    not half_width or loads >= 2, "a half-width stretch needs at least two loads",
+    not (half_width and has_diversion), "a stretch can't have both half_width and a diversion"
 
 pub data Place { name: Name, km: Km }
 pub data Pit { name: Name, km: Km, loads: Loads }
@@ -182,6 +191,16 @@ pub fn km_text(km: Thousandths) -> Text { km.text().without_trailing_zeros() }
 pub fn Road.stretch_name(self, index: Size) -> Text {
   stretch = @stretches[index]
   "S{index + 1} (km {km_text(stretch.from_km)}-{km_text(stretch.to_km)})"
+}
+
+// Lists the stretches that pass a test, as in "S4 S6". Returns none if there aren't any.
+pub fn Road.list_stretches(self, is_wanted: fn(Size) -> Bool) -> Text? {
+  var names = List<Text>()
+  for i in 0..@stretches.size {
+    if is_wanted(i) { names.push("S{i + 1}") }
+  }
+
+  if names.is_empty() { none } else { names.join(" ") }
 }
 
 // Returns whether a journey between two places uses any of this stretch.
