@@ -167,7 +167,8 @@ spec fn minutes_to_reach(stretch: Stretch, km: Km, kph: Speed) -> Int {
 }
 
 spec fn minutes_to_cover(stretch: Stretch, minutes_per_km: Minutes) -> Int {
-  ((stretch.to_km.units - stretch.from_km.units) * minutes_per_km).ceil_div(1000)
+  whole = ((stretch.to_km.units - stretch.from_km.units) * minutes_per_km).ceil_div(1000)
+  if stretch.half_width { (whole + 1) / 2 } else { whole }
 }
 
 // Says that `roll_by` is the drying time after a bowser's answer. If that was late, or the order
@@ -201,12 +202,13 @@ pub spec fn is_on_calendar(at: Moment) -> Bool {
 }
 
 // Says, without rounding, that the drive at `roller_kph` and the rolling fit in the drying time.
-// Both sides are in thousandths of a minute, times the roller's speed.
+// The times are in thousandths of a minute, times the roller's speed.
 pub spec fn can_roll_before_dry(road: Road, stretch: Stretch, roller_km: Km) -> Bool {
   pace = road.pace
   meters_away =
     max(0, max(stretch.from_km.units - roller_km.units, roller_km.units - stretch.to_km.units))
   meters_long = stretch.to_km.units - stretch.from_km.units
-  meters_away * 60 + meters_long * pace.roll_minutes_per_km * pace.roller_kph
-    < pace.drying_minutes * 1000 * pace.roller_kph
+  rolling = meters_long * pace.roll_minutes_per_km * pace.roller_kph
+  after_drive = pace.drying_minutes * 1000 * pace.roller_kph - meters_away * 60
+  rolling < if stretch.half_width { 2 * after_drive } else { after_drive }
 }

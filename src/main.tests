@@ -90,6 +90,44 @@ test "check lists the half-width stretches" {
   })
 }
 
+test "check goes by one side to say whether a half-width stretch would dry under the roller" {
+  with_tool(() => {
+    write_road([
+      `{"from_km": 0, "to_km": 1.5, "loads": 4, "half_width": true}`,
+      `{"from_km": 1.5, "to_km": 3.001, "loads": 4, "half_width": true}`,
+      `{"from_km": 4, "to_km": 4.75, "loads": 4}`,
+      `{"from_km": 5, "to_km": 5.751, "loads": 4}`,
+    ])
+    result = run_command("check road.json")
+    expect result.exit_code == 1
+    expect result.stdout.lines() == [
+      "Short road needs 16 loads, and its pits hold 40.",
+      "Half width: S1 S2.",
+      "S2 (km 1.5-3.001) will be left: it's too long to water and roll in time, so it needs splitting.",
+      "S4 (km 5-5.751) will be left: it's too long to water and roll in time, so it needs splitting.",
+    ]
+  })
+}
+
+test "check goes by one side to say whether a half-width stretch would outlast the day" {
+  with_tool(() => {
+    write_road(
+      [
+        `{"from_km": 0, "to_km": 0.8, "loads": 3, "half_width": true}`,
+        `{"from_km": 1, "to_km": 1.85, "loads": 3, "half_width": true}`,
+      ],
+      `, "hours": {"start": 7, "end": 9}`,
+    )
+    result = run_command("check road.json")
+    expect result.exit_code == 1
+    expect result.stdout.lines() == [
+      "Short road needs 6 loads, and its pits hold 40.",
+      "Half width: S1 S2.",
+      "S2 (km 1-1.85) will be left: it's too long to water and roll in time, so it needs splitting.",
+    ]
+  })
+}
+
 test "a rehearsal shows the texts, and ends with the report" {
   with_tool(() => {
     result = run_command("rehearse road.json")

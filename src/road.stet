@@ -213,8 +213,10 @@ pub fn Stretch.nearest_end(self, km: Km) -> Km { min(max(km, @from_km), @to_km) 
 
 pub fn meters_between(a: Km, b: Km) -> Int { (a.units - b.units).abs() }
 
+// Returns how long one job takes, which on a half-width stretch is for one side.
 pub fn Stretch.time_at(self, minutes_per_km: Minutes) -> Duration {
-  1m * (meters_between(@from_km, @to_km) * minutes_per_km).ceil_div(1000)
+  minutes = (meters_between(@from_km, @to_km) * minutes_per_km).ceil_div(1000)
+  1m * if @half_width { minutes.ceil_div(2) } else { minutes }
 }
 
 pub fn Pace.travel_time(self, machine: Machine, from: Km, to: Km) -> Duration {

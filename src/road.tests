@@ -63,6 +63,11 @@ test "times are rounded up to the minute" {
   expect Stretch { from_km: 1, to_km: 1.51, loads: 1 }.time_at(60) == 31m
 }
 
+test "a side takes half the whole stretch's minutes, rounded up" {
+  (to_km, time): (Km, Duration) = each((1.5, 15m), (1.51, 16m), (1.53, 16m), (1.54, 17m))
+  expect Stretch { from_km: 1, to_km, loads: 2, half_width: true }.time_at(60) == time
+}
+
 test "the working day is in local time" {
   hours = Hours {}
   expect hours.is_working(morning - 1h) and not hours.is_working(morning - 61m)
