@@ -115,7 +115,7 @@ spec fn job_done(unit: Unit, news: Report) -> Job? {
   if unit.order is some(order) and news == :done(order.number) { order.job } else { none }
 }
 
-// Says that no stretch is newly wet or finished, and that no deadline has been put back.
+// Says that no stretch or side is newly wet or finished, and that no deadline has been put back.
 spec fn gains_nothing(was: [Stage], stages: [Stage]) -> Bool {
   stages.size == was.size and every i, stage in stages { is_no_gain(was[i], stage) }
 }
@@ -123,7 +123,7 @@ spec fn gains_nothing(was: [Stage], stages: [Stage]) -> Bool {
 spec fn is_no_gain(was: Stage, stage: Stage) -> Bool {
   match stage {
     :wet(roll_by) => was is :wet(earlier) and roll_by <= earlier
-    :finished => was is :finished
+    :half_finished | :finished => was == stage
     :untouched | :shaping | :shaped | :rutted | :heaped | :watering => true
   }
 }
@@ -138,8 +138,10 @@ spec fn is_earned(was: Works, stages: [Stage], crew: Size, news: Report, at: Mom
         and not (was.is_raining or order.has_outlasted_rain)
         and stage is :wet(roll_by)
         and is_deadline_for(was.road.pace, order, at, roll_by)
-      some(:roll(rolled)) =>
-        rolled == i and stage is :finished and was.stages[i] is :wet(roll_by) and at <= roll_by
+      some(:roll(rolled)) => rolled == i
+        and stage is :half_finished | :finished
+        and was.stages[i] is :wet(roll_by)
+        and at <= roll_by
       else => false
     }
   }

@@ -15,6 +15,7 @@ pub type Job =
   | bring_water(stretch: Size)          // and a full bowser, if the day is too short for its drive
   | roll(stretch: Size)
 
+// On a half-width stretch, the stages from `shaping` to `wet` are those of the side in hand.
 pub type Stage =
   | untouched
   | shaping
@@ -23,6 +24,7 @@ pub type Stage =
   | heaped  // from the order for a first load until the grader has spread them all
   | watering
   | wet(roll_by: Moment)
+  | half_finished  // the left side is finished, and the right isn't begun
   | finished
 
 // An order that's called off still holds its stretch and its way, until the crew says it has
@@ -98,7 +100,7 @@ pub fn Job.time_allowed(self, road: Road, from: Km) -> Duration {
 
 pub fn Stage.is_under_work(self) -> Bool {
   match self {
-    :untouched | :shaped | :rutted | :finished => false
+    :untouched | :shaped | :rutted | :half_finished | :finished => false
     :shaping | :heaped | :watering | :wet(_) => true
   }
 }

@@ -22,7 +22,7 @@ type Planner {
 
 // Returns the most urgent order that may be given now. Work that reopens the road comes first.
 pub fn next_assignment(works: Works, outlook: Outlook, now: Moment) -> Assignment? {
-  begun = stretches_where(works, i => works.stages[i] is not :untouched | :finished)
+  begun = stretches_where(works, i => is_in_hand(works, i))
   planner = Planner { works, outlook, now, in_hand: begun }
   planner.roll()
     else planner.reopen()
@@ -35,6 +35,15 @@ pub fn next_assignment(works: Works, outlook: Outlook, now: Moment) -> Assignmen
     else planner.shape_again()
     else planner.begin_stretch()
     else planner.stockpile()
+}
+
+// A right side that a new pace or new hours have made impossible to finish isn't begun.
+fn is_in_hand(works: Works, stretch: Size) -> Bool {
+  match works.stages[stretch] {
+    :untouched | :finished => false
+    :half_finished => obstacle(works.road, stretch) is none
+    :shaping | :shaped | :rutted | :heaped | :watering | :wet(_) => true
+  }
 }
 
 // The stretches farthest from a pit come first, so that work on one doesn't block the next's
@@ -108,10 +117,11 @@ fn Planner.has_spare_load(self, tipper: Size) -> Bool {
   @works.ledger.is_loaded(tipper) and @works.units[tipper].job() is none | some(:load(_))
 }
 
-// Returns the loads that the stretches in hand need, beyond those that the tippers have.
+fn Planner.spare_loads(self) -> Int { @working(:tipper).count(tipper => @has_spare_load(tipper)) }
+
+// Returns the loads that the stretches in hand need for now, beyond those that the tippers have.
 fn Planner.loads_to_fetch(self) -> Int {
-  @in_hand.sum(i => @works.loads_wanted(i))
-    - @working(:tipper).count(tipper => @has_spare_load(tipper))
+  @in_hand.sum(i => @works.loads_wanted(i)) - @spare_loads()
 }
 
 fn Planner.can_reach(self, stretch: Size, from: Km, closing: Size? = none) -> Bool {
@@ -163,8 +173,9 @@ fn Planner.spread_what_came(self) -> Assignment? {
   none
 }
 
+// Shapes what rain has rutted, and the right side of a stretch whose left is finished.
 fn Planner.shape_again(self) -> Assignment? {
-  for i in @in_hand.filter(i => @works.stages[i] is :rutted) {
+  for i in @in_hand.filter(i => @works.stages[i] is :rutted | :half_finished) {
     if not @cuts_supply(i) and @assign(:shape(i)) is some(found) { return found }
   }
 
@@ -176,7 +187,9 @@ fn Planner.beginnable(self) -> List<Size> {
   if @outlook.is_winding_down { return [] }
 
   road = @works.road
-  gravel = @stocked_pits().sum(pit => @works.loads_left(pit)) - @loads_to_fetch()
+  begun = stretches_where(@works, i => @works.stages[i] is not :untouched | :finished)
+  promised = begun.sum(i => @works.loads_wanted_in_all(i))
+  gravel = @stocked_pits().sum(pit => @works.loads_left(pit)) + @spare_loads() - promised
   stretches_where(
     @works,
     i => @works.stages[i] is :untouched
@@ -234,7 +247,12 @@ fn Planner.load(self) -> Assignment? {
 
 fn Planner.stockpile(self) -> Assignment? {
   found = try @assign(:stockpile)
-  if @hungry().is_empty() and @beginnable().is_empty() { found } else { none }
+  is_wanted_later = @workable().any(i => @works.loads_wanted_in_all(i) > 0)
+  if @hungry().is_empty() and not is_wanted_later and @beginnable().is_empty() {
+    found
+  } else {
+    none
+  }
 }
 
 // ## Bowsers and rollers

@@ -1,6 +1,7 @@
 import random
-import ./road { Crew, Hours, Pace, Pit, Place, Road, Stretch }
-import ./samples { Few, Sketch, g1, g2, kimana, morning, r1, r2, t1, w1 }
+import ./jobs { Stage }
+import ./road { Crew, Hours, Loads, Pace, Pit, Place, Road, Stretch }
+import ./samples { Few, Sketch, g1, g2, kimana, morning, r1, r2, t1, t2, t3, w1 }
 
 // Works until the planner has nothing to order, with every crew on time. Returns when it ended.
 // As in a real run, a day's first order comes a little after the day starts.
@@ -113,6 +114,44 @@ test "nor with any hours and pace, even if they change partway" (
     lacks_gravel = stage is :untouched and road.stretches[i].loads > gravel_left
     expect stage is :finished or obstacle(works.road, i) is not none or lacks_gravel
   }
+}
+
+// Returns a road of half-width stretches that take 3 loads each, with one pit.
+fn halved_road(stretches: [(Km, Km)], in_pit: Loads) -> Road {
+  var road = Road { ..plain_road(stretches), pits: [Pit { name: "Pit", km: 0, loads: in_pit }] }
+  for edit stretch in road.stretches { stretch = Stretch { ..stretch, loads: 3, half_width: true } }
+  road
+}
+
+test "a stretch isn't begun with gravel that either of its sides, or another's, would lack" {
+  in_pit = each(0..10)
+  var works = Works.new(halved_road([(0, 0.5), (1, 1.5), (2, 2.5)], in_pit))
+  _ = work_out(edit works)
+  expect works.stages.count(stage => stage is :finished) == in_pit / 3
+  expect works.stages.all(stage => stage is :finished | :untouched)
+}
+
+test "winding down still does a begun stretch's right side, and keeps a spare load for it" {
+  var works = Works.new(halved_road([(0, 0.5), (1, 1.5)], 3))
+  for tipper in [t1, t2, t3] { carry_out(edit works, tipper, :load(0)) }
+  _ = works.give(g1, :shape(1), morning)
+  _ = work_out(edit works, Outlook { is_winding_down: true })
+  expect works.stages == [:untouched, :finished] and works.ledger.stockpiled.is_empty()
+}
+
+test "a right side that a new pace has made too long isn't begun, and its gravel is kept back" {
+  (in_pit, other) = each((5, Stage.untouched), (6, Stage.finished))
+  road = halved_road([(0, 0.1), (1, 2)], in_pit)
+  var works = Works.new(road)
+  carry_out(edit works, g1, :shape(1))
+  for job in [Job.load(0), :tip(1), :load(0), :tip(1)] { carry_out(edit works, t1, job) }
+  for (crew, job) in [(g1, Job.spread(1)), (w1, :fill(0)), (w1, :water(1, r1)), (r1, :roll(1))] {
+    carry_out(edit works, crew, job)
+  }
+
+  works.revise(Road { ..road, pace: Pace { drying_minutes: 60 } })
+  _ = work_out(edit works)
+  expect works.stages == [other, :half_finished]
 }
 
 // Returns the example with other stretches, no villages, and every crew at km 0.

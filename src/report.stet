@@ -64,7 +64,7 @@ pub fn attention(works: Works) -> List<Text> {
     closure = if works.is_closed(i) { " is CLOSED" } else { "" }
     shortage = if lacks_gravel(works, i) { ", and the pits can't supply it" } else { "" }
     advice = if obstacle(road, i) is some(found) { "; {found.advice(road)}" } else { "" }
-    lines.push("{road.stretch_name(i)}{closure}: {state}{shortage}{advice}")
+    lines.push("{road.stretch_name(i)}{closure}: {side_heading(works, i)}{state}{shortage}{advice}")
   }
 
   for stray in works.ledger.stockpiled {
@@ -86,11 +86,18 @@ pub fn attention(works: Works) -> List<Text> {
   lines
 }
 
+fn side_heading(works: Works, stretch: Size) -> Str {
+  match works.side_in_hand(stretch) {
+    some(:left) if works.stages[stretch] is not :untouched => "left side: "
+    some(:right) => "left side finished; right side: "
+    some(:left) | none => ""
+  }
+}
+
 fn unfinished_state(works: Works, stretch: Size) -> Text? {
-  needed = works.road.stretches[stretch].loads
-  spread = "{works.ledger.spread[stretch]} of {loads(needed)} spread"
+  spread = "{works.loads_spread(stretch)} of {loads(works.loads_needed(stretch))} spread"
   match works.stages[stretch] {
-    :untouched => "not begun"
+    :untouched | :half_finished => "not begun"
     :shaping => "partly shaped"
     :shaped if works.is_ready_to_water(stretch) => "{spread}, still to be watered and rolled"
     :shaped => "shaped, {spread}"

@@ -1,4 +1,5 @@
 import ./jobs { Job }
+import ./road { Stretch }
 import ./samples { g1, kimana, morning, r1, t1, t2, t3, w1 }
 
 fn carry_out(edit works: Works, steps: [(Size, Job)]) {
@@ -72,4 +73,35 @@ test "a begun stretch is short only if it lacks more than the pits and all the t
   works.break_down(t2)
   shortage = if is_short { ", and the pits can't supply it" } else { "" }
   expect attention(works)[1] == "S2 (km 0.5-1){state}{shortage}"
+}
+
+test "a half-width stretch is reported by its side in hand, and is short by what both sides lack" {
+  (in_pit, shortage) = each((3, ""), (2, ", and the pits can't supply it"))
+  var road = kimana()
+  road.stretches[3] = Stretch { from_km: 1.5, to_km: 2, loads: 3, half_width: true }
+  road.pits[0].loads = in_pit
+  road.pits[1].loads = 0
+  var works = Works.new(road)
+  one_load: List<(Size, Job)> = [(t1, :load(0)), (t1, :tip(3)), (g1, :spread(3))]
+  rolling: List<(Size, Job)> = [(w1, :fill(0)), (w1, :water(3, r1)), (r1, :roll(3))]
+  shaping: List<(Size, Job)> = [(g1, :shape(3))]
+  steps: List<(List<(Size, Job)>, Text)> = [
+    ([], "not begun"),
+    (shaping + one_load, "left side: shaped, 1 of 2 loads spread"),
+    (one_load, "left side: 2 of 2 loads spread, still to be watered and rolled"),
+    (rolling, "left side finished; right side: not begun"),
+    (shaping, "left side finished; right side: shaped, 0 of 1 load spread"),
+  ]
+
+  for (jobs, state) in steps {
+    carry_out(edit works, jobs)
+    expect attention(works)[3] == "S4 (km 1.5-2): {state}{shortage}"
+    expect summary(works).starts_with("0 of 8 stretches finished.")
+  }
+
+  if in_pit == 3 {
+    carry_out(edit works, one_load + rolling)
+    expect full_report(works).lines()[..2]
+      == ["Kimana-Isinet road: 1 of 8 stretches finished", "  S4 (km 1.5-2), 3 loads"]
+  }
 }

@@ -52,6 +52,9 @@ pub data Stretch {
     not half_width or loads >= 2, "a half-width stretch needs at least two loads",
     not (half_width and has_diversion), "a stretch can't have both half_width and a diversion"
 
+// Left and right are as seen facing the higher km.
+pub type Side = left | right
+
 pub data Place { name: Name, km: Km }
 pub data Pit { name: Name, km: Km, loads: Loads }
 pub data Crew { name: CallSign, machine: Machine, phone: Phone, km: Km }
@@ -206,6 +209,15 @@ pub fn Road.list_stretches(self, is_wanted: fn(Size) -> Bool) -> Text? {
 // Returns whether a journey between two places uses any of this stretch.
 pub fn Stretch.lies_between(self, a: Km, b: Km) -> Bool {
   max(min(a, b), @from_km) < min(max(a, b), @to_km)
+}
+
+// The left side takes the odd load. With no side, this is for the whole stretch.
+pub fn Stretch.loads_for(self, side: Side?) -> Int {
+  match side {
+    some(:left) => @loads.ceil_div(2)
+    some(:right) => @loads / 2
+    none => @loads
+  }
 }
 
 // Returns the end of this stretch that someone coming from `km` reaches first.

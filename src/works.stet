@@ -5,7 +5,7 @@ import ./jobs {
   is_on_calendar, is_rolled_in_time, leaves_time_to_roll, micros, minutes_until_watered,
 }
 import ./ledger { Ledger }
-import ./road { Km, Loads, Machine, Pace, Road, Stretch }
+import ./road { Km, Loads, Machine, Pace, Road, Side, Stretch }
 
 // What's known of a crew. While it has an order, `km` is where it set out from.
 pub data Unit { km: Km, order: Order? = none, has_water: Bool = false, is_down: Bool = false }
@@ -19,6 +19,7 @@ pub type Works {
   pub readonly empty_pits: Set<Size> = Set(),
   pub readonly recounts: Map<Size, u32> = Map(),  // by pit, in place of the road file's loads
   pub readonly is_raining: Bool = false,
+  pub readonly finished_lefts: Map<Size, u32> = Map(),  // by stretch, the loads on that left side
 }
   claim @stages.size == @road.stretches.size and @units.size == @road.crews.size
   claim @ledger.heaped.size == @stages.size and @ledger.spread.size == @stages.size
@@ -77,9 +78,22 @@ pub type Works {
     }
   }
 
-  // A stretch isn't watered, and so isn't finished, until it has all its gravel.
+  // A stretch or a side isn't watered, and so isn't finished, until it has all its gravel.
   claim every i, stage in @stages {
-    if stage is :watering | :wet(_) | :finished { @ledger.spread[i] >= @road.stretches[i].loads }
+    if stage is :watering | :wet(_) | :finished {
+      has_its_gravel(@road.stretches[i], @ledger.spread[i], @finished_lefts.get(i))
+    }
+  }
+
+  // A half-width stretch gets no further until its left side is finished, with half the gravel.
+  claim every i, stage in @stages {
+    if @finished_lefts.get(i) is some(on_left) {
+      @road.stretches[i].half_width
+        and stage is not :untouched
+        and 2 * Int(on_left) >= @road.stretches[i].loads
+    } else {
+      stage is not :half_finished and not (@road.stretches[i].half_width and stage is :finished)
+    }
   }
 
   // A stretch that has been begun is never taken for one that hasn't.
@@ -131,7 +145,8 @@ pub Works is Json
 fn is_passable(stretches: [Stretch], stages: [Stage], a: Km, b: Km) -> Bool {
   every i, stretch in stretches {
     keeps_off(stretch, a, b)
-      or (i < stages.size and stages[i] is :untouched | :shaped | :rutted | :finished)
+      or (i < stages.size
+        and stages[i] is :untouched | :shaped | :rutted | :half_finished | :finished)
   }
 }
 
@@ -185,6 +200,15 @@ fn is_equipped(job: Job, machine: Machine, load_from: Size?) -> Bool {
     :fill(_) | :bring_water(_) | :water(_, _) => machine is :bowser
     :approach(_) | :roll(_) => machine is :roller
   }
+}
+
+// Says that a stretch has its gravel, or the side in hand has, if it's half-width. `on_left` is how
+// many of the loads that are spread are on a finished left side.
+fn has_its_gravel(stretch: Stretch, spread: u32, on_left: u32?) -> Bool {
+  if not stretch.half_width { return spread >= stretch.loads }
+
+  left = on_left else return 2 * Int(spread) >= stretch.loads
+  2 * (Int(spread) - left) + 1 >= stretch.loads
 }
 
 fn clash(a: Job, b: Job) -> Bool {
@@ -268,6 +292,24 @@ pub fn Works.revise(edit self, newer: Road) {
   }
 }
 
+// ## Sides
+
+// Returns the side that's being worked or comes next, or none if the stretch is worked whole.
+pub fn Works.side_in_hand(self, stretch: Size) -> Side? {
+  if not @road.stretches[stretch].half_width { return none }
+  if @finished_lefts.has(stretch) { :right } else { :left }
+}
+
+// Returns how many loads the side in hand takes, or the stretch if it's worked whole.
+pub fn Works.loads_needed(self, stretch: Size) -> Int {
+  @road.stretches[stretch].loads_for(@side_in_hand(stretch))
+}
+
+// Returns how many of those have been spread.
+pub fn Works.loads_spread(self, stretch: Size) -> Int {
+  Int(@ledger.spread[stretch]) - (@finished_lefts.get(stretch) else 0)
+}
+
 // ## Traffic
 
 pub fn Works.is_closed(self, stretch: Size) -> Bool {
@@ -328,14 +370,20 @@ pub fn Works.is_worked_on(self, stretch: Size) -> Bool {
   @units.any(unit => unit.order is some(order) and order.job.stretch() == stretch)
 }
 
-// Returns how many more loads a stretch needs, beyond those that are on their way to it.
+// Returns how many more loads a stretch needs for now, beyond those that are on their way to it.
 pub fn Works.loads_wanted(self, stretch: Size) -> Int {
   on_the_way = @units.count(unit => unit.job() == :tip(stretch))
-  @road.stretches[stretch].loads - @ledger.loads_on(stretch) - on_the_way
+  @loads_needed(stretch) - @loads_spread(stretch) - @ledger.heaped[stretch] - on_the_way
+}
+
+// Returns the same, with the loads for a right side that's still to come.
+pub fn Works.loads_wanted_in_all(self, stretch: Size) -> Int {
+  is_on_left = @side_in_hand(stretch) is some(:left)
+  @loads_wanted(stretch) + if is_on_left { @road.stretches[stretch].loads_for(:right) } else { 0 }
 }
 
 pub fn Works.is_ready_to_water(self, stretch: Size) -> Bool {
-  @stages[stretch] is :shaped and @ledger.spread[stretch] >= @road.stretches[stretch].loads
+  @stages[stretch] is :shaped and @loads_spread(stretch) >= @loads_needed(stretch)
 }
 
 // Returns how many loads may be drawn from a pit in the whole job.
@@ -350,7 +398,8 @@ pub fn Works.loads_left(self, pit: Size) -> Int {
 // Returns whether the crew and the stretch are both at the point where this job comes next.
 fn Works.is_ready_for(self, crew: Size, job: Job) -> Bool {
   match job {
-    :shape(i) => @stages[i] is :untouched | :shaping | :rutted and not @is_worked_on(i)
+    :shape(i) =>
+      @stages[i] is :untouched | :half_finished | :shaping | :rutted and not @is_worked_on(i)
     :load(pit) => not @ledger.is_loaded(crew) and @loads_left(pit) > 0
     :tip(i) => @ledger.is_loaded(crew)
       and @stages[i] is :shaped | :heaped
@@ -531,9 +580,12 @@ pub fn Works.complete(edit self, crew: Size, at: Moment) {
     }
   }
 
-  // A stretch that's rolled by its deadline is finished.
+  // A stretch that's rolled by its deadline is finished, unless that was only its left side.
   claim if (old @units)[crew].job() is some(:roll(i)) and (old @stages)[i] is :wet(roll_by) {
-    if at <= roll_by { @stages[i] is :finished }
+    is_left = @road.stretches[i].half_width and not (old @finished_lefts).has(i)
+    if at <= roll_by {
+      @stages[i] == if is_left { :half_finished } else { :finished }
+    }
   }
 
   // A half-shaped stretch is only opened by its own grader's answer, and a wet one by being
@@ -545,7 +597,7 @@ pub fn Works.complete(edit self, crew: Size, at: Moment) {
   }
 
   claim every i, stage in @stages {
-    if (old @stages)[i] is :wet(_) { stage is :wet(_) | :finished }
+    if (old @stages)[i] is :wet(_) { stage is :wet(_) | :half_finished | :finished }
   }
 
   // Its next journey begins where this one ended.
@@ -572,7 +624,14 @@ pub fn Works.complete(edit self, crew: Size, at: Moment) {
     }
 
     // One that was rolled too late is left for `reopen_if_dry`.
-    :roll(i) => if @stages[i] is :wet(roll_by) and at <= roll_by { @stages[i] = :finished }
+    :roll(i) => if @stages[i] is :wet(roll_by) and at <= roll_by {
+      if @side_in_hand(i) is some(:left) {
+        @finished_lefts[i] = @ledger.spread[i]
+        @stages[i] = :half_finished
+      } else {
+        @stages[i] = :finished
+      }
+    }
   }
 }
 
@@ -641,13 +700,13 @@ pub fn Works.start_rain(edit self, at: Moment) {
 
 fn Works.has_rained_on(self, order: Order) -> Bool { @is_raining or order.has_outlasted_rain }
 
-// Rain ruts a shaped stretch that has no gravel on it yet, so that has to be shaped again.
+// Rain ruts a shaped stretch or side that has no gravel on it yet, so that has to be shaped again.
 pub fn Works.end_rain(edit self) {
   claim not @is_raining
 
   @is_raining = false
   for i in 0..@stages.size {
-    if @stages[i] is :shaped and @ledger.spread[i] == 0 { @stages[i] = :rutted }
+    if @stages[i] is :shaped and @loads_spread(i) == 0 { @stages[i] = :rutted }
   }
 
   for edit unit in @units {

@@ -201,3 +201,73 @@ test "a watering is futile once its roller breaks down, or it's too late to begi
   works.break_down(r1)
   expect works.is_futile(w1, false, morning)
 }
+
+// ## Half-width stretches
+
+// Returns the example with these stretches half-width.
+fn with_halves(halves: [Size]) -> Works {
+  var road = kimana()
+  for i in halves { road.stretches[i].half_width = true }
+  Works.new(road)
+}
+
+// Shapes the side in hand, and gives it its gravel. Returns how many loads it took.
+fn Works.gravel_side(edit self, stretch: Size) -> Int {
+  @carry_out(g2, :shape(stretch))
+  var count = 0
+  while @loads_wanted(stretch) > 0 {
+    for job in [Job.load(1), :tip(stretch)] { @carry_out(t3, job) }
+    count += 1
+  }
+
+  @carry_out(g2, :spread(stretch))
+  count
+}
+
+fn Works.water_side(edit self, stretch: Size) {
+  for job in [Job.fill(0), :water(stretch, r2)] { @carry_out(w1, job) }
+}
+
+fn Works.finish_side(edit self, stretch: Size) {
+  _ = @gravel_side(stretch)
+  @water_side(stretch)
+  @carry_out(r2, :roll(stretch))
+}
+
+test "the left side is done first and takes the odd load, and each side has its own tank" {
+  var works = with_halves([5])
+  for (side, loads, stage) in [(Side.left, 4, Stage.half_finished), (:right, 3, :finished)] {
+    expect works.side_in_hand(5) == side and works.gravel_side(5) == loads
+    expect works.why_not(g2, :shape(5)) == :not_ready
+    expect works.why_not(w1, :water(5, r2)) == :not_ready
+    works.water_side(5)
+    works.carry_out(r2, :roll(5))
+    expect works.stages[5] == stage and not works.is_ready_to_water(5)
+  }
+
+  expect works.ledger.spread[5] == 7
+}
+
+test "a side that's rolled too late is watered again, before anything else is done there" {
+  var works = with_halves([5])
+  side = each(Side.all)
+  if side is :right { works.finish_side(5) }
+  _ = works.gravel_side(5)
+  works.water_side(5)
+  works.start(r2, :roll(5))
+  works.complete(r2, morning + 121m)
+  expect works.reopen_if_dry(5, morning + 121m)
+  expect works.side_in_hand(5) == side and works.is_ready_to_water(5)
+}
+
+test "rain ruts a bare right side, and leaves the finished left alone" {
+  var works = with_halves([5])
+  works.finish_side(5)
+  (is_shaped, stage) = each((false, Stage.half_finished), (true, Stage.rutted))
+  if is_shaped { works.carry_out(g2, :shape(5)) }
+  works.start_rain(morning)
+  works.end_rain()
+  expect works.stages[5] == stage and works.side_in_hand(5) == :right
+  works.finish_side(5)
+  expect works.stages[5] is :finished and works.ledger.spread[5] == 7
+}
