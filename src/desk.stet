@@ -7,8 +7,8 @@ import ./outbox { Outbox, Party, everyone, party_of }
 import ./planner { Outlook, next_assignment }
 import ./replies { Count, Reply, Report }
 import ./report
-import ./road { Km, Road, Thousandths, km_text }
-import ./wording { how_to_resume, order_text }
+import ./road { Km, Road, Side, Thousandths, km_text }
+import ./wording { how_to_resume, name_in_hand, order_text }
 import ./works { Unit, Works, holds_course }
 
 const reminders_before_alarm = 2
@@ -398,8 +398,9 @@ fn Desk.open_order(self, crew: Size, number: Int) -> Order {
 
 fn Desk.complete(edit self, crew: Size, order: Order, at: Moment) {
   @works.complete(crew, at)
-  if order.job is :roll(i) and @works.stages[i] is :finished {
-    @outbox.post(:supervisor, "{@works.road.stretch_name(i)} is finished and open.")
+  if order.job is :roll(i) and @works.stages[i] is :half_finished | :finished {
+    side = if @works.stages[i] is :half_finished { Side.left } else { none }
+    @outbox.post(:supervisor, "{@works.road.stretch_name(i, side)} is finished and open.")
   }
 }
 
@@ -543,7 +544,7 @@ pub fn Desk.direct(edit self, now: Moment) {
   @review(now)
   for i in 0..@works.stages.size {
     if @works.reopen_if_dry(i, now) {
-      name = @works.road.stretch_name(i)
+      name = name_in_hand(@works, i)
       @outbox.post(
         :supervisor,
         "{name} wasn't rolled in time. It's open, and will be watered again.",
@@ -556,8 +557,14 @@ pub fn Desk.direct(edit self, now: Moment) {
   }
 
   while next_assignment(@works, @outlook(), now) is some(next) {
+    begun = @works.side_begun_by(next.job)
     order = @works.give(next.crew, next.job, now) catch e { panic("the planner asked first: {e}") }
     @post_order(next.crew)
+    if begun is some(i) {
+      name = name_in_hand(@works, i)
+      @outbox.post(:supervisor, "{name} is begun. Keep traffic to the other side.")
+    }
+
     @chases[next.crew] = Chase { at: order.overdue_at(@works.road.pace) }
     @has_dismissed_crews = false
   }

@@ -1,7 +1,9 @@
 import json
 import random
 import ./field { Field, Luck }
-import ./road { Hour, Hours, Loads, Machine, Pace, Pit, Place, Stretch, Thousandths, UtcOffset }
+import ./road {
+  Hour, Hours, Loads, Machine, Pace, Pit, Place, Side, Stretch, Thousandths, UtcOffset,
+}
 import ./samples { Few, Sketch, kimana, morning }
 
 // Has someone text the desk, by their call sign or as "supervisor".
@@ -729,6 +731,71 @@ test "the supervisor's last FINISH or RESUME decides whether the road is done" (
   desk.work_until_idle()
   finished = desk.works.stages.count(stage => stage is :finished)
   expect finished == if is_winding_down { begun } else { 8 }
+}
+
+// ## Half-width stretches
+
+// Returns a job whose only stretch is half-width, with a load for each side.
+fn half_width_job() -> Desk {
+  stretch = Stretch { from_km: 1.5, to_km: 2, loads: 2, half_width: true }
+  Desk.new(Road { ..kimana(), stretches: [stretch] }, morning)
+}
+
+// Has every order answered at once, until a point is reached or the work is done. Returns the texts
+// that name S1.
+fn Desk.work_until(edit self, is_reached: fn(Works) -> Bool, now: Moment = morning) -> List<Text> {
+  var texts = List<Text>()
+  loop {
+    @direct(now)
+    texts += @flush().filter(text => text.contains("S1 "))
+    if is_reached(@works) { return texts }
+
+    crew = @works.units.find_where(unit => unit.order is not none) else return texts
+    _ = @answer(crew, now)
+  }
+}
+
+test "every text about a side names it, and the supervisor hears of its beginning and its end" {
+  var desk = half_width_job()
+  texts = desk.work_until(_ => false)
+  expect texts.size == 14
+  for i, side in ["left", "right"] {
+    (name, about) = ("S1 (km 1.5-2, {side} side facing km 2)", texts[7 * i..7 * (i + 1)])
+    expect about[0].contains(" shape {name}, ")
+    expect about[1] == "supervisor> {name} is begun. Keep traffic to the other side."
+    expect about[2].contains(" tip on {name}, ")
+    expect about[3].contains(" spread the gravel on {name}, ")
+    expect about[4].contains(" water {name}, ") and about[5].contains(" roll {name} by 10:00, ")
+    expect about[6]
+      == "supervisor> {if i == 0 { name } else { "S1 (km 1.5-2)" }} is finished and open."
+  }
+}
+
+test "a side that's shaped again, after a breakdown or rain, isn't announced again" {
+  side = each(Side.all)
+  var desk = half_width_job()
+  _ = desk.work_until(works => works.side_in_hand(0) == side and works.stages[0] is :shaping)
+  if each(false, true) {
+    desk.text_from("G1", "DOWN")
+  } else {
+    _ = desk.answer(samples.g1, morning)
+    for text in ["RAIN", "DRY"] { desk.text_from("supervisor", text) }
+  }
+
+  [text] = desk.work_until(_ => true) else panic("one text names S1")
+  expect text.contains(" shape S1 (km 1.5-2, {side.name} side facing km 2), ")
+}
+
+test "a side that wasn't rolled in time is named, and only that side is watered again" {
+  side = each(Side.all)
+  var desk = half_width_job()
+  _ = desk.work_until(works => works.side_in_hand(0) == side and works.stages[0] is :watering)
+  _ = desk.answer(samples.w1, morning)
+  texts = desk.work_until(_ => false, morning + 3h)
+  name = "S1 (km 1.5-2, {side.name} side facing km 2)"
+  expect texts[0]
+    == "supervisor> {name} wasn't rolled in time. It's open, and will be watered again."
+  expect texts[1].contains(" water {name}, ") and desk.works.stages[0] is :finished
 }
 
 // ## One watering, through any turn of events

@@ -191,9 +191,11 @@ pub fn Road.stretch_around(self, km: Km) -> Size? {
 
 pub fn km_text(km: Thousandths) -> Text { km.text().without_trailing_zeros() }
 
-pub fn Road.stretch_name(self, index: Size) -> Text {
+pub fn Road.stretch_name(self, index: Size, side: Side? = none) -> Text {
   stretch = @stretches[index]
-  "S{index + 1} (km {km_text(stretch.from_km)}-{km_text(stretch.to_km)})"
+  (from, to) = (km_text(stretch.from_km), km_text(stretch.to_km))
+  which = if side is some(half) { ", {half.name} side facing km {to}" } else { "" }
+  "S{index + 1} (km {from}-{to}{which})"
 }
 
 // Lists the stretches that pass a test, as in "S4 S6". Returns none if there aren't any.

@@ -27,16 +27,21 @@ fn work_text(works: Works, order: Order) -> Text {
   road = works.road
   back = "then wait at km {km_text(order.to)}"
   match order.job {
-    :shape(i) => "shape {road.stretch_name(i)}, {back}"
+    :shape(i) => "shape {name_in_hand(works, i)}, {back}"
     :load(pit) => "load at {road.pits[pit].name}"
-    :tip(i) => "tip on {road.stretch_name(i)}, {back}"
+    :tip(i) => "tip on {name_in_hand(works, i)}, {back}"
     :stockpile => "stockpile your load off the road"
-    :spread(i) => "spread the gravel on {road.stretch_name(i)}, {back}"
+    :spread(i) => "spread the gravel on {name_in_hand(works, i)}, {back}"
     :fill(point) => "fill up at {road.water_points[point].name}"
-    :water(i, _) => "water {road.stretch_name(i)}, {back}"
+    :water(i, _) => "water {name_in_hand(works, i)}, {back}"
     :approach(_) | :bring_water(_) => "stand by"
-    :roll(i) => "roll {road.stretch_name(i)}{deadline_text(works, i)}, {back}"
+    :roll(i) => "roll {name_in_hand(works, i)}{deadline_text(works, i)}, {back}"
   }
+}
+
+// Names the side in hand, or the stretch if it's worked whole.
+pub fn name_in_hand(works: Works, stretch: Size) -> Text {
+  works.road.stretch_name(stretch, works.side_in_hand(stretch))
 }
 
 fn deadline_text(works: Works, stretch: Size) -> Text {

@@ -310,6 +310,12 @@ pub fn Works.loads_spread(self, stretch: Size) -> Int {
   Int(@ledger.spread[stretch]) - (@finished_lefts.get(stretch) else 0)
 }
 
+// Returns the half-width stretch whose side in hand would get its first shaping from this job.
+pub fn Works.side_begun_by(self, job: Job) -> Size? {
+  :shape(i) = job else return none
+  if @road.stretches[i].half_width and @stages[i] is :untouched | :half_finished { i } else { none }
+}
+
 // ## Traffic
 
 pub fn Works.is_closed(self, stretch: Size) -> Bool {
