@@ -36,8 +36,9 @@ test "check names the stretches that can't be done" {
     write_file("road.json", kimana_file.replace(`"Isinet", "km": 4`, `"Isinet", "km": 2.5`))
     result = run_command("check road.json")
     expect result.exit_code == 1
-    expect result.stdout.lines()[1..]
-      == ["S6 (km 2.5-3) will be left: it's the only way out of Oloile, so it needs a diversion."]
+    expect result.stdout.lines()[1..] == [
+      "S6 (km 2.5-3) will be left: it's the only way out of Oloile, so it needs a diversion or half_width.",
+    ]
   })
 }
 
@@ -65,6 +66,51 @@ fn write_road(stretches: [Str], more: Str = "") {
   write_file("road.json", "\{\"stretches\": [{stretches.join(", ")}], {rest}{more}\}")
 }
 
+// Returns 6 km of half-width stretches, each of which is a village's only way out.
+fn dead_end_road() -> Road {
+  place = road.Place { name: "Tarmac", km: 0 }
+  var plan = Road { ..kimana(), name: "Dead-end road", junctions: [place] }
+  plan.stretches = List.filled_by(24, i => road.Stretch {
+    from_km: road.Km.units(250 * i),
+    to_km: road.Km.units(250 * (i + 1)),
+    loads: 26,
+    half_width: true,
+  })
+
+  plan.villages = [
+    road.Place { name: "Kwa Ndege", km: 2 },
+    road.Place { name: "Mutitu", km: 4.5 },
+    road.Place { name: "Kiumoni", km: 6 },
+  ]
+  plan.pits = [road.Pit { name: "Near pit", km: 1, loads: 700 }]
+  plan.water_points = [road.Place { name: "the dam", km: 3 }]
+  names: List<Text> = ["G1", "T1", "T2", "T3", "T4", "T5", "W1", "R1"]
+  machines: List<road.Machine> = [:grader] + List.filled(5, :tipper) + [:bowser, :roller]
+  plan.crews = List.filled_by(names.size, i => road.Crew {
+    name: names[i],
+    machine: machines[i],
+    phone: "+25470010{i}",
+    km: 0,
+  })
+
+  plan
+}
+
+test "a dead-end road of half-width stretches passes check, and is finished in a rehearsal" {
+  set_time_limit(120s)
+  with_tool(() => {
+    write_file("road.json", json.encode(dead_end_road()))
+    names = List.filled_by(24, i => "S{i + 1}").join(" ")
+    expect run_command("check road.json") == CommandResult {
+      stdout: "Dead-end road needs 624 loads, and its pits hold 700.\nHalf width: {names}.\n",
+    }
+
+    result = run_command("rehearse road.json")
+    expect result.exit_code == 0
+    expect result.stdout.contains("Dead-end road: 24 of 24 stretches finished\n")
+  })
+}
+
 test "check refuses half_width with one load, or with a diversion" {
   with_tool(() => {
     (members, reason) = each(
@@ -77,15 +123,23 @@ test "check refuses half_width with one load, or with a diversion" {
   })
 }
 
-test "check lists the half-width stretches" {
+test "check lists the half-width stretches, and leaves only a way out that would close" {
   with_tool(() => {
-    write_road([
+    stretches: [Str] = [
       `{"from_km": 0, "to_km": 0.5, "loads": 7, "half_width": true}`,
       `{"from_km": 0.5, "to_km": 1, "loads": 6, "half_width": false}`,
       `{"from_km": 1, "to_km": 1.5, "loads": 2, "half_width": true, "has_diversion": false}`,
-    ])
+      `{"from_km": 1.5, "to_km": 2, "loads": 1, "has_diversion": true}`,
+    ]
+    summary = "Short road needs 16 loads, and its pits hold 40.\nHalf width: S1 S3.\n"
+    write_road(stretches)
+    expect run_command("check road.json") == CommandResult { stdout: summary }
+
+    write_road(stretches, `, "villages": [{"name": "Mutitu", "km": 2}]`)
     expect run_command("check road.json") == CommandResult {
-      stdout: "Short road needs 15 loads, and its pits hold 40.\nHalf width: S1 S3.\n",
+      exit_code: 1,
+      stdout: summary
+        + "S2 (km 0.5-1) will be left: it's the only way out of Mutitu, so it needs a diversion or half_width.\n",
     }
   })
 }
@@ -160,7 +214,7 @@ test "a rehearsal with mishaps still finishes the road" {
   })
 }
 
-// Each job was saved by a build from before GRAVEL, and has its report beside it.
+// Each job was saved by a build from before GRAVEL or half_width, and has its report beside it.
 const saved_jobs = embed "../test/jobs/"
 
 fn saved_file(name: Str) -> List<u8> {
@@ -173,6 +227,14 @@ test "an older job's report says which begun stretches the pits can't supply" {
     write_file("job/job.json", saved_file("{name}.json"))
     expect run_command("report job")
       == CommandResult { exit_code: 1, stdout: saved_file("{name}.txt").utf8_lossy() }
+  })
+}
+
+test "a job from before half_width is reported, with the advice to use it" {
+  with_tool(() => {
+    write_file("job/job.json", saved_file("only_way_out.json"))
+    expect run_command("report job")
+      == CommandResult { exit_code: 1, stdout: saved_file("only_way_out.txt").utf8_lossy() }
   })
 }
 

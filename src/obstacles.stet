@@ -9,7 +9,7 @@ pub fn obstacle(road: Road, index: Size) -> Obstacle? {
   trapped = road.villages.find_where(
     village => road.junctions.all(junction => stretch.lies_between(village.km, junction.km))
   )
-  if trapped is some(village) and not stretch.has_diversion { return :only_way_out(village) }
+  if trapped is some(village) and stretch.closes_for_work() { return :only_way_out(village) }
   if not is_in_reach(road, index, stretch.from_km, stretch.from_km) { return :too_long }
   none
 }
@@ -24,8 +24,7 @@ pub fn is_in_reach(road: Road, index: Size, bowser_km: Km, roller_km: Km) -> Boo
 
 pub fn Obstacle.advice(self, road: Road) -> Text {
   match self {
-    :only_way_out(village) =>
-      "it's the only way out of {road.villages[village].name}, so it needs a diversion"
+    :only_way_out(village) => "it's the only way out of {road.villages[village].name}, so it needs a diversion or half_width"
     :too_long => "it's too long to water and roll in time, so it needs splitting"
   }
 }

@@ -1,10 +1,12 @@
 import ./samples { kimana }
 
-test "on a dead-end road, only a diversion lets work go on between a village and the junction" {
+test "on a dead-end road, work between a village and the junction needs a diversion or half_width" {
   var road = kimana()
   road.junctions.truncate(1)
   expect obstacle(road, 1) == :only_way_out(0) and obstacle(road, 5) == :only_way_out(1)
   expect obstacle(road, 2) is none and obstacle(road, 6) is none
+  road.stretches[1].half_width = true
+  expect obstacle(road, 1) is none
 }
 
 test "a stretch that would dry under the roller, or outlast the day, is too long" {

@@ -37,6 +37,10 @@ pub fn summary(works: Works) -> Text {
     text += " Closed: {names}."
   }
 
+  if works.road.list_stretches(i => works.is_one_lane(i)) is some(names) {
+    text += " One lane: {names}."
+  }
+
   if not down.is_empty() { text += " Down: {down.join(" ")}." }
   if works.is_raining { text += " Stopped for rain." }
   text
@@ -61,10 +65,11 @@ pub fn attention(works: Works) -> List<Text> {
   var lines = List<Text>()
   for i in 0..works.stages.size {
     state = unfinished_state(works, i) else continue
-    closure = if works.is_closed(i) { " is CLOSED" } else { "" }
     shortage = if lacks_gravel(works, i) { ", and the pits can't supply it" } else { "" }
     advice = if obstacle(road, i) is some(found) { "; {found.advice(road)}" } else { "" }
-    lines.push("{road.stretch_name(i)}{closure}: {side_heading(works, i)}{state}{shortage}{advice}")
+    lines.push(
+      "{road.stretch_name(i)}{traffic_note(works, i)}: {side_heading(works, i)}{state}{shortage}{advice}"
+    )
   }
 
   for stray in works.ledger.stockpiled {
@@ -84,6 +89,11 @@ pub fn attention(works: Works) -> List<Text> {
   }
 
   lines
+}
+
+fn traffic_note(works: Works, stretch: Size) -> Str {
+  if works.is_closed(stretch) { return " is CLOSED" }
+  if works.is_one_lane(stretch) { " is ONE LANE" } else { "" }
 }
 
 fn side_heading(works: Works, stretch: Size) -> Str {

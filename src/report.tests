@@ -1,6 +1,6 @@
 import ./jobs { Job }
 import ./road { Stretch }
-import ./samples { g1, kimana, morning, r1, t1, t2, t3, w1 }
+import ./samples { g1, g2, kimana, morning, r1, t1, t2, t3, w1 }
 
 fn carry_out(edit works: Works, steps: [(Size, Job)]) {
   for (crew, job) in steps {
@@ -104,4 +104,25 @@ test "a half-width stretch is reported by its side in hand, and is short by what
     expect full_report(works).lines()[..2]
       == ["Kimana-Isinet road: 1 of 8 stretches finished", "  S4 (km 1.5-2), 3 loads"]
   }
+}
+
+test "the report and STATUS say which stretches have one lane" {
+  var road = kimana()
+  for i in [3, 5] {
+    road.stretches[i] = Stretch { ..road.stretches[i], loads: 2, half_width: true }
+  }
+
+  var works = Works.new(road)
+  carry_out(edit works, [(g1, :shape(3)), (t1, :load(0)), (t1, :tip(3)), (g1, :spread(3))])
+  carry_out(edit works, [(w1, :fill(0)), (w1, :water(3, r1)), (r1, :roll(3))])
+  carry_out(edit works, [(g1, :shape(5)), (t1, :load(0)), (t1, :tip(5))])
+  _ = works.give(g1, :shape(3), morning)
+  _ = works.give(g2, :shape(7), morning)
+  works.break_down(t2)
+
+  expect attention(works)[3]
+    == "S4 (km 1.5-2) is ONE LANE: left side finished; right side: partly shaped"
+  expect attention(works)[5]
+    == "S6 (km 2.5-3) is ONE LANE: left side: 0 of 1 load spread, and 1 stockpiled on it in heaps"
+  expect summary(works).ends_with(" unaccounted for. Closed: S8. One lane: S4 S6. Down: T2.")
 }

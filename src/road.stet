@@ -213,6 +213,12 @@ pub fn Stretch.lies_between(self, a: Km, b: Km) -> Bool {
   max(min(a, b), @from_km) < min(max(a, b), @to_km)
 }
 
+pub fn Stretch.closes_for_work(self) -> Bool { not @has_diversion and not @half_width }
+
+pub fn Stretch.touches(self, other: Stretch) -> Bool {
+  @to_km == other.from_km or other.to_km == @from_km
+}
+
 // The left side takes the odd load. With no side, this is for the whole stretch.
 pub fn Stretch.loads_for(self, side: Side?) -> Int {
   match side {

@@ -50,6 +50,16 @@ pub type Works {
     }
   }
 
+  // Two stretches that touch are never one lane at once.
+  // allow(slow-guard): a road has few stretches that are one lane
+  claim every i, first in @road.stretches {
+    if has_one_lane(first, @stages[i]) {
+      every j, second in @road.stretches {
+        if second.from_km == first.to_km { not has_one_lane(second, @stages[j]) }
+      }
+    }
+  }
+
   // A stretch is never taken for open while a crew is working on it, or heaps lie on it.
   claim every unit in @units {
     if unit.order is some(order) { suits(order.job, @stages) }
@@ -155,6 +165,11 @@ fn keeps_off(stretch: Stretch, a: Km, b: Km) -> Bool {
     or (a <= stretch.from_km and b <= stretch.from_km)
     or (a >= stretch.to_km and b >= stretch.to_km)
     or stretch.has_diversion
+    or stretch.half_width
+}
+
+fn has_one_lane(stretch: Stretch, stage: Stage) -> Bool {
+  stretch.half_width and stage is :shaping | :heaped | :watering | :wet(_)
 }
 
 // A crew stops at the near end of its stretch, so that it needn't cross it.
@@ -319,7 +334,18 @@ pub fn Works.side_begun_by(self, job: Job) -> Size? {
 // ## Traffic
 
 pub fn Works.is_closed(self, stretch: Size) -> Bool {
-  @stages[stretch].is_under_work() and not @road.stretches[stretch].has_diversion
+  @stages[stretch].is_under_work() and @road.stretches[stretch].closes_for_work()
+}
+
+pub fn Works.is_one_lane(self, stretch: Size) -> Bool {
+  @stages[stretch].is_under_work() and @road.stretches[stretch].half_width
+}
+
+// Returns whether work on a stretch has to wait, since vehicles would have nowhere to pass.
+pub fn Works.waits_for_neighbor(self, stretch: Size) -> Bool {
+  @road.stretches[stretch].half_width and any i, other in @road.stretches {
+    @is_one_lane(i) and other.touches(@road.stretches[stretch])
+  }
 }
 
 // Returns whether the road between two places is open, and would be if `closing` were under work.
@@ -330,7 +356,7 @@ pub fn Works.is_clear(self, a: Km, b: Km, closing: Size? = none) -> Bool {
   }
 
   every i, stretch in @road.stretches {
-    stretch.has_diversion
+    not stretch.closes_for_work()
       or not stretch.lies_between(a, b)
       or not (@stages[i].is_under_work() or closing == i)
   }
@@ -362,6 +388,7 @@ pub type Refusal =
   | way_closed
   | truck_on_its_way
   | cuts_off_village
+  | nowhere_to_pass
 
 pub fn Unit.job(self) -> Job? { @order?.job }
 
@@ -461,10 +488,12 @@ pub fn Works.refusal(self, crew: Size, job: Job, now: Moment) -> Refusal? {
     return :way_closed
   }
 
-  if job.stretch() is some(stretch) and not @road.stretches[stretch].has_diversion {
+  if job.stretch() is some(stretch) and @road.stretches[stretch].closes_for_work() {
     if @has_truck_bound_through(stretch) { return :truck_on_its_way }
     if not @leaves_ways_out(stretch) { return :cuts_off_village }
   }
+
+  if job.stretch() is some(stretch) and @waits_for_neighbor(stretch) { return :nowhere_to_pass }
 
   none
 }

@@ -271,3 +271,44 @@ test "rain ruts a bare right side, and leaves the finished left alone" {
   works.finish_side(5)
   expect works.stages[5] is :finished and works.ledger.spread[5] == 7
 }
+
+test "a stretch with one lane lets trucks through, and is a village's way out" {
+  var works = with_halves([1, 4])
+  works.start(t1, :load(1))
+  works.start(g1, :shape(1))
+  works.start(g2, :shape(4))
+  expect [1, 4].all(i => works.is_one_lane(i) and not works.is_closed(i))
+  expect works.why_not(t2, :load(1)) is none
+  works.finish(g1)
+  expect not works.is_one_lane(1)
+}
+
+test "no work narrows a stretch while one that touches it has one lane" {
+  var works = with_halves([4, 5, 6])
+  job = each(Job.shape(5), :tip(5), :water(5, r2))
+  if job is :tip(_) { works.carry_out(g2, :shape(5)) }
+  if job is :water(_, _) { _ = works.gravel_side(5) }
+  works.carry_out(t3, :load(1))
+  works.carry_out(w1, :fill(0))
+  crew = if job is :shape(_) { g2 } else if job is :tip(_) { t3 } else { w1 }
+
+  works.start(g1, :shape(each(4, 6)))
+  expect works.why_not(crew, job) == :nowhere_to_pass
+  if each(false, true) {
+    works.break_down(g1)
+    expect works.why_not(crew, job) == :nowhere_to_pass
+  } else {
+    works.finish(g1)
+    expect works.why_not(crew, job) is none
+  }
+}
+
+test "a side doesn't wait for a closed stretch, a diversion or one lane beyond a gap" {
+  var road = kimana()
+  for i in [1, 3, 4] { road.stretches[i].half_width = true }
+  road.stretches[4].from_km = 2.001
+  var works = Works.new(road)
+  (first, second) = each((0, 1), (2, 1), (4, 3))
+  works.start(g1, :shape(first))
+  expect works.why_not(g2, :shape(second)) is none
+}
