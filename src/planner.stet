@@ -62,6 +62,11 @@ fn stretches_where(works: Works, is_wanted: fn(Size) -> Bool) -> List<Size> {
 // Leaves out the stretches in hand that a new pace or new hours have made impossible to finish.
 fn Planner.workable(self) -> List<Size> { @in_hand.filter(i => obstacle(@works.road, i) is none) }
 
+// Leaves out the sides that are waiting for a neighbor, so that they don't hold up other work.
+fn Planner.not_waiting(self, stretches: [Size]) -> List<Size> {
+  stretches.filter(i => not @works.waits_for_neighbor(i))
+}
+
 // ## Crews
 
 // Returns the crews of one kind that are neither broken down nor silent.
@@ -201,7 +206,8 @@ fn Planner.beginnable(self) -> List<Size> {
 // The graders keep only a little ahead of the tippers and rollers, since rain undoes their work.
 fn Planner.begin_stretch(self) -> Assignment? {
   graders = @working(:grader).size
-  if @hungry().size >= graders or @workable().size >= 2 * graders + 1 { return none }
+  if @not_waiting(@hungry()).size >= graders { return none }
+  if @not_waiting(@workable()).size >= 2 * graders + 1 { return none }
   if @free(:grader).is_empty() or @working(:tipper).is_empty() { return none }
 
   for i in @beginnable() {
@@ -284,7 +290,7 @@ fn Planner.water(self) -> Assignment? {
 // Only the most urgent stretch calls for them, or they would go to and fro between two.
 fn Planner.bring_into_reach(self) -> Assignment? {
   road = @works.road
-  next = try @workable().first_where(i => @works.is_ready_to_water(i))
+  next = try @not_waiting(@workable()).first_where(i => @works.is_ready_to_water(i))
   rollers = @working(:roller).map(roller => @place(roller))
   roller_km = try rollers.min_by(km => @meters_to(next, km))
   if not is_in_reach(road, next, road.stretches[next].from_km, roller_km) {

@@ -3,8 +3,8 @@ import ./jobs { Stage }
 import ./road { Crew, Hours, Loads, Pace, Pit, Place, Road, Stretch }
 import ./samples { Few, Sketch, g1, g2, kimana, morning, r1, r2, t1, t2, t3, w1 }
 
-// Works until the planner has nothing to order, with every crew on time. Returns when it ended.
-// As in a real run, a day's first order comes a little after the day starts.
+// Works until the planner has nothing to order, with every crew on time unless it's silent. Returns
+// when it ended. As in a real run, a day's first order comes a little after the day starts.
 fn work_out(
   edit works: Works,
   outlook: Outlook = Outlook {},
@@ -21,12 +21,13 @@ fn work_out(
     if max_orders is some(limit) and works.orders_given >= limit { return now }
 
     tomorrow = works.road.hours.next_morning(now) + 20s
-    if works.units.filter_map(unit => unit.order?.due).min() is some(due) {
+    dues = List.filled_by(works.units.size, crew => {
+      if outlook.silent.has(crew) { none } else { works.units[crew].order?.due }
+    })
+
+    if dues.filter_map(due => due).min() is some(due) {
       now = due
-      works.complete(
-        works.units.find_where(unit => unit.order?.due == due) else panic("it's due"),
-        now,
-      )
+      works.complete(dues.find(due) else panic("it's due"), now)
     } else if next_assignment(works, outlook, tomorrow) is not none
         or works.stages.any(stage => stage is :wet(_)) {
       now = tomorrow
@@ -144,14 +145,41 @@ test "a right side that a new pace has made too long isn't begun, and its gravel
   road = halved_road([(0, 0.1), (1, 2)], in_pit)
   var works = Works.new(road)
   carry_out(edit works, g1, :shape(1))
-  for job in [Job.load(0), :tip(1), :load(0), :tip(1)] { carry_out(edit works, t1, job) }
-  for (crew, job) in [(g1, Job.spread(1)), (w1, :fill(0)), (w1, :water(1, r1)), (r1, :roll(1))] {
+  gravel_left_side(edit works, 1)
+  for (crew, job) in [(w1, Job.fill(0)), (w1, :water(1, r1)), (r1, :roll(1))] {
     carry_out(edit works, crew, job)
   }
 
   works.revise(Road { ..road, pace: Pace { drying_minutes: 60 } })
   _ = work_out(edit works)
   expect works.stages == [other, :half_finished]
+}
+
+test "crews carry on elsewhere while the sides next to a silent crew wait" {
+  var road = halved_road([(0, 0.5), (8, 8.5), (8.5, 9), (9, 9.5)], 12)
+  road.crews[g2].machine = :bowser
+  var works = Works.new(road)
+  for i in 1..4 {
+    carry_out(edit works, g1, :shape(i))
+    if i == 2 or each(false, true) { gravel_left_side(edit works, i) }
+  }
+
+  // The bowser never answers, and so its roller stays beside S3. The other is too far from S1.
+  for (crew, job) in [(w1, Job.fill(0)), (r1, :approach(2)), (r2, :approach(2))] {
+    carry_out(edit works, crew, job)
+  }
+
+  _ = works.give(w1, :water(2, r1), morning)
+  _ = work_out(edit works, Outlook { silent: Set.of([w1]) })
+  expect works.stages == [:finished, :shaped, :watering, :shaped]
+}
+
+fn gravel_left_side(edit works: Works, stretch: Size) {
+  for job in [Job.load(0), :tip(stretch), :load(0), :tip(stretch)] {
+    carry_out(edit works, t1, job)
+  }
+
+  carry_out(edit works, g1, :spread(stretch))
 }
 
 // Returns the example with other stretches, no villages, and every crew at km 0.
