@@ -4,7 +4,7 @@ import ./field { Field, Luck }
 import ./road {
   Hour, Hours, Loads, Machine, Pace, Pit, Place, Side, Stretch, Thousandths, UtcOffset,
 }
-import ./samples { Few, Sketch, kimana, morning }
+import ./samples { Few, Sketch, halved, kimana, morning }
 
 // Has someone text the desk, by their call sign or as "supervisor".
 fn Desk.text_from(edit self, who: Str, text: Str, at: Moment = morning) {
@@ -946,16 +946,49 @@ test "the example is finished, whichever order meets with a mishap" {
   expect work_through(road, lucks).starts_with("Kimana-Isinet road: 8 of 8 stretches finished")
 }
 
-test "a long run of bad luck only delays the work" (seed: u32) {
-  set_time_limit(120s)
-  var road = kimana(), rng = random.new(seed)
-  for edit stretch in road.stretches { stretch.loads = 1 }
+fn bad_luck(seed: u32) -> List<Luck> {
+  var rng = random.new(seed)
   mishaps = Luck.all.filter(luck => luck is not :pit_empty)
-  lucks = List.filled_by(150, _ => if rng.below(3) == 0 {
+  List.filled_by(150, _ => if rng.below(3) == 0 {
     mishaps[rng.below(mishaps.size)]
   } else {
     Luck.fine
   })
+}
 
-  expect work_through(road, lucks).starts_with("Kimana-Isinet road: 8 of 8 stretches finished")
+test "a long run of bad luck only delays the work" (seed: u32) {
+  set_time_limit(120s)
+  var road = kimana()
+  for edit stretch in road.stretches { stretch.loads = 1 }
+  expect work_through(road, bad_luck(seed))
+    .starts_with("Kimana-Isinet road: 8 of 8 stretches finished")
+}
+
+test "the rules hold on the ground with half-width stretches too" (
+  sketch: Sketch,
+  halves: [Bool; 6],
+  lucks: List<Luck>,
+) {
+  set_time_limit(120s)
+  _ = work_through(halved(sketch.road(), halves), lucks)
+}
+
+// Returns the first half of the example as a dead end, with every stretch half-width.
+fn halved_dead_end() -> Road {
+  var road = halved(kimana(), List.filled(8, true))
+  road.stretches.truncate(4)
+  road.junctions.truncate(1)
+  for i, edit stretch in road.stretches { stretch.loads = 2 + i % 2 }
+  road
+}
+
+test "a dead end is finished side by side, whichever order meets with a mishap" {
+  set_time_limit(120s)
+  lucks = List.filled(each(0..60), Luck.fine) + [each(Luck.all)]
+  expect work_through(halved_dead_end(), lucks).contains(": 4 of 4 stretches finished")
+}
+
+test "a long run of bad luck only delays that too" (seed: u32) {
+  set_time_limit(120s)
+  expect work_through(halved_dead_end(), bad_luck(seed)).contains(": 4 of 4 stretches finished")
 }

@@ -30,7 +30,19 @@ table Verb  | words: Str {
   roll      | " roll S"
 }
 
-data Task { number: Int, verb: Verb, to: Km, stretch: Size?, luck: Luck, ends_at: Moment }
+// A stretch that's worked whole uses only the ground of its left side.
+const left = 0
+const right = 1
+
+data Task {
+  number: Int,
+  verb: Verb,
+  to: Km,
+  stretch: Size?,
+  side: Size,
+  luck: Luck,
+  ends_at: Moment,
+}
 
 type Hand {
   km: Km,
@@ -54,8 +66,8 @@ pub type Field {
   road: Road,
   now: Moment,
   hands: List<Hand>,
-  grounds: List<Ground>,
-  lucks: List<Luck>,  // the next is last
+  grounds: List<Ground>,  // two for each stretch
+  lucks: List<Luck>,      // the next is last
   rain_ends: Moment? = none,
   drawn: Int = 0,
   stockpiled: Int = 0,
@@ -72,7 +84,7 @@ pub fn Field.new(road: Road, now: Moment, lucks: [Luck] = []) -> Field {
     road,
     now,
     hands: road.crews.map(crew => Hand { km: crew.km }),
-    grounds: road.stretches.map(_ => Ground {}),
+    grounds: List.filled(2 * road.stretches.size, Ground {}),
     lucks: lucks.reversed(),
   }
 }
@@ -81,20 +93,37 @@ pub fn Field.say(edit self, from: Str, text: Str) { @inbox.push(Sms { from, text
 
 fn Field.answer(edit self, crew: Size, text: Str) { @say(@road.crews[crew].phone, text) }
 
+fn Field.ground(self, i: Size, side: Size) -> edit Ground { @grounds[2 * i + side] }
+
 // ## The rules
 
 fn Field.crossed(self, a: Km, b: Km) -> List<Size> {
   var found = List<Size>()
   for i, stretch in @road.stretches {
     is_between = a != b and min(a, b) < stretch.to_km and stretch.from_km < max(a, b)
-    if is_between and not stretch.has_diversion { found.push(i) }
+    if is_between and not stretch.has_diversion and not stretch.half_width { found.push(i) }
   }
 
   found
 }
 
-fn Field.is_blocked(self, i: Size) -> Bool {
-  @grounds[i].is_torn_up or @grounds[i].heaps > 0 or @hands.any(hand => hand.task?.stretch == i)
+fn Field.is_blocked(self, i: Size, side: Size = left) -> Bool {
+  @ground(i, side).is_torn_up
+    or @ground(i, side).heaps > 0
+    or @hands.any(hand => hand.task is some(task) and task.stretch == i and task.side == side)
+}
+
+fn Field.check_lanes(self) {
+  var one_lane_until: Km? = none
+  for i, stretch in @road.stretches {
+    if not stretch.half_width { continue }
+
+    expect not (@is_blocked(i, left) and @is_blocked(i, right))
+    if @is_blocked(i, left) or @is_blocked(i, right) {
+      expect one_lane_until != stretch.from_km
+      one_lane_until = stretch.to_km
+    }
+  }
 }
 
 // A truck with a task may be anywhere on its way.
@@ -104,7 +133,7 @@ fn Field.check_traffic(edit self) {
     if @road.crews[crew].machine is :grader | :roller { continue }
     for i in @crossed(@hands[crew].km, task.to) {
       expect not @is_blocked(i)
-      @grounds[i].wet_until = none  // Wet gravel that's driven over has to be watered again.
+      @ground(i, left).wet_until = none  // Wet gravel that's driven over has to be watered again.
     }
   }
 
@@ -142,7 +171,13 @@ fn number_before(text: Str, words: Str) -> Int {
 // because of a breakdown, can't be told from one that was lost.
 pub fn Field.check_report(self, report: Str) {
   for line in report.cut_text(" drawn: ").0.lines() {
-    if stretch_after(line, "  S") is some(i) { expect @grounds[i].is_finished }
+    i = stretch_after(line, "  S") else continue
+    expect @ground(i, left).is_finished
+    expect @ground(i, right).is_finished == @road.stretches[i].half_width
+  }
+
+  for line in report.lines().filter(line => line.contains("left side finished")) {
+    expect @ground(stretch_after(line, "  S") else panic("it says which"), left).is_finished
   }
 
   totals = report.lines().first_where(line => line.contains(" drawn: ")) else panic("the totals")
@@ -173,7 +208,7 @@ fn Field.loads_aboard(self) -> Int {
 // ## Reading orders
 
 fn word_after(text: Str, words: Str) -> Str? {
-  (try (try text.cut_text(words).1).words().first()).trim_chars(ascii_set(",:"))
+  (try (try text.cut_text(words).1).words().first()).trim_chars(ascii_set(",:)"))
 }
 
 fn km_after(text: Str, words: Str) -> Km? {
@@ -208,7 +243,8 @@ fn Field.work_time(self, verb: Verb, stretch: Size?) -> Duration {
   }
 
   piece = @road.stretches[stretch else panic("the work is on a stretch")]
-  1m * minutes * (piece.to_km.units - piece.from_km.units) / 1000
+  whole = 1m * minutes * (piece.to_km.units - piece.from_km.units) / 1000
+  if piece.half_width { whole / 2 } else { whole }
 }
 
 // A text reaches a phone. A crew does each order once, and repeats its answer if it's asked again.
@@ -262,6 +298,7 @@ fn Field.begin(edit self, crew: Size, number: Int, text: Str, luck: Luck) {
   to = km_after(text, " to km ") else from
   verb = Verb.all.first_where(verb => text.contains(verb.words)) else panic("it says what")
   stretch = if verb.words.ends_with("S") { stretch_after(text, verb.words) } else { none }
+  side = if text.contains(", right side facing km ") { right } else { left }
   expect from == @hands[crew].km and @hands[crew].task is none
   brings_water = verb is :stand_by and @road.crews[crew].machine is :bowser
   expect @hands[crew].is_full == (brings_water or verb is :tip | :stockpile | :water)
@@ -269,7 +306,15 @@ fn Field.begin(edit self, crew: Size, number: Int, text: Str, luck: Luck) {
   planned_end = @now + @drive_time(crew, to) + @work_time(verb, stretch)
   if stretch is some(i) {
     expect @hands.all(hand => hand.task?.stretch != i or (verb is :tip and hand.task?.verb == :tip))
-    if verb is :shape { @grounds[i].is_torn_up = true } else { expect @grounds[i].is_shaped }
+    piece = @road.stretches[i]
+    expect km_after(text, " side facing km ") == if piece.half_width { piece.to_km } else { none }
+    expect if side == right { @ground(i, left).is_finished } else { @ground(i, right) == Ground {} }
+    if verb is :shape {
+      @ground(i, side).is_torn_up = true
+    } else {
+      expect @ground(i, side).is_shaped
+    }
+
     if verb is :water { @check_roller_can_come(i, planned_end) }
   }
 
@@ -279,8 +324,9 @@ fn Field.begin(edit self, crew: Size, number: Int, text: Str, luck: Luck) {
     else => planned_end + 2m
   }
 
-  @hands[crew].task = Task { number, verb, to, stretch, luck, ends_at }
+  @hands[crew].task = Task { number, verb, to, stretch, side, luck, ends_at }
   @check_traffic()
+  @check_lanes()
   if luck is :rain { @start_rain(crew) }
   if luck is :roller_breaks { @break_idle_roller() }
 }
@@ -363,15 +409,23 @@ fn Field.end(edit self, crew: Size, task: Task) {
 
   if task.verb is :load and not is_pit_empty { @drawn += 1 }
   if task.verb is :stockpile { @stockpiled += 1 }
-  if task.stretch is some(i) { @work_on(i, task.verb) }
+  if task.stretch is some(i) { @work_on(i, task.side, task.verb) }
 
   answer = "{if is_pit_empty { "Empty" } else { "Done" }} {task.number}"
   @hands[crew].last_answer = answer
   if task.luck is not :reply_lost { @answer(crew, answer) }
 }
 
-fn Field.work_on(edit self, i: Size, verb: Verb) {
-  edit ground = @grounds[i]
+// The left side takes the odd load.
+fn Field.share(self, i: Size, side: Size) -> Int {
+  stretch = @road.stretches[i]
+  on_right = if stretch.half_width { stretch.loads / 2 } else { 0 }
+  if side == right { on_right } else { stretch.loads - on_right }
+}
+
+fn Field.work_on(edit self, i: Size, side: Size, verb: Verb) {
+  share = @share(i, side)
+  edit ground = @grounds[2 * i + side]
   match verb {
     :shape => ground = Ground { ..ground, is_torn_up: false, is_shaped: true }
     :tip => ground.heaps += 1
@@ -381,8 +435,7 @@ fn Field.work_on(edit self, i: Size, verb: Verb) {
     } else {
       none
     }
-    else => ground.is_finished = ground.spread >= @road.stretches[i].loads
-      and ground.wet_until is some(dry_at)
-      and @now <= dry_at
+    else => ground.is_finished =
+      ground.spread >= share and ground.wet_until is some(dry_at) and @now <= dry_at
   }
 }

@@ -1,7 +1,7 @@
 import random
 import ./jobs { Stage }
 import ./road { Crew, Hours, Loads, Pace, Pit, Place, Road, Stretch }
-import ./samples { Few, Sketch, g1, g2, kimana, morning, r1, r2, t1, t2, t3, w1 }
+import ./samples { Few, Sketch, g1, g2, halved, kimana, morning, r1, r2, t1, t2, t3, w1 }
 
 // Works until the planner has nothing to order, with every crew on time unless it's silent. Returns
 // when it ended. As in a real run, a day's first order comes a little after the day starts.
@@ -65,7 +65,14 @@ test "a load that no stretch needs is stockpiled" {
 }
 
 test "on any road, a stretch is left only for an obstacle or for lack of gravel" (sketch: Sketch) {
-  road = sketch.road()
+  expect_all_done(sketch.road())
+}
+
+test "nor is a half-width one, which is never left half done" (sketch: Sketch, halves: [Bool; 6]) {
+  expect_all_done(halved(sketch.road(), halves))
+}
+
+fn expect_all_done(road: Road) {
   var works = Works.new(road)
   _ = work_out(edit works)
 
@@ -97,8 +104,9 @@ test "nor with any hours and pace, even if they change partway" (
   first: Tempo,
   max_orders: u8,
   second: Tempo,
+  halves: [Bool; 6],
 ) {
-  var road = first.set_on(sketch.road())
+  var road = first.set_on(each(sketch.road(), halved(sketch.road(), halves)))
   for i in 0..road.stretches.size {
     if are_short[i] {
       road.stretches[i].to_km = Km.units(road.stretches[i].from_km.units + 100)

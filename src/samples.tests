@@ -75,3 +75,19 @@ pub fn Sketch.road(self) -> Road {
     pace: Pace { drying_minutes: if @dries_fast { 95 } else { 120 } },
   }
 }
+
+// Makes the chosen stretches half-width, with a second load or no diversion where that's needed.
+pub fn halved(take road: Road, are_chosen: [Bool]) -> Road {
+  for i, edit stretch in road.stretches {
+    if are_chosen[i] {
+      stretch = Stretch {
+        ..stretch,
+        loads: max(stretch.loads, 2),
+        has_diversion: false,
+        half_width: true,
+      }
+    }
+  }
+
+  road
+}
