@@ -57,6 +57,7 @@ pub fn Desk.new(road: Road, now: Moment) -> Desk {
 }
 
 pub fn Desk.revise(edit self, newer: Road) {
+  @works.revise_widths(newer)
   @works.revise(newer)
   for crew in 0..@works.units.size {
     order = @works.units[crew].order else continue

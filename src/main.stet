@@ -93,6 +93,11 @@ fn open_job(sms: Gateway, plan: Road, folder: Path) -> Progress {
     }
   }
 
+  begun = progress.desk.works.width_conflicts(plan).map(i => plan.stretch_name(i))
+  if not begun.is_empty() {
+    fail Trouble { message: "half_width can't change once a stretch is begun: {begun.join(", ")}" }
+  }
+
   progress.desk.revise(plan)
   if progress.desk.works.road != plan {
     fail Trouble { message: "once a job has begun, only its phones, hours and pace can change" }

@@ -528,6 +528,75 @@ test "RESUME after work has ended carries the job on at the next run, and lasts 
   })
 }
 
+// Returns the short road as a dead end, whose stretches are both a village's only way out.
+fn short_dead_end(halves: [Bool]) -> Road {
+  var plan = short_road()
+  plan.junctions.truncate(1)
+  plan.stretches[1].loads = 3
+  for i, edit stretch in plan.stretches { stretch.half_width = halves[i] }
+  plan
+}
+
+test "half_width can be turned on after work has ended, and the job carries on through restarts" {
+  with_gateway(() => {
+    write_file("road.json", json.encode(short_dead_end([false, false])))
+    ended = start_command(run_job)
+    expect ended.wait_for_exit(1h) == 1 and ended.stdout().count("or half_width\n") == 2
+
+    plan = short_dead_end([true, true])
+    write_file("road.json", json.encode(plan))
+    Peers.site = Field.new(plan, scene_start)
+    while Peers.count_sent("right side") == 0 {
+      next = start_command(run_job)
+      wait(30m, jumps: 100)
+      next.signal(:int)
+      expect next.wait_for_exit(1s) == 1
+    }
+
+    expect_finished(start_command(run_job))
+    expect Peers.count_sent(" is begun. ") == 4 and Peers.count_sent("Work has ended") == 18
+  })
+}
+
+test "half_width can be turned on or off for a stretch that isn't begun, and for no other" {
+  with_gateway(() => {
+    var plan = short_road()
+    plan.crews.remove(samples.g2)
+    plan.stretches[1].loads = 2
+    for edit stretch in plan.stretches { stretch.half_width = each(false, true) }
+
+    // S2 is begun, and maybe finished, while S1 is left.
+    var revised = copy plan
+    revised.stretches[0].half_width = not plan.stretches[0].half_width
+    Peers.site = Field.new(revised, scene_start)
+    write_file("road.json", json.encode(plan))
+    first = start_command(run_job)
+    wait(1m)
+    Peers.site.say(plan.supervisor, "FINISH")
+    if each(false, true) { first.signal(:int) }
+    expect first.wait_for_exit(24h * 5) == 1
+
+    (saved, count) = (read_file("job/job.json"), Peers.sent.size)
+    var mistaken = copy revised
+    mistaken.stretches[1].half_width = not plan.stretches[1].half_width
+    write_file("road.json", json.encode(mistaken))
+    expect run_command(run_job) == CommandResult {
+      exit_code: 2,
+      stderr: "gravel: half_width can't change once a stretch is begun: S2 (km 0.1-0.2)\n",
+    }
+
+    mistaken = copy revised
+    mistaken.stretches[0].loads = 3
+    write_file("road.json", json.encode(mistaken))
+    expect run_command(run_job).stderr.starts_with("gravel: once a job has begun, only ")
+    expect read_file("job/job.json") == saved and Peers.sent.size == count
+
+    write_file("road.json", json.encode(revised))
+    Peers.site.say(plan.supervisor, "RESUME")
+    expect_finished(start_command(run_job))
+  })
+}
+
 // ## Failures
 
 test "a phone that can't be reached holds up no other" {

@@ -215,6 +215,10 @@ pub fn Stretch.lies_between(self, a: Km, b: Km) -> Bool {
 
 pub fn Stretch.closes_for_work(self) -> Bool { not @has_diversion and not @half_width }
 
+pub fn Stretch.has_same_ends(self, other: Stretch) -> Bool {
+  @from_km == other.from_km and @to_km == other.to_km
+}
+
 pub fn Stretch.touches(self, other: Stretch) -> Bool {
   @to_km == other.from_km or other.to_km == @from_km
 }

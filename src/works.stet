@@ -261,7 +261,7 @@ spec fn Works.can_spare(self, i: Size) -> Bool {
 }
 
 // Takes the phones, the hours and the pace from a newer road file. Orders and loads refer to the
-// rest, so that can't change.
+// rest, so that can't change, apart from what `revise_widths` takes.
 pub fn Works.revise(edit self, newer: Road) {
   claim @road.pace == newer.pace and @road.hours == newer.hours
 
@@ -305,6 +305,29 @@ pub fn Works.revise(edit self, newer: Road) {
   for i in 0..@stages.size {
     if @stages[i] is :wet(roll_by) { @stages[i] = :wet(roll_by - sooner) }
   }
+}
+
+// Takes `half_width` from a newer road file, for the stretches that aren't begun.
+pub fn Works.revise_widths(edit self, newer: Road) {
+  for i in 0..@stages.size {
+    (was, stretch) = (@road.stretches[i], newer.stretches.get(i) else return)
+    is_same = stretch.has_same_ends(was)
+      and stretch.loads == was.loads
+      and stretch.has_diversion == was.has_diversion
+    if is_same and @stages[i] is :untouched { @road.stretches[i] = stretch }
+  }
+}
+
+// Returns the begun stretches whose `half_width` a newer road file would change.
+pub fn Works.width_conflicts(self, newer: Road) -> List<Size> {
+  var found = List<Size>()
+  for i, was in @road.stretches {
+    stretch = newer.stretches.get(i) else break
+    is_changed = stretch.has_same_ends(was) and stretch.half_width != was.half_width
+    if is_changed and @stages[i] is not :untouched { found.push(i) }
+  }
+
+  found
 }
 
 // ## Sides
