@@ -43,6 +43,9 @@ pub type Desk {
   // Only a text gives a stretch time to be rolled, or finishes it.
   claim every pub method except [hear] { gains_nothing(old @works.stages, @works.stages) }
 
+  // Only a text moves work from one side of a stretch to the other.
+  claim every pub method except [hear] { @works.finished_lefts == old @works.finished_lefts }
+
   // Only a text ends an order, or moves a crew. No time limit does.
   claim every pub method except [hear] {
     every crew, was in old @works.units {
@@ -124,7 +127,8 @@ spec fn gains_nothing(was: [Stage], stages: [Stage]) -> Bool {
 spec fn is_no_gain(was: Stage, stage: Stage) -> Bool {
   match stage {
     :wet(roll_by) => was is :wet(earlier) and roll_by <= earlier
-    :half_finished | :finished => was == stage
+    :half_finished => was is :half_finished
+    :finished => was is :finished
     :untouched | :shaping | :shaped | :rutted | :heaped | :watering => true
   }
 }
@@ -277,6 +281,8 @@ fn Desk.obey(edit self, sender: Party, reply: Reply, at: Moment) {
   claim if sender is not :supervisor or reply is not :gravel(_, _) {
     keeps_pit_counts(old @works, @works)
   }
+
+  claim if fails or reply is not :report(_, _) { gains_nothing(old @works.stages, @works.stages) }
 
   if reply is :dry | :finish | :resume | :gravel(_, _) and sender is not :supervisor {
     fail Declined { why: "Only the supervisor can say that." }

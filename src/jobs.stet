@@ -127,6 +127,7 @@ pub fn is_rolled_in_time(
   }
 
   rolling_time = road.pace.reply_time() * 2 + Job.roll(stretch).duration(road, roller_km)
+  proof rounding_is_safe(road, road.stretches[stretch], roller_km)
   rolling_time <= road.pace.drying_time()
     and road.hours.is_working(now)
     and now + watering_time + rolling_time <= road.hours.knock_off(now)
@@ -213,4 +214,21 @@ pub spec fn can_roll_before_dry(road: Road, stretch: Stretch, roller_km: Km) -> 
   rolling = meters_long * pace.roll_minutes_per_km * pace.roller_kph
   after_drive = pace.drying_minutes * 1000 * pace.roller_kph - meters_away * 60
   rolling < if stretch.half_width { 2 * after_drive } else { after_drive }
+}
+
+// Every time is rounded up, so what fits in whole minutes also fits exactly.
+proof fn rounding_is_safe(road: Road, stretch: Stretch, roller_km: Km) {
+  claim if minutes_until_rolled(road.pace, stretch, roller_km) <= road.pace.drying_minutes {
+    can_roll_before_dry(road, stretch, roller_km)
+  }
+
+  pace = road.pace
+  work = (stretch.to_km.units - stretch.from_km.units) * pace.roll_minutes_per_km
+  spare = pace.drying_minutes - minutes_to_reach(stretch, roller_km, pace.roller_kph)
+  scaling_keeps_order(work, 1000 * spare, pace.roller_kph)
+  scaling_keeps_order(work, 2000 * spare, pace.roller_kph)
+}
+
+proof fn scaling_keeps_order(less: Int, more: Int, kph: Speed) {
+  claim if less < more { less * kph < more * kph }
 }

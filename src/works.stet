@@ -106,6 +106,27 @@ pub type Works {
     }
   }
 
+  // So no stretch is finished with less gravel than the road file asks for.
+  claim every i, stage in @stages {
+    if stage is :finished { @ledger.spread[i] >= @road.stretches[i].loads }
+  }
+
+  // Only the side in hand is ever under work, so the other is open. Work changes sides only by a
+  // crew's answer, and a stretch's width is settled once it's begun.
+  claim every method except [complete] { identical(@finished_lefts, old @finished_lefts) }
+  claim every method {
+    every i, was in old @stages {
+      if was is not :untouched { @road.stretches[i] == (old @road).stretches[i] }
+    }
+  }
+
+  // What's finished stays so.
+  claim every method {
+    every i, was in old @stages {
+      if was is :finished { @stages[i] is :finished }
+    }
+  }
+
   // A stretch that has been begun is never taken for one that hasn't.
   claim every method {
     every i, stage in @stages {
@@ -117,6 +138,13 @@ pub type Works {
   claim every method except [complete] {
     every i, stage in @stages {
       if stage is :finished { (old @stages)[i] is :finished }
+    }
+  }
+
+  // Nor a left side.
+  claim every method except [complete] {
+    every i, stage in @stages {
+      if stage is :half_finished { (old @stages)[i] is :half_finished }
     }
   }
 
@@ -357,10 +385,14 @@ pub fn Works.side_begun_by(self, job: Job) -> Size? {
 // ## Traffic
 
 pub fn Works.is_closed(self, stretch: Size) -> Bool {
+  claim if @road.stretches[stretch].half_width { not result }
+
   @stages[stretch].is_under_work() and @road.stretches[stretch].closes_for_work()
 }
 
 pub fn Works.is_one_lane(self, stretch: Size) -> Bool {
+  claim result == has_one_lane(@road.stretches[stretch], @stages[stretch])
+
   @stages[stretch].is_under_work() and @road.stretches[stretch].half_width
 }
 
@@ -613,6 +645,21 @@ pub fn Works.complete(edit self, crew: Size, at: Moment) {
   claim every i, stage in @stages {
     if stage is :finished and (old @stages)[i] is not :finished {
       (old @units)[crew].job() == :roll(i) and (old @stages)[i] is :wet(roll_by) and at <= roll_by
+    }
+  }
+
+  // So does a left side, once, and with the gravel that's then spread. Work only moves to the right
+  // when no order and no heap is left on the stretch.
+  claim every i, stage in @stages {
+    if @finished_lefts.get(i) != (old @finished_lefts).get(i) {
+      not (old @finished_lefts).has(i)
+        and (old @units)[crew].job() == :roll(i)
+        and (old @stages)[i] is :wet(roll_by)
+        and at <= roll_by
+        and stage is :half_finished
+        and @finished_lefts.get(i) == @ledger.spread[i]
+        and @ledger.heaped[i] == 0
+        and not @is_worked_on(i)
     }
   }
 
