@@ -524,6 +524,15 @@ pub fn Works.refusal(self, crew: Size, job: Job, now: Moment) -> Refusal? {
 
   claim if result is none and job.stretch() is some(i) { @can_spare(i) }
 
+  // Work that takes a lane is only allowed while the stretches on either side have both of theirs.
+  claim if result is none and job.stretch() is some(i) and @road.stretches[i].half_width {
+    every j, other in @road.stretches {
+      if other.from_km == @road.stretches[i].to_km or other.to_km == @road.stretches[i].from_km {
+        not has_one_lane(other, @stages[j])
+      }
+    }
+  }
+
   // A watering is never refused for lack of time if a free roller has enough.
   claim if result == :no_roller_in_time and job is :water(i, roller) and is_on_calendar(now) {
     @road.crews[roller].machine is not :roller
