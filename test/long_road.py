@@ -27,11 +27,23 @@ road = {
         for i, machine in enumerate(machines)
     ],
 }
-with open("road.json", "w") as file:
-    json.dump(road, file)
-
 program = os.environ["PROGRAM"]
-subprocess.run([program, "check", "road.json"], check=True)
-output = subprocess.check_output([program, "rehearse", "road.json"], text=True)
-assert f"Long road: {km * 2} of {km * 2} stretches finished\n" in output
-assert f"{km * 80:,} loads drawn: {km * 80:,} spread, 0 stockpiled, 0 unaccounted for\n" in output
+
+
+def expect_finished():
+    with open("road.json", "w") as file:
+        json.dump(road, file)
+
+    subprocess.run([program, "check", "road.json"], check=True)
+    output = subprocess.check_output([program, "rehearse", "road.json"], text=True)
+    assert f"Long road: {km * 2} of {km * 2} stretches finished\n" in output
+    assert f"{km * 80:,} loads drawn: {km * 80:,} spread, 0 stockpiled, 0 unaccounted for\n" in output
+
+
+expect_finished()
+
+# The same road as a dead end, which can only be worked one side at a time.
+del road["junctions"][1:]
+for stretch in road["stretches"]:
+    stretch["half_width"] = True
+expect_finished()
