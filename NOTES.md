@@ -33,7 +33,7 @@
   is a village's only way out, unless it has a diversion or `half_width`.
 - What these rules say of shaping, gravel, watering, rolling, rain, breakdowns and silence on a stretch
   goes for the side in hand of a half-width one, with "one lane" for "closed". None undoes a finished side.
-- A side that's waiting for the next stretch to have two lanes again doesn't hold up other work. A closed
+- A side that's waiting for a neighbor to have two lanes again doesn't hold up other work. A closed
   stretch, or one with a diversion, doesn't make it wait.
 - A right side that a new pace or new hours have made too long isn't begun. Its gravel is still kept back.
 - The supervisor is told once that a side is begun, and not when it's shaped again.

@@ -21,10 +21,11 @@ out/gravel report job                    # how it stands, at any time
 ```
 
 The folder `job` keeps the state, so after Ctrl-C or a power cut the same command carries on. Only
-the phones, hours and pace in the road file can be changed between runs. The exit code is 0 if all
-is well, 1 if something needs attention, and 2 if the command couldn't do its work. The inbox is
-read every 20 seconds, or as `--poll` says, which can't be longer than `reply_minutes`. In dry
-weather, a run gives up after `give_up_minutes` of working hours with no text.
+the phones, hours and pace in the road file can be changed between runs, and `half_width` on a stretch
+that isn't begun. The exit code is 0 if all is well, 1 if something needs attention, and 2 if the
+command couldn't do its work. The inbox is read every 20 seconds, or as `--poll` says, which can't be
+longer than `reply_minutes`. In dry weather, a run gives up after `give_up_minutes` of working hours
+with no text.
 
 ## The road file
 Start from examples/kimana.json. Places are in km along the road, and never inside a stretch. A
@@ -41,6 +42,25 @@ optional, and these are their defaults:
   "water_minutes_per_km": 60, "roll_minutes_per_km": 120,
   "drying_minutes": 120, "reply_minutes": 15, "give_up_minutes": 1200
 }
+```
+
+## Half-width stretches
+A stretch with `"half_width": true` is worked one side at a time, and has one lane where another would
+be closed. Trucks may be sent through it, and it counts as a village's way out. It needs at least two
+loads, and can't have a diversion too. Two stretches that touch are never one lane at once.
+
+Left and right are as seen facing the higher km. The left is done first, and takes the odd load. Each
+side is shaped, supplied, spread, watered and rolled by itself, in half the whole stretch's minutes,
+rounded up. The stretch is only begun if the pits can supply both sides, gets its right side even after
+`FINISH`, and counts as finished when both are.
+
+Texts name a side as `S4 (km 1.5-2, left side facing km 2)`, and the supervisor is told when each is
+begun and finished. `check` lists the half-width stretches, and `STATUS` those that have one lane. The
+report goes by the side in hand:
+
+```
+S4 (km 1.5-2): left side: shaped, 1 of 4 loads spread
+S4 (km 1.5-2) is ONE LANE: left side finished; right side: partly shaped
 ```
 
 ## The texts
@@ -77,9 +97,11 @@ dates within 10,000 years of 1970.
 
 | Proved | Only tested |
 |-|-|
-| **Trucks.** An order covers the whole journey to its pit, its water point or the near end of its stretch. It stands until its crew or the supervisor reports, and until then no stretch on a truck's way is closed. A stretch with no diversion is closed while a crew has an order on it, while it's half shaped or heaps lie on it, and while it's wet and can still be rolled. | That a journey that's safe is allowed, and that no text but an order tells a truck to move. |
+| **Trucks.** An order covers the whole journey to its pit, its water point or the near end of its stretch. It stands until its crew or the supervisor reports, and until then no stretch on a truck's way is closed. A stretch with no diversion or `half_width` is closed while a crew has an order on it, while it's half shaped or heaps lie on it, and while it's wet and can still be rolled. | That a journey that's safe is allowed, and that no text but an order tells a truck to move. |
 | **Places.** No READY is believed below the lowest km in the road file, or above the highest. | That one within the range is accepted, and the answer to one that isn't. |
-| **Villages.** Every village always has an open road to a junction. | |
+| **Villages.** Every village always has an open road to a junction, if only of one lane. | |
+| **One lane.** A half-width stretch is never closed, and is one lane whenever another would be. Work moves to its right side only once the left is finished, with no order or heap left on it, and never moves back. Two stretches that touch are never one lane at once. | That each text names the side in hand, and that crews carry on elsewhere while a side waits. |
+| **Both sides.** A half-width stretch is finished only if each side had its gravel, and was rolled by its own deadline. What's said below of watering and deadlines holds for each side, with half the minutes. Nothing undoes a finished side, or changes the `half_width` of a begun stretch. | That a side gets no more than its share, that a stretch is only begun with gravel for both sides, and that the right side is begun at all. Changing `half_width` between runs, and refusing the run. |
 | **Ordering a watering.** It's ordered only if a working roller is free, and two texts, the roller's drive and the rolling fit in the drying time. With the bowser's own order and work, all of that also fits in the working day. | Choosing that roller, and sending it once the bowser has answered. |
 | **Calling one off.** Whenever the work is reviewed, a watering is called off if it has rained since the order, its roller is down, or that roller couldn't finish in time from where it is, by the present pace and hours. | Reviewing after each reading of the inbox, telling the bowser, and calling off a watering that's unsent or overdue, or a rolling that's too late. |
 | **The deadline.** Only the bowser's DONE sets one, and not if it has rained since the order. It's the drying time after that text, or after the watering's earliest end if the answer was overdue or the order was called off. Rain brings it forward to when the rain was reported, a shorter drying time brings it forward by the difference, and nothing puts it back. A stretch is finished only with all its gravel, by a roller's DONE that's sent by its deadline. | Taking a text's time from the gateway, and taking up a new road file when a run begins. |
@@ -88,10 +110,10 @@ dates within 10,000 years of 1970.
 | **Saving.** The only texts that are sent are those of an outbox that has been saved, with the rest of the job. | That a job carries on after a kill, a power cut, a full disk or a failing gateway. |
 | **Who is obeyed.** A stranger's text changes nothing. No text but a crew's own report, or the supervisor's in its name, ends its order or changes its place, its cargo or whether it's down. `DRY`, `FINISH` and `RESUME` are obeyed from the supervisor, and from nobody else. `RAIN` is obeyed from anyone on the job. | That a crew's other reports are accepted when they should be. |
 
-That the road gets finished at all is only tested. Whole jobs are run on generated roads, with lost
-texts, breakdowns and rain, against a model that sees only the texts and checks the rules on the
-ground. One stretch is also taken through generated turns of rain, breakdowns and restarts with a new
-drying time.
+That the road gets finished at all is only tested. Whole jobs are run on generated roads, with and
+without half-width stretches, and with lost texts, breakdowns and rain, against a model that sees only
+the texts and checks the rules on the ground. One stretch is also taken through generated turns of
+rain, breakdowns and restarts with a new drying time.
 
 That no message with an id keeps later ones from being read is only tested, on generated messages.
 So are the reminders to send DRY and the time at which a run gives up, under generated hours.
