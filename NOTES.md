@@ -1,10 +1,9 @@
 # Notes
 
 ## Open questions
-- **Should a right side be begun if the pits can no longer supply all of it?** It is, since its stretch
-  is begun, and it gets what gravel there is. The other choice is to leave it alone until GRAVEL.
-- **How much room do vehicles need to pass?** Two stretches touch only if one ends at the very km where
-  the other begins. With any gap, even a meter, both may be one lane at once.
+- **May lunch interrupt a watering whose drying time has no room for it?** It may not, since the water
+  that's already on would dry meanwhile. So with the usual pace and lunch at 13:00, no 500 m stretch is
+  ordered watered from 10:45 to 14:00. The other choice is to allow one that will end after lunch.
 
 ## Rules that must always hold
 1. No truck is sent through a closed stretch, and no stretch closes in front of a truck on its way.
@@ -20,10 +19,19 @@
 9. A half-width stretch always has a side open to traffic.
 10. Two stretches that touch are never one lane at once.
 11. A half-width stretch is finished only if each side had all its gravel and was rolled before it dried.
+12. No new order or reminder is written during lunch.
+13. No crew is chased for the time that it spent at lunch.
 
 ## Other rules
 - Every day is a working day. Orders and reminders are only written in working hours, but a job
   other than watering may be ordered though it will run past them.
+- Lunch isn't part of the working hours. As at night, an order may still be called off during it, and a
+  text that was written earlier is still sent.
+- Gravel dries during lunch. If lunch would come between a watering's order and the end of its rolling,
+  it counts against both the drying time and the day. A stretch is too long if that leaves no time
+  for it first thing in the day, and there's none straight after lunch.
+- If lunch is added, changed or removed while an order is out, its crew is chased by the new lunch. For
+  the time that has already passed, it gets the old lunch or the new, whichever gives it longer.
 - Graders and rollers may cross a closed stretch. A water bowser counts as a truck.
 - A broken machine is taken to be pulled aside. A stretch that it left half shaped or in heaps stays
   closed until a grader has been over it.
@@ -35,6 +43,7 @@
   goes for the side in hand of a half-width one, with "one lane" for "closed". None undoes a finished side.
 - A side that's waiting for a neighbor to have two lanes again doesn't hold up other work. A closed
   stretch, or one with a diversion, doesn't make it wait.
+- A right side is begun even if the pits can no longer supply all of it, and gets what gravel there is.
 - A right side that a new pace or new hours have made too long isn't begun. Its gravel is still kept back.
 - The supervisor is told once that a side is begun, and not when it's shaped again.
 - If gravel runs short after two stretches are begun, the nearer gets each load, so both may be left
@@ -75,7 +84,8 @@
   supervisor as its own words.
 - An overdue order is repeated twice. Then the supervisor is told, and again each morning. An overdue
   watering is called off instead of being repeated. A crew that's overdue after hours gets the time
-  for its job again the next day, but is chased before that day ends, however long the job is.
+  for its job again the next day, but is chased before that day ends, however long the job is. But a
+  job isn't cut short just because of lunch, even if that puts the chasing off until the day after.
 - A crew that never answers may still be on the road. So its route is never closed and its stretch is
   never reopened until it, or the supervisor, says what happened. That can stall work.
 - A diversion or a crew can't be added to a job that has begun, and a new job forgets the ledger.
