@@ -48,6 +48,7 @@ optional, and these are their defaults:
 A stretch with `"half_width": true` is worked one side at a time, and has one lane where another would
 be closed. Trucks may be sent through it, and it counts as a village's way out. It needs at least two
 loads, and can't have a diversion too. Two stretches that touch are never one lane at once.
+Any gap between two stretches, even a meter, counts as room to pass.
 
 Left and right are as seen facing the higher km. The left is done first, and takes the odd load. Each
 side is shaped, supplied, spread, watered and rolled by itself, in half the whole stretch's minutes,
