@@ -65,6 +65,10 @@ fn check(plan: Road) -> u8 {
     Console.print("Half width: {names}.")
   }
 
+  if plan.hours.lunch is some(lunch) {
+    Console.print("Lunch: {lunch.start.zero_pad(2)}:00-{lunch.end.zero_pad(2)}:00.")
+  }
+
   var is_workable = needed <= in_pits
   for i in 0..plan.stretches.size {
     found = obstacle(plan, i) else continue

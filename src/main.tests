@@ -182,6 +182,62 @@ test "check goes by one side to say whether a half-width stretch would outlast t
   })
 }
 
+const half_km = `{"from_km": 0, "to_km": 0.5, "loads": 2}`
+
+test "check gives the time of lunch" {
+  with_tool(() => {
+    (lunch, line) = each(
+      (`{"start": 13, "end": 14}`, "Lunch: 13:00-14:00."),
+      (`{"start": 14, "end": 16}`, "Lunch: 14:00-16:00."),
+    )
+    write_road([half_km], `, "hours": {"lunch": ` + lunch + "\}")
+    expect run_command("check road.json")
+      == CommandResult { stdout: "Short road needs 2 loads, and its pits hold 40.\n{line}\n" }
+  })
+}
+
+test "lunch comes after the half-width stretches, and before those that will be left" {
+  with_tool(() => {
+    write_road(
+      [
+        `{"from_km": 0, "to_km": 0.25, "loads": 3, "half_width": true}`,
+        `{"from_km": 0.25, "to_km": 0.5, "loads": 2}`,
+      ],
+      `, "hours": {"start": 5, "end": 15, "utc_offset": 2, "lunch": {"start": 9, "end": 10}}`
+        + `, "villages": [{"name": "Mutitu", "km": 0.5}]`,
+    )
+    result = run_command("check road.json")
+    expect result.exit_code == 1
+    expect result.stdout.lines() == [
+      "Short road needs 5 loads, and its pits hold 40.",
+      "Half width: S1.",
+      "Lunch: 09:00-10:00.",
+      "S2 (km 0.25-0.5) will be left: it's the only way out of Mutitu, so it needs a diversion or half_width.",
+    ]
+  })
+}
+
+test "check refuses a lunch that isn't inside the working day, or lacks a field" {
+  with_tool(() => {
+    outside = "lunch must fall inside the working day"
+    (hours, reason) = each(
+      (`{"lunch": {"start": 7, "end": 8}}`, outside),
+      (`{"end": 14, "lunch": {"start": 13, "end": 14}}`, outside),
+      (`{"lunch": {"start": 13, "end": 13}}`, outside),
+      (`{"lunch": {"start": 14, "end": 13}}`, outside),
+      (`{"lunch": {"start": -1, "end": 25}}`, outside),
+      (`{"start": 17, "end": 7, "lunch": {"start": 13, "end": 14}}`, outside),
+      (`{"start": 17, "end": 7}`, "the day must start before it ends"),
+      (`{"lunch": {"start": 13}}`, "bad road file"),
+      (`{"lunch": {"end": 14}}`, "bad road file"),
+      (`{"lunch": {"start": 12.5, "end": 14}}`, "bad road file"),
+    )
+    write_road([half_km], `, "hours": ` + hours)
+    result = run_command("check road.json")
+    expect result.exit_code == 2 and result.stdout.is_empty() and result.stderr.contains(reason)
+  })
+}
+
 test "a rehearsal shows the texts, and ends with the report" {
   with_tool(() => {
     result = run_command("rehearse road.json")
@@ -214,7 +270,7 @@ test "a rehearsal with mishaps still finishes the road" {
   })
 }
 
-// Each job was saved by a build from before GRAVEL or half_width, and has its report beside it.
+// Each job was saved by an older build, and has its report beside it.
 const saved_jobs = embed "../test/jobs/"
 
 fn saved_file(name: Str) -> List<u8> {
@@ -235,6 +291,14 @@ test "a job from before half_width is reported, with the advice to use it" {
     write_file("job/job.json", saved_file("only_way_out.json"))
     expect run_command("report job")
       == CommandResult { exit_code: 1, stdout: saved_file("only_way_out.txt").utf8_lossy() }
+  })
+}
+
+test "a job from before lunch could be set is reported" {
+  with_tool(() => {
+    write_file("job/job.json", saved_file("right_side_begun.json"))
+    expect run_command("report job")
+      == CommandResult { exit_code: 1, stdout: saved_file("right_side_begun.txt").utf8_lossy() }
   })
 }
 

@@ -59,8 +59,13 @@ pub data Place { name: Name, km: Km }
 pub data Pit { name: Name, km: Km, loads: Loads }
 pub data Crew { name: CallSign, machine: Machine, phone: Phone, km: Km }
 
-pub data Hours { start: Hour = 7, end: Hour = 17, utc_offset: UtcOffset = 3 }
-  where start < end, "the day must start before it ends"
+// In whole hours of local time. `Hours` keeps them in range.
+pub data Lunch { start: Int, end: Int }
+
+pub data Hours { start: Hour = 7, end: Hour = 17, utc_offset: UtcOffset = 3, lunch: Lunch? = none }
+  where if lunch is some(meal) { start < meal.start < meal.end < end } else { true },
+    "lunch must fall inside the working day",
+    start < end, "the day must start before it ends"
 
 pub data Pace {
   truck_kph: Speed = 25,
