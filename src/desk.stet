@@ -610,7 +610,7 @@ fn Desk.chase_next_day(edit self, crew: Size, morning: Moment) {
 
 // Repeats an order twice, and then tells the supervisor, and again each day.
 fn Desk.chase_if_overdue(edit self, crew: Size, now: Moment) {
-  if now < @chase_of(crew).at { return }
+  if now < @chase_of(crew).at or @works.road.hours.is_lunchtime(now) { return }
 
   tomorrow = @works.road.hours.next_morning(now)
   if not @works.road.hours.is_working(now) { return @chase_next_day(crew, tomorrow) }

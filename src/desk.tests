@@ -4,7 +4,9 @@ import ./field { Field, Luck }
 import ./road {
   Hour, Hours, Loads, Machine, Pace, Pit, Place, Side, Stretch, Thousandths, UtcOffset,
 }
-import ./samples { Few, Sketch, halved, kimana, morning }
+import ./samples {
+  Day, Few, Sketch, halved, hour_of, is_eating, kimana, lunch_hours, morning, one_o_clock,
+}
 
 // Has someone text the desk, by their call sign or as "supervisor".
 fn Desk.text_from(edit self, who: Str, text: Str, at: Moment = morning) {
@@ -483,17 +485,19 @@ test "the run gives up just when the working minutes of silence pass the limit" 
   utc_offset: UtcOffset,
   heard_after: u16,
   patience: Patience,
+  day: Day,
 ) {
   var road = kimana(), now = morning + 1m * Int(heard_after), worked = 0
-  road.hours = Hours { start, end: min(start + 3 + extra_hours, 24), utc_offset }
+  road.hours =
+    each(Hours { start, end: min(start + 3 + extra_hours, 24), utc_offset }, day.hours(utc_offset))
   road.pace.give_up_minutes = patience
   var desk = Desk.new(road, morning)
   desk.direct(road.hours.next_morning(morning))
   desk.text_from("T1", "STATUS", now)
   while worked <= patience {
     expect desk.ending(now) is none
-    hour = (now.seconds() / 3600 + utc_offset) % 24
-    if road.hours.start <= hour < road.hours.end { worked += 1 }
+    is_daytime = road.hours.start <= hour_of(road.hours, now) < road.hours.end
+    if is_daytime and not is_eating(road.hours, now) { worked += 1 }
     now += 1m
   }
 
@@ -796,6 +800,39 @@ test "a side that wasn't rolled in time is named, and only that side is watered 
   expect texts[0]
     == "supervisor> {name} wasn't rolled in time. It's open, and will be watered again."
   expect texts[1].contains(" water {name}, ") and desk.works.stages[0] is :finished
+}
+
+// ## Lunch
+
+// Returns the example after its first orders, which are given at the time `at`.
+fn under_way_at(at: Moment, hours: Hours = lunch_hours()) -> Desk {
+  var desk = Desk.new(Road { ..kimana(), hours }, at)
+  desk.direct(at)
+  _ = desk.flush()
+  desk
+}
+
+test "texts are answered during lunch, and orders wait for its end" {
+  var desk = under_way_at(one_o_clock - 1s)
+  for text in ["G1 DONE 1", "T1 DONE 2"] { desk.text_from("supervisor", text, one_o_clock) }
+  desk.direct(each(one_o_clock, one_o_clock + 1h - 1s))
+  expect desk.flush() == ["supervisor> Noted for G1.", "supervisor> Noted for T1."]
+  desk.direct(one_o_clock + 1h)
+  expect desk.flush().any(text => text.starts_with("T1> T1 order 6: "))
+}
+
+test "a reminder that's still to be written when lunch begins waits for its end" {
+  var desk = under_way_at(morning)
+  texts = desk.wait_in_silence(one_o_clock, one_o_clock + 61m, "T1 order 2")
+  expect texts.map(text => text.first_bytes(18)) == ["14:00 T1> Reminder"]
+}
+
+test "so does the day's reminder of rain" {
+  var desk = under_way_at(morning)
+  desk.text_from("T1", "RAIN")
+  _ = desk.flush()
+  texts = desk.wait_in_silence(one_o_clock + 24h, one_o_clock + 26h, "DRY")
+  expect texts.map(text => text.first_bytes(22)) == ["14:00 supervisor> Work"]
 }
 
 // ## One watering, through any turn of events

@@ -271,7 +271,13 @@ pub fn Hours.day_start(self, at: Moment) -> Moment { @midnight(at) + 1h * @start
 
 pub fn Hours.knock_off(self, at: Moment) -> Moment { @midnight(at) + 1h * @end }
 
-pub fn Hours.is_working(self, at: Moment) -> Bool { @day_start(at) <= at < @knock_off(at) }
+pub fn Hours.is_lunchtime(self, at: Moment) -> Bool {
+  @lunch is some(lunch) and 1h * lunch.start <= at - @midnight(at) < 1h * lunch.end
+}
+
+pub fn Hours.is_working(self, at: Moment) -> Bool {
+  @day_start(at) <= at < @knock_off(at) and not @is_lunchtime(at)
+}
 
 // Returns the first start of a working day after `at`.
 pub fn Hours.next_morning(self, at: Moment) -> Moment {
@@ -281,12 +287,22 @@ pub fn Hours.next_morning(self, at: Moment) -> Moment {
 
 // Returns how much of the time between two moments is within working hours.
 pub fn Hours.time_worked(self, from: Moment, until: Moment) -> Duration {
-  days = (@midnight(until) - @midnight(from)) / 24h
-  1h * (@end - @start) * days + @worked_that_day(until) - @worked_that_day(from)
+  @time_within(@start, @end, from, until) - @time_at_lunch(from, until)
 }
 
-fn Hours.worked_that_day(self, at: Moment) -> Duration {
-  max(0s, min(at, @knock_off(at)) - @day_start(at))
+pub fn Hours.time_at_lunch(self, from: Moment, until: Moment) -> Duration {
+  lunch = @lunch else return 0s
+  @time_within(lunch.start, lunch.end, from, until)
+}
+
+// Returns how much of the time between two moments is between these hours of any day.
+fn Hours.time_within(self, first: Hour, last: Hour, from: Moment, until: Moment) -> Duration {
+  require first <= last
+
+  days = (@midnight(until) - @midnight(from)) / 24h
+  1h * (last - first) * days
+    + (until - @midnight(until)).clamp(1h * first, 1h * last)
+    - (from - @midnight(from)).clamp(1h * first, 1h * last)
 }
 
 pub fn Hours.clock_text(self, at: Moment) -> Text {

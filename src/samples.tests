@@ -1,5 +1,5 @@
 // Roads and times that several test files share.
-import ./road { Crew, Km, Machine, Pace, Pit, Place, Road, Stretch }
+import ./road { Crew, Hours, Km, Lunch, Machine, Pace, Pit, Place, Road, Stretch, UtcOffset }
 
 pub const kimana_file: [u8] = embed "../examples/kimana.json"
 
@@ -19,6 +19,12 @@ pub const r2 = 7
 
 // 08:00 in Kenya on 1 March 2027.
 pub const morning = Moment.from_seconds(1_803_877_200)
+
+pub const one_o_clock = morning + 5h
+
+pub fn lunch_hours(start: Int = 13, end: Int = 14) -> Hours {
+  Hours { lunch: Lunch { start, end } }
+}
 
 // ## Generated roads
 
@@ -91,3 +97,19 @@ pub fn halved(take road: Road, are_chosen: [Bool]) -> Road {
 
   road
 }
+
+// The lengths, beyond an hour each, of the morning, lunch and the afternoon.
+pub data Day { start: Peg, morning: Peg, lunch: Few, afternoon: Few }
+
+pub fn Day.hours(self, utc_offset: UtcOffset = 3) -> Hours {
+  start = @start + 1 + @morning
+  lunch = Lunch { start, end: start + 1 + @lunch }
+  Hours { start: @start, end: lunch.end + 1 + @afternoon, utc_offset, lunch }
+}
+
+// Says whether a moment is in lunch, with none of the program's arithmetic.
+pub fn is_eating(hours: Hours, at: Moment) -> Bool {
+  hours.lunch is some(lunch) and lunch.start <= hour_of(hours, at) < lunch.end
+}
+
+pub fn hour_of(hours: Hours, at: Moment) -> Int { (at.seconds() / 3600 + hours.utc_offset) % 24 }

@@ -434,7 +434,7 @@ fn Works.leaves_ways_out(self, closing: Size) -> Bool {
 // ## Giving orders
 
 pub type Refusal =
-  | after_hours
+  | after_hours  // or during lunch
   | raining
   | wrong_machine
   | crew_busy  // or broken down
