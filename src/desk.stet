@@ -65,7 +65,7 @@ pub fn Desk.revise(edit self, newer: Road) {
   for crew in 0..@works.units.size {
     order = @works.units[crew].order else continue
     if order.job is :water(_, _) and not order.is_called_off {
-      @chase_of(crew).at = order.overdue_at(@works.road.pace)
+      @chase_of(crew).at = order.overdue_at(@works.road)
     }
   }
 }
@@ -525,7 +525,7 @@ pub fn Desk.review(edit self, now: Moment) {
     if not order.is_called_off and @works.is_futile(crew, may_not_have_begun, now) {
       @works.call_off(crew)
       @post_order(crew)
-      @chase_of(crew).at = now + @works.road.pace.reply_time() * 2
+      @chase_of(crew).at = @time_to_ask_again(now)
     }
   }
 
@@ -572,7 +572,7 @@ pub fn Desk.direct(edit self, now: Moment) {
       @outbox.post(:supervisor, "{name} is begun. Keep traffic to the other side.")
     }
 
-    @chases[next.crew] = Chase { at: order.overdue_at(@works.road.pace) }
+    @chases[next.crew] = Chase { at: order.overdue_at(@works.road) }
     @has_dismissed_crews = false
   }
 }
@@ -593,19 +593,33 @@ fn Desk.chase_of(self, crew: Size) -> edit Chase {
   @chases.get(crew) else panic("a crew with an order has a chase")
 }
 
+// Allows for a text and its answer.
+fn Desk.time_to_ask_again(self, now: Moment) -> Moment {
+  @works.road.hours.after(now, @works.road.pace.reply_time() * 2)
+}
+
 // Gives a crew the time for its whole job again, after a night or after rain.
 fn Desk.allow_time_from(edit self, crew: Size, start: Moment) {
   unit = @works.units[crew]
   job = unit.job() else panic("a crew with a chase has an order")
-  @chase_of(crew).at = start + job.duration(@works.road, unit.km) + @works.road.pace.reply_time()
+  @chase_of(crew).at = @works.road.hours.after(start, job.time_allowed(@works.road, unit.km))
 }
 
-// However long the job is, the reminders and the alarm have to fit in the day.
+// However long the job is, the reminders and the alarm have to fit in the day. But a crew's first
+// reminder isn't brought forward if they would fit but for lunch.
 fn Desk.chase_next_day(edit self, crew: Size, morning: Moment) {
-  chasing_time = @works.road.pace.reply_time() * 2 * (reminders_before_alarm + 1)
-  latest = max(morning, @works.road.hours.knock_off(morning) - chasing_time)
+  (hours, reply_time) = (@works.road.hours, @works.road.pace.reply_time())
+  (knock_off, chasing_time) =
+    (hours.knock_off(morning), reply_time * 2 * (reminders_before_alarm + 1))
   @allow_time_from(crew, morning)
-  @chase_of(crew).at = min(@chase_of(crew).at, latest)
+
+  edit chase = @chase_of(crew)
+  without_lunch = chase.at - hours.time_at_lunch(morning, chase.at)
+  if chase.count > 0 or without_lunch > knock_off - chasing_time {
+    chase.at = min(chase.at, max(morning, hours.after(knock_off, -chasing_time)))
+  } else if chase.at > knock_off - reply_time {
+    chase.at = morning + 24h  // After hours, it would only be put off again.
+  }
 }
 
 // Repeats an order twice, and then tells the supervisor, and again each day.
@@ -618,7 +632,7 @@ fn Desk.chase_if_overdue(edit self, crew: Size, now: Moment) {
   @post_order(crew, "Reminder, don't do it twice. ")
   count = @chase_of(crew).count + 1
   if count <= reminders_before_alarm {
-    @chases[crew] = Chase { at: now + @works.road.pace.reply_time() * 2, count }
+    @chases[crew] = Chase { at: @time_to_ask_again(now), count }
     return
   }
 

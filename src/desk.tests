@@ -377,7 +377,7 @@ test "the supervisor hears of a silent crew by the end of the day after its orde
   var desk = Desk.new(road, now)
   desk.direct(now)
   order = desk.works.units[samples.g1].order else panic("G1 begins the stretch")
-  limit = road.hours.knock_off(road.hours.next_morning(order.overdue_at(road.pace)))
+  limit = road.hours.knock_off(road.hours.next_morning(order.overdue_at(road)))
   while not desk.flush().any(text => text.starts_with("supervisor> G1 hasn't answered")) {
     now += 10m
     expect now < limit
@@ -819,6 +819,54 @@ test "texts are answered during lunch, and orders wait for its end" {
   expect desk.flush() == ["supervisor> Noted for G1.", "supervisor> Noted for T1."]
   desk.direct(one_o_clock + 1h)
   expect desk.flush().any(text => text.starts_with("T1> T1 order 6: "))
+}
+
+table Wait      | ordered: Duration | chased: Str {
+  over_lunch    | -10m              | "14:30 15:00 15:30"
+  after_first   | -50m              | "12:50 14:20 14:50"
+  on_the_stroke | -40m              | "14:00 14:30 15:00"
+  afternoon     | 1h                | "14:40 15:10 15:40"
+}
+
+// Returns the times of the texts to a crew, if nobody answers.
+fn Desk.times_chased(edit self, name: Str, from: Moment, until: Moment) -> Text {
+  @wait_in_silence(from, until, "{name}> ").map(text => text.first_bytes(5)).join(" ")
+}
+
+// T1 has 40 minutes to load and answer, and then 30 to answer each reminder.
+test "lunch doesn't count toward a reminder" {
+  wait = each(Wait.all)
+  var desk = under_way_at(one_o_clock + wait.ordered)
+  expect desk.times_chased("T1", one_o_clock + wait.ordered, one_o_clock + 4h) == wait.chased
+}
+
+test "nor after rain" {
+  (dry_at, chased) = each((one_o_clock - 10m, "14:15 14:45"), (one_o_clock + 10m, "14:25 14:55"))
+  var desk = under_way_at(morning)
+  for text in ["RAIN", "DRY"] { desk.text_from("supervisor", text, dry_at) }
+  _ = desk.flush()
+  expect desk.times_chased("T1", dry_at, one_o_clock + 2h) == chased
+}
+
+// G1 has 21 minutes for its order and its drive, beyond these. The times are over two days.
+table Shaping       | minutes: Int | lunch: (Int, Int) | chased: Str {
+  short             | 39           | (13, 14)          | "08:00 08:30 09:00 07:00"
+  over_lunch        | 399          | (13, 14)          | "15:00 15:30 16:00 07:00"
+  late_for_lunch    | 489          | (13, 14)          | "16:30 15:30 16:00"
+  past_knock_off    | 489          | (13, 15)          | "07:00 07:30 08:00"
+  too_long_anyway   | 490          | (13, 14)          | "15:30 16:00 16:30 07:00"
+  with_a_late_lunch | 600          | (15, 16)          | "14:30 16:00 16:30 07:00"
+}
+
+test "nor on the day after an order is overdue, though a job that's too long anyway is cut short" {
+  shaping = each(Shaping.all)
+  hours = lunch_hours(shaping.lunch.0, shaping.lunch.1)
+  pace = Pace { shape_minutes_per_km: 2 * shaping.minutes }
+  evening = morning + 9h - 1m
+  var desk = Desk.new(Road { ..kimana(), hours, pace }, evening)
+  desk.direct(evening)
+  _ = desk.flush()
+  expect desk.times_chased("G1", evening, evening + 48h) == shaping.chased
 }
 
 test "a reminder that's still to be written when lunch begins waits for its end" {

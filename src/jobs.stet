@@ -42,7 +42,9 @@ pub Stage is Json
 pub Order is Json
 
 // `due` allows for the order to get through, and this for the reply too.
-pub fn Order.overdue_at(self, pace: Pace) -> Moment { @due + pace.reply_time() }
+pub fn Order.overdue_at(self, road: Road) -> Moment {
+  road.hours.after(@due, road.pace.reply_time())
+}
 
 pub fn Job.machine(self) -> Machine {
   match self {
@@ -89,7 +91,8 @@ pub fn Job.duration(self, road: Road, from: Km) -> Duration {
   pace.travel_time(@machine(), from, @destination(road, from)) + work
 }
 
-// Returns how long after its order a job is due, with the time for the text to get through.
+// Returns how long after its order a job is due, with the time for the text to get through, and
+// not counting lunch.
 pub fn Job.time_allowed(self, road: Road, from: Km) -> Duration {
   claim if self is :water(i, _) {
     result.micros() == micros(minutes_until_watered(road.pace, road.stretches[i], from))

@@ -305,6 +305,20 @@ fn Hours.time_within(self, first: Hour, last: Hour, from: Moment, until: Moment)
     - (from - @midnight(from)).clamp(1h * first, 1h * last)
 }
 
+// Returns when something that takes `length` will be done, if it's put down for every lunch on the
+// way. That's never during lunch. A negative length goes back in time.
+pub fn Hours.after(self, start: Moment, length: Duration) -> Moment {
+  lunch = @lunch else return start + length
+  lunch_length = 1h * (lunch.end - lunch.start)
+  between_lunches = 24h - lunch_length
+
+  // Time is counted from the end of the last lunch.
+  ends_today = @midnight(start) + 1h * lunch.end
+  last_end = if start < ends_today { ends_today - 24h } else { ends_today }
+  worked = min(start - last_end, between_lunches) + length
+  last_end + worked + lunch_length * worked.micros().floor_div(between_lunches.micros())
+}
+
 pub fn Hours.clock_text(self, at: Moment) -> Text {
   local = time.time_of_day(at + 1h * @utc_offset)
   "{local.hour.zero_pad(2)}:{local.minute.zero_pad(2)}"

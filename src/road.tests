@@ -1,4 +1,4 @@
-import ./samples { kimana, kimana_file, morning }
+import ./samples { Day, is_eating, kimana, kimana_file, morning }
 
 // Returns why the example is refused, once `old_text` in it has been replaced.
 fn refusal(old_text: Str, new_text: Str) -> Text {
@@ -74,4 +74,25 @@ test "the working day is in local time" {
   expect hours.knock_off(morning) == morning + 9h and not hours.is_working(morning + 9h)
   expect hours.next_morning(morning - 7h) == morning - 1h
   expect hours.next_morning(morning - 1h) == morning + 23h
+}
+
+type TwoDays = Int where 0 <= it <= 2880
+
+test "a job that stops for lunch ends when a count of the other minutes says" (
+  day: Day,
+  utc_offset: UtcOffset,
+  begun_after: TwoDays,
+  minutes: TwoDays,
+) {
+  (hours, start) = (day.hours(utc_offset), morning + 1m * begun_after)
+  var now = start, worked = 0
+  while worked < minutes or is_eating(hours, now) {
+    expect hours.is_lunchtime(now) == is_eating(hours, now)
+    if not is_eating(hours, now) { worked += 1 }
+    now += 1m
+  }
+
+  expect hours.after(start, 1m * minutes) == now
+  expect hours.after(now, -1m * minutes) == hours.after(start, 0s)
+  expect hours.time_at_lunch(start, now) == now - start - 1m * minutes
 }

@@ -5,7 +5,7 @@ import ./jobs {
   is_on_calendar, is_rolled_in_time, leaves_time_to_roll, micros, minutes_until_watered,
 }
 import ./ledger { Ledger }
-import ./road { Km, Loads, Machine, Pace, Road, Side, Stretch }
+import ./road { Km, Loads, Machine, Road, Side, Stretch }
 
 // What's known of a crew. While it has an order, `km` is where it set out from.
 pub data Unit { km: Km, order: Order? = none, has_water: Bool = false, is_down: Bool = false }
@@ -630,7 +630,7 @@ pub fn Works.give(edit self, crew: Size, job: Job, now: Moment) -> Order {
     number: @orders_given + 1,
     job,
     to: job.destination(@road, from),
-    due: now + job.time_allowed(@road, from),
+    due: @road.hours.after(now, job.time_allowed(@road, from)),
   }
 
   match job {
@@ -734,7 +734,7 @@ pub fn Works.complete(edit self, crew: Size, at: Moment) {
     // The water may have gone on before the rain, so then the stretch is left for `reopen_if_dry`.
     :water(i, _) => {
       @units[crew].has_water = false
-      if not @has_rained_on(order) { @stages[i] = :wet(dry_time(@road.pace, order, at)) }
+      if not @has_rained_on(order) { @stages[i] = :wet(dry_time(@road, order, at)) }
     }
 
     // One that was rolled too late is left for `reopen_if_dry`.
@@ -751,10 +751,10 @@ pub fn Works.complete(edit self, crew: Size, at: Moment) {
 
 // Returns when a stretch will be dry, if its bowser answered at the time `at`. An answer that had
 // to be asked for may be about work that ended long ago, so then the earliest end is assumed.
-fn dry_time(pace: Pace, watering: Order, at: Moment) -> Moment {
-  is_doubtful = watering.is_called_off or at > watering.overdue_at(pace)
-  watered_at = if is_doubtful { min(at, watering.due - pace.reply_time()) } else { at }
-  watered_at + pace.drying_time()
+fn dry_time(road: Road, watering: Order, at: Moment) -> Moment {
+  is_doubtful = watering.is_called_off or at > watering.overdue_at(road)
+  watered_at = if is_doubtful { min(at, watering.due - road.pace.reply_time()) } else { at }
+  watered_at + road.pace.drying_time()
 }
 
 // Records that a tipper got to its pit, and found no gravel there.
@@ -865,7 +865,7 @@ pub fn Works.is_futile(self, crew: Size, may_not_have_begun: Bool, now: Moment) 
       if not may_not_have_begun { return false }
 
       duration = order.job.duration(@road, unit.km)
-      now + duration > order.overdue_at(@road.pace)
+      @road.hours.after(now, duration) > order.overdue_at(@road)
         or not is_rolled_in_time(@road, i, @units[roller].km, duration, now)
     }
     :roll(i) => @stages[i] is :wet(roll_by) and now > roll_by
