@@ -659,24 +659,26 @@ pub fn Desk.ending(self, now: Moment) -> Ending? {
   if not @works.is_raining and silence > patience { :nobody_answers } else { none }
 }
 
-// Returns whether there would be anything to order on a dry morning, with every machine mended.
+// Returns whether there would be anything to order on a dry day, with every machine mended.
 fn Desk.has_work_ahead(self, now: Moment) -> Bool {
   if @works.units.any(unit => unit.order is not none) { return true }
   if @works.stages.any(stage => stage is :watering | :wet(_)) { return true }
 
   // A broken tipper may still have its load, but that's only worth waiting for if it's needed.
-  @next_job_if_mended(now, keeps_cargo: false) is not none
-    or @next_job_if_mended(now, keeps_cargo: true) is not none | some(:stockpile)
+  @works.road.hours.next_starts(now).any(
+    start => @next_job_if_mended(start, keeps_cargo: false) is not none
+      or @next_job_if_mended(start, keeps_cargo: true) is not none | some(:stockpile)
+  )
 }
 
-fn Desk.next_job_if_mended(self, now: Moment, keeps_cargo: Bool) -> Job? {
+fn Desk.next_job_if_mended(self, at: Moment, keeps_cargo: Bool) -> Job? {
   var hoped = copy @works
   if hoped.is_raining { hoped.end_rain() }
   for crew, unit in @works.units {
     if unit.is_down { hoped.resume(crew, unit.km, is_full: keeps_cargo) }
   }
 
-  next_assignment(hoped, @outlook(), @works.road.hours.next_morning(now))?.job
+  next_assignment(hoped, @outlook(), at)?.job
 }
 
 // Writes the last texts of a run.

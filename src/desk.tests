@@ -491,8 +491,8 @@ test "the run gives up just when the working minutes of silence pass the limit" 
   road.hours =
     each(Hours { start, end: min(start + 3 + extra_hours, 24), utc_offset }, day.hours(utc_offset))
   road.pace.give_up_minutes = patience
-  var desk = Desk.new(road, morning)
-  desk.direct(road.hours.next_morning(morning))
+  var desk = under_way()  // So orders are out, even if the day is too short to begin a stretch.
+  desk.revise(road)
   desk.text_from("T1", "STATUS", now)
   while worked <= patience {
     expect desk.ending(now) is none
@@ -881,6 +881,15 @@ test "so does the day's reminder of rain" {
   _ = desk.flush()
   texts = desk.wait_in_silence(one_o_clock + 24h, one_o_clock + 26h, "DRY")
   expect texts.map(text => text.first_bytes(22)) == ["14:00 supervisor> Work"]
+}
+
+test "the run waits for the afternoon if a watering only fits then" {
+  var desk = with_just_enough_gravel(1)
+  desk.revise(Road { ..desk.works.road, hours: lunch_hours(9, 10) })
+  desk.work_until_idle()
+  expect desk.works.is_ready_to_water(0) and desk.ending(morning) is none
+  _ = desk.work_until(_ => false, morning + 2h)
+  expect desk.works.stages[0] is :finished
 }
 
 // ## One watering, through any turn of events

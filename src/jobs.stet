@@ -110,7 +110,8 @@ pub fn Stage.is_under_work(self) -> Bool {
 
 // Returns whether a roller at `roller_km` would finish a stretch before it dries, and before the
 // day ends, if its watering takes until `watering_time` from now. The roller is only sent once the
-// bowser has answered, so two texts have to get through while the stretch is drying.
+// bowser has answered, so two texts have to get through while the stretch is drying. It also dries
+// through a lunch that either crew stops for.
 pub fn is_rolled_in_time(
   road: Road,
   stretch: Size,
@@ -131,9 +132,10 @@ pub fn is_rolled_in_time(
 
   rolling_time = road.pace.reply_time() * 2 + Job.roll(stretch).duration(road, roller_km)
   proof rounding_is_safe(road, road.stretches[stretch], roller_km)
-  rolling_time <= road.pace.drying_time()
+  lunch = road.hours.pause_in(now, watering_time + rolling_time)
+  rolling_time + lunch <= road.pace.drying_time()
     and road.hours.is_working(now)
-    and now + watering_time + rolling_time <= road.hours.knock_off(now)
+    and now + watering_time + rolling_time + lunch <= road.hours.knock_off(now)
 }
 
 // ## The claims' own words

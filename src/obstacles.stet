@@ -15,11 +15,12 @@ pub fn obstacle(road: Road, index: Size) -> Obstacle? {
 }
 
 // Returns whether a full bowser and a roller are near enough for a stretch to be watered first
-// thing in the day. A real run gives no order on the very stroke, so that's a minute in.
+// thing in the day, or after lunch. A real run gives no order on the very stroke, so that's a
+// minute in.
 pub fn is_in_reach(road: Road, index: Size, bowser_km: Km, roller_km: Km) -> Bool {
-  first_thing = road.hours.next_morning(Moment.epoch()) + 1m
   watering_time = Job.water(index, 0).time_allowed(road, bowser_km)
-  is_rolled_in_time(road, index, roller_km, watering_time, first_thing)
+  road.hours.next_starts(Moment.epoch())
+    .any(start => is_rolled_in_time(road, index, roller_km, watering_time, start + 1m))
 }
 
 pub fn Obstacle.advice(self, road: Road) -> Text {

@@ -1,4 +1,4 @@
-import ./samples { kimana }
+import ./samples { kimana, lunch_hours }
 
 test "on a dead-end road, work between a village and the junction needs a diversion or half_width" {
   var road = kimana()
@@ -24,4 +24,21 @@ test "a stretch is too long if it would have to be ordered on the very stroke of
   expect obstacle(road, 0) == :too_long
   road.pace.water_minutes_per_km = 58
   expect obstacle(road, 0) is none
+}
+
+// The watering and the rolling take 135 minutes, and the last 90 are in the drying time.
+test "a stretch is too long if it fits neither before lunch, after it nor around it" {
+  (start, end, drying_minutes, fits) = each(
+    (10, 12, 120, true),
+    (8, 12, 120, true),
+    (9, 12, 149, false),
+    (9, 12, 150, true),
+    (9, 11, 150, true),
+    (8, 10, 480, false),
+  )
+
+  var road = Road { ..kimana(), hours: lunch_hours(start, start + 1) }
+  road.hours.end = end
+  road.pace.drying_minutes = drying_minutes
+  expect obstacle(road, 0) == if fits { none } else { :too_long }
 }

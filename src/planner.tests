@@ -1,7 +1,7 @@
 import random
 import ./jobs { Stage }
 import ./road { Crew, Hours, Loads, Pace, Pit, Place, Road, Stretch }
-import ./samples { Few, Sketch, g1, g2, halved, kimana, morning, r1, r2, t1, t2, t3, w1 }
+import ./samples { Day, Few, Sketch, g1, g2, halved, kimana, morning, r1, r2, t1, t2, t3, w1 }
 
 // Works until the planner has nothing to order, with every crew on time unless it's silent. Returns
 // when it ended. As in a real run, a day's first order comes a little after the day starts.
@@ -20,7 +20,10 @@ fn work_out(
 
     if max_orders is some(limit) and works.orders_given >= limit { return now }
 
-    tomorrow = works.road.hours.next_morning(now) + 20s
+    hours = works.road.hours
+    starts = (hours.next_starts(now - 24h) + hours.next_starts(now))
+      .map(at => at + 20s)
+      .filter(at => at > now)
     dues = List.filled_by(works.units.size, crew => {
       if outlook.silent.has(crew) { none } else { works.units[crew].order?.due }
     })
@@ -28,9 +31,9 @@ fn work_out(
     if dues.filter_map(due => due).min() is some(due) {
       now = due
       works.complete(dues.find(due) else panic("it's due"), now)
-    } else if next_assignment(works, outlook, tomorrow) is not none
+    } else if starts.any(at => next_assignment(works, outlook, at) is not none)
         or works.stages.any(stage => stage is :wet(_)) {
-      now = tomorrow
+      now = starts[0]
     } else {
       return now
     }
@@ -70,6 +73,12 @@ test "on any road, a stretch is left only for an obstacle or for lack of gravel"
 
 test "nor is a half-width one, which is never left half done" (sketch: Sketch, halves: [Bool; 6]) {
   expect_all_done(halved(sketch.road(), halves))
+}
+
+test "nor with lunch at any time" (sketch: Sketch, day: Day, dries_slowly: Bool) {
+  var road = Road { ..sketch.road(), hours: day.hours() }
+  if dries_slowly { road.pace.drying_minutes = 240 }
+  expect_all_done(road)
 }
 
 fn expect_all_done(road: Road) {

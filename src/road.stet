@@ -285,6 +285,21 @@ pub fn Hours.next_morning(self, at: Moment) -> Moment {
   if at < today { today } else { today + 24h }
 }
 
+// Returns when the next working day starts, and when work starts again after its lunch. What can't
+// be fitted in at one of these can't be at any other time.
+pub fn Hours.next_starts(self, at: Moment) -> List<Moment> {
+  morning = @next_morning(at)
+  lunch = @lunch else return [morning]
+  [morning, @midnight(morning) + 1h * lunch.end]
+}
+
+// Returns how long lunch is, if it would interrupt something that's begun in working hours.
+pub fn Hours.pause_in(self, start: Moment, length: Duration) -> Duration {
+  lunch = @lunch else return 0s
+  until_lunch = @midnight(start) + 1h * lunch.start - start
+  if 0s < until_lunch < length { 1h * (lunch.end - lunch.start) } else { 0s }
+}
+
 // Returns how much of the time between two moments is within working hours.
 pub fn Hours.time_worked(self, from: Moment, until: Moment) -> Duration {
   @time_within(@start, @end, from, until) - @time_at_lunch(from, until)

@@ -511,7 +511,8 @@ fn Works.is_in_time(self, crew: Size, job: Job, now: Moment) -> Bool {
       and is_rolled_in_time(@road, i, @units[roller].km, job.time_allowed(@road, from), now)
 
     // The water has been spent, so any roller that could still make it is worth sending.
-    :roll(i) => @stages[i] is :wet(roll_by) and now + job.duration(@road, from) <= roll_by
+    :roll(i) =>
+      @stages[i] is :wet(roll_by) and @road.hours.after(now, job.duration(@road, from)) <= roll_by
     else => true
   }
 }
@@ -753,7 +754,8 @@ pub fn Works.complete(edit self, crew: Size, at: Moment) {
 // to be asked for may be about work that ended long ago, so then the earliest end is assumed.
 fn dry_time(road: Road, watering: Order, at: Moment) -> Moment {
   is_doubtful = watering.is_called_off or at > watering.overdue_at(road)
-  watered_at = if is_doubtful { min(at, watering.due - road.pace.reply_time()) } else { at }
+  earliest_end = road.hours.after(watering.due, -road.pace.reply_time())
+  watered_at = if is_doubtful { min(at, earliest_end) } else { at }
   watered_at + road.pace.drying_time()
 }
 

@@ -1,4 +1,4 @@
-import ./samples { g1, g2, kimana, morning, r1, r2, t1, t2, t3, w1 }
+import ./samples { g1, g2, kimana, lunch_hours, morning, one_o_clock, r1, r2, t1, t2, t3, w1 }
 
 fn Works.start(edit self, crew: Size, job: Job) { _ = @give(crew, job, morning) }
 fn Works.finish(edit self, crew: Size) { @complete(crew, morning) }
@@ -200,6 +200,51 @@ test "a watering is futile once its roller breaks down, or it's too late to begi
   expect works.is_futile(w1, true, morning + 19h)
   works.break_down(r1)
   expect works.is_futile(w1, false, morning)
+}
+
+// ## Lunch
+
+fn ready_to_water_with_lunch(drying_minutes: Int, hours: road.Hours = lunch_hours()) -> Works {
+  var works = ready_to_water()
+  works.revise(Road { ..works.road, hours, pace: road.Pace { drying_minutes } })
+  works
+}
+
+// The bowser has 49 minutes, and the texts and the rolling take 90 more.
+test "lunch may only interrupt a watering or its rolling if the drying time has room for it" {
+  (drying_minutes, has_room) = each((120, false), (149, false), (150, true))
+  works = ready_to_water_with_lunch(drying_minutes)
+  for at in [one_o_clock - 139m, one_o_clock + 1h] {
+    expect works.refusal(w1, :water(0, r1), at) is none
+  }
+
+  for at in [one_o_clock - 139m + 1s, one_o_clock - 1s] {
+    expect works.refusal(w1, :water(0, r1), at) == if has_room { none } else { :no_roller_in_time }
+  }
+}
+
+test "and if the day has" {
+  works = ready_to_water_with_lunch(480, lunch_hours(15, 16))
+  last = morning + 9h - 139m - 1h
+  expect works.refusal(w1, :water(0, r1), last) is none
+  expect works.refusal(w1, :water(0, r1), last + 1s) == :no_roller_in_time
+}
+
+test "gravel dries through lunch, so a roller isn't sent if its own lunch would make it late" {
+  var works = ready_to_water_with_lunch(120)
+  _ = works.give(w1, :water(0, r1), one_o_clock - 139m)
+  works.complete(w1, one_o_clock - 75m)
+  expect works.stages[0] == :wet(one_o_clock + 45m)
+  expect works.refusal(r1, :roll(0), one_o_clock - 61m) is none
+  expect works.refusal(r1, :roll(0), one_o_clock - 59m) == :no_roller_in_time
+}
+
+test "a bowser's answer isn't late for its lunch, and if it is late, it may have ended before lunch" {
+  var works = ready_to_water_with_lunch(180)
+  _ = works.give(w1, :water(0, r1), one_o_clock - 40m)
+  (at, watered_at) = each((84m, 84m), (85m, -6m))
+  works.complete(w1, one_o_clock + at)
+  expect works.stages[0] == :wet(one_o_clock + watered_at + 3h)
 }
 
 // ## Half-width stretches
