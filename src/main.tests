@@ -8,7 +8,7 @@ import server/scenarios {
   write_file,
 }
 import ./field { Field, Luck }
-import ./samples { kimana, kimana_file }
+import ./samples { kimana, kimana_file, lunch_hours }
 
 with scenarios
 
@@ -267,6 +267,26 @@ test "a rehearsal with mishaps still finishes the road" {
       and output.contains(": RAIN\n")
       and output.contains("Reminder")
     expect output.contains("Kimana-Isinet road: 8 of 8 stretches finished\n")
+  })
+}
+
+test "a rehearsal's crews stop for lunch, and none is chased or wastes water for it" {
+  set_time_limit(120s)
+  with_tool(() => {
+    (start, mishaps) = (each(9, 13), each(0, 15))
+    hours = lunch_hours(start, start + 1)
+    write_file("road.json", json.encode(Road { ..kimana(), hours }))
+    output = run_command("rehearse road.json --mishaps {mishaps}").stdout
+    expect output.contains("Kimana-Isinet road: 8 of 8 stretches finished\n")
+
+    at_lunch = output.lines()
+      .filter(line => line.words().get(1)?.starts_with("{start.zero_pad(2)}:") == true)
+    if mishaps == 0 {
+      expect at_lunch.is_empty()
+      expect not output.contains("Reminder") and output.count(" water S") == 8
+    } else {
+      expect at_lunch.all(line => not line.contains("Reply DONE") and not line.contains(": DONE"))
+    }
   })
 }
 

@@ -59,19 +59,20 @@ fn Cast.minutes(edit self, low: Int, high: Int) -> Duration { 1m * @rng.between(
 
 fn Cast.read_order(edit self, works: Works, crew: Size, now: Moment) {
   order = works.units[crew].order else panic("an order's text is withdrawn when it ends")
+  hours = works.road.hours
   if @taken_up.has(order.number) { return }
   if order.is_called_off {
-    return @plan(now + 2m, :crew(crew), ready_text(works, crew, order))
+    return @plan(hours.after(now, 2m), :crew(crew), ready_text(works, crew, order))
   }
 
   mishap = if @rng.below(100) < @mishaps { @rng.below(10) } else { none }
   if mishap is some(0..=5) { return }  // The text is lost.
 
   @taken_up.add(order.number)
-  start = now + @minutes(1, works.road.pace.reply_minutes)
+  start = hours.after(now, @minutes(1, works.road.pace.reply_minutes))
   if mishap is some(6..=8) {
     @plan(start, :crew(crew), "DOWN")
-    @plan(start + @minutes(30, 300), :crew(crew), ready_text(works, crew, order))
+    @plan(hours.after(start, @minutes(30, 300)), :crew(crew), ready_text(works, crew, order))
     return
   }
 
@@ -81,7 +82,7 @@ fn Cast.read_order(edit self, works: Works, crew: Size, now: Moment) {
   }
 
   duration = order.job.duration(works.road, works.units[crew].km)
-  @plan(start + duration, :crew(crew), "DONE {order.number}")
+  @plan(hours.after(start, duration), :crew(crew), "DONE {order.number}")
 }
 
 // The crew is still where it set out from.
