@@ -5,7 +5,7 @@ import ./road {
   Hour, Hours, Loads, Machine, Pace, Pit, Place, Side, Stretch, Thousandths, UtcOffset,
 }
 import ./samples {
-  Day, Few, Sketch, halved, hour_of, is_eating, kimana, lunch_hours, morning, one_o_clock,
+  Day, Few, Peg, Sketch, halved, hour_of, is_eating, kimana, lunch_hours, morning, one_o_clock,
 }
 
 // Has someone text the desk, by their call sign or as "supervisor".
@@ -1011,11 +1011,24 @@ fn work_through(road: Road, lucks: [Luck]) -> Text {
     }
 
     for text in copy desk.outbox.waiting {
+      if is_eating(road.hours, now) {
+        expect not ["Reply DONE", "Reminder", "still stopped"].any(
+          words => text.text.contains(words)
+        )
+      }
+
+      // With no mishap, every crew keeps to the road file's pace.
+      if lucks.is_empty() {
+        expect not ["Reminder", "called off", "watered again"].any(
+          words => text.text.contains(words)
+        )
+      }
+
       site.receive(text.to.phone(road), text.text, now)
       desk.mark_sent(text.id)
     }
 
-    now += if road.hours.is_working(now) { 5m } else { 1h }
+    now += if road.hours.is_working(now) or is_eating(road.hours, now) { 5m } else { 1h }
     expect now < morning + 24h * (10 + lucks.size)  // No mishap costs more than a day.
   }
 
@@ -1085,4 +1098,27 @@ test "a dead end is finished side by side, whichever order meets with a mishap" 
 test "a long run of bad luck only delays that too" (seed: u32) {
   set_time_limit(120s)
   expect work_through(halved_dead_end(), bad_luck(seed)).contains(": 4 of 4 stretches finished")
+}
+
+test "the rules hold on the ground with lunch too, and a crew that keeps pace is never chased" (
+  sketch: Sketch,
+  halves: [Bool; 6],
+  hours_before_lunch: Peg,
+  is_long_lunch: Bool,
+  dries_slowly: Bool,
+  lucks: List<Luck>,
+) {
+  set_time_limit(120s)
+  start = 8 + hours_before_lunch
+  var road = halved(sketch.road(), halves)
+  road.hours = lunch_hours(start, start + if is_long_lunch { 2 } else { 1 })
+  if dries_slowly { road.pace.drying_minutes = 240 }
+  _ = work_through(road, if each(false, true) { lucks[..] } else { [] })
+}
+
+test "a long run of bad luck only delays a road with lunch" (seed: u32) {
+  set_time_limit(120s)
+  var road = Road { ..kimana(), hours: lunch_hours() }
+  for edit stretch in road.stretches { stretch.loads = 1 }
+  expect work_through(road, bad_luck(seed)).contains(": 8 of 8 stretches finished")
 }

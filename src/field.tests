@@ -2,6 +2,7 @@
 // file and the texts that it's sent, and it fails the test as soon as a rule is broken on the
 // ground.
 import ./road { Km, Road, Thousandths }
+import ./samples { is_eating }
 
 // What happens to the next order that a crew is sent.
 pub type Luck =
@@ -159,7 +160,9 @@ fn Field.check_roller_can_come(self, i: Size, watered_at: Moment) {
   }
 
   expect best < 1m * @road.pace.drying_minutes
-  local_seconds = (watered_at + best).seconds() + @road.hours.utc_offset * 3600
+  rolled_at = @work_from(watered_at, best)
+  expect rolled_at - watered_at < 1m * @road.pace.drying_minutes
+  local_seconds = rolled_at.seconds() + @road.hours.utc_offset * 3600
   expect @road.hours.start * 3600 <= local_seconds % 86_400 <= @road.hours.end * 3600
 }
 
@@ -247,6 +250,22 @@ fn Field.work_time(self, verb: Verb, stretch: Size?) -> Duration {
   if piece.half_width { whole / 2 } else { whole }
 }
 
+// Returns when some work ends. A crew puts it down for each hour of lunch.
+fn Field.work_from(self, start: Moment, length: Duration) -> Moment {
+  var at = start, left_to_do = length
+  while left_to_do > 0s {
+    step = min(left_to_do, at.round_down(1h) + 1h - at)
+    if is_eating(@road.hours, at) {
+      at = at.round_down(1h) + 1h
+    } else {
+      at += step
+      left_to_do -= step
+    }
+  }
+
+  at
+}
+
 // A text reaches a phone. A crew does each order once, and repeats its answer if it's asked again.
 pub fn Field.receive(edit self, phone: Str, text: Str, at: Moment) {
   @advance(at)
@@ -303,7 +322,7 @@ fn Field.begin(edit self, crew: Size, number: Int, text: Str, luck: Luck) {
   brings_water = verb is :stand_by and @road.crews[crew].machine is :bowser
   expect @hands[crew].is_full == (brings_water or verb is :tip | :stockpile | :water)
 
-  planned_end = @now + @drive_time(crew, to) + @work_time(verb, stretch)
+  planned_end = @work_from(@now, @drive_time(crew, to) + @work_time(verb, stretch))
   if stretch is some(i) {
     expect @hands.all(hand => hand.task?.stretch != i or (verb is :tip and hand.task?.verb == :tip))
     piece = @road.stretches[i]
@@ -319,9 +338,9 @@ fn Field.begin(edit self, crew: Size, number: Int, text: Str, luck: Luck) {
   }
 
   ends_at = match luck {
-    :breakdown | :spill | :stranded => @now + 1m
-    :slow => planned_end + 45m
-    else => planned_end + 2m
+    :breakdown | :spill | :stranded => @work_from(@now, 1m)
+    :slow => @work_from(planned_end, 45m)
+    else => @work_from(planned_end, 2m)
   }
 
   @hands[crew].task = Task { number, verb, to, stretch, side, luck, ends_at }
