@@ -59,15 +59,11 @@ pub fn Desk.new(road: Road, now: Moment) -> Desk {
   Desk { works: Works.new(road), outbox: Outbox.new(), last_heard: now }
 }
 
-pub fn Desk.revise(edit self, newer: Road) {
+pub fn Desk.revise(edit self, newer: Road, now: Moment) {
+  older = copy @works.road
   @works.revise_widths(newer)
   @works.revise(newer)
-  for crew in 0..@works.units.size {
-    order = @works.units[crew].order else continue
-    if order.job is :water(_, _) and not order.is_called_off {
-      @chase_of(crew).at = order.overdue_at(@works.road)
-    }
-  }
+  for crew in @chases.keys() { @revise_chase(crew, older, now) }
 }
 
 // Restarts the wait for an answer, when the program is run again.
@@ -620,6 +616,22 @@ fn Desk.chase_next_day(edit self, crew: Size, morning: Moment) {
   } else if chase.at > knock_off - reply_time {
     chase.at = morning + 24h  // After hours, it would only be put off again.
   }
+}
+
+// Times a crew's wait again by the new hours, and by the new pace too if it's for a watering.
+fn Desk.revise_chase(edit self, crew: Size, older: Road, now: Moment) {
+  (road, unit, at) = (@works.road, @works.units[crew], @chase_of(crew).at)
+  order = unit.order else panic("a crew with a chase has an order")
+
+  // No wait is longer than an order's first, so it began no earlier than this.
+  began = older.hours.after(at, -order.job.time_until_overdue(older, unit.km))
+  paced_by = if order.job is :water(_, _) and not order.is_called_off { road } else { older }
+  wait = order.job.time_until_overdue(paced_by, unit.km)
+
+  // A lunch that the crew has had still doesn't count, though it's no longer in the hours.
+  until = max(began, min(now, at))
+  eaten = older.hours.time_at_lunch(began, until) - road.hours.time_at_lunch(began, until)
+  @chase_of(crew).at = road.hours.after(began, wait + max(0s, eaten))
 }
 
 // Repeats an order twice, and then tells the supervisor, and again each day.

@@ -269,7 +269,7 @@ table Revision      | pace: Pace                         | end: Hour | is_futile
 }
 
 fn Desk.revise_to(edit self, pace: Pace, end: Hour = 17) {
-  @revise(Road { ..@works.road, pace, hours: Hours { end } })
+  @revise(Road { ..@works.road, pace, hours: Hours { end } }, morning)
 }
 
 test "a watering is called off if new hours or a new pace leave no time to roll" {
@@ -446,7 +446,7 @@ test "each working day that starts in a stop for rain has one reminder, as soon 
       :restart(start) => {
         hours = Hours { start }
         desk = json.decode<Desk>(json.encode(desk))
-        desk.revise(Road { ..desk.works.road, hours })
+        desk.revise(Road { ..desk.works.road, hours }, now)
         desk.reopen(now)
       }
       :inbox_is_read | :inbox_fails => {
@@ -492,7 +492,7 @@ test "the run gives up just when the working minutes of silence pass the limit" 
     each(Hours { start, end: min(start + 3 + extra_hours, 24), utc_offset }, day.hours(utc_offset))
   road.pace.give_up_minutes = patience
   var desk = under_way()  // So orders are out, even if the day is too short to begin a stretch.
-  desk.revise(road)
+  desk.revise(road, morning)
   desk.text_from("T1", "STATUS", now)
   while worked <= patience {
     expect desk.ending(now) is none
@@ -681,7 +681,7 @@ fn Desk.take_pit_turn(edit self, edit tally: Tally, turn: PitTurn) {
     :crew_counts(loads) => @text_from("T1", "GRAVEL {loads} Hill pit")
     :restart => {
       self = json.decode<Desk>(json.encode(self))
-      @revise(with_just_enough_gravel(4).works.road)
+      @revise(with_just_enough_gravel(4).works.road, morning)
     }
   }
 }
@@ -885,11 +885,90 @@ test "so does the day's reminder of rain" {
 
 test "the run waits for the afternoon if a watering only fits then" {
   var desk = with_just_enough_gravel(1)
-  desk.revise(Road { ..desk.works.road, hours: lunch_hours(9, 10) })
+  desk.revise(Road { ..desk.works.road, hours: lunch_hours(9, 10) }, morning)
   desk.work_until_idle()
   expect desk.works.is_ready_to_water(0) and desk.ending(morning) is none
   _ = desk.work_until(_ => false, morning + 2h)
   expect desk.works.stages[0] is :finished
+}
+
+// Each lunch is the hour that begins then. T1's load is ordered at 12:50.
+table Change     | was: Int? | lunch: Int? | restart: Duration | chased: Str {
+  unchanged      | 13        | 13          | 20m               | "14:30"
+  added          | none      | 13          | -5m               | "14:30"
+  added_during   | none      | 13          | 40m               | "14:30"
+  added_after    | none      | 13          | 70m               | "14:30"
+  removed        | 13        | none        | -5m               | "13:30"
+  removed_during | 13        | none        | 20m               | "13:50"
+  removed_after  | 13        | none        | 70m               | "14:30"
+  put_off        | 13        | 14          | -5m               | "13:30"
+  had_twice      | 13        | 14          | 1h                | "15:30"
+}
+
+fn hours_with(lunch: Int?) -> Hours {
+  if lunch is some(start) { lunch_hours(start, start + 1) } else { Hours {} }
+}
+
+fn Desk.restart_with(edit self, hours: Hours, now: Moment) {
+  self = json.decode<Desk>(json.encode(self))
+  @revise(Road { ..@works.road, hours }, now)
+  @reopen(now)
+}
+
+test "an order that's out is chased by the new lunch, but not for one that its crew has had" {
+  change = each(Change.all)
+  now = one_o_clock + change.restart
+  var desk = under_way_at(one_o_clock - 10m, hours_with(change.was))
+  for _ in 0..each(1, 2) { desk.restart_with(hours_with(change.lunch), now) }
+  expect desk.times_chased("T1", now, one_o_clock + 3h).starts_with(change.chased)
+}
+
+type Workday = Int where 0 <= it <= 300
+
+// Each restart is so many minutes after the last, with a lunch from 09:00 or later, or with none.
+test "however lunch changes, a crew has had all its time outside lunch when it's first chased" (
+  first: Peg?,
+  restarts: List<(Workday, Peg?)>,
+) {
+  var hours = hours_with(first.map(peg => 9 + peg)), now = morning + 50m, worked = 0
+  var desk = under_way_at(now, hours)
+  for (minutes, lunch) in restarts + [(300, none)] {
+    for _ in 0..minutes {
+      desk.direct(now)
+      if desk.flush().any(text => text.starts_with("G1> ")) {
+        expect worked >= 96 and not is_eating(hours, now)
+        return
+      }
+
+      if not is_eating(hours, now) { worked += 1 }
+      now += 1m
+    }
+
+    hours = hours_with(lunch.map(peg => 9 + peg))
+    desk.restart_with(hours, now)
+  }
+
+  panic("G1 is chased in the end")
+}
+
+// The watering is due to end at 08:49, and the texts and the rolling take 90 minutes more.
+test "a watering is called off if a new lunch leaves no time to roll" {
+  (lunch, drying_minutes, is_futile) = each((10, 149, true), (10, 150, false), (11, 120, false))
+  var desk = about_to_water()
+  _ = desk.flush()
+  desk.revise_to(Pace { drying_minutes })
+  desk.restart_with(hours_with(lunch), morning + 5m)
+  desk.review(morning + 5m)
+  expect desk.calls_off_bowser() == is_futile
+}
+
+test "a watering isn't overdue for a new lunch, or for one that has since been removed" {
+  var desk = about_to_water()
+  _ = desk.flush()
+  desk.revise_to(Pace { drying_minutes: 180 })
+  desk.restart_with(lunch_hours(9, 10), morning + 5m)
+  for _ in 0..each(0..3) { desk.restart_with(Hours {}, morning + 2h) }
+  expect desk.times_chased("W1", morning + 2h, morning + 125m) == "10:04"
 }
 
 // ## One watering, through any turn of events

@@ -101,6 +101,10 @@ pub fn Job.time_allowed(self, road: Road, from: Km) -> Duration {
   road.pace.reply_time() + @duration(road, from)
 }
 
+pub fn Job.time_until_overdue(self, road: Road, from: Km) -> Duration {
+  @time_allowed(road, from) + road.pace.reply_time()
+}
+
 pub fn Stage.is_under_work(self) -> Bool {
   match self {
     :untouched | :shaped | :rutted | :half_finished | :finished => false

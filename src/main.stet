@@ -102,7 +102,7 @@ fn open_job(sms: Gateway, plan: Road, folder: Path) -> Progress {
     fail Trouble { message: "half_width can't change once a stretch is begun: {begun.join(", ")}" }
   }
 
-  progress.desk.revise(plan)
+  progress.desk.revise(plan, Clock.now())
   if progress.desk.works.road != plan {
     fail Trouble { message: "once a job has begun, only its phones, hours and pace can change" }
   }

@@ -681,6 +681,28 @@ test "half_width can be turned on or off for a stretch that isn't begun, and for
   })
 }
 
+test "lunch can be added, changed and removed between runs" {
+  with_gateway(() => {
+    // The scene begins at 07:00, and each run lasts an hour.
+    var plan = short_road()
+    runs: List<(Int?, Bool)> = [(none, true), (8, false), (9, false), (none, true)]
+    for (lunch, gives_orders) in runs {
+      plan.hours.lunch = lunch.map(start => road.Lunch { start, end: start + 1 })
+      write_file("road.json", json.encode(plan))
+      count = Peers.count_sent("Reply DONE")
+      job = start_command(run_job)
+      wait(59m, jumps: 100)
+      job.signal(:int)
+      expect job.wait_for_exit(1s) == 1
+      expect (Peers.count_sent("Reply DONE") > count) == gives_orders
+      wait(1m)
+    }
+
+    expect_finished(start_command(run_job))
+    expect Peers.count_sent("Reminder") == 0
+  })
+}
+
 // ## Failures
 
 test "a phone that can't be reached holds up no other" {

@@ -321,10 +321,11 @@ pub fn Works.revise(edit self, newer: Road) {
     }
   }
 
-  // A watering is judged by when it's due, so that has to go by the new pace.
+  // A watering is judged by when it's due, so that has to go by the new pace and the new lunch.
   for edit unit in @units {
     if edit unit.order is some(order) and order.job is :water(_, _) {
-      order.due += order.job.time_allowed(@road, unit.km) - order.job.time_allowed(older, unit.km)
+      ordered = older.hours.after(order.due, -order.job.time_allowed(older, unit.km))
+      order.due = @road.hours.after(ordered, order.job.time_allowed(@road, unit.km))
     }
   }
 
