@@ -1,13 +1,16 @@
 // The dispatcher's desk. Texts and the time come in, and texts go out. It uses no ports, so a real
 // job and a rehearsal both run on it.
 import json { Json }
-import ./jobs { Job, Order, Stage, is_deadline_for, is_on_calendar }
+import ./jobs { Job, Order, Stage, is_deadline_for }
 import ./ledger { Ledger }
 import ./outbox { Outbox, Party, everyone, party_of }
 import ./planner { Outlook, next_assignment }
 import ./replies { Count, Reply, Report }
 import ./report
-import ./road { Km, Road, Side, Thousandths, km_text }
+import ./road {
+  Km, Road, Side, Thousandths, is_at_lunch, is_on_calendar, is_within_centuries, km_text, micros,
+  time_outside_lunch,
+}
 import ./wording { how_to_resume, name_in_hand, order_text }
 import ./works { Unit, Works, holds_course }
 
@@ -47,11 +50,10 @@ pub type Desk {
   claim every pub method except [hear] { @works.finished_lefts == old @works.finished_lefts }
 
   // Only a text ends an order, or moves a crew. No time limit does.
-  claim every pub method except [hear] {
-    every crew, was in old @works.units {
-      crew < @works.units.size and holds_course(was, @works.units[crew])
-    }
-  }
+  claim every pub method except [hear] { hold_course(old @works.units, @works.units) }
+
+  // Only `direct` gives an order.
+  claim every pub method except [direct] { @works.orders_given == old @works.orders_given }
 
 pub Desk is Json
 
@@ -110,6 +112,10 @@ spec fn leaves_alone(was: Works, works: Works, crew: Size) -> Bool {
     and works.ledger.aboard[crew] == was.ledger.aboard[crew]
 }
 
+spec fn hold_course(was: [Unit], units: [Unit]) -> Bool {
+  every crew, unit in was { crew < units.size and holds_course(unit, units[crew]) }
+}
+
 // Returns the job that a report says is done, if it has the number of the crew's open order.
 spec fn job_done(unit: Unit, news: Report) -> Job? {
   if unit.order is some(order) and news == :done(order.number) { order.job } else { none }
@@ -138,7 +144,7 @@ spec fn is_earned(was: Works, stages: [Stage], crew: Size, news: Report, at: Mom
         and unit.order is some(order)
         and not (was.is_raining or order.has_outlasted_rain)
         and stage is :wet(roll_by)
-        and is_deadline_for(was.road.pace, order, at, roll_by)
+        and is_deadline_for(was.road, order, at, roll_by)
       some(:roll(rolled)) => rolled == i
         and stage is :half_finished | :finished
         and was.stages[i] is :wet(roll_by)
@@ -183,6 +189,23 @@ spec fn is_entered(was: Works, ledger: Ledger, crew: Size, news: Report) -> Bool
     })
     and ledger.stockpiled.size == before.stockpiled.size + one_if(done == :stockpile)
     and ledger.lost.size == before.lost.size + one_if(is_lost)
+}
+
+spec fn is_lunch(road: Road, now: Moment) -> Bool {
+  is_on_calendar(now) and is_at_lunch(road.hours, now)
+}
+
+// Says that no order has been given and no reminder of rain, and that no crew has a new text unless
+// its order has just been called off.
+spec fn lets_crews_eat(was: Desk, desk: Desk) -> Bool {
+  desk.works.orders_given == was.works.orders_given
+    and desk.reminded_of_rain == was.reminded_of_rain
+    and every text in desk.outbox.waiting {
+      if text.to is :crew(crew) and not was.outbox.waiting.has(text) {
+        was.works.units.get(crew)?.order?.is_called_off == false
+          and desk.works.units.get(crew)?.order?.is_called_off == true
+      }
+    }
 }
 
 spec fn one_if(condition: Bool) -> Int {
@@ -510,6 +533,7 @@ fn Desk.end_rain(edit self, at: Moment) {
 // may be done while the inbox can't be read, since a breakdown or rain could be waiting in it.
 pub fn Desk.review(edit self, now: Moment) {
   claim @works.wastes_no_water()
+  claim if is_lunch(@works.road, now) { lets_crews_eat(old self, self) }
 
   for crew in 0..@works.units.size {
     invariant every earlier in 0..crew { @works.has_no_futile_watering(earlier) }
@@ -543,9 +567,13 @@ fn Desk.is_rain_reminder_due(self, now: Moment) -> Bool {
 // Does what's due, once every text that has come has been heard.
 pub fn Desk.direct(edit self, now: Moment) {
   claim if is_on_calendar(now) { @works.wastes_no_water() }
+  claim if is_lunch(@works.road, now) { lets_crews_eat(old self, self) }
 
   @review(now)
   for i in 0..@works.stages.size {
+    invariant gains_nothing(old @works.stages, @works.stages)
+    invariant hold_course(old @works.units, @works.units)
+
     if @works.reopen_if_dry(i, now) {
       name = name_in_hand(@works, i)
       @outbox.post(
@@ -560,17 +588,41 @@ pub fn Desk.direct(edit self, now: Moment) {
   }
 
   while next_assignment(@works, @outlook(), now) is some(next) {
+    invariant only_draws(old @works.ledger, @works.ledger)
+    invariant gains_nothing(old @works.stages, @works.stages)
+    invariant hold_course(old @works.units, @works.units)
+
     begun = @works.side_begun_by(next.job)
-    order = @works.give(next.crew, next.job, now) catch e { panic("the planner asked first: {e}") }
-    @post_order(next.crew)
+    @give(next.crew, next.job, now)
     if begun is some(i) {
       name = name_in_hand(@works, i)
       @outbox.post(:supervisor, "{name} is begun. Keep traffic to the other side.")
     }
 
-    @chases[next.crew] = Chase { at: order.overdue_at(@works.road) }
     @has_dismissed_crews = false
   }
+}
+
+fn Desk.give(edit self, crew: Size, job: Job, now: Moment) {
+  claim only_draws(old @works.ledger, @works.ledger)
+  claim gains_nothing(old @works.stages, @works.stages)
+  claim hold_course(old @works.units, @works.units)
+
+  // The crew's first reminder is set for when it has had all its time outside lunch: for the order
+  // to arrive, for the job, and for the answer.
+  claim if is_on_calendar(now)
+      and @works.units[crew].order is some(order)
+      and is_on_calendar(order.due) {
+    allowed = job.time_allowed(@works.road, @works.units[crew].km)
+    if is_within_centuries(allowed) {
+      time_outside_lunch(@works.road.hours, now, @chase_of(crew).at)
+        == allowed.micros() + micros(@works.road.pace.reply_minutes)
+    }
+  }
+
+  order = @works.give(crew, job, now) catch e { panic("the planner asked first: {e}") }
+  @post_order(crew)
+  @chases[crew] = Chase { at: order.overdue_at(@works.road) }
 }
 
 fn Desk.outlook(self) -> Outlook {
@@ -591,6 +643,10 @@ fn Desk.chase_of(self, crew: Size) -> edit Chase {
 
 // Allows for a text and its answer.
 fn Desk.time_to_ask_again(self, now: Moment) -> Moment {
+  claim if is_on_calendar(now) {
+    time_outside_lunch(@works.road.hours, now, result) == micros(2 * @works.road.pace.reply_minutes)
+  }
+
   @works.road.hours.after(now, @works.road.pace.reply_time() * 2)
 }
 
@@ -636,6 +692,10 @@ fn Desk.revise_chase(edit self, crew: Size, older: Road, now: Moment) {
 
 // Repeats an order twice, and then tells the supervisor, and again each day.
 fn Desk.chase_if_overdue(edit self, crew: Size, now: Moment) {
+  claim if is_lunch(@works.road, now) or now < (old self).chase_of(crew).at {
+    identical(self, old self)
+  }
+
   if now < @chase_of(crew).at or @works.road.hours.is_lunchtime(now) { return }
 
   tomorrow = @works.road.hours.next_morning(now)

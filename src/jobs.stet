@@ -1,6 +1,9 @@
 // What a crew can be told to do, and the stages that the jobs take a stretch through.
 import json { Json }
-import ./road { Hours, Km, Machine, Minutes, Pace, Road, Speed, Stretch }
+import ./road {
+  Hours, Km, Machine, Minutes, Pace, Road, Speed, Stretch, is_at_lunch, is_on_calendar, micros,
+  time_of_day, time_outside_lunch,
+}
 
 // Every job is one journey and one piece of work, so a crew's reply also says where the crew is.
 pub type Job =
@@ -43,6 +46,10 @@ pub Order is Json
 
 // `due` allows for the order to get through, and this for the reply too.
 pub fn Order.overdue_at(self, road: Road) -> Moment {
+  claim if is_on_calendar(@due) {
+    time_outside_lunch(road.hours, @due, result) == micros(road.pace.reply_minutes)
+  }
+
   road.hours.after(@due, road.pace.reply_time())
 }
 
@@ -129,9 +136,7 @@ pub fn is_rolled_in_time(
 
   claim if is_on_calendar(now) and watering_time >= 0s {
     rolling = minutes_until_rolled(road.pace, road.stretches[stretch], roller_km)
-    result
-      == (rolling <= road.pace.drying_minutes
-        and fits_in_day(road.hours, now, watering_time.micros() + micros(rolling)))
+    result == has_room_for(road, now, watering_time.micros(), rolling)
   }
 
   rolling_time = road.pace.reply_time() * 2 + Job.roll(stretch).duration(road, roller_km)
@@ -156,7 +161,16 @@ pub spec fn leaves_time_to_roll(
 ) -> Bool {
   watering = minutes_until_watered(road.pace, stretch, bowser_km)
   rolling = minutes_until_rolled(road.pace, stretch, roller_km)
-  rolling <= road.pace.drying_minutes and fits_in_day(road.hours, now, micros(watering + rolling))
+  has_room_for(road, now, micros(watering), rolling)
+}
+
+// Says the same of a watering that takes so many microseconds, and a rolling that takes so many
+// minutes. A lunch that comes before they end counts against both the drying time and the day.
+pub spec fn has_room_for(road: Road, start: Moment, watering: Int, rolling: Int) -> Bool {
+  work = watering + micros(rolling)
+  lunch = lunch_during(road.hours, start, work)
+  rolling + lunch <= road.pace.drying_minutes
+    and fits_in_day(road.hours, start, work + micros(lunch))
 }
 
 // This is counted from the order.
@@ -184,16 +198,18 @@ spec fn minutes_to_cover(stretch: Stretch, minutes_per_km: Minutes) -> Int {
 }
 
 // Says that `roll_by` is the drying time after a bowser's answer. If that was late, or the order
-// was called off, the time is counted from when the watering could first have ended.
+// was called off, the time is counted from when the watering could first have ended. This uses
+// `Hours.after`, which has a claim of its own.
 pub spec fn is_deadline_for(
-  pace: Pace,
+  road: Road,
   watering: Order,
   answered: Moment,
   roll_by: Moment,
 ) -> Bool {
-  due = watering.due.micros()
-  is_prompt = answered.micros() <= due + micros(pace.reply_minutes) and not watering.is_called_off
-  earliest_end = min(answered.micros(), due - micros(pace.reply_minutes))
+  (pace, due) = (road.pace, watering.due)
+  is_prompt =
+    answered <= road.hours.after(due, 1m * pace.reply_minutes) and not watering.is_called_off
+  earliest_end = min(answered, road.hours.after(due, -1m * pace.reply_minutes)).micros()
   watered = if is_prompt { answered.micros() } else { earliest_end }
   if is_on_calendar(answered) and is_on_calendar(watering.due) {
     roll_by.micros() == watered + micros(pace.drying_minutes)
@@ -202,15 +218,16 @@ pub spec fn is_deadline_for(
 
 // Says that work which begins at `start`, and takes so many microseconds, is in working hours.
 pub spec fn fits_in_day(hours: Hours, start: Moment, length: Int) -> Bool {
-  time_of_day = (start.micros() + micros(hours.utc_offset * 60)).floor_mod(micros(24 * 60))
-  micros(hours.start * 60) <= time_of_day and time_of_day + length <= micros(hours.end * 60)
+  micros(hours.start * 60) <= time_of_day(hours, start)
+    and not is_at_lunch(hours, start)
+    and time_of_day(hours, start) + length <= micros(hours.end * 60)
 }
 
-pub spec fn micros(minutes: Int) -> Int { minutes * 60_000_000 }
-
-// Says that a time is within 10,000 years of 1970. Sums of times are clamped further out.
-pub spec fn is_on_calendar(at: Moment) -> Bool {
-  at.micros().abs() <= micros(10_000 * 366 * 24 * 60)
+// Returns the minutes of lunch, if it begins during work that takes so many microseconds.
+spec fn lunch_during(hours: Hours, start: Moment, length: Int) -> Int {
+  lunch = hours.lunch else return 0
+  begun = time_of_day(hours, start)
+  if begun < micros(lunch.start * 60) < begun + length { (lunch.end - lunch.start) * 60 } else { 0 }
 }
 
 // Says, without rounding, that the drive at `roller_kph` and the rolling fit in the drying time.
@@ -223,6 +240,32 @@ pub spec fn can_roll_before_dry(road: Road, stretch: Stretch, roller_km: Km) -> 
   rolling = meters_long * pace.roll_minutes_per_km * pace.roller_kph
   after_drive = pace.drying_minutes * 1000 * pace.roller_kph - meters_away * 60
   rolling < if stretch.half_width { 2 * after_drive } else { after_drive }
+}
+
+// A watering that has room when it's ordered still has when it's due.
+pub proof fn room_lasts(road: Road, now: Moment, watering: Duration, rolling: Int) {
+  claim if is_on_calendar(now)
+      and watering >= 0s
+      and rolling > 0
+      and has_room_for(road, now, watering.micros(), rolling) {
+    has_room_for(road, road.hours.after(now, watering), 0, rolling)
+  }
+}
+
+// However soon the bowser is done, the crews then have their whole time outside lunch before the
+// gravel dries.
+pub proof fn lunch_never_spoils_a_watering(
+  road: Road,
+  now: Moment,
+  watering: Int,
+  rolling: Int,
+  watered: Moment,
+  dry: Moment,
+) {
+  require has_room_for(road, now, watering, rolling) and rolling > 0
+  require now <= watered and time_outside_lunch(road.hours, now, watered) <= watering
+  require dry.micros() == watered.micros() + micros(road.pace.drying_minutes)
+  claim time_outside_lunch(road.hours, watered, dry) >= micros(rolling)
 }
 
 // Every time is rounded up, so what fits in whole minutes also fits exactly.

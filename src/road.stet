@@ -272,6 +272,8 @@ pub fn Hours.day_start(self, at: Moment) -> Moment { @midnight(at) + 1h * @start
 pub fn Hours.knock_off(self, at: Moment) -> Moment { @midnight(at) + 1h * @end }
 
 pub fn Hours.is_lunchtime(self, at: Moment) -> Bool {
+  claim if is_on_calendar(at) { result == is_at_lunch(self, at) }
+
   @lunch is some(lunch) and 1h * lunch.start <= at - @midnight(at) < 1h * lunch.end
 }
 
@@ -323,6 +325,10 @@ fn Hours.time_within(self, first: Hour, last: Hour, from: Moment, until: Moment)
 // Returns when something that takes `length` will be done, if it's put down for every lunch on the
 // way. That's never during lunch. A negative length goes back in time.
 pub fn Hours.after(self, start: Moment, length: Duration) -> Moment {
+  claim if is_on_calendar(start) and is_within_centuries(length) {
+    time_outside_lunch(self, start, result) == length.micros() and not is_at_lunch(self, result)
+  }
+
   lunch = @lunch else return start + length
   lunch_length = 1h * (lunch.end - lunch.start)
   between_lunches = 24h - lunch_length
@@ -331,10 +337,82 @@ pub fn Hours.after(self, start: Moment, length: Duration) -> Moment {
   ends_today = @midnight(start) + 1h * lunch.end
   last_end = if start < ends_today { ends_today - 24h } else { ends_today }
   worked = min(start - last_end, between_lunches) + length
-  last_end + worked + lunch_length * worked.micros().floor_div(between_lunches.micros())
+  lunches = worked.micros().floor_div(between_lunches.micros())
+  end = last_end + worked + lunch_length * lunches
+  prove if is_on_calendar(start) and is_within_centuries(length) {
+    time_outside_lunch(self, start, end) == length.micros() and not is_at_lunch(self, end)
+  } by {
+    prove end.micros() == last_end.micros() + worked.micros() + lunch_length.micros() * lunches
+    lunches_since(self, lunch, last_end, 0, start)
+    lunches_since(self, lunch, last_end, lunches, end)
+  }
+
+  end
 }
 
 pub fn Hours.clock_text(self, at: Moment) -> Text {
   local = time.time_of_day(at + 1h * @utc_offset)
   "{local.hour.zero_pad(2)}:{local.minute.zero_pad(2)}"
+}
+
+// ## The claims' own words
+// These use none of the code's arithmetic.
+
+pub spec fn micros(minutes: Int) -> Int { minutes * 60_000_000 }
+
+// Says that a time is within 10,000 years of 1970. Sums of times are clamped further out.
+pub spec fn is_on_calendar(at: Moment) -> Bool {
+  at.micros().abs() <= micros(10_000 * 366 * 24 * 60)
+}
+
+// Says that a job is short enough to stay clear of that clamping, however long lunch is.
+pub spec fn is_within_centuries(length: Duration) -> Bool {
+  length.micros().abs() <= micros(500 * 366 * 24 * 60)
+}
+
+pub spec fn is_at_lunch(hours: Hours, at: Moment) -> Bool {
+  hours.lunch is some(lunch)
+    and micros(lunch.start * 60) <= time_of_day(hours, at) < micros(lunch.end * 60)
+}
+
+// Returns the microseconds between two moments that aren't in any day's lunch.
+pub spec fn time_outside_lunch(hours: Hours, from: Moment, until: Moment) -> Int {
+  until.micros() - from.micros() - (all_lunches_by(hours, until) - all_lunches_by(hours, from))
+}
+
+// This is counted from the start of 1970.
+spec fn all_lunches_by(hours: Hours, at: Moment) -> Int {
+  lunch = hours.lunch else return 0
+  length = micros((lunch.end - lunch.start) * 60)
+  today = max(0, min(time_of_day(hours, at) - micros(lunch.start * 60), length))
+  local_time(hours, at).floor_div(micros(24 * 60)) * length + today
+}
+
+pub spec fn time_of_day(hours: Hours, at: Moment) -> Int {
+  local_time(hours, at).floor_mod(micros(24 * 60))
+}
+
+spec fn local_time(hours: Hours, at: Moment) -> Int { at.micros() + micros(hours.utc_offset * 60) }
+
+// From the end of one lunch, each whole day brings one more, and so does each part of the next.
+proof fn lunches_since(hours: Hours, lunch: Lunch, last_end: Moment, days: Int, at: Moment) {
+  require hours.lunch == lunch and time_of_day(hours, last_end) == micros(lunch.end * 60)
+
+  spec length = micros((lunch.end - lunch.start) * 60)
+  spec rest = at.micros() - last_end.micros() - days * micros(24 * 60)
+
+  require 0 <= rest < micros(24 * 60)
+
+  claim is_at_lunch(hours, at) == (rest >= micros(24 * 60) - length)
+  claim all_lunches_by(hours, at) - all_lunches_by(hours, last_end)
+    == days * length + max(0, rest + length - micros(24 * 60))
+
+  spec day = local_time(hours, last_end).floor_div(micros(24 * 60))
+  spec later = local_time(hours, at).floor_div(micros(24 * 60))
+  if later == day + days {
+    prove later * length == day * length + days * length
+  } else {
+    prove later == day + days + 1
+    prove later * length == day * length + days * length + length
+  }
 }

@@ -1,11 +1,14 @@
 // The state of the work, and the rules that every order has to pass. The planner only proposes.
 import json { Json }
 import ./jobs {
-  Job, Order, Stage, can_roll_before_dry, fits_in_day, minutes_until_rolled, is_deadline_for,
-  is_on_calendar, is_rolled_in_time, leaves_time_to_roll, micros, minutes_until_watered,
+  Job, Order, Stage, can_roll_before_dry, has_room_for, minutes_until_rolled, is_deadline_for,
+  is_rolled_in_time, leaves_time_to_roll, minutes_until_watered, room_lasts,
 }
 import ./ledger { Ledger }
-import ./road { Km, Loads, Machine, Road, Side, Stretch }
+import ./road {
+  Km, Loads, Machine, Road, Side, Stretch, is_at_lunch, is_on_calendar, is_within_centuries, micros,
+  time_outside_lunch,
+}
 
 // What's known of a crew. While it has an order, `km` is where it set out from.
 pub data Unit { km: Km, order: Order? = none, has_water: Bool = false, is_down: Bool = false }
@@ -301,13 +304,18 @@ pub fn Works.revise(edit self, newer: Road) {
     }
   }
 
-  // A watering's due time moves by as much as the time for it does.
+  // A watering is due its new time after it was ordered. With no lunch, that moves it by as much as
+  // the time for it has changed.
   claim every crew, was in old @units {
     if was.order is some(order) and order.job is :water(i, _) and is_on_calendar(order.due) {
       before = minutes_until_watered((old @road).pace, @road.stretches[i], was.km)
       after = minutes_until_watered(newer.pace, @road.stretches[i], was.km)
       @units[crew].order is some(kept)
-        and kept.due.micros() == order.due.micros() + micros(after - before)
+        and kept.due
+          == newer.hours.after((old @road).hours.after(order.due, -1m * before), 1m * after)
+        and if newer.hours.lunch is none and (old @road).hours.lunch is none {
+          kept.due.micros() == order.due.micros() + micros(after - before)
+        }
     }
   }
 
@@ -587,7 +595,16 @@ pub fn Works.give(edit self, crew: Size, job: Job, now: Moment) -> Order {
   // A watering is due once its text has had time to arrive, and the bowser to do it.
   claim if succeeds and job is :water(i, _) and is_on_calendar(now) {
     minutes = minutes_until_watered(@road.pace, @road.stretches[i], @units[crew].km)
-    result.due.micros() == now.micros() + micros(minutes)
+    time_outside_lunch(@road.hours, now, result.due) == micros(minutes)
+  }
+
+  // No order is given during lunch, and none is due until its crew has had all its time outside it.
+  claim if is_at_lunch(@road.hours, now) and is_on_calendar(now) { fails }
+  claim if succeeds and is_on_calendar(now) {
+    allowed = job.time_allowed(@road, @units[crew].km)
+    if is_within_centuries(allowed) {
+      time_outside_lunch(@road.hours, now, result.due) == allowed.micros()
+    }
   }
 
   claim if (old self).wastes_no_water() and is_on_calendar(now) { @wastes_no_water() }
@@ -633,6 +650,11 @@ pub fn Works.give(edit self, crew: Size, job: Job, now: Moment) -> Order {
     job,
     to: job.destination(@road, from),
     due: @road.hours.after(now, job.time_allowed(@road, from)),
+  }
+
+  if job is :water(i, roller) {
+    spec rolling = minutes_until_rolled(@road.pace, @road.stretches[i], @units[roller].km)
+    proof room_lasts(@road, now, job.time_allowed(@road, from), rolling)
   }
 
   match job {
@@ -692,7 +714,7 @@ pub fn Works.complete(edit self, crew: Size, at: Moment) {
   // A dry-weather watering always gets a deadline, and exactly the one that's due.
   claim if (old @units)[crew].order is some(order) and order.job is :water(i, _) {
     if not @is_raining and not order.has_outlasted_rain {
-      @stages[i] is :wet(roll_by) and is_deadline_for(@road.pace, order, at, roll_by)
+      @stages[i] is :wet(roll_by) and is_deadline_for(@road, order, at, roll_by)
     }
   }
 
@@ -848,8 +870,7 @@ pub spec fn Works.has_no_futile_watering(self, crew: Size) -> Bool {
 
   rolling = minutes_until_rolled(@road.pace, @road.stretches[i], @units[roller].km)
   not (@is_raining or order.has_outlasted_rain or @units[roller].is_down)
-    and rolling <= @road.pace.drying_minutes
-    and fits_in_day(@road.hours, order.due, micros(rolling))
+    and has_room_for(@road, order.due, 0, rolling)
 }
 
 // Returns whether a crew's order could no longer lead to a stretch that's rolled in time.
