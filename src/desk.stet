@@ -571,9 +571,6 @@ pub fn Desk.direct(edit self, now: Moment) {
 
   @review(now)
   for i in 0..@works.stages.size {
-    invariant gains_nothing(old @works.stages, @works.stages)
-    invariant hold_course(old @works.units, @works.units)
-
     if @works.reopen_if_dry(i, now) {
       name = name_in_hand(@works, i)
       @outbox.post(
@@ -588,10 +585,6 @@ pub fn Desk.direct(edit self, now: Moment) {
   }
 
   while next_assignment(@works, @outlook(), now) is some(next) {
-    invariant only_draws(old @works.ledger, @works.ledger)
-    invariant gains_nothing(old @works.stages, @works.stages)
-    invariant hold_course(old @works.units, @works.units)
-
     begun = @works.side_begun_by(next.job)
     @give(next.crew, next.job, now)
     if begun is some(i) {

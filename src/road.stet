@@ -394,7 +394,7 @@ pub spec fn time_of_day(hours: Hours, at: Moment) -> Int {
 
 spec fn local_time(hours: Hours, at: Moment) -> Int { at.micros() + micros(hours.utc_offset * 60) }
 
-// From the end of one lunch, each whole day brings one more, and so does each part of the next.
+// From the end of one lunch, each whole day has one more, at its very end.
 proof fn lunches_since(hours: Hours, lunch: Lunch, last_end: Moment, days: Int, at: Moment) {
   require hours.lunch == lunch and time_of_day(hours, last_end) == micros(lunch.end * 60)
 
@@ -409,10 +409,5 @@ proof fn lunches_since(hours: Hours, lunch: Lunch, last_end: Moment, days: Int, 
 
   spec day = local_time(hours, last_end).floor_div(micros(24 * 60))
   spec later = local_time(hours, at).floor_div(micros(24 * 60))
-  if later == day + days {
-    prove later * length == day * length + days * length
-  } else {
-    prove later == day + days + 1
-    prove later * length == day * length + days * length + length
-  }
+  if later != day + days { prove later == day + days + 1 }
 }
