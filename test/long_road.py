@@ -47,3 +47,7 @@ del road["junctions"][1:]
 for stretch in road["stretches"]:
     stretch["half_width"] = True
 expect_finished()
+
+# And with lunch so early that every watering has to wait for the afternoon.
+road["hours"] = {"lunch": {"start": 8, "end": 9}}
+expect_finished()
