@@ -962,6 +962,18 @@ test "a watering is called off if a new lunch leaves no time to roll" {
   expect desk.calls_off_bowser() == is_futile
 }
 
+test "or if it would interrupt the watering, and the drying time has no room for that" {
+  (drying_minutes, is_futile) = each((149, true), (150, false))
+  var desk = about_to_water()
+  _ = desk.flush()
+
+  // The bowser now takes until 09:19, but for lunch.
+  pace = Pace { drying_minutes, water_minutes_per_km: 120 }
+  desk.revise(Road { ..desk.works.road, pace, hours: lunch_hours(9, 10) }, morning + 5m)
+  desk.review(morning + 5m)
+  expect desk.calls_off_bowser() == is_futile
+}
+
 test "a watering isn't overdue for a new lunch, or for one that has since been removed" {
   var desk = about_to_water()
   _ = desk.flush()

@@ -886,6 +886,15 @@ pub fn Works.is_futile(self, crew: Size, may_not_have_begun: Bool, now: Moment) 
 
       // The pace, the hours or the roller's place may have changed since it was ordered.
       if not is_rolled_in_time(@road, i, @units[roller].km, 0s, order.due) { return true }
+
+      // If lunch interrupts the watering itself, that counts against the drying time too.
+      allowed = order.job.time_allowed(@road, unit.km)
+      ordered = @road.hours.after(order.due, -allowed)
+      is_interrupted = order.due - ordered > allowed
+      if is_interrupted and not is_rolled_in_time(@road, i, @units[roller].km, allowed, ordered) {
+        return true
+      }
+
       if not may_not_have_begun { return false }
 
       duration = order.job.duration(@road, unit.km)
