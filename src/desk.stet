@@ -730,9 +730,10 @@ fn Desk.has_work_ahead(self, now: Moment) -> Bool {
   if @works.stages.any(stage => stage is :watering | :wet(_)) { return true }
 
   // A broken tipper may still have its load, but that's only worth waiting for if it's needed.
-  @works.road.hours.next_starts(now).any(
+  @works.road.hours.at_either_start(
+    now,
     start => @next_job_if_mended(start, keeps_cargo: false) is not none
-      or @next_job_if_mended(start, keeps_cargo: true) is not none | some(:stockpile)
+      or @next_job_if_mended(start, keeps_cargo: true) is not none | some(:stockpile),
   )
 }
 

@@ -19,8 +19,10 @@ pub fn obstacle(road: Road, index: Size) -> Obstacle? {
 // minute in.
 pub fn is_in_reach(road: Road, index: Size, bowser_km: Km, roller_km: Km) -> Bool {
   watering_time = Job.water(index, 0).time_allowed(road, bowser_km)
-  road.hours.next_starts(Moment.epoch())
-    .any(start => is_rolled_in_time(road, index, roller_km, watering_time, start + 1m))
+  road.hours.at_either_start(
+    Moment.epoch(),
+    start => is_rolled_in_time(road, index, roller_km, watering_time, start + 1m),
+  )
 }
 
 pub fn Obstacle.advice(self, road: Road) -> Text {

@@ -20,10 +20,7 @@ fn work_out(
 
     if max_orders is some(limit) and works.orders_given >= limit { return now }
 
-    hours = works.road.hours
-    starts = (hours.next_starts(now - 24h) + hours.next_starts(now))
-      .map(at => at + 20s)
-      .filter(at => at > now)
+    starts = coming_starts(works.road.hours, now)
     dues = List.filled_by(works.units.size, crew => {
       if outlook.silent.has(crew) { none } else { works.units[crew].order?.due }
     })
@@ -38,6 +35,17 @@ fn work_out(
       return now
     }
   }
+}
+
+// Returns when work next starts, in the morning or after lunch, up to tomorrow afternoon.
+fn coming_starts(hours: Hours, now: Moment) -> List<Moment> {
+  var starts = List<Moment>()
+  for day in [hours.midnight(now), hours.midnight(now) + 24h] {
+    starts.push(day + 1h * hours.start + 20s)
+    if hours.lunch is some(lunch) { starts.push(day + 1h * lunch.end + 20s) }
+  }
+
+  starts.filter(at => at > now)
 }
 
 test "work begins farthest from the pits, and the tippers load meanwhile" {

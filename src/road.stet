@@ -287,12 +287,11 @@ pub fn Hours.next_morning(self, at: Moment) -> Moment {
   if at < today { today } else { today + 24h }
 }
 
-// Returns when the next working day starts, and when work starts again after its lunch. What can't
-// be fitted in at one of these can't be at any other time.
-pub fn Hours.next_starts(self, at: Moment) -> List<Moment> {
+// Returns whether a test passes when the next working day starts, or straight after its lunch. Work
+// that can't be fitted in at either of those times can't be at any other.
+pub fn Hours.at_either_start(self, at: Moment, passes: fn(Moment) -> Bool) -> Bool {
   morning = @next_morning(at)
-  lunch = @lunch else return [morning]
-  [morning, @midnight(morning) + 1h * lunch.end]
+  passes(morning) or (@lunch is some(lunch) and passes(@midnight(morning) + 1h * lunch.end))
 }
 
 // Returns how long lunch is, if it would interrupt something that's begun in working hours.
