@@ -2,8 +2,8 @@
 
 ## Open questions
 - **May lunch interrupt a watering whose drying time has no room for it?** It may not, since the water
-  that's already on would dry meanwhile. So with the usual pace and lunch at 13:00, no 500 m stretch is
-  ordered watered from 10:45 to 14:00. The other choice is to allow one that will end after lunch.
+  that's already on would dry meanwhile. So with the usual pace and lunch at 13:00, no whole 500 m
+  stretch is ordered watered from 10:45 to 14:00. The other choice is to allow one that ends after lunch.
 
 ## Rules that must always hold
 1. No truck is sent through a closed stretch, and no stretch closes in front of a truck on its way.
@@ -85,7 +85,8 @@
 - An overdue order is repeated twice. Then the supervisor is told, and again each morning. An overdue
   watering is called off instead of being repeated. A crew that's overdue after hours gets the time
   for its job again the next day, but is chased before that day ends, however long the job is. But a
-  job isn't cut short just because of lunch, even if that puts the chasing off until the day after.
+  job isn't cut short just because of lunch, even if the reminders or the supervisor's text then fall on
+  the day after.
 - A crew that never answers may still be on the road. So its route is never closed and its stretch is
   never reopened until it, or the supervisor, says what happened. That can stall work.
 - A diversion or a crew can't be added to a job that has begun, and a new job forgets the ledger.

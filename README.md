@@ -44,6 +44,18 @@ optional, and these are their defaults:
 }
 ```
 
+## Lunch
+`hours` may have `"lunch": {"start": 13, "end": 14}`, in whole hours of local time, for every day. It
+must begin after the day starts, and end before the day does. `check` gives its time. Like the other
+hours, it can be added, changed or removed between runs.
+
+No new order or reminder is written during lunch, but texts are still read and answered. Crews put
+down their work for it, in a rehearsal too, so it counts neither toward an order's being overdue nor
+toward `give_up_minutes`.
+
+Gravel still dries. So a watering waits for the afternoon unless it can be rolled before lunch, or
+`drying_minutes` has room for lunch as well. A stretch that fits nowhere in the day is left as too long.
+
 ## Half-width stretches
 A stretch with `"half_width": true` is worked one side at a time, and has one lane where another would
 be closed. Trucks may be sent through it, and it counts as a village's way out. It needs at least two
@@ -94,7 +106,7 @@ answer gives that range. A wrong km within the range is still believed.
 The proofs are about the program's record of the road, which is only as true as the crews' replies
 and the road file's pace. They begin once a text has been read as a reply, and stop at the order that
 is recorded: reading replies and wording texts are only tested. Those that add up times hold for
-dates within 10,000 years of 1970.
+dates within 10,000 years of 1970, and orders that take under 500 years.
 
 | Proved | Only tested |
 |-|-|
@@ -103,18 +115,19 @@ dates within 10,000 years of 1970.
 | **Villages.** Every village always has an open road to a junction, if only of one lane. | |
 | **One lane.** A half-width stretch is never closed, and is one lane whenever another would be. Work moves to its right side only once the left is finished, with no order or heap left on it, and never moves back. Two stretches that touch are never one lane at once. | That each text names the side in hand, and that crews carry on elsewhere while a side waits. |
 | **Both sides.** A half-width stretch is finished only if each side had its gravel, and was rolled by its own deadline. What's said below of watering and deadlines holds for each side, with half the minutes. Nothing undoes a finished side, or changes the `half_width` of a begun stretch. | That a side gets no more than its share, that a stretch is only begun with gravel for both sides, and that the right side is begun at all. Changing `half_width` between runs, and refusing the run. |
-| **Ordering a watering.** It's ordered only if a working roller is free, and two texts, the roller's drive and the rolling fit in the drying time. With the bowser's own order and work, all of that also fits in the working day. | Choosing that roller, and sending it once the bowser has answered. |
+| **Ordering a watering.** It's ordered only if a working roller is free, and two texts, the roller's drive and the rolling fit in the drying time. With the bowser's own order and work, all of that also fits in the working day. A lunch that would interrupt any of it counts against both. | Choosing that roller, and sending it once the bowser has answered. |
 | **Calling one off.** Whenever the work is reviewed, a watering is called off if it has rained since the order, its roller is down, or that roller couldn't finish in time from where it is, by the present pace and hours. | Reviewing after each reading of the inbox, telling the bowser, and calling off a watering that's unsent or overdue, or a rolling that's too late. |
 | **The deadline.** Only the bowser's DONE sets one, and not if it has rained since the order. It's the drying time after that text, or after the watering's earliest end if the answer was overdue or the order was called off. Rain brings it forward to when the rain was reported, a shorter drying time brings it forward by the difference, and nothing puts it back. A stretch is finished only with all its gravel, by a roller's DONE that's sent by its deadline. | Taking a text's time from the gateway, and taking up a new road file when a run begins. |
+| **Lunch.** No order is given during lunch, and the passing of time then brings no reminder, and no text to a crew but to call off its order. When an order is given, its first reminder is set for when the crew has had all its time outside lunch, and the time until the next leaves out lunch too. No reminder comes before the time that's set. | Setting that time again after rain, a night or a change of lunch. That orders go out again after lunch, and that it doesn't count toward giving up. |
 | **Loads.** Every load that's ordered is entered, and the loads drawn always equal those spread, stockpiled and unaccounted for. A load is heaped or stockpiled only by DONE for its tipper's order, and spread only by DONE for a grader's order on those heaps. It's struck off a pit only by EMPTY for its own order, and recorded as lost only by READY with EMPTY. | The report's wording, and where it says that a stray load is. |
 | **Pits.** No load is ordered from a pit that's found empty, or beyond its latest count. Only the supervisor's `GRAVEL` gives a pit a new count, or lets an empty one be used again. Neither it nor `RESUME` changes any count of loads drawn, spread, stockpiled or unaccounted for. | That `GRAVEL` is obeyed, for the pit and the count that it names. |
 | **Saving.** The only texts that are sent are those of an outbox that has been saved, with the rest of the job. | That a job carries on after a kill, a power cut, a full disk or a failing gateway. |
 | **Who is obeyed.** A stranger's text changes nothing. No text but a crew's own report, or the supervisor's in its name, ends its order or changes its place, its cargo or whether it's down. `DRY`, `FINISH` and `RESUME` are obeyed from the supervisor, and from nobody else. `RAIN` is obeyed from anyone on the job. | That a crew's other reports are accepted when they should be. |
 
 That the road gets finished at all is only tested. Whole jobs are run on generated roads, with and
-without half-width stretches, and with lost texts, breakdowns and rain, against a model that sees only
-the texts and checks the rules on the ground. One stretch is also taken through generated turns of
-rain, breakdowns and restarts with a new drying time.
+without half-width stretches and lunch, and with lost texts, breakdowns and rain, against a model that
+sees only the texts and checks the rules on the ground. One stretch is also taken through generated
+turns of rain, breakdowns and restarts with a new drying time.
 
 That no message with an id keeps later ones from being read is only tested, on generated messages.
 So are the reminders to send DRY and the time at which a run gives up, under generated hours.
