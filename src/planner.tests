@@ -135,7 +135,14 @@ test "nor with any hours and pace, even if they change partway" (
   works.revise(second.set_on(road))
   _ = work_out(edit works, start: stopped_at)
 
-  gravel_left = road.pits.sum(pit => pit.loads) - works.ledger.totals().drawn
+  var gravel_left = road.pits.sum(pit => pit.loads) - works.ledger.totals().drawn
+  for i, stretch in road.stretches {
+    // A right side's share is kept back once its stretch is begun.
+    if stretch.half_width and works.stages[i] is not :untouched {
+      gravel_left -= min(stretch.loads / 2, stretch.loads - works.ledger.spread[i])
+    }
+  }
+
   for i, stage in works.stages {
     lacks_gravel = stage is :untouched and road.stretches[i].loads > gravel_left
     expect stage is :finished or obstacle(works.road, i) is not none or lacks_gravel
@@ -178,6 +185,16 @@ test "a right side that a new pace has made too long isn't begun, and its gravel
   works.revise(Road { ..road, pace: Pace { drying_minutes: 60 } })
   _ = work_out(edit works)
   expect works.stages == [other, :half_finished]
+}
+
+test "it's kept back too if the new pace leaves the left side unfinished" {
+  (in_pit, other) = each((5, Stage.untouched), (6, Stage.finished))
+  road = halved_road([(0, 0.1), (1, 2)], in_pit)
+  var works = Works.new(road)
+  carry_out(edit works, g1, :shape(1))
+  works.revise(Road { ..road, pace: Pace { drying_minutes: 60 } })
+  _ = work_out(edit works)
+  expect works.stages == [other, :shaped]
 }
 
 test "crews carry on elsewhere while the sides next to a silent crew wait" {
