@@ -672,8 +672,10 @@ fn Desk.revise_chase(edit self, crew: Size, older: Road, now: Moment) {
   (road, unit, at) = (@works.road, @works.units[crew], @chase_of(crew).at)
   order = unit.order else panic("a crew with a chase has an order")
 
-  // No wait is longer than an order's first, so it began no earlier than this.
-  began = older.hours.after(at, -order.job.time_until_overdue(older, unit.km))
+  // No wait is longer than an order's first, so this covers it. One that was to count from the end
+  // of the present lunch has already begun.
+  counted_from = older.hours.after(at, -order.job.time_until_overdue(older, unit.km))
+  began = if counted_from == older.hours.after(now, 0s) { now } else { counted_from }
   paced_by = if order.job is :water(_, _) and not order.is_called_off { road } else { older }
   wait = order.job.time_until_overdue(paced_by, unit.km)
 

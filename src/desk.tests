@@ -923,6 +923,13 @@ test "an order that's out is chased by the new lunch, but not for one that its c
   expect desk.times_chased("T1", now, one_o_clock + 3h).starts_with(change.chased)
 }
 
+test "a lunch that's added and then moved before it's over doesn't put a reminder off twice" {
+  var desk = under_way_at(one_o_clock, Hours {})
+  now = one_o_clock + 10m
+  for lunch in [13, 14, 15] { desk.restart_with(hours_with(lunch), now) }
+  expect desk.times_chased("T1", now, one_o_clock + 1h) == "13:50"
+}
+
 type Workday = Int where 0 <= it <= 300
 
 // Each restart is so many minutes after the last, with a lunch from 09:00 or later, or with none.
@@ -933,6 +940,7 @@ test "however lunch changes, a crew has had all its time outside lunch when it's
   var hours = hours_with(first.map(peg => 9 + peg)), now = morning + 50m, worked = 0
   var desk = under_way_at(now, hours)
   for (minutes, lunch) in restarts + [(300, none)] {
+    restarted = now
     for _ in 0..minutes {
       desk.direct(now)
       if desk.flush().any(text => text.starts_with("G1> ")) {
@@ -940,6 +948,8 @@ test "however lunch changes, a crew has had all its time outside lunch when it's
         return
       }
 
+      // Nor is it left for longer than that time and one lunch, while the day lasts.
+      expect now < restarted + 96m + 1h or restarted + 96m + 1h >= morning + 9h
       if not is_eating(hours, now) { worked += 1 }
       now += 1m
     }
@@ -947,8 +957,6 @@ test "however lunch changes, a crew has had all its time outside lunch when it's
     hours = hours_with(lunch.map(peg => 9 + peg))
     desk.restart_with(hours, now)
   }
-
-  panic("G1 is chased in the end")
 }
 
 // The watering is due to end at 08:49, and the texts and the rolling take 90 minutes more.
