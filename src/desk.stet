@@ -61,6 +61,12 @@ pub fn Desk.new(road: Road, now: Moment) -> Desk {
   Desk { works: Works.new(road), outbox: Outbox.new(), last_heard: now }
 }
 
+// Returns whether just the crews with orders have chases, which only a damaged file could break.
+pub fn Desk.chases_match_orders(self) -> Bool {
+  @chases.size == @works.units.count(unit => unit.order is not none)
+    and @chases.all((crew, _) => @works.units.get(crew)?.order is not none)
+}
+
 pub fn Desk.revise(edit self, newer: Road, now: Moment) {
   older = copy @works.road
   @works.revise_widths(newer)

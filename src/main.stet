@@ -97,6 +97,10 @@ fn open_job(sms: Gateway, plan: Road, folder: Path) -> Progress {
     }
   }
 
+  if not progress.desk.chases_match_orders() {
+    fail Trouble { message: "the job's file is damaged: its chases don't match its orders" }
+  }
+
   begun = progress.desk.works.width_conflicts(plan).map(i => plan.stretch_name(i))
   if not begun.is_empty() {
     fail Trouble { message: "half_width can't change once a stretch is begun: {begun.join(", ")}" }

@@ -558,7 +558,12 @@ test "a job isn't carried on with another road, or from a damaged file" {
       == "gravel: once a job has begun, only its phones, hours and pace can change\n"
 
     saved = read_file("job/job.json") else panic("the job was saved")
-    write_file("job/job.json", saved.replace(`"drawn":[`, `"drawn":[1`))
+    (sound, damaged) = each(
+      (`"drawn":[`, `"drawn":[1`),
+      (`"chases":[[0,`, `"chases":[[7,`),
+      (`"chases":[[0,`, `"chases":[[30,`),
+    )
+    write_file("job/job.json", saved.replace(sound, damaged))
     result = run_command(run_job)
     expect result.exit_code == 2
       and result.stderr.starts_with("gravel: the job's file is damaged: ")
