@@ -23,6 +23,13 @@ pub type Ledger {
       + @lost.size
       + @aboard.count(pit => pit is not none)
 
+  // Every load is entered against a pit and a truck that exist.
+  claim every load in @aboard {
+    if load is some(pit) { pit < @drawn.size }
+  }
+  claim every stray in @stockpiled { stray.pit < @drawn.size and stray.truck < @aboard.size }
+  claim every stray in @lost { stray.pit < @drawn.size and stray.truck < @aboard.size }
+
 pub Ledger is Json
 
 pub fn Ledger.new(road: Road) -> Ledger {

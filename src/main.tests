@@ -306,6 +306,20 @@ test "an older job's report says which begun stretches the pits can't supply" {
   })
 }
 
+test "a job whose ledger names a pit or a truck that isn't there is damaged" {
+  with_tool(() => {
+    (name, sound, damaged) = each(
+      ("right_side_begun", `"aboard":[null,0,`, `"aboard":[null,256,`),
+      ("lost_beside_heaps", `"pit":0`, `"pit":1`),
+      ("lost_beside_heaps", `"truck":`, `"truck":9`),
+    )
+    write_file("job/job.json", saved_file("{name}.json").replace(sound, damaged))
+    result = run_command("report job")
+    expect result.exit_code == 2
+      and result.stderr.starts_with("gravel: the job's file is damaged: ")
+  })
+}
+
 test "a job from before half_width is reported, with the advice to use it" {
   with_tool(() => {
     write_file("job/job.json", saved_file("only_way_out.json"))
