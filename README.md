@@ -105,24 +105,25 @@ answer gives that range. A wrong km within the range is still believed.
 ## What's proved, and what's tested
 The proofs are about the program's record of the road, which is only as true as the crews' replies
 and the road file's pace. They begin once a text has been read as a reply, and stop at the order that
-is recorded: reading replies and wording texts are only tested. Those that add up times hold for
-dates within 10,000 years of 1970, and orders that take under 500 years.
+is recorded. Reading replies is only tested, and so is all that the texts and the report say, such as
+which stretches are closed. The proofs that add up times hold for dates within 10,000 years of 1970,
+and orders that take under 500 years.
 
 | Proved | Only tested |
 |-|-|
-| **Trucks.** An order covers the whole journey to its pit, its water point or the near end of its stretch. It stands until its crew or the supervisor reports, and until then no stretch on a truck's way is closed. A stretch with no diversion or `half_width` is closed while a crew has an order on it, while it's half shaped or heaps lie on it, and while it's wet and can still be rolled. | That a journey that's safe is allowed, and that no text but an order tells a truck to move. |
+| **Trucks.** An order covers the whole journey to its pit, its water point or the near end of its stretch. It stands until its crew or the supervisor reports, and until then no stretch on a truck's way is closed. A stretch with no diversion or `half_width` is closed while a crew has an order on it, while it's half shaped or heaps lie on it, and while it's wet and can still be rolled. | That a DONE with the wrong number doesn't end an order. That a journey that's safe is allowed, and that no text but an order tells a truck to move. |
 | **Places.** No READY is believed below the lowest km in the road file, or above the highest. | That one within the range is accepted, and the answer to one that isn't. |
 | **Villages.** Every village always has an open road to a junction, if only of one lane. | |
 | **One lane.** A half-width stretch is never closed, and is one lane whenever another would be. Work moves to its right side only once the left is finished, with no order or heap left on it, and never moves back. Two stretches that touch are never one lane at once. | That each text names the side in hand, and that crews carry on elsewhere while a side waits. |
 | **Both sides.** A half-width stretch is finished only if each side had its gravel, and was rolled by its own deadline. What's said below of watering and deadlines holds for each side, with half the minutes. Nothing undoes a finished side, or changes the `half_width` of a begun stretch. | That a side gets no more than its share, that a stretch is only begun with gravel for both sides, and that the right side is begun at all. Changing `half_width` between runs, and refusing the run. |
 | **Ordering a watering.** It's ordered only if a working roller is free, and two texts, the roller's drive and the rolling fit in the drying time. With the bowser's own order and work, all of that also fits in the working day. A lunch that would interrupt any of it counts against both. | Choosing that roller, and sending it once the bowser has answered. |
-| **Calling one off.** Whenever the work is reviewed, a watering is called off if it has rained since the order, its roller is down, or that roller couldn't finish in time from where it is, by the present pace and hours. | Reviewing after each reading of the inbox, telling the bowser, and calling off a watering that's unsent or overdue, or a rolling that's too late. |
+| **Calling one off.** Whenever the work is reviewed, a watering is called off if it has rained since the order, its roller is down, or that roller couldn't finish in time from where it is, by the present pace and hours. | Reviewing after each reading of the inbox, and telling the bowser. Calling off a watering that's unsent, overdue or interrupted by a new lunch, or a rolling that's too late. |
 | **The deadline.** Only the bowser's DONE sets one, and not if it has rained since the order. It's the drying time after that text, or after the watering's earliest end if the answer was overdue or the order was called off. Rain brings it forward to when the rain was reported, a shorter drying time brings it forward by the difference, and nothing puts it back. A stretch is finished only with all its gravel, by a roller's DONE that's sent by its deadline. | Taking a text's time from the gateway, and taking up a new road file when a run begins. |
-| **Lunch.** No order is given during lunch, and the passing of time then brings no reminder, and no text to a crew but to call off its order. When an order is given, its first reminder is set for when the crew has had all its time outside lunch, and the time until the next leaves out lunch too. No reminder comes before the time that's set. | Setting that time again after rain, a night or a change of lunch. That orders go out again after lunch, and that it doesn't count toward giving up. |
-| **Loads.** Every load that's ordered is entered, and the loads drawn always equal those spread, stockpiled and unaccounted for. A load is heaped or stockpiled only by DONE for its tipper's order, and spread only by DONE for a grader's order on those heaps. It's struck off a pit only by EMPTY for its own order, and recorded as lost only by READY with EMPTY. | The report's wording, and where it says that a stray load is. |
-| **Pits.** No load is ordered from a pit that's found empty, or beyond its latest count. Only the supervisor's `GRAVEL` gives a pit a new count, or lets an empty one be used again. Neither it nor `RESUME` changes any count of loads drawn, spread, stockpiled or unaccounted for. | That `GRAVEL` is obeyed, for the pit and the count that it names. |
+| **Lunch.** No order or reminder is written during lunch, though an order may be called off. An order's first reminder is set for when the time allowed for the job is up, not counting lunch. No reminder comes before the time that's set. | How long a job is allowed, unless it's a watering. That later reminders leave out lunch too. Setting a reminder's time again after rain, a night or a change of lunch. That orders go out again after lunch, and that it doesn't count toward giving up. |
+| **Loads.** Every load that's ordered is entered, and the loads drawn always equal those spread, stockpiled and unaccounted for. A load is heaped or stockpiled only by DONE for its tipper's order, and spread only by DONE for a grader's order on those heaps. It's struck off a pit only by EMPTY for its own order, and recorded as lost only by READY with EMPTY. | Which of the unspread loads the report calls stockpiled and which unaccounted for, and where it says that they are. |
+| **Pits.** No load is ordered from a pit that's on record as empty, or beyond its latest count. Only the supervisor's `GRAVEL` gives a pit a new count, or lets an empty one be used again. Neither it nor `RESUME` changes any count of loads drawn, spread, stockpiled or unaccounted for. | That a tipper's `EMPTY` puts its pit on record as empty. That `GRAVEL` is obeyed, for the pit and the count that it names. |
 | **Saving.** The only texts that are sent are those of an outbox that has been saved, with the rest of the job. | That a job carries on after a kill, a power cut, a full disk or a failing gateway. |
-| **Who is obeyed.** A stranger's text changes nothing. No text but a crew's own report, or the supervisor's in its name, ends its order or changes its place, its cargo or whether it's down. `DRY`, `FINISH` and `RESUME` are obeyed from the supervisor, and from nobody else. `RAIN` is obeyed from anyone on the job. | That a crew's other reports are accepted when they should be. |
+| **Who is obeyed.** A stranger's text changes nothing. No text but a crew's own report, or the supervisor's in its name, ends its order or changes its place, its cargo or whether it's down. `DRY`, `FINISH` and `RESUME` are accepted from the supervisor, and from nobody else. `RAIN` is accepted from anyone on the job. | That `RAIN` then stops all new orders, and that `FINISH` keeps new stretches from being begun. That a crew's other reports are accepted when they should be. |
 
 That the road gets finished at all is only tested. Whole jobs are run on generated roads, with and
 without half-width stretches and lunch, and with lost texts, breakdowns and rain, against a model that
