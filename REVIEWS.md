@@ -64,3 +64,65 @@ Each of these was seen, and may be deliberate.
   "roll S4 (km 1.5-2) by 11:48".
 - **A very large fleet is slow to rehearse.** 60 crews on 200 stretches took 42 s, and 81 s with 10%
   mishaps, from `stet build`. 12 crews on 100 stretches took 1 s.
+
+## 2027-01-09, of 47b8f1a
+The code is the same as for the review above, so its bugs still stand. This one looked elsewhere.
+
+**Tried.** 10,000 random jobs were put through the desk, against a new model of the ground that sees
+only the texts. They mixed tight gravel, late and lost texts, stranded machines, rain, FINISH, GRAVEL,
+and restarts with other hours or another pace. None sent a truck through a closed stretch, cut off a
+village, had two touching stretches one lane, ran forever, or ended with a stretch closed. 1,000 roads
+were rehearsed with 50% mishaps, half with extreme hours and paces, and none had a panic. The built
+program was run with odd JSON in the inbox, an inbox that hangs, 80 phones whose sends hang, a gateway
+outage, a changed phone, and other spellings of the command. Whatever has a time of day below was seen
+by running `main` on a simulated clock.
+
+The roads are as above, with crews G1, T1, W1 and R1 unless it says otherwise.
+
+### Bugs, worst first
+1. **Moving lunch between runs gives watered gravel an hour more to dry, and a stretch that was rolled
+   dry counts as finished.**
+   - Input: one stretch, km 0-0.2, of 1 load, and lunch from 12 to 13. W1 gets order 6 at 13:00, to water
+     it, which takes 12 minutes. No DONE comes, so it's called off at 13:42. At 14:05 the run is stopped,
+     and started again with lunch from 13 to 14. W1 sends `DONE 6` at 14:45, and R1 `DONE 7` at 15:45.
+   - Right: R1 is told to roll by 15:12, and S1 is to be watered again, as it is if lunch isn't moved. By
+     NOTES.md, drying is "counted from when the watering could first have ended". That was 13:12, since
+     the crew had already had that day's lunch. Rule 3 says that S1 isn't finished.
+   - Seen: `roll S1 (km 0-0.2) by 16:12`, then `S1 (km 0-0.2) is finished and open.`, and the job ends with
+     `Nothing needs attention.` and exit code 0. One of the random jobs did the same when lunch was added,
+     along with a new pace.
+2. **With a `--poll` that's accepted, a stretch that `check` passes can go unwatered, and the crews are
+   blamed.**
+   - Input: one stretch, km 0-0.4, of 1 load, hours from 8 to 13, and lunch from 10 to 11. A watering fits
+     if it's ordered by 08:03, or from 11:00 to 11:03. `check` exits with 0. `run --poll 5m` is started at
+     08:04, and the crews answer every order on time.
+   - Right: S1 is watered at 11:00 and finished that day, as it is with `--poll 1m`, or else the run is
+     refused. README.md's only limit on `--poll` is `reply_minutes`, which is 15.
+   - Seen: after the spreading's DONE at 09:54, no text for five days. Then the run ends with `Nobody
+     answers, so gravel has stopped.`, though no order was out, and the report gives no reason. On a real
+     clock the polls drift, so one may come at the right time on some later day.
+
+**Bug 1 of the review above needs no breakdown.** On its road, T1 and T2 don't answer their orders to
+load until the supervisor has been told and T3 has supplied S2. They send DONE at 10:20 and 10:30. Each is
+told to stockpile its load, and S1 is left `not begun, and the pits can't supply it`.
+
+### For the owner to decide
+Each of these was seen, and may be deliberate.
+- **A mistyped folder begins a new job without a word.** With S2 finished and S1 closed in `job`,
+  `run road.json jbo` at once ordered S2 shaped again, and took S1 for open and not begun.
+- **Crews that were dismissed aren't called back when GRAVEL carries a job on.** A watering was ordered
+  while the last text to its only roller was `Work has ended. Thank you.`
+- **Unread texts from a phone that's changed between runs are a stranger's.** T1's `DOWN` and `RAIN`, sent
+  while the program was stopped, were only logged, and a new order went out.
+- **A gateway outage is reported as `Nobody answers`,** though the crews' DONEs were in the inbox. That
+  text couldn't be sent either, so the next run told the supervisor that "gravel has stopped" just as it
+  carried on.
+- **A DRY shortly before the day starts gets a crew chased early.** G1 was ordered at 16:50 to shape for an
+  hour, and RAIN came at 16:55. After DRY at 05:50 it was reminded at 07:05, and the supervisor was told at
+  08:05. After DRY at 05:30, those times were 08:15 and 09:15.
+- **Some news from crews never reaches the supervisor.** A bowser's `EMPTY 4` at its water point, and G1's
+  `T1 DOWN`, were each refused and not passed on.
+- **An order to a phone that has opted out is only logged.** Its stretch closes, and the supervisor gets no
+  text about the refusal.
+- **A grader is sent to spread gravel that isn't there,** if the only tipper goes DOWN with a stretch's first
+  load. After `READY 0 FULL` the order stands, and the tipper has to wait for it.
