@@ -6,6 +6,7 @@ import ./road {
 }
 import ./samples {
   Day, Few, Peg, Sketch, halved, hour_of, is_eating, kimana, lunch_hours, morning, one_o_clock,
+  yard_road,
 }
 
 // Has someone text the desk, by their call sign or as "supervisor".
@@ -989,6 +990,39 @@ test "a watering isn't overdue for a new lunch, or for one that has since been r
   desk.restart_with(lunch_hours(9, 10), morning + 5m)
   for _ in 0..each(0..3) { desk.restart_with(Hours {}, morning + 2h) }
   expect desk.times_chased("W1", morning + 2h, morning + 125m) == "10:04"
+}
+
+// ## A watering that's out when the road file changes
+
+// Returns a job whose bowser has just been sent order 6, to water 200 m. That takes 12 minutes, and
+// the answer is overdue after 42.
+fn watering_at(at: Moment, hours: Hours, pace: Pace = Pace {}) -> Desk {
+  road = Road { ..yard_road([Stretch { from_km: 0, to_km: 0.2, loads: 1 }]), hours, pace }
+  var desk = Desk.new(road, at)
+  _ = desk.work_until(works => works.stages[0] is :watering, at)
+  expect desk.works.stages[0] is :watering and desk.works.orders_given == 6
+  desk
+}
+
+test "a stretch that's rolled dry is watered again, even if lunch was moved meanwhile" {
+  var desk = watering_at(one_o_clock, hours_with(12))
+  expect desk.times_chased("W1", one_o_clock, one_o_clock + 65m) == "13:42"
+  desk.restart_with(hours_with(each(12, 13)), one_o_clock + 65m)
+  desk.text_from("W1", "DONE 6", one_o_clock + 105m)
+  desk.direct(one_o_clock + 105m)
+  expect desk.flush().any(text => text.contains("R1 order 7: At km 0, roll S1 (km 0-0.2) by 15:12"))
+
+  desk.text_from("R1", "DONE 7", one_o_clock + 165m)
+  desk.direct(one_o_clock + 165m)
+  expect desk.flush()[0]
+    == "supervisor> S1 (km 0-0.2) wasn't rolled in time. It's open, and will be watered again."
+}
+
+test "or if it was moved and moved back before the watering could have ended" {
+  var desk = watering_at(one_o_clock, hours_with(12))
+  for lunch in [13, 12] { desk.restart_with(hours_with(lunch), one_o_clock + 5m) }
+  desk.text_from("W1", "DONE 6", one_o_clock + 100m)
+  expect desk.works.stages[0] == :wet(one_o_clock + 12m + 2h)
 }
 
 // ## One watering, through any turn of events

@@ -1,5 +1,5 @@
 // Roads and times that several test files share.
-import ./road { Crew, Hours, Km, Lunch, Machine, Pace, Pit, Place, Road, Stretch, UtcOffset }
+import ./road { Crew, Hours, Km, Loads, Lunch, Machine, Pace, Pit, Place, Road, Stretch, UtcOffset }
 
 pub const kimana_file: [u8] = embed "../examples/kimana.json"
 
@@ -24,6 +24,31 @@ pub const one_o_clock = morning + 5h
 
 pub fn lunch_hours(start: Int = 13, end: Int = 14) -> Hours {
   Hours { lunch: Lunch { start, end } }
+}
+
+// Returns a road with G1, so many tippers, W1 and R1, and everything but its stretches at km 0.
+pub fn yard_road(take stretches: List<Stretch>, in_pit: Loads = 9, tippers: Size = 1) -> Road {
+  var crews = List<Crew>()
+  for (letter, machine, count) in [
+    ("G", Machine.grader, 1),
+    ("T", Machine.tipper, tippers),
+    ("W", :bowser, 1),
+    ("R", :roller, 1),
+  ] {
+    for n in 1..=count {
+      crews.push(Crew { name: "{letter}{n}", machine, phone: "+25471{crews.size}", km: 0 })
+    }
+  }
+
+  Road {
+    name: "Short road",
+    supervisor: "+254700",
+    stretches,
+    junctions: [Place { name: "Town", km: 0 }],
+    pits: [Pit { name: "Pit", km: 0, loads: in_pit }],
+    water_points: [Place { name: "Dam", km: 0 }],
+    crews,
+  }
 }
 
 // ## Generated roads
