@@ -1025,6 +1025,73 @@ test "or if it was moved and moved back before the watering could have ended" {
   expect desk.works.stages[0] == :wet(one_o_clock + 12m + 2h)
 }
 
+type Gap = Int where 0 <= it <= 90
+
+// A restart so many minutes after the last, with another road file.
+data Restart { after: Gap, lunch: Peg?, hours_east: Few, texts: Few, bowser: Few }
+
+fn Desk.restart_as(edit self, restart: Restart, now: Moment) {
+  hours = Hours {
+    ..hours_with(restart.lunch.map(peg => 9 + peg)),
+    utc_offset: 2 + restart.hours_east,
+  }
+
+  pace = Pace {
+    ..@works.road.pace,
+    reply_minutes: [15, 5, 30, 45][restart.texts],
+    water_minutes_per_km: [60, 10, 120, 300][restart.bowser],
+  }
+
+  self = json.decode<Desk>(json.encode(self))
+  @revise(Road { ..@works.road, hours, pace }, now)
+  @reopen(now)
+}
+
+// Returns a watering that's ordered so many minutes after 08:00, and when it could first end.
+fn watering_after(minutes: Workday, lunch: Peg?) -> (Desk, Moment) {
+  hours = hours_with(lunch.map(peg => 9 + peg))
+  ordered = hours.after(morning + 1m * minutes + 1s, 0s)
+  (watering_at(ordered, hours, Pace { drying_minutes: 240 }), hours.after(ordered, 12m))
+}
+
+test "once a watering could have ended, no restart gives it longer to dry" (
+  minutes: Workday,
+  lunch: Peg?,
+  restarts: List<Restart>,
+  answered_after: Gap,
+) {
+  (steady, earliest_end) = watering_after(minutes, lunch)
+  overdue_at = steady.works.road.hours.after(earliest_end, 30m)
+  var desk = copy steady, now = earliest_end
+  for restart in restarts.first_items(3) {
+    now += 1m * restart.after
+    desk.restart_as(restart, now)
+  }
+
+  // The answer may have been sent while the program was stopped.
+  at = each(earliest_end, now) + 1m * answered_after
+  desk.text_from("W1", "DONE 6", at)
+  :wet(roll_by) = desk.works.stages[0] else panic("it's watered")
+  expect roll_by == earliest_end + 4h or (at <= overdue_at and roll_by == at + 4h)
+  if restarts.is_empty() and at <= overdue_at { expect roll_by == at + 4h }
+}
+
+test "a watering that's overdue is called off, whatever restarts come first" (
+  minutes: Workday,
+  lunch: Peg?,
+  restarts: List<Restart>,
+) {
+  (steady, earliest_end) = watering_after(minutes, lunch)
+  var desk = copy steady, now = steady.works.road.hours.after(earliest_end, 30m)
+  for restart in restarts.first_items(3) {
+    now += 1m * restart.after
+    desk.restart_as(restart, now)
+  }
+
+  desk.direct(now)
+  expect desk.calls_off_bowser()
+}
+
 // ## One watering, through any turn of events
 
 type Turn =
