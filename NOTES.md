@@ -1,9 +1,9 @@
 # Notes
 
 ## Open questions
-- **May lunch interrupt a watering whose drying time has no room for it?** It may not, since the water
-  that's already on would dry meanwhile. So with the usual pace and lunch at 13:00, no whole 500 m
-  stretch is ordered watered from 10:45 to 14:00. The other choice is to allow one that ends after lunch.
+- **Is gravel "watered" (rule 14) before its watering could have ended?** It's taken not to be. So a lunch
+  that's added while the bowser must still be at work puts the earliest end back, even if that lunch has
+  already begun. The other choice is that no lunch ever does, which leaves the roller less time.
 
 ## Rules that must always hold
 1. No truck is sent through a closed stretch, and no stretch closes in front of a truck on its way.
@@ -21,6 +21,7 @@
 11. A half-width stretch is finished only if each side had all its gravel and was rolled before it dried.
 12. No new order or reminder is written during lunch.
 13. No crew is chased for the time that it spent at lunch.
+14. No change of lunch or hours gives watered gravel longer to dry.
 
 ## Other rules
 - Every day is a working day. Orders and reminders are only written in working hours, but a job
@@ -30,6 +31,8 @@
 - Gravel dries during lunch. If lunch would come between a watering's order and the end of its rolling,
   it counts against both the drying time and the day. A stretch is too long if that leaves no time
   for it first thing in the day, and there's none straight after lunch.
+- So lunch only interrupts a watering if the drying time has room for it. With the usual pace and lunch at
+  13:00, no whole 500 m stretch is ordered watered from 10:45 to 14:00.
 - If lunch is added, changed or removed while an order is out, its crew is chased by the new lunch. For
   the time that has already passed, it gets the old lunch or the new, whichever gives it longer.
 - Graders and rollers may cross a closed stretch. A water bowser counts as a truck.
@@ -53,6 +56,9 @@
 - If no more gravel can reach a stretch for now, its heaps are spread so that traffic can pass.
 - Drying begins at the bowser's DONE. If that's overdue, it's counted from when the watering could
   first have ended, so a bowser that's much slower than the road file's pace has to water again.
+- Once a watering's earliest end has passed, no change of lunch, hours or pace moves it, and an overdue
+  watering stays overdue. If it isn't overdue yet, the bowser is chased by the new road file, but a DONE
+  that would have been overdue by the old one still counts from the earliest end.
 - A stretch that isn't rolled in time is reopened, and watered again.
 - Rain calls off a watering, spoils a stretch that's wet and not yet rolled, and ruts a shaped one
   that has no gravel, which is then shaped again, even after FINISH. A watering that was out during

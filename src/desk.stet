@@ -70,7 +70,7 @@ pub fn Desk.chases_match_orders(self) -> Bool {
 pub fn Desk.revise(edit self, newer: Road, now: Moment) {
   older = copy @works.road
   @works.revise_widths(newer)
-  @works.revise(newer)
+  @works.revise(newer, now)
   for crew in @chases.keys() { @revise_chase(crew, older, now) }
 }
 
@@ -673,16 +673,19 @@ fn Desk.chase_next_day(edit self, crew: Size, morning: Moment) {
   }
 }
 
-// Times a crew's wait again by the new hours, and by the new pace too if it's for a watering.
+// Times a crew's wait again by the new hours, and by the new pace too if it's for a watering. But
+// a watering that's overdue stays so.
 fn Desk.revise_chase(edit self, crew: Size, older: Road, now: Moment) {
   (road, unit, at) = (@works.road, @works.units[crew], @chase_of(crew).at)
   order = unit.order else panic("a crew with a chase has an order")
+  is_watering = order.job is :water(_, _) and not order.is_called_off
+  if is_watering and at <= now { return }
 
   // No wait is longer than an order's first, so this covers it. One that was to count from the end
   // of the present lunch has already begun.
   counted_from = older.hours.after(at, -order.job.time_until_overdue(older, unit.km))
   began = if counted_from == older.hours.after(now, 0s) { now } else { counted_from }
-  paced_by = if order.job is :water(_, _) and not order.is_called_off { road } else { older }
+  paced_by = if is_watering { road } else { older }
   wait = order.job.time_until_overdue(paced_by, unit.km)
 
   // A lunch that the crew has had still doesn't count, though it's no longer in the hours.

@@ -39,18 +39,29 @@ pub data Order {
   due: Moment,
   is_called_off: Bool = false,
   has_outlasted_rain: Bool = false,  // whether it was out during rain that has since ended
+  given_at: Moment? = none,          // kept once a watering is timed again by another road file
+  settled: Settled? = none,
 }
+
+// The times of a watering that could already have ended when a road file was taken up.
+pub data Settled { earliest_end: Moment, overdue_at: Moment }
 
 pub Stage is Json
 pub Order is Json
 
 // `due` allows for the order to get through, and this for the reply too.
 pub fn Order.overdue_at(self, road: Road) -> Moment {
-  claim if is_on_calendar(@due) {
+  claim if is_on_calendar(@due) and @settled is none {
     time_outside_lunch(road.hours, @due, result) == micros(road.pace.reply_minutes)
   }
 
-  road.hours.after(@due, road.pace.reply_time())
+  by_road = road.hours.after(@due, road.pace.reply_time())
+  if @settled is some(times) { min(by_road, times.overdue_at) } else { by_road }
+}
+
+// Returns when the job would end, if its crew began as soon as it was ordered.
+pub fn Order.earliest_end(self, road: Road) -> Moment {
+  @settled?.earliest_end else road.hours.after(@due, -road.pace.reply_time())
 }
 
 pub fn Job.machine(self) -> Machine {
@@ -198,22 +209,31 @@ spec fn minutes_to_cover(stretch: Stretch, minutes_per_km: Minutes) -> Int {
 }
 
 // Says that `roll_by` is the drying time after a bowser's answer. If that was late, or the order
-// was called off, the time is counted from when the watering could first have ended. This uses
-// `Hours.after`, which has a claim of its own.
+// was called off, the time is counted from when the watering could first have ended. This and
+// the next two use `Hours.after`, which has a claim of its own.
 pub spec fn is_deadline_for(
   road: Road,
   watering: Order,
   answered: Moment,
   roll_by: Moment,
 ) -> Bool {
-  (pace, due) = (road.pace, watering.due)
-  is_prompt =
-    answered <= road.hours.after(due, 1m * pace.reply_minutes) and not watering.is_called_off
-  earliest_end = min(answered, road.hours.after(due, -1m * pace.reply_minutes)).micros()
-  watered = if is_prompt { answered.micros() } else { earliest_end }
-  if is_on_calendar(answered) and is_on_calendar(watering.due) {
-    roll_by.micros() == watered + micros(pace.drying_minutes)
+  is_prompt = not is_late_for(road, watering, answered) and not watering.is_called_off
+  watered = if is_prompt { answered } else { min(answered, first_end_of(road, watering)) }
+  if is_on_calendar(answered)
+      and is_on_calendar(watering.due)
+      and is_on_calendar(watering.settled?.earliest_end else answered) {
+    roll_by.micros() == watered.micros() + micros(road.pace.drying_minutes)
   }
+}
+
+pub spec fn is_late_for(road: Road, watering: Order, answered: Moment) -> Bool {
+  answered > road.hours.after(watering.due, 1m * road.pace.reply_minutes)
+    or (watering.settled is some(times) and answered > times.overdue_at)
+}
+
+pub spec fn first_end_of(road: Road, watering: Order) -> Moment {
+  if watering.settled is some(times) { return times.earliest_end }
+  road.hours.after(watering.due, -1m * road.pace.reply_minutes)
 }
 
 // Says that work which begins at `start`, and takes so many microseconds, is in working hours.

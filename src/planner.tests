@@ -132,7 +132,7 @@ test "nor with any hours and pace, even if they change partway" (
 
   var works = Works.new(road)
   stopped_at = work_out(edit works, max_orders: Int(max_orders))
-  works.revise(second.set_on(road))
+  works.revise(second.set_on(road), stopped_at)
   _ = work_out(edit works, start: stopped_at)
 
   var gravel_left = road.pits.sum(pit => pit.loads) - works.ledger.totals().drawn
@@ -182,7 +182,7 @@ test "a right side that a new pace has made too long isn't begun, and its gravel
     carry_out(edit works, crew, job)
   }
 
-  works.revise(Road { ..road, pace: Pace { drying_minutes: 60 } })
+  works.revise(Road { ..road, pace: Pace { drying_minutes: 60 } }, morning)
   _ = work_out(edit works)
   expect works.stages == [other, :half_finished]
 }
@@ -192,7 +192,7 @@ test "it's kept back too if the new pace leaves the left side unfinished" {
   road = halved_road([(0, 0.1), (1, 2)], in_pit)
   var works = Works.new(road)
   carry_out(edit works, g1, :shape(1))
-  works.revise(Road { ..road, pace: Pace { drying_minutes: 60 } })
+  works.revise(Road { ..road, pace: Pace { drying_minutes: 60 } }, morning)
   _ = work_out(edit works)
   expect works.stages == [other, :shaped]
 }
@@ -246,7 +246,7 @@ test "stretches that a new pace has made too long don't hold up the others" {
   road.crews.remove(g2)
   var works = Works.new(road)
   for i in 1..4 { carry_out(edit works, g1, :shape(i)) }
-  works.revise(Road { ..road, pace: Pace { drying_minutes: 60 } })
+  works.revise(Road { ..road, pace: Pace { drying_minutes: 60 } }, morning)
   _ = work_out(edit works)
   expect works.stages[0] is :finished
 }

@@ -1,8 +1,9 @@
 // The state of the work, and the rules that every order has to pass. The planner only proposes.
 import json { Json }
 import ./jobs {
-  Job, Order, Stage, can_roll_before_dry, has_room_for, minutes_until_rolled, is_deadline_for,
-  is_rolled_in_time, leaves_time_to_roll, minutes_until_watered, room_lasts,
+  Job, Order, Settled, Stage, first_end_of, is_late_for, can_roll_before_dry, has_room_for,
+  minutes_until_rolled, is_deadline_for, is_rolled_in_time, leaves_time_to_roll,
+  minutes_until_watered, room_lasts,
 }
 import ./ledger { Ledger }
 import ./road {
@@ -293,7 +294,7 @@ spec fn Works.can_spare(self, i: Size) -> Bool {
 
 // Takes the phones, the hours and the pace from a newer road file. Orders and loads refer to the
 // rest, so that can't change, apart from what `revise_widths` takes.
-pub fn Works.revise(edit self, newer: Road) {
+pub fn Works.revise(edit self, newer: Road, now: Moment) {
   claim @road.pace == newer.pace and @road.hours == newer.hours
 
   // A deadline comes forward by as much as the drying time is cut.
@@ -304,17 +305,33 @@ pub fn Works.revise(edit self, newer: Road) {
     }
   }
 
-  // A watering is due its new time after it was ordered. With no lunch, that moves it by as much as
-  // the time for it has changed.
+  // A watering is due its new time after it was ordered.
   claim every crew, was in old @units {
     if was.order is some(order) and order.job is :water(i, _) and is_on_calendar(order.due) {
       before = minutes_until_watered((old @road).pace, @road.stretches[i], was.km)
       after = minutes_until_watered(newer.pace, @road.stretches[i], was.km)
+      given_at = order.given_at else (old @road).hours.after(order.due, -1m * before)
       @units[crew].order is some(kept)
-        and kept.due
-          == newer.hours.after((old @road).hours.after(order.due, -1m * before), 1m * after)
-        and if newer.hours.lunch is none and (old @road).hours.lunch is none {
-          kept.due.micros() == order.due.micros() + micros(after - before)
+        and kept.given_at == given_at
+        and kept.due == newer.hours.after(given_at, 1m * after)
+        and if newer.hours.lunch is none
+            and (old @road).hours.lunch is none
+            and order.given_at is none {
+              kept.due.micros() == order.due.micros() + micros(after - before)
+            }
+    }
+  }
+
+  // Once it could have ended, that time stays, and an answer that would have been late still is.
+  claim every crew, was in old @units {
+    if was.order is some(order)
+        and order.job is :water(_, _)
+        and first_end_of(old @road, order) <= now {
+      @units[crew].order is some(kept)
+        and kept.is_called_off == order.is_called_off
+        and first_end_of(@road, kept) == first_end_of(old @road, order)
+        and every answered: Moment {
+          if is_late_for(old @road, order, answered) { is_late_for(@road, kept, answered) }
         }
     }
   }
@@ -332,8 +349,16 @@ pub fn Works.revise(edit self, newer: Road) {
   // A watering is judged by when it's due, so that has to go by the new pace and the new lunch.
   for edit unit in @units {
     if edit unit.order is some(order) and order.job is :water(_, _) {
-      ordered = older.hours.after(order.due, -order.job.time_allowed(older, unit.km))
-      order.due = @road.hours.after(ordered, order.job.time_allowed(@road, unit.km))
+      // But water that may be on already is drying, whatever the new file says.
+      earliest_end = order.earliest_end(older)
+      if earliest_end <= now {
+        order.settled = Settled { earliest_end, overdue_at: order.overdue_at(older) }
+      }
+
+      given_at =
+        order.given_at else older.hours.after(order.due, -order.job.time_allowed(older, unit.km))
+      order.given_at = given_at
+      order.due = @road.hours.after(given_at, order.job.time_allowed(@road, unit.km))
     }
   }
 
@@ -777,8 +802,7 @@ pub fn Works.complete(edit self, crew: Size, at: Moment) {
 // to be asked for may be about work that ended long ago, so then the earliest end is assumed.
 fn dry_time(road: Road, watering: Order, at: Moment) -> Moment {
   is_doubtful = watering.is_called_off or at > watering.overdue_at(road)
-  earliest_end = road.hours.after(watering.due, -road.pace.reply_time())
-  watered_at = if is_doubtful { min(at, earliest_end) } else { at }
+  watered_at = if is_doubtful { min(at, watering.earliest_end(road)) } else { at }
   watered_at + road.pace.drying_time()
 }
 

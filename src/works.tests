@@ -206,7 +206,7 @@ test "a watering is futile once its roller breaks down, or it's too late to begi
 
 fn ready_to_water_with_lunch(drying_minutes: Int, hours: road.Hours = lunch_hours()) -> Works {
   var works = ready_to_water()
-  works.revise(Road { ..works.road, hours, pace: road.Pace { drying_minutes } })
+  works.revise(Road { ..works.road, hours, pace: road.Pace { drying_minutes } }, morning)
   works
 }
 
