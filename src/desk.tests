@@ -992,6 +992,59 @@ test "a watering isn't overdue for a new lunch, or for one that has since been r
   expect desk.times_chased("W1", morning + 2h, morning + 125m) == "10:04"
 }
 
+// ## Rain on a stretch that's waiting for its first load
+
+// Returns a job whose first load for this side of S1, or for all of it, has just been ordered.
+fn about_to_tip(tippers: Size, side: Side? = none) -> Desk {
+  stretch = Stretch { from_km: 0, to_km: 0.5, loads: 6, half_width: side is not none }
+  var desk = Desk.new(yard_road([stretch], 1000, tippers), morning)
+  _ = desk.work_until(works => works.side_in_hand(0) == side and works.stages[0] is :heaped)
+  desk
+}
+
+// Does what's due, and returns the orders that name S1.
+fn Desk.next_orders(edit self) -> List<Text> {
+  @work_until(_ => true).filter(text => text.contains("Reply DONE"))
+}
+
+test "a stretch is shaped again if rain fell on it and its first load never came" {
+  var desk = about_to_tip(1, each(none, Side.left, Side.right))
+  ready = each("T1 READY 0 FULL", "T1 READY 0 EMPTY")
+  texts: List<Text> = each(
+    ["RAIN", "T1 DOWN", ready, "DRY"],
+    ["RAIN", "T1 DOWN", "DRY", ready],
+    ["RAIN", "DRY", "T1 DOWN", ready],
+    ["T1 DOWN", "RAIN", ready, "DRY"],
+    ["T1 DOWN", "RAIN", "DRY", ready],
+    ["T1 DOWN", ready, "RAIN", "DRY"],
+  )
+  for text in texts { desk.text_from("supervisor", text) }
+  expect desk.works.is_closed(0) or desk.works.is_one_lane(0)
+
+  [order] = desk.next_orders() else panic("one order names S1")
+  expect order.starts_with("G1> ") and order.contains(" shape S1 ")
+  desk.work_until_idle()
+  expect desk.works.stages[0] is :finished
+}
+
+test "or if a grader was out in the rain, to spread the load that never came" {
+  var desk = about_to_tip(1)
+  desk.text_from("T1", "DOWN")
+  expect desk.next_orders()[0].contains(" spread the gravel on S1 ")
+  for text in ["RAIN", "DRY", "T1 READY 0 FULL"] { desk.text_from("supervisor", text) }
+  _ = desk.answer(0, morning)
+  expect desk.next_orders()[0].contains(" shape S1 ")
+}
+
+test "a tipper's DONE after rain stands, and no other load is ordered until it comes" {
+  var desk = about_to_tip(2)
+  for text in ["RAIN", "DRY"] { desk.text_from("supervisor", text) }
+  expect desk.answer(2, morning) == :load(0) and desk.next_orders().is_empty()
+  expect desk.answer(1, morning) == :tip(0)
+  expect desk.next_orders()[0].contains(" tip on S1 ")
+  expect not desk.work_until(_ => false).any(text => text.contains(" shape S1 "))
+}
+
 // ## A watering that's out when the road file changes
 
 // Returns a job whose bowser has just been sent order 6, to water 200 m. That takes 12 minutes, and
