@@ -1045,6 +1045,59 @@ test "a tipper's DONE after rain stands, and no other load is ordered until it c
   expect not desk.work_until(_ => false).any(text => text.contains(" shape S1 "))
 }
 
+type TipTurn =
+  | rain
+  | dry
+  | answers(crew: Few)  // the grader, or one of three tippers
+  | breaks(crew: Few)
+  | is_mended(crew: Few, is_full: Bool)
+  | inbox_ends
+
+// What the supervisor would know of the side in hand from the texts alone.
+type Surface { is_raining: Bool = false, state: State = :smooth }
+type State = being_shaped | smooth | rutted | gravelled
+
+fn Desk.take_tip_turn(edit self, edit surface: Surface, turn: TipTurn) {
+  match turn {
+    :rain | :dry => {
+      @text_from("supervisor", if turn is :rain { "RAIN" } else { "DRY" })
+      surface.is_raining = turn is :rain
+    }
+    :answers(crew) => match @answer(crew, morning) {
+      some(:shape(_)) => surface.state = :smooth
+      some(:tip(_)) => surface.state = :gravelled
+      else => {}
+    }
+    :breaks(crew) => @text_from(@name(crew), "DOWN")
+    :is_mended(crew, is_full) =>
+      @text_from(@name(crew), "READY 0 {if is_full { "FULL" } else { "EMPTY" }}")
+    :inbox_ends => {
+      @restart_with(Hours {}, morning)
+      for order in @next_orders() {
+        if order.contains(" tip on ") { expect surface.state is :smooth | :gravelled }
+        if order.contains(" shape ") {
+          expect surface.state is :rutted | :being_shaped
+          surface.state = :being_shaped
+        }
+      }
+    }
+  }
+
+  if surface.is_raining and surface.state is :smooth { surface.state = :rutted }
+}
+
+test "whatever the order of the texts, no load is ordered onto ruts, and only ruts are shaped again" (
+  side: Side?,
+  turns: List<TipTurn>,
+) {
+  var desk = about_to_tip(3, side), surface = Surface {}
+  mending = List.filled_by(4, crew => TipTurn.is_mended(crew, false))
+  for turn in turns + mending + [:dry, :inbox_ends] { desk.take_tip_turn(edit surface, turn) }
+
+  desk.work_until_idle()
+  expect desk.works.stages[0] is :finished
+}
+
 // ## A watering that's out when the road file changes
 
 // Returns a job whose bowser has just been sent order 6, to water 200 m. That takes 12 minutes, and

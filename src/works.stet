@@ -168,6 +168,13 @@ pub type Works {
     }
   }
 
+  // Ruts are remembered until a shaping is ordered, or a load that was ordered before them is tipped.
+  claim every method {
+    every i, stage in @stages {
+      if (old self).is_rutted(i) { @is_rutted(i) or stage is :shaping or @ledger.heaped[i] > 0 }
+    }
+  }
+
   // Only tippers ever share a stretch.
   // allow(slow-guard): a road has few crews
   claim every a, first in @units {
@@ -256,6 +263,20 @@ fn has_its_gravel(stretch: Stretch, spread: u32, on_left: u32?) -> Bool {
 
   left = on_left else return 2 * Int(spread) >= stretch.loads
   2 * (Int(spread) - left) + 1 >= stretch.loads
+}
+
+// Says that rain has fallen on a shaped stretch or side, and that no gravel is on record there.
+spec fn Works.is_rutted(self, i: Size) -> Bool {
+  is_bare = @ledger.heaped[i] == 0 and @ledger.spread[i] == (@finished_lefts.get(i) else 0)
+  are_orders_rained_on = @is_worked_on(i) and every unit in @units {
+    if unit.order is some(order) and order.job.stretch() == i { order.has_outlasted_rain }
+  }
+
+  is_bare and match @stages[i] {
+    :rutted => true
+    :shaped | :heaped => @is_raining or are_orders_rained_on
+    else => false
+  }
 }
 
 fn clash(a: Job, b: Job) -> Bool {
@@ -648,6 +669,9 @@ pub fn Works.give(edit self, crew: Size, job: Job, now: Moment) -> Order {
       and result.job == job
       and leads_to_job(@road, job, @units[crew].km, result.to)
   }
+
+  // No load is ordered onto a stretch or a side that's rutted.
+  claim if succeeds and job is :tip(i) { not (old self).is_rutted(i) }
 
   // No load is ordered from a pit that's found empty, or beyond its latest count.
   claim if succeeds and job is :load(pit) {
