@@ -22,6 +22,7 @@
 12. No new order or reminder is written during lunch.
 13. No crew is chased for the time that it spent at lunch.
 14. No change of lunch or hours gives watered gravel longer to dry.
+15. No load is ordered onto a stretch that's known to be rutted.
 
 ## Other rules
 - Every day is a working day. Orders and reminders are only written in working hours, but a job
@@ -64,6 +65,9 @@
   that has no gravel, which is then shaped again, even after FINISH. A watering that was out during
   rain is spoiled even if its DONE comes after DRY. A shaping whose DONE comes after DRY stands,
   so if that reply was only late, gravel goes on a rutted stretch.
+- If a bare stretch's first loads were ordered before the rain, those orders stand, reminders and all, and
+  so does a tipper's DONE. No other load is ordered onto it meanwhile. If they all end with no gravel on
+  it, it's shaped again first. It stays closed until then, and is reported as rutted.
 - While work is stopped for rain, the supervisor gets one reminder to send DRY on each working day
   that starts after the RAIN. It comes when the day starts, or as soon after as the program is running
   within that day's hours, even if the inbox can't be read. A job that has ended gets none, and nor does

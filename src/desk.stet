@@ -137,7 +137,7 @@ spec fn is_no_gain(was: Stage, stage: Stage) -> Bool {
     :wet(roll_by) => was is :wet(earlier) and roll_by <= earlier
     :half_finished => was is :half_finished
     :finished => was is :finished
-    :untouched | :shaping | :shaped | :rutted | :heaped | :watering => true
+    :untouched | :shaping | :shaped | :rutted | :heaped | :washed_out | :watering => true
   }
 }
 

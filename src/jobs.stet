@@ -22,9 +22,10 @@ pub type Job =
 pub type Stage =
   | untouched
   | shaping
-  | shaped  // level and open, with whatever gravel has been spread so far
-  | rutted  // open, but rained on between its shaping and its gravel
-  | heaped  // from the order for a first load until the grader has spread them all
+  | shaped      // level and open, with whatever gravel has been spread so far
+  | rutted      // open, but rained on between its shaping and its gravel
+  | heaped      // from the order for a first load until the grader has spread them all
+  | washed_out  // rutted before any load came, and under work since one may have been dropped there
   | watering
   | wet(roll_by: Moment)
   | half_finished  // the left side is finished, and the right isn't begun
@@ -126,7 +127,7 @@ pub fn Job.time_until_overdue(self, road: Road, from: Km) -> Duration {
 pub fn Stage.is_under_work(self) -> Bool {
   match self {
     :untouched | :shaped | :rutted | :half_finished | :finished => false
-    :shaping | :heaped | :watering | :wet(_) => true
+    :shaping | :heaped | :washed_out | :watering | :wet(_) => true
   }
 }
 

@@ -42,7 +42,7 @@ fn is_in_hand(works: Works, stretch: Size) -> Bool {
   match works.stages[stretch] {
     :untouched | :finished => false
     :half_finished => obstacle(works.road, stretch) is none
-    :shaping | :shaped | :rutted | :heaped | :watering | :wet(_) => true
+    :shaping | :shaped | :rutted | :heaped | :washed_out | :watering | :wet(_) => true
   }
 }
 
@@ -159,7 +159,10 @@ fn Planner.cuts_supply(self, closing: Size) -> Bool {
 
 fn Planner.reopen(self) -> Assignment? {
   for i in @in_hand {
-    if @works.stages[i] is :shaping and @assign(:shape(i)) is some(found) { return found }
+    if @works.stages[i] is :shaping | :washed_out and @assign(:shape(i)) is some(found) {
+      return found
+    }
+
     if @works.loads_wanted(i) == 0 and @assign(:spread(i)) is some(found) { return found }
   }
 

@@ -111,7 +111,7 @@ fn unfinished_state(works: Works, stretch: Size) -> Text? {
     :shaping => "partly shaped"
     :shaped if works.is_ready_to_water(stretch) => "{spread}, still to be watered and rolled"
     :shaped => "shaped, {spread}"
-    :rutted => "rutted by rain, and to be shaped again"
+    :rutted | :washed_out => "rutted by rain, and to be shaped again"
     :heaped => "{spread}, and {works.ledger.heaped[stretch]} stockpiled on it in heaps"
     :watering | :wet(_) => "{spread}, watered or being watered, and not rolled"
     :finished => none

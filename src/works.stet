@@ -42,7 +42,7 @@ pub type Works {
   }
 
   // An order stands, and its crew is counted from where it set out, until the crew reports.
-  claim every method except [complete, find_pit_empty, break_down, resume] {
+  claim every method except [complete, find_pit_empty, break_down, drop_order, resume] {
     every crew, was in old @units { holds_course(was, @units[crew]) }
   }
 
@@ -168,7 +168,8 @@ pub type Works {
     }
   }
 
-  // Ruts are remembered until a shaping is ordered, or a load that was ordered before them is tipped.
+  // Ruts are remembered until a shaping is ordered, or a load that was ordered before them is
+  // tipped.
   claim every method {
     every i, stage in @stages {
       if (old self).is_rutted(i) { @is_rutted(i) or stage is :shaping or @ledger.heaped[i] > 0 }
@@ -208,7 +209,7 @@ fn keeps_off(stretch: Stretch, a: Km, b: Km) -> Bool {
 }
 
 fn has_one_lane(stretch: Stretch, stage: Stage) -> Bool {
-  stretch.half_width and stage is :shaping | :heaped | :watering | :wet(_)
+  stretch.half_width and stage is :shaping | :heaped | :washed_out | :watering | :wet(_)
 }
 
 // A crew stops at the near end of its stretch, so that it needn't cross it.
@@ -273,7 +274,7 @@ spec fn Works.is_rutted(self, i: Size) -> Bool {
   }
 
   is_bare and match @stages[i] {
-    :rutted => true
+    :rutted | :washed_out => true
     :shaped | :heaped => @is_raining or are_orders_rained_on
     else => false
   }
@@ -538,16 +539,32 @@ pub fn Works.loads_left(self, pit: Size) -> Int {
   if @empty_pits.has(pit) { 0 } else { @pit_size(pit) - @ledger.drawn[pit] }
 }
 
+fn Works.is_bare(self, stretch: Size) -> Bool {
+  @ledger.heaped[stretch] == 0 and @loads_spread(stretch) == 0
+}
+
+// Returns whether a stretch will have to be shaped again, unless a load that was ordered before the
+// rain turns out to have been tipped.
+fn Works.may_be_rutted(self, stretch: Size) -> Bool {
+  @is_bare(stretch)
+    and @units.any(
+      unit => unit.order is some(order)
+        and order.job.stretch() == stretch
+        and order.has_outlasted_rain
+    )
+}
+
 // Returns whether the crew and the stretch are both at the point where this job comes next.
 fn Works.is_ready_for(self, crew: Size, job: Job) -> Bool {
   match job {
-    :shape(i) =>
-      @stages[i] is :untouched | :half_finished | :shaping | :rutted and not @is_worked_on(i)
+    :shape(i) => @stages[i] is :untouched | :half_finished | :shaping | :rutted | :washed_out
+      and not @is_worked_on(i)
     :load(pit) => not @ledger.is_loaded(crew) and @loads_left(pit) > 0
     :tip(i) => @ledger.is_loaded(crew)
       and @stages[i] is :shaped | :heaped
       and @loads_wanted(i) > 0
       and @units.all(unit => unit.job() != :spread(i))
+      and not @may_be_rutted(i)
     :stockpile => @ledger.is_loaded(crew)
     :spread(i) => @stages[i] is :heaped and not @is_worked_on(i)
     :fill(_) => not @units[crew].has_water
@@ -801,6 +818,7 @@ pub fn Works.complete(edit self, crew: Size, at: Moment) {
     :spread(i) => {
       @ledger.spread_heaps(i)
       @stages[i] = :shaped
+      if order.has_outlasted_rain { @rut_if_bare(i) }
     }
     :fill(_) => @units[crew].has_water = true
 
@@ -856,8 +874,13 @@ pub fn Works.recount(edit self, pit: Size, loads: Loads) {
 // The crew's order is dropped. A stretch that it was working on may be half done, so it stays
 // closed.
 pub fn Works.break_down(edit self, crew: Size) {
-  @units[crew].order = none
+  @drop_order(crew)
   @units[crew].is_down = true
+}
+
+fn Works.drop_order(edit self, crew: Size) {
+  order = @units[crew].order.take() else return
+  if order.has_outlasted_rain and order.job.stretch() is some(i) { @rut_if_bare(i) }
 }
 
 // Returns whether a crew has to say where it is before it can have another order.
@@ -868,6 +891,7 @@ pub fn Works.resume(edit self, crew: Size, km: Km, is_full: Bool) {
   require @units[crew].is_adrift()
   claim @units[crew].km == km
 
+  @drop_order(crew)
   @units[crew] = Unit { km, has_water: is_full and @road.crews[crew].machine is :bowser }
   if @ledger.is_loaded(crew) and not is_full { @ledger.lose(crew, km) }
 }
@@ -888,17 +912,33 @@ pub fn Works.start_rain(edit self, at: Moment) {
 fn Works.has_rained_on(self, order: Order) -> Bool { @is_raining or order.has_outlasted_rain }
 
 // Rain ruts a shaped stretch or side that has no gravel on it yet, so that has to be shaped again.
+// If an order is out on it, that's decided when the last one ends.
+fn Works.rut_if_bare(edit self, stretch: Size) {
+  if not @is_bare(stretch) or @is_worked_on(stretch) { return }
+
+  match @stages[stretch] {
+    :shaped => @stages[stretch] = :rutted
+    :heaped => @stages[stretch] = :washed_out
+    else => {}
+  }
+}
+
 pub fn Works.end_rain(edit self) {
   claim not @is_raining
-
-  @is_raining = false
-  for i in 0..@stages.size {
-    if @stages[i] is :shaped and @loads_spread(i) == 0 { @stages[i] = :rutted }
-  }
 
   for edit unit in @units {
     if edit unit.order is some(order) { order.has_outlasted_rain = true }
   }
+
+  for i in 0..@stages.size {
+    invariant every earlier in 0..i {
+      if @stages[earlier] is :shaped | :heaped and @is_bare(earlier) { @is_worked_on(earlier) }
+    }
+
+    @rut_if_bare(i)
+  }
+
+  @is_raining = false
 }
 
 // ## Second thoughts
