@@ -738,6 +738,71 @@ test "the supervisor's last FINISH or RESUME decides whether the road is done" (
   expect finished == if is_winding_down { begun } else { 8 }
 }
 
+// ## Loads on tippers that are broken or silent
+
+// Returns a job of two stretches and just their four loads, with T1 to T3 ordered to load.
+fn with_three_tippers() -> Desk {
+  stretches: List<Stretch> = [
+    Stretch { from_km: 0, to_km: 0.5, loads: 2 },
+    Stretch { from_km: 0.5, to_km: 1, loads: 2 },
+  ]
+  var desk = Desk.new(yard_road(stretches, 4, 3), morning)
+  desk.direct(morning)
+  desk
+}
+
+// Has every order answered at once, but for those of the absent crews, until there are no more.
+fn Desk.work_without(edit self, absent: [Size], now: Moment) {
+  loop {
+    @direct(now)
+    crews = List.filled_by(@works.units.size, crew => crew)
+    busy = crews.first_where(crew => @works.units[crew].order is not none and not absent.has(crew))
+    _ = @answer(busy else return, now)
+  }
+}
+
+test "a tipper keeps its load while another's, with it, could still supply a stretch" {
+  var desk = with_three_tippers()
+  is_silent = each(false, true)
+  if is_silent {
+    _ = desk.wait_in_silence(morning, morning + 2h, "")
+  } else {
+    for name in ["T1", "T2"] { desk.text_from(name, "DOWN") }
+  }
+
+  desk.work_without([1, 2], morning + 2h)
+  expect desk.works.stages == [:untouched, :finished]
+  desk.text_from("T1", if is_silent { "DONE 2" } else { "READY 0 FULL" }, morning + 140m)
+  desk.work_without([2], morning + 140m)
+  expect desk.works.ledger.is_loaded(1) and desk.ending(morning + 140m) is none
+
+  is_full = each(true, false)
+  (full, empty) = if is_silent { ("DONE 3", "EMPTY 3") } else { ("READY 0 FULL", "READY 0 EMPTY") }
+  desk.text_from("T2", if is_full { full } else { empty }, morning + 150m)
+  desk.work_without([], morning + 150m)
+  expect desk.works.stages[0] == if is_full { :finished } else { :untouched }
+  expect desk.works.ledger.stockpiled.size == if is_full { 0 } else { 1 }
+  expect desk.ending(morning + 150m) == :nothing_more_to_do
+}
+
+test "or while a stretch's last load is on its way, and may yet be lost" {
+  var desk = Desk.new(yard_road([Stretch { from_km: 0, to_km: 0.5, loads: 1 }], 2, 2), morning)
+  desk.direct(morning)
+  desk.text_from("T1", "DOWN")
+  _ = desk.work_until(works => works.units[2].job() == :tip(0))
+  desk.text_from("T1", "READY 0 FULL")
+  desk.work_without([2], morning)
+
+  is_lost = each(false, true)
+  if is_lost {
+    for text in ["DOWN", "READY 0 EMPTY"] { desk.text_from("T2", text) }
+  }
+
+  desk.work_until_idle()
+  expect desk.works.stages[0] is :finished
+  expect desk.works.ledger.stockpiled.size == if is_lost { 0 } else { 1 }
+}
+
 // ## Half-width stretches
 
 // Returns a job whose only stretch is half-width, with a load for each side.
