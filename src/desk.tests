@@ -803,6 +803,58 @@ test "or while a stretch's last load is on its way, and may yet be lost" {
   expect desk.works.ledger.stockpiled.size == if is_lost { 0 } else { 1 }
 }
 
+type Tipper = Int where 1 <= it <= 3
+
+type HaulTurn =
+  | answers(Tipper)
+  | hauls(Tipper)  // for as long as it gets orders
+  | breaks(Tipper)
+  | is_mended(Tipper, is_full: Bool)
+  | hours_pass
+
+test "whatever the tippers do, no stretch is left that the stockpiled loads would have finished" (
+  pieces: [(Few, Bool); 3],
+  in_pit: Peg,
+  turns: List<HaulTurn>,
+) {
+  stretches = List.filled_by(3, i => Stretch {
+    from_km: Km.units(200 * i),
+    to_km: Km.units(200 * (i + 1)),
+    loads: 2 + pieces[i].0 / 2,
+    half_width: pieces[i].1,
+  })
+
+  var desk = Desk.new(yard_road(stretches, 2 + in_pit, 3), morning), now = morning
+  tippers: List<Size> = [1, 2, 3]
+  ending = tippers.flat_map(tipper => [HaulTurn.is_mended(tipper, true), :is_mended(tipper, false)])
+  for turn in turns + ending {
+    desk.work_without(tippers, now)
+    match turn {
+      :answers(tipper) => _ = desk.answer(tipper, now)
+      :hauls(tipper) => desk.work_without(tippers.filter(other => other != tipper), now)
+      :breaks(tipper) => desk.text_from("T{tipper}", "DOWN", now)
+      :is_mended(tipper, is_full) =>
+        desk.text_from("T{tipper}", "READY 0 {if is_full { "FULL" } else { "EMPTY" }}", now)
+      :hours_pass => for _ in 0..4 {
+        now += 40m
+        desk.direct(now)
+      }
+    }
+
+    _ = desk.flush()
+  }
+
+  now = desk.works.road.hours.next_morning(now)
+  desk.work_without([], now)
+  ledger = desk.works.ledger
+  expect desk.ending(now) == :nothing_more_to_do and ledger.aboard.all(load => load is none)
+  for i, stage in desk.works.stages {
+    lacking = desk.works.road.stretches[i].loads - ledger.spread[i]
+    expect stage is :finished or lacking > desk.works.loads_left(0) + ledger.stockpiled.size
+    expect stage is :finished | :untouched or ledger.stockpiled.is_empty()
+  }
+}
+
 // ## Half-width stretches
 
 // Returns a job whose only stretch is half-width, with a load for each side.
