@@ -23,6 +23,7 @@
 13. No crew is chased for the time that it spent at lunch.
 14. No change of lunch or hours gives watered gravel longer to dry.
 15. No load is ordered onto a stretch that's known to be rutted.
+16. No load is stockpiled while a stretch could still use it.
 
 ## Other rules
 - Every day is a working day. Orders and reminders are only written in working hours, but a job
@@ -78,8 +79,11 @@
   The roller isn't told of either, which can cost a second watering.
 - A truck that's READY inside a stretch waits there, off the road, and is only ordered along that
   stretch while it's open. A grader or a roller is told to send READY from one end.
-- Heaps on a stretch count as stockpiled. A load that no stretch needs is stockpiled where its truck
-  stands, and isn't picked up again. One that a right side will need stays on its truck.
+- Heaps on a stretch count as stockpiled. A load that no stretch could use is stockpiled where its truck
+  stands, and isn't picked up again.
+- A load stays on its truck while a begun stretch or its right side still lacks one, even if that's on its
+  way. It also stays while another stretch could be begun with what's in the pits and on all the tippers,
+  broken and silent ones too. After FINISH, none could be.
 - A load counts as drawn from when it's ordered, and as unaccounted for while it's on a truck. It
   stays so if the truck is empty after a breakdown, even if it never reached the pit. Only GRAVEL
   makes up for that load.

@@ -190,14 +190,14 @@ fn Planner.shape_again(self) -> Assignment? {
   none
 }
 
-// Returns the untouched stretches that there's enough gravel to finish.
-fn Planner.beginnable(self) -> List<Size> {
+// Returns the untouched stretches that there's enough gravel to finish, with so many spare loads.
+fn Planner.beginnable(self, on_tippers: Int) -> List<Size> {
   if @outlook.is_winding_down { return [] }
 
   road = @works.road
   begun = stretches_where(@works, i => @works.stages[i] is not :untouched | :finished)
   promised = begun.sum(i => @works.loads_wanted_in_all(i))
-  gravel = @stocked_pits().sum(pit => @works.loads_left(pit)) + @spare_loads() - promised
+  gravel = @stocked_pits().sum(pit => @works.loads_left(pit)) + on_tippers - promised
   stretches_where(
     @works,
     i => @works.stages[i] is :untouched
@@ -213,7 +213,7 @@ fn Planner.begin_stretch(self) -> Assignment? {
   if @not_waiting(@workable()).size >= 2 * graders + 1 { return none }
   if @free(:grader).is_empty() or @working(:tipper).is_empty() { return none }
 
-  for i in @beginnable() {
+  for i in @beginnable(@spare_loads()) {
     if not @cuts_supply(i) and @assign(:shape(i)) is some(found) { return found }
   }
 
@@ -256,12 +256,16 @@ fn Planner.load(self) -> Assignment? {
 
 fn Planner.stockpile(self) -> Assignment? {
   found = try @assign(:stockpile)
-  is_wanted_later = @workable().any(i => @works.loads_wanted_in_all(i) > 0)
-  if @hungry().is_empty() and not is_wanted_later and @beginnable().is_empty() {
-    found
-  } else {
-    none
-  }
+  if @could_use_a_load() { none } else { found }
+}
+
+// A stockpiled load is never picked up again. So this allows that a load on its way may be lost,
+// and that one on a broken or silent tipper may turn up.
+fn Planner.could_use_a_load(self) -> Bool {
+  ledger = @works.ledger
+  @in_hand.any(i => @works.loads_spread(i) + ledger.heaped[i] < @works.loads_needed(i))
+    or @workable().any(i => @works.loads_wanted_in_all(i) > 0)
+    or not @beginnable(ledger.aboard.count(pit => pit is not none)).is_empty()
 }
 
 // ## Bowsers and rollers
