@@ -607,6 +607,29 @@ test "GRAVEL after work has ended carries the job on at the next run, and lasts 
   })
 }
 
+test "crews that were sent home are told once that work has started again, before any order" {
+  with_gateway(() => {
+    var plan = short_road()
+    for edit pit in plan.pits { pit.loads = 0 }
+    write_file("road.json", json.encode(plan))
+    expect start_command(run_job).wait_for_exit(1h) == 1 and Peers.count_sent("Work has ended") == 9
+
+    Peers.site.say(plan.supervisor, "GRAVEL 3 Hill pit")
+    next = start_command(run_job)
+    wait(1m)
+    next.signal(:int)
+    expect next.wait_for_exit(1s) == 1
+    expect_finished(start_command(run_job))
+
+    for crew in plan.crews {
+      expect Peers.sent.filter(sms => sms.to == crew.phone)[1].text
+        == "Work has started again. If you can't work, or have moved, send DOWN."
+    }
+
+    expect Peers.count_sent("Work has started again") == plan.crews.size
+  })
+}
+
 test "RESUME after work has ended carries the job on at the next run, and lasts through a restart" {
   with_gateway(() => {
     var plan = short_road()
