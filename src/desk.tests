@@ -738,6 +738,96 @@ test "the supervisor's last FINISH or RESUME decides whether the road is done" (
   expect finished == if is_winding_down { begun } else { 8 }
 }
 
+type JobTurn =
+  | run_to_end
+  | one_answer
+  | finish
+  | resume
+  | gravel(Few)
+  | tipper_breaks
+  | tipper_is_mended
+  | new_pace(is_too_dry: Bool)
+
+// Does what's due, as a run does. `sent_home` has the crews whose last news is that work has ended.
+fn Desk.direct_crews(edit self, edit sent_home: Set<Text>) {
+  @direct(morning)
+  if @ending(morning) is some(ending) { @close(ending) }
+
+  var is_order_due = false
+  for line in @flush() {
+    (who, some(text)) = line.cut_text("> ") else panic("it says who it's for")
+    if text == "Work has ended. Thank you." { sent_home.add(who) }
+    if text == "Work has started again. If you can't work, or have moved, send DOWN." {
+      expect sent_home.swap_remove(who)
+      is_order_due = true
+    }
+
+    if text.contains("Reply DONE") and not text.contains(" stockpile ") {
+      expect sent_home.is_empty()
+      is_order_due = false
+    }
+  }
+
+  expect not is_order_due
+}
+
+test "whatever restarts the work, every crew is told once, with the first order but to stockpile" (
+  turns: List<JobTurn>,
+) {
+  stretches = List.filled_by(3, i => Stretch {
+    from_km: Km.units(200 * i),
+    to_km: Km.units(200 * (i + 1)),
+    loads: 2,
+  })
+
+  var desk = Desk.new(yard_road(stretches, 3, 2), morning), sent_home = Set<Text>()
+  for turn in [JobTurn.one_answer, :tipper_breaks, :run_to_end] + turns {
+    desk = json.decode<Desk>(json.encode(desk))
+    desk.direct_crews(edit sent_home)
+    match turn {
+      :run_to_end | :one_answer => {
+        while desk.works.units.find_where(unit => unit.order is not none) is some(crew) {
+          _ = desk.answer(crew, morning)
+          desk.direct_crews(edit sent_home)
+          if turn is :one_answer { break }
+        }
+      }
+      :finish => desk.text_from("supervisor", "FINISH")
+      :resume => desk.text_from("supervisor", "RESUME")
+      :gravel(loads) => desk.text_from("supervisor", "GRAVEL {loads} Pit")
+      :tipper_breaks => desk.text_from("T1", "DOWN")
+      :tipper_is_mended => for cargo in ["FULL", "EMPTY"] {
+        desk.text_from("T1", "READY 0 {cargo}")
+      }
+      :new_pace(is_too_dry) =>
+        desk.revise_to(Pace { drying_minutes: if is_too_dry { 30 } else { 120 } })
+    }
+  }
+}
+
+test "a load that's stockpiled after work has ended calls nobody back, but the next order does" {
+  road = yard_road(
+    [Stretch { from_km: 0, to_km: 0.2, loads: 3 }, Stretch { from_km: 1, to_km: 1.2, loads: 2 }],
+    3,
+    2,
+  )
+  var desk = Desk.new(road, morning)
+  desk.direct(morning)
+  desk.text_from("T1", "DOWN")
+  desk.work_until_idle()
+  desk.close(desk.ending(morning) else panic("S1 can't be supplied"))
+  desk.text_from("T1", "READY 0 FULL")
+  _ = desk.flush()
+  desk.direct(morning)
+  [order] = desk.flush() else panic("there's one text")
+  expect order.contains(" stockpile ")
+
+  desk.text_from("supervisor", "GRAVEL 3 Pit")
+  desk.restart_with(Hours {}, morning)
+  desk.direct(morning)
+  expect desk.flush().count(text => text.contains("Work has started again")) == road.crews.size
+}
+
 // ## Loads on tippers that are broken or silent
 
 // Returns a job of two stretches and just their four loads, with T1 to T3 ordered to load.
