@@ -110,6 +110,8 @@
   hand, in both the road file and job.json.
 - If work has ended and the next run can't read the inbox, it logs that and only reports. A GRAVEL or
   a RESUME then waits for a run that can.
+- With the first order after work has ended, other than one to stockpile, every crew is told once that work
+  has started again, even one that's down. No answer is awaited. A run that only gave up sent nobody home.
 - A run ends when nothing more could be ordered, even with every machine mended, or after
   `give_up_minutes` with no text, unless work has stopped for rain. Only minutes within working hours
   count, but those of a long job do. It waits for the load on a broken tipper only if a stretch needs it.

@@ -26,8 +26,9 @@ pub type Desk {
   last_heard: Moment,
   chases: Map<Size, Chase> = Map(),  // for each crew that has an order
   is_winding_down: Bool = false,
-  has_dismissed_crews: Bool = false,
-  rain_began: Moment? = none,  // while work is stopped for it
+  has_dismissed_crews: Bool = false,  // with no order since
+  is_only_stockpiling: Bool = false,  // whether the orders since then have all been for that
+  rain_began: Moment? = none,         // while work is stopped for it
   reminded_of_rain: Moment? = none,
 }
   // Only a text stops or restarts work for rain, or winds the job down.
@@ -592,13 +593,28 @@ pub fn Desk.direct(edit self, now: Moment) {
 
   while next_assignment(@works, @outlook(), now) is some(next) {
     begun = @works.side_begun_by(next.job)
+    @recall_crews_for(next.job)
     @give(next.crew, next.job, now)
     if begun is some(i) {
       name = name_in_hand(@works, i)
       @outbox.post(:supervisor, "{name} is begun. Keep traffic to the other side.")
     }
+  }
+}
 
-    @has_dismissed_crews = false
+// Crews that were sent home are told before any job but a stockpiling, which counts on none of
+// them.
+fn Desk.recall_crews_for(edit self, job: Job) {
+  are_at_home = @has_dismissed_crews or @is_only_stockpiling
+  @has_dismissed_crews = false
+  @is_only_stockpiling = are_at_home and job is :stockpile
+  if not are_at_home or job is :stockpile { return }
+
+  for crew in 0..@works.units.size {
+    @outbox.post(
+      :crew(crew),
+      "Work has started again. If you can't work, or have moved, send DOWN.",
+    )
   }
 }
 
