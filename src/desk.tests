@@ -1305,6 +1305,28 @@ test "whatever the order of the texts, no load is ordered onto ruts, and only ru
   expect desk.works.stages[0] is :finished
 }
 
+// ## Stopping for the night
+
+const next_day = morning + 23h
+
+test "a crew isn't chased early because the program was stopped for the night" {
+  (restart, chased) = each(
+    (next_day - 1h, "08:15 08:45 09:15"),
+    (next_day, "08:15 08:45 09:15"),
+    (next_day + 74m, "08:15 08:45 09:15"),
+    (next_day + 76m, "08:16 08:46 09:16"),
+    (next_day + 24h, "07:00 07:30 08:00"),
+  )
+  ordered = morning + 9h - 5m
+  var desk = Desk.new(yard_road([Stretch { from_km: 0, to_km: 0.5, loads: 2 }]), ordered)
+  expect desk.times_chased("G1", ordered, ordered + 5m) == "16:55"
+
+  desk.restart_with(Hours {}, restart)
+  texts = desk.wait_in_silence(restart, restart + 4h, "order 1")
+  expect texts[..3].map(text => text.first_bytes(5)).join(" ") == chased
+  expect texts[3].starts_with("{chased.last_bytes(5)} supervisor> G1 hasn't answered")
+}
+
 // ## A watering that's out when the road file changes
 
 // Returns a job whose bowser has just been sent order 6, to water 200 m. That takes 12 minutes, and
