@@ -1327,6 +1327,49 @@ test "a crew isn't chased early because the program was stopped for the night" {
   expect texts[3].starts_with("{chased.last_bytes(5)} supervisor> G1 hasn't answered")
 }
 
+// Looks every five minutes, with no replies, and returns when G1 is sent a text.
+fn Desk.moments_chased(edit self, from: Moment, until: Moment) -> List<Moment> {
+  var now = from, moments = List<Moment>()
+  while now < until {
+    @direct(now)
+    if @flush().any(text => text.starts_with("G1> ")) { moments.push(now) }
+    now += 5m
+  }
+
+  moments
+}
+
+type Fives = Int where 1 <= it <= 160
+
+// The lengths are in fives of minutes.
+test "a crew is chased as if the program had run all night, or at once if that time has passed" (
+  day: Day,
+  has_lunch: Bool,
+  shaping: Fives,
+  before_end: Fives,
+  after_end: (Fives, Fives),
+) {
+  set_time_limit(120s)
+  var road = yard_road([Stretch { from_km: 0, to_km: 0.1, loads: 1 }])
+  road.hours = if has_lunch { day.hours() } else { Hours { ..day.hours(), lunch: none } }
+  road.pace = Pace { shape_minutes_per_km: 50 * shaping, reply_minutes: 10 }
+  stop = road.hours.knock_off(morning)
+  ordered = max(road.hours.day_start(morning), stop - 5m * before_end)
+  var running = Desk.new(road, ordered)
+  expect not running.moments_chased(ordered, stop).is_empty()
+
+  var stopped = copy running
+  restart = min(stop + 10m * (after_end.0 + after_end.1), stop + 24h - 5m)
+  stopped.restart_with(road.hours, restart)
+  (expected, chased) =
+    (running.moments_chased(stop, stop + 48h), stopped.moments_chased(restart, stop + 48h))
+  if restart <= expected[0] {
+    expect chased == expected
+  } else {
+    expect chased[0] == road.hours.after(restart, 0s)
+  }
+}
+
 // ## A watering that's out when the road file changes
 
 // Returns a job whose bowser has just been sent order 6, to water 200 m. That takes 12 minutes, and
