@@ -101,6 +101,8 @@
   for its job again the next day, but is chased before that day ends, however long the job is. But a
   job isn't cut short just because of lunch, even if the reminders or the supervisor's text then fall on
   the day after.
+- That's the same if the program is stopped for the night, or can't read the inbox. If it's back after a
+  reminder was due, that goes at once, within working hours.
 - A crew that never answers may still be on the road. So its route is never closed and its stretch is
   never reopened until it, or the supervisor, says what happened. That can stall work.
 - A diversion or a crew can't be added to a job that has begun, and a new job forgets the ledger.

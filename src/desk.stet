@@ -697,6 +697,10 @@ fn Desk.revise_chase(edit self, crew: Size, older: Road, now: Moment) {
   is_watering = order.job is :water(_, _) and not order.is_called_off
   if is_watering and at <= now { return }
 
+  // A night that has passed was still a night, even if the new hours run later.
+  morning = road.hours.next_morning(at)
+  if not older.hours.is_working(at) and morning <= now { return @chase_next_day(crew, morning) }
+
   // No wait is longer than an order's first, so this covers it. One that was to count from the end
   // of the present lunch has already begun.
   counted_from = older.hours.after(at, -order.job.time_until_overdue(older, unit.km))
@@ -720,6 +724,13 @@ fn Desk.chase_if_overdue(edit self, crew: Size, now: Moment) {
 
   tomorrow = @works.road.hours.next_morning(now)
   if not @works.road.hours.is_working(now) { return @chase_next_day(crew, tomorrow) }
+
+  // The program may have been stopped for that night, or unable to read the inbox.
+  due = @chase_of(crew).at
+  if not @works.road.hours.is_working(due) {
+    @chase_next_day(crew, @works.road.hours.next_morning(due))
+    if now < @chase_of(crew).at { return }
+  }
 
   @post_order(crew, "Reminder, don't do it twice. ")
   count = @chase_of(crew).count + 1

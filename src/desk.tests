@@ -1321,7 +1321,8 @@ test "a crew isn't chased early because the program was stopped for the night" {
   var desk = Desk.new(yard_road([Stretch { from_km: 0, to_km: 0.5, loads: 2 }]), ordered)
   expect desk.times_chased("G1", ordered, ordered + 5m) == "16:55"
 
-  desk.restart_with(Hours {}, restart)
+  // If the hours haven't changed, a run that couldn't read the inbox all night does the same.
+  if each(none, 17, 19) is some(end) { desk.restart_with(Hours { end }, restart) }
   texts = desk.wait_in_silence(restart, restart + 4h, "order 1")
   expect texts[..3].map(text => text.first_bytes(5)).join(" ") == chased
   expect texts[3].starts_with("{chased.last_bytes(5)} supervisor> G1 hasn't answered")
