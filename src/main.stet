@@ -108,7 +108,9 @@ fn open_job(sms: Gateway, plan: Road, folder: Path) -> Progress {
 
   progress.desk.revise(plan, Clock.now())
   if progress.desk.works.road != plan {
-    fail Trouble { message: "once a job has begun, only its phones, hours and pace can change" }
+    fail Trouble {
+      message: "once a job has begun, only its phones, hours and pace can change, and half_width on a stretch that isn't begun",
+    }
   }
 
   progress

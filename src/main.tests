@@ -569,7 +569,7 @@ test "a job isn't carried on with another road, or from a damaged file" {
 
     write_file("other.json", kimana_file)
     expect run_command("run other.json job").stderr
-      == "gravel: once a job has begun, only its phones, hours and pace can change\n"
+      == "gravel: once a job has begun, only its phones, hours and pace can change, and half_width on a stretch that isn't begun\n"
 
     saved = read_file("job/job.json") else panic("the job was saved")
     (sound, damaged) = each(
