@@ -336,6 +336,48 @@ test "a job from before lunch could be set is reported" {
   })
 }
 
+test "a job from before waterings were settled and ruts remembered is reported" {
+  with_tool(() => {
+    name = each(
+      "watering_out",
+      "heaped_in_rain",
+      "two_tippers_down",
+      "stockpiled_too_soon",
+      "sent_home",
+      "shaping_out",
+    )
+    write_file("job/job.json", saved_file("{name}.json"))
+    expect run_command("report job")
+      == CommandResult { exit_code: 1, stdout: saved_file("{name}.txt").utf8_lossy() }
+  })
+}
+
+// The supervisor sends these texts, and the inbox is read after each. They come at 10:00 there.
+table Sequel    | job: Str           | texts: Str                         | last_order: Str {
+  late_watering | "watering_out"     | "W1 DONE 6"                        | "roll S1 (km 0-0.2) by 10:43"
+  gravel_is_on  | "heaped_in_rain"   | "DRY"                              | "T1 order 5: At km 0, load"
+  both_are_full | "two_tippers_down" | "T1 READY 0 FULL,T2 READY 0 FULL"  | "G1 order 12: At km 0.5, shape S1"
+  one_is_empty  | "two_tippers_down" | "T1 READY 0 FULL,T2 READY 0 EMPTY" | "T1 order 12: At km 0, stockpile"
+  more_gravel   | "sent_home"        | "GRAVEL 2 Pit"                     | "T1 order 2: At km 0, load"
+}
+
+test "such a job carries on" {
+  sequel = each(Sequel.all)
+  var desk = json.decode_saved<Progress>(saved_file("{sequel.job}.json")).desk
+  plan = copy desk.works.road
+  now = Moment.from_seconds(1_799_503_200)
+  desk.revise(plan, now)
+  for text in sequel.texts.split(',') {
+    desk.hear(plan.supervisor, text, now)
+    desk.direct(now)
+  }
+
+  sent = desk.outbox.waiting
+  expect sent.last_where(text => text.order is not none)?.text.contains(sequel.last_order) == true
+  expect sent.any(text => text.text.starts_with("Work has started again"))
+    == (sequel is :more_gravel)
+}
+
 // ## Real jobs, against a fake gateway with the model of the road behind it
 
 const scene_start = Moment.from_seconds(1_803_891_600)
