@@ -52,11 +52,14 @@ type Hand {
   last_order: Int = 0,
   last_answer: Text? = none,
   down_since: Moment? = none,
+  is_at_home: Bool = false,
 }
 
 type Ground {
   is_torn_up: Bool = false,
   is_shaped: Bool = false,
+  is_shaping_reported: Bool = false,  // by its first answer, so that ruts would be known of
+  has_had_rain: Bool = false,         // since then
   heaps: Int = 0,
   spread: Int = 0,
   wet_until: Moment? = none,
@@ -113,6 +116,8 @@ fn Field.is_blocked(self, i: Size, side: Size = left) -> Bool {
     or @ground(i, side).heaps > 0
     or @hands.any(hand => hand.task is some(task) and task.stretch == i and task.side == side)
 }
+
+fn Ground.is_rutted(self) -> Bool { @has_had_rain and @heaps == 0 and @spread == 0 }
 
 fn Field.check_lanes(self) {
   var one_lane_until: Km? = none
@@ -271,6 +276,7 @@ pub fn Field.receive(edit self, phone: Str, text: Str, at: Moment) {
   @advance(at)
   crew = @road.crews.find_where(crew => crew.phone == phone) else return
   if stretch_after(text, "That's inside S") is some(i) { return @drive_out(crew, i) }
+  if text.starts_with("Work has ") { @hands[crew].is_at_home = text.contains("ended") }
 
   number = word_after(text, "{@road.crews[crew].name} order ")?.to_int() else return
   if number < @hands[crew].last_order { return }
@@ -319,6 +325,7 @@ fn Field.begin(edit self, crew: Size, number: Int, text: Str, luck: Luck) {
   stretch = if verb.words.ends_with("S") { stretch_after(text, verb.words) } else { none }
   side = if text.contains(", right side facing km ") { right } else { left }
   expect from == @hands[crew].km and @hands[crew].task is none
+  expect verb is :stockpile or not @hands[crew].is_at_home
   brings_water = verb is :stand_by and @road.crews[crew].machine is :bowser
   expect @hands[crew].is_full == (brings_water or verb is :tip | :stockpile | :water)
 
@@ -334,6 +341,8 @@ fn Field.begin(edit self, crew: Size, number: Int, text: Str, luck: Luck) {
       expect @ground(i, side).is_shaped
     }
 
+    // A reminder is of an order that may be from before the rain.
+    if verb is :tip and not text.starts_with("Reminder") { expect not @ground(i, side).is_rutted() }
     if verb is :water { @check_roller_can_come(i, planned_end) }
   }
 
@@ -385,6 +394,7 @@ pub fn Field.advance(edit self, until: Moment) {
     )
     if @rain_ends == @now {
       @rain_ends = none
+      for edit ground in @grounds { ground.has_had_rain = ground.is_shaping_reported }
       @say(@road.supervisor, "Dry")
     }
 
@@ -428,7 +438,12 @@ fn Field.end(edit self, crew: Size, task: Task) {
 
   if task.verb is :load and not is_pit_empty { @drawn += 1 }
   if task.verb is :stockpile { @stockpiled += 1 }
-  if task.stretch is some(i) { @work_on(i, task.side, task.verb) }
+  if task.stretch is some(i) {
+    @work_on(i, task.side, task.verb)
+    if task.verb is :shape {
+      @ground(i, task.side).is_shaping_reported = task.luck is not :reply_lost
+    }
+  }
 
   answer = "{if is_pit_empty { "Empty" } else { "Done" }} {task.number}"
   @hands[crew].last_answer = answer
@@ -446,7 +461,7 @@ fn Field.work_on(edit self, i: Size, side: Size, verb: Verb) {
   share = @share(i, side)
   edit ground = @grounds[2 * i + side]
   match verb {
-    :shape => ground = Ground { ..ground, is_torn_up: false, is_shaped: true }
+    :shape => ground = Ground { ..ground, is_torn_up: false, is_shaped: true, has_had_rain: false }
     :tip => ground.heaps += 1
     :spread => ground = Ground { ..ground, heaps: 0, spread: ground.spread + ground.heaps }
     :water => ground.wet_until = if @rain_ends is none {
