@@ -94,7 +94,9 @@ Reply DONE 8`. One may arrive twice, and is only to be done once.
 | `T1 DONE 8`, `T1 DOWN`, `T1 READY 1.5` | The supervisor answers for a crew. |
 
 `GRAVEL` and `RESUME` last through a restart with the same road file. If they're sent after work has
-ended, they take effect at the next `run`, which carries on.
+ended, they take effect at the next `run`, which carries on. Whatever restarts the work, its first order
+other than to stockpile comes with a text to every crew, which needs no answer: `Work has started again.
+If you can't work, or have moved, send DOWN.`
 
 A message that comes with its text, sender or date missing or unreadable is logged and never obeyed.
 If a crew or the supervisor sent it during the job, they're asked to send it again.
@@ -118,8 +120,9 @@ and orders that take under 500 years.
 | **Both sides.** A half-width stretch is finished only if each side had its gravel, and was rolled by its own deadline. What's said below of watering and deadlines holds for each side, with half the minutes. Nothing undoes a finished side, or changes the `half_width` of a begun stretch. | That a side gets no more than its share, that a stretch is only begun with gravel for both sides, and that the right side is begun at all. Changing `half_width` between runs, and refusing the run. |
 | **Ordering a watering.** It's ordered only if a working roller is free, and two texts, the roller's drive and the rolling fit in the drying time. With the bowser's own order and work, all of that also fits in the working day. A lunch that would interrupt any of it counts against both. | Choosing that roller, and sending it once the bowser has answered. |
 | **Calling one off.** Whenever the work is reviewed, a watering is called off if it has rained since the order, its roller is down, or that roller couldn't finish in time from where it is, by the present pace and hours. | Reviewing after each reading of the inbox, and telling the bowser. Calling off a watering that's unsent, overdue or interrupted by a new lunch, or a rolling that's too late. |
-| **The deadline.** Only the bowser's DONE sets one, and not if it has rained since the order. It's the drying time after that text, or after the watering's earliest end if the answer was overdue or the order was called off. Rain brings it forward to when the rain was reported, a shorter drying time brings it forward by the difference, and nothing puts it back. A stretch is finished only with all its gravel, by a roller's DONE that's sent by its deadline. | Taking a text's time from the gateway, and taking up a new road file when a run begins. |
-| **Lunch.** No order or reminder is written during lunch, though an order may be called off. An order's first reminder is set for when the time allowed for the job is up, not counting lunch. No reminder comes before the time that's set. | How long a job is allowed, unless it's a watering. That later reminders leave out lunch too. Setting a reminder's time again after rain, a night or a change of lunch. That orders go out again after lunch, and that it doesn't count toward giving up. |
+| **The deadline.** Only the bowser's DONE sets one, and not if it has rained since the order. It's the drying time after that text, or after the watering's earliest end if the answer was overdue or the order was called off. Once that end has passed, no new road file moves it, or makes a late answer prompt. Rain brings it forward to when the rain was reported, a shorter drying time brings it forward by the difference, and nothing puts it back. A stretch is finished only with all its gravel, by a roller's DONE that's sent by its deadline. | Taking a text's time from the gateway, and taking up a new road file when a run begins. |
+| **Ruts.** No load is ordered onto a shaped stretch or side that rain has fallen on while it had no gravel. That lasts until a shaping is ordered, or a load that was ordered before the rain is tipped. | That it's then shaped again, and stays closed meanwhile if its loads never came. |
+| **Lunch.** No order or reminder is written during lunch, though an order may be called off. An order's first reminder is set for when the time allowed for the job is up, not counting lunch. No reminder comes before the time that's set. | How long a job is allowed, unless it's a watering. That later reminders leave out lunch too. Setting a reminder's time again after rain, a change of lunch or a night, even one with the program stopped. That orders go out again after lunch, and that it doesn't count toward giving up. |
 | **Loads.** Every load that's ordered is entered, and the loads drawn always equal those spread, stockpiled and unaccounted for. A load is heaped or stockpiled only by DONE for its tipper's order, and spread only by DONE for a grader's order on those heaps. It's struck off a pit only by EMPTY for its own order, and recorded as lost only by READY with EMPTY. | Which of the unspread loads the report calls stockpiled and which unaccounted for, and where it says that they are. |
 | **Pits.** No load is ordered from a pit that's on record as empty, or beyond its latest count. Only the supervisor's `GRAVEL` gives a pit a new count, or lets an empty one be used again. Neither it nor `RESUME` changes any count of loads drawn, spread, stockpiled or unaccounted for. | That a tipper's `EMPTY` puts its pit on record as empty. That `GRAVEL` is obeyed, for the pit and the count that it names. |
 | **Saving.** The only texts that are sent are those of an outbox that has been saved, with the rest of the job. | That a job carries on after a kill, a power cut, a full disk or a failing gateway. |
@@ -129,6 +132,9 @@ That the road gets finished at all is only tested. Whole jobs are run on generat
 without half-width stretches and lunch, and with lost texts, breakdowns and rain, against a model that
 sees only the texts and checks the rules on the ground. One stretch is also taken through generated
 turns of rain, breakdowns and restarts with a new drying time.
+
+That no load is stockpiled while a stretch could still use it is only tested, on generated turns of
+broken and silent tippers. So is telling the crews that work has started again.
 
 That no message with an id keeps later ones from being read is only tested, on generated messages.
 So are the reminders to send DRY and the time at which a run gives up, under generated hours.
