@@ -11,8 +11,8 @@ out/gravel check examples/kimana.json                  # look for mistakes in a 
 out/gravel rehearse examples/kimana.json --mishaps 10  # play it through with imaginary crews
 ```
 
-A real job needs an Africa's Talking account with a two-way short code. It has only been tried
-against imitations of that service (see NOTES.md).
+A real job needs an Africa's Talking account with a two-way short code. That service's API was written
+from memory, and has only been tried against imitations, so try it on their sandbox before a crew depends on it.
 
 ```sh
 export SMS_URL=https://api.africastalking.com SMS_USERNAME=… SMS_SHORT_CODE=… SMS_API_KEY=…
