@@ -104,6 +104,18 @@ If a crew or the supervisor sent it during the job, they're asked to send it aga
 `READY` is refused outside the range from the lowest km in the road file to the highest, and the
 answer gives that range. A wrong km within the range is still believed.
 
+## Known limits
+- A mistyped job folder begins a new job, and texts the crews.
+- A slow `--poll` can miss a watering that only fits in a few minutes of the day.
+- A bowser that waters before lunch and answers after it hides that drying time.
+- A phone that answers every text by itself never stops, since each of its answers is answered.
+- A text that the gateway always refuses holds up the later ones to that phone.
+- If a phone is changed between runs, its unread texts are taken for a stranger's, and aren't obeyed.
+- A text to a phone that has opted out is only logged. The supervisor gets no text about it.
+- A long gateway outage ends a run with "Nobody answers", even if the crews have answered.
+- An inbox page that isn't valid JSON stops new orders.
+- A message that's twice in one page of the inbox is obeyed twice.
+
 ## What's proved, and what's tested
 The proofs are about the program's record of the road, which is only as true as the crews' replies
 and the road file's pace. They begin once a text has been read as a reply, and stop at the order that
