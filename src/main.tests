@@ -8,7 +8,7 @@ import server/scenarios {
   write_file,
 }
 import ./field { Field, Luck }
-import ./samples { kimana, kimana_file, lunch_hours }
+import ./samples { kimana, kimana_file, lunch_hours, yard_road }
 
 with scenarios
 
@@ -52,6 +52,24 @@ test "check refuses two pits of one name" {
 
     write_file("road.json", kimana_file.replace("River pit", "Hill pit 2"))
     expect run_command("check road.json").exit_code == 0
+  })
+}
+
+test "check says when the pits hold too little" {
+  with_tool(() => {
+    var plan = yard_road(
+      [
+        road.Stretch { from_km: 0, to_km: 0.5, loads: 700 },
+        road.Stretch { from_km: 0.5, to_km: 1, loads: 501 },
+      ],
+      1000,
+    )
+    plan.pits.push(road.Pit { name: "River pit", km: 1, loads: 200 })
+    write_file("road.json", json.encode(plan))
+    expect run_command("check road.json") == CommandResult {
+      exit_code: 1,
+      stdout: "Short road needs 1,201 loads, and its pits hold 1,200.\n",
+    }
   })
 }
 
@@ -184,6 +202,16 @@ test "check goes by one side to say whether a half-width stretch would outlast t
 
 const half_km = `{"from_km": 0, "to_km": 0.5, "loads": 2}`
 
+test "check refuses a village inside a stretch, and says where to split it" {
+  with_tool(() => {
+    write_road([half_km], `, "villages": [{"name": "Mutitu", "km": 0.2}]`)
+    expect run_command("check road.json") == CommandResult {
+      exit_code: 2,
+      stderr: "gravel: bad road file: Mutitu is inside S1 (km 0-0.5), so split it at km 0.2\n",
+    }
+  })
+}
+
 test "check gives the time of lunch" {
   with_tool(() => {
     (lunch, line) = each(
@@ -297,12 +325,40 @@ fn saved_file(name: Str) -> List<u8> {
   copy (saved_jobs.first_where(file => file.0 == name) else panic("test/jobs has {name}")).1
 }
 
-test "an older job's report says which begun stretches the pits can't supply" {
+table SavedJob          | exit_code: Int {
+  // The pits can't supply some of these jobs' begun stretches.
+  found_empty           | 1
+  never_loaded          | 1
+  on_broken_tipper      | 1
+  lost_beside_heaps     | 1
+
+  // These are from before half_width, and from before lunch.
+  only_way_out          | 1
+  right_side_begun      | 1
+
+  // These are from before waterings were settled and ruts remembered.
+  watering_out          | 1
+  heaped_in_rain        | 1
+  two_tippers_down      | 1
+  stockpiled_too_soon   | 1
+  sent_home             | 1
+  shaping_out           | 1
+
+  // These are from after that.
+  washed_out            | 1
+  watering_settled      | 1
+  stockpiling_at_home   | 1
+  finished_after_gravel | 0
+}
+
+test "a job that an older build saved is reported" {
   with_tool(() => {
-    name = each("found_empty", "never_loaded", "on_broken_tipper", "lost_beside_heaps")
-    write_file("job/job.json", saved_file("{name}.json"))
-    expect run_command("report job")
-      == CommandResult { exit_code: 1, stdout: saved_file("{name}.txt").utf8_lossy() }
+    job = each(SavedJob.all)
+    write_file("job/job.json", saved_file("{job.name}.json"))
+    expect run_command("report job") == CommandResult {
+      exit_code: job.exit_code,
+      stdout: saved_file("{job.name}.txt").utf8_lossy(),
+    }
   })
 }
 
@@ -320,48 +376,19 @@ test "a job whose ledger names a pit or a truck that isn't there is damaged" {
   })
 }
 
-test "a job from before half_width is reported, with the advice to use it" {
-  with_tool(() => {
-    write_file("job/job.json", saved_file("only_way_out.json"))
-    expect run_command("report job")
-      == CommandResult { exit_code: 1, stdout: saved_file("only_way_out.txt").utf8_lossy() }
-  })
+// The supervisor sends these texts, and the inbox is read after each. They come at 14:00 UTC.
+table Sequel      | job: Str              | texts: Str                         | last_order: Str {
+  late_watering   | "watering_out"        | "W1 DONE 6"                        | "roll S1 (km 0-0.2) by 10:43"
+  gravel_is_on    | "heaped_in_rain"      | "DRY"                              | "T1 order 5: At km 0, load"
+  both_are_full   | "two_tippers_down"    | "T1 READY 0 FULL,T2 READY 0 FULL"  | "G1 order 12: At km 0.5, shape S1"
+  one_is_empty    | "two_tippers_down"    | "T1 READY 0 FULL,T2 READY 0 EMPTY" | "T1 order 12: At km 0, stockpile"
+  more_gravel     | "sent_home"           | "GRAVEL 2 Pit"                     | "T1 order 2: At km 0, load"
+  ruts_are_shaped | "washed_out"          | "G1 READY 0"                       | "G1 order 5: At km 0, shape S1"
+  settled_end     | "watering_settled"    | "W1 DONE 6"                        | "roll S1 (km 0-0.2, left side facing km 0.2) by 10:01"
+  still_at_home   | "stockpiling_at_home" | "GRAVEL 3 Pit"                     | "G1 order 12: Go from km 1 to km 0.2 and shape S1"
 }
 
-test "a job from before lunch could be set is reported" {
-  with_tool(() => {
-    write_file("job/job.json", saved_file("right_side_begun.json"))
-    expect run_command("report job")
-      == CommandResult { exit_code: 1, stdout: saved_file("right_side_begun.txt").utf8_lossy() }
-  })
-}
-
-test "a job from before waterings were settled and ruts remembered is reported" {
-  with_tool(() => {
-    name = each(
-      "watering_out",
-      "heaped_in_rain",
-      "two_tippers_down",
-      "stockpiled_too_soon",
-      "sent_home",
-      "shaping_out",
-    )
-    write_file("job/job.json", saved_file("{name}.json"))
-    expect run_command("report job")
-      == CommandResult { exit_code: 1, stdout: saved_file("{name}.txt").utf8_lossy() }
-  })
-}
-
-// The supervisor sends these texts, and the inbox is read after each. They come at 10:00 there.
-table Sequel    | job: Str           | texts: Str                         | last_order: Str {
-  late_watering | "watering_out"     | "W1 DONE 6"                        | "roll S1 (km 0-0.2) by 10:43"
-  gravel_is_on  | "heaped_in_rain"   | "DRY"                              | "T1 order 5: At km 0, load"
-  both_are_full | "two_tippers_down" | "T1 READY 0 FULL,T2 READY 0 FULL"  | "G1 order 12: At km 0.5, shape S1"
-  one_is_empty  | "two_tippers_down" | "T1 READY 0 FULL,T2 READY 0 EMPTY" | "T1 order 12: At km 0, stockpile"
-  more_gravel   | "sent_home"        | "GRAVEL 2 Pit"                     | "T1 order 2: At km 0, load"
-}
-
-test "such a job carries on" {
+test "a job that an older build saved carries on" {
   sequel = each(Sequel.all)
   var desk = json.decode_saved<Progress>(saved_file("{sequel.job}.json")).desk
   plan = copy desk.works.road
@@ -375,7 +402,7 @@ test "such a job carries on" {
   sent = desk.outbox.waiting
   expect sent.last_where(text => text.order is not none)?.text.contains(sequel.last_order) == true
   expect sent.any(text => text.text.starts_with("Work has started again"))
-    == (sequel is :more_gravel)
+    == (sequel is :more_gravel | :still_at_home)
 }
 
 // ## Real jobs, against a fake gateway with the model of the road behind it
@@ -546,7 +573,7 @@ test "run needs its settings" {
 
 test "a job isn't run if the inbox would be read too seldom to send a roller in time" {
   with_gateway(() => {
-    job = start_command("run road.json job --poll 3h")
+    job = start_command("run road.json job --poll {each("16m", "3h")}")
     wait(24h * 5, jumps: 100)
     expect Peers.count_sent("wasn't rolled in time") == 0
     expect job.exit_code() == 2 and Peers.sent.is_empty()

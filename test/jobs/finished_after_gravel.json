@@ -1,0 +1,1 @@
+{"desk":{"works":{"road":{"name":"Short road","supervisor":"+254700","stretches":[{"from_km":0.000,"to_km":0.500,"loads":2,"has_diversion":false,"half_width":false}],"junctions":[{"name":"Town","km":0.000}],"villages":[],"pits":[{"name":"Pit","km":0.000,"loads":1}],"water_points":[{"name":"Dam","km":0.000}],"crews":[{"name":"G1","machine":"grader","phone":"+254710","km":0.000},{"name":"T1","machine":"tipper","phone":"+254711","km":0.000},{"name":"W1","machine":"bowser","phone":"+254712","km":0.000},{"name":"R1","machine":"roller","phone":"+254713","km":0.000}],"hours":{"start":7,"end":17,"utc_offset":-5},"pace":{"truck_kph":25,"grader_kph":15,"roller_kph":6,"load_minutes":10,"tip_minutes":5,"fill_minutes":20,"shape_minutes_per_km":120,"spread_minutes_per_km":120,"water_minutes_per_km":60,"roll_minutes_per_km":120,"drying_minutes":120,"reply_minutes":15,"give_up_minutes":1200}},"stages":["finished"],"units":[{"km":0.000,"has_water":false,"is_down":false},{"km":0.000,"has_water":false,"is_down":false},{"km":0.000,"has_water":false,"is_down":false},{"km":0.000,"has_water":false,"is_down":false}],"ledger":{"drawn":[2],"aboard":[null,null,null,null],"heaped":[0],"spread":[2],"stockpiled":[],"lost":[]},"orders_given":9,"empty_pits":[],"recounts":[[0,5]],"is_raining":false,"finished_lefts":[]},"outbox":{"waiting":[],"written":25},"last_heard":"2027-01-09T13:02:29.817Z","chases":[],"is_winding_down":false,"has_dismissed_crews":true,"is_only_stockpiling":false},"last_text":10}
