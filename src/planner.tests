@@ -2,6 +2,7 @@ import random
 import ./jobs { Stage }
 import ./road { Crew, Hours, Loads, Pace, Pit, Place, Road, Stretch }
 import ./samples { Day, Few, Sketch, g1, g2, halved, kimana, morning, r1, r2, t1, t2, t3, w1 }
+import ./works { carry_out }
 
 // Works until the planner has nothing to order, with every crew on time unless it's silent. Returns
 // when it ended. As in a real run, a day's first order comes a little after the day starts.
@@ -75,6 +76,19 @@ test "a load that no stretch needs is stockpiled" {
   expect works.ledger.stockpiled.size == 1
 }
 
+fn expect_all_done(road: Road) {
+  var works = Works.new(road)
+  _ = work_out(edit works)
+
+  totals = works.ledger.totals()
+  gravel_left = road.pits.sum(pit => pit.loads) - totals.drawn
+  expect totals.drawn == totals.spread
+  for i, stage in works.stages {
+    has_excuse = obstacle(road, i) is not none or road.stretches[i].loads > gravel_left
+    expect stage is :finished or (stage is :untouched and has_excuse)
+  }
+}
+
 test "on any road, a stretch is left only for an obstacle or for lack of gravel" (sketch: Sketch) {
   expect_all_done(sketch.road())
 }
@@ -87,19 +101,6 @@ test "nor with lunch at any time" (sketch: Sketch, day: Day, dries_slowly: Bool)
   var road = Road { ..sketch.road(), hours: day.hours() }
   if dries_slowly { road.pace.drying_minutes = 240 }
   expect_all_done(road)
-}
-
-fn expect_all_done(road: Road) {
-  var works = Works.new(road)
-  _ = work_out(edit works)
-
-  totals = works.ledger.totals()
-  gravel_left = road.pits.sum(pit => pit.loads) - totals.drawn
-  expect totals.drawn == totals.spread
-  for i, stage in works.stages {
-    has_excuse = obstacle(road, i) is not none or road.stretches[i].loads > gravel_left
-    expect stage is :finished or (stage is :untouched and has_excuse)
-  }
 }
 
 // Short days and slow trucks make distances matter, as long stretches would.
@@ -149,11 +150,24 @@ test "nor with any hours and pace, even if they change partway" (
   }
 }
 
+// Returns the example with other stretches, no villages, and every crew at km 0.
+fn plain_road(stretches: [(Km, Km)]) -> Road {
+  var road = Road { ..kimana(), villages: [] }
+  road.stretches = stretches.map(((from_km, to_km)) => Stretch { from_km, to_km, loads: 1 })
+  for edit crew in road.crews { crew.km = 0 }
+  road
+}
+
 // Returns a road of half-width stretches that take 3 loads each, with one pit.
 fn halved_road(stretches: [(Km, Km)], in_pit: Loads) -> Road {
   var road = Road { ..plain_road(stretches), pits: [Pit { name: "Pit", km: 0, loads: in_pit }] }
   for edit stretch in road.stretches { stretch = Stretch { ..stretch, loads: 3, half_width: true } }
   road
+}
+
+fn gravel_left_side(edit works: Works, stretch: Size) {
+  for _ in 0..2 { carry_out(edit works, [(t1, :load(0)), (t1, :tip(stretch))]) }
+  carry_out(edit works, [(g1, :spread(stretch))])
 }
 
 test "a stretch isn't begun with gravel that either of its sides, or another's, would lack" {
@@ -166,7 +180,7 @@ test "a stretch isn't begun with gravel that either of its sides, or another's, 
 
 test "winding down still does a begun stretch's right side, and keeps a spare load for it" {
   var works = Works.new(halved_road([(0, 0.5), (1, 1.5)], 3))
-  for tipper in [t1, t2, t3] { carry_out(edit works, tipper, :load(0)) }
+  for tipper in [t1, t2, t3] { carry_out(edit works, [(tipper, :load(0))]) }
   _ = works.give(g1, :shape(1), morning)
   _ = work_out(edit works, Outlook { is_winding_down: true })
   expect works.stages == [:untouched, :finished] and works.ledger.stockpiled.is_empty()
@@ -176,11 +190,9 @@ test "a right side that a new pace has made too long isn't begun, and its gravel
   (in_pit, other) = each((5, Stage.untouched), (6, Stage.finished))
   road = halved_road([(0, 0.1), (1, 2)], in_pit)
   var works = Works.new(road)
-  carry_out(edit works, g1, :shape(1))
+  carry_out(edit works, [(g1, :shape(1))])
   gravel_left_side(edit works, 1)
-  for (crew, job) in [(w1, Job.fill(0)), (w1, :water(1, r1)), (r1, :roll(1))] {
-    carry_out(edit works, crew, job)
-  }
+  carry_out(edit works, [(w1, :fill(0)), (w1, :water(1, r1)), (r1, :roll(1))])
 
   works.revise(Road { ..road, pace: Pace { drying_minutes: 60 } }, morning)
   _ = work_out(edit works)
@@ -191,7 +203,7 @@ test "it's kept back too if the new pace leaves the left side unfinished" {
   (in_pit, other) = each((5, Stage.untouched), (6, Stage.finished))
   road = halved_road([(0, 0.1), (1, 2)], in_pit)
   var works = Works.new(road)
-  carry_out(edit works, g1, :shape(1))
+  carry_out(edit works, [(g1, :shape(1))])
   works.revise(Road { ..road, pace: Pace { drying_minutes: 60 } }, morning)
   _ = work_out(edit works)
   expect works.stages == [other, :shaped]
@@ -202,34 +214,15 @@ test "crews carry on elsewhere while the sides next to a silent crew wait" {
   road.crews[g2].machine = :bowser
   var works = Works.new(road)
   for i in 1..4 {
-    carry_out(edit works, g1, :shape(i))
+    carry_out(edit works, [(g1, :shape(i))])
     if i == 2 or each(false, true) { gravel_left_side(edit works, i) }
   }
 
   // The bowser never answers, and so its roller stays beside S3. The other is too far from S1.
-  for (crew, job) in [(w1, Job.fill(0)), (r1, :approach(2)), (r2, :approach(2))] {
-    carry_out(edit works, crew, job)
-  }
-
+  carry_out(edit works, [(w1, :fill(0)), (r1, :approach(2)), (r2, :approach(2))])
   _ = works.give(w1, :water(2, r1), morning)
   _ = work_out(edit works, Outlook { silent: Set.of([w1]) })
   expect works.stages == [:finished, :shaped, :watering, :shaped]
-}
-
-fn gravel_left_side(edit works: Works, stretch: Size) {
-  for job in [Job.load(0), :tip(stretch), :load(0), :tip(stretch)] {
-    carry_out(edit works, t1, job)
-  }
-
-  carry_out(edit works, g1, :spread(stretch))
-}
-
-// Returns the example with other stretches, no villages, and every crew at km 0.
-fn plain_road(stretches: [(Km, Km)]) -> Road {
-  var road = Road { ..kimana(), villages: [] }
-  road.stretches = stretches.map(((from_km, to_km)) => Stretch { from_km, to_km, loads: 1 })
-  for edit crew in road.crews { crew.km = 0 }
-  road
 }
 
 test "a stretch that takes nearly all day is watered, though the water is far away" {
@@ -245,7 +238,7 @@ test "stretches that a new pace has made too long don't hold up the others" {
   var road = plain_road([(0, 0.1), (0.5, 1), (1, 1.5), (1.5, 2)])
   road.crews.remove(g2)
   var works = Works.new(road)
-  for i in 1..4 { carry_out(edit works, g1, :shape(i)) }
+  for i in 1..4 { carry_out(edit works, [(g1, :shape(i))]) }
   works.revise(Road { ..road, pace: Pace { drying_minutes: 60 } }, morning)
   _ = work_out(edit works)
   expect works.stages[0] is :finished
@@ -259,13 +252,12 @@ test "a roller isn't taken from a wet stretch that no other could reach in time"
   for edit stretch in road.stretches { stretch.has_diversion = true }
   var works = Works.new(road)
   for (bowser, stretch, roller) in [(w1, 0, r1), (8, 3, r2)] {
-    carry_out(edit works, g1, :shape(stretch))
+    carry_out(edit works, [(g1, :shape(stretch))])
     while works.loads_wanted(stretch) > 0 {
-      for job in [Job.load(0), :tip(stretch)] { carry_out(edit works, t1, job) }
+      carry_out(edit works, [(t1, :load(0)), (t1, :tip(stretch))])
     }
 
-    carry_out(edit works, g1, :spread(stretch))
-    carry_out(edit works, bowser, :fill(0))
+    carry_out(edit works, [(g1, :spread(stretch)), (bowser, :fill(0))])
     _ = works.give(bowser, :water(stretch, roller), morning)
   }
 
@@ -295,11 +287,8 @@ fn rollers_sent(pairs: [(Km, Km)], delay: Duration) -> Int {
   var works = Works.new(road)
   for i in 0..pairs.size {
     bowser = first + 2 * i
-    for (crew, job) in [(g1, Job.shape(i)), (t1, :load(0)), (t1, :tip(i)), (g1, :spread(i))] {
-      carry_out(edit works, crew, job)
-    }
-
-    carry_out(edit works, bowser, :fill(0))
+    carry_out(edit works, [(g1, :shape(i)), (t1, :load(0)), (t1, :tip(i)), (g1, :spread(i))])
+    carry_out(edit works, [(bowser, :fill(0))])
     _ = works.give(bowser, :water(i, bowser + 1), morning)
   }
 
@@ -326,9 +315,4 @@ test "every stretch gets a roller while the one that was kept for it could still
   }
 
   expect rollers_sent(pairs, each(0m, 15m, 30m)) == pairs.size
-}
-
-fn carry_out(edit works: Works, crew: Size, job: Job) {
-  _ = works.give(crew, job, morning)
-  works.complete(crew, morning)
 }

@@ -1,13 +1,7 @@
 import ./jobs { Job }
 import ./road { Stretch }
 import ./samples { g1, g2, kimana, morning, r1, t1, t2, t3, w1 }
-
-fn carry_out(edit works: Works, steps: [(Size, Job)]) {
-  for (crew, job) in steps {
-    _ = works.give(crew, job, morning)
-    works.complete(crew, morning)
-  }
-}
+import ./works { carry_out }
 
 test "the report has what's finished, where each load went and what's left" {
   var road = kimana()

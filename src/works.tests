@@ -4,9 +4,12 @@ fn Works.start(edit self, crew: Size, job: Job) { _ = @give(crew, job, morning) 
 fn Works.finish(edit self, crew: Size) { @complete(crew, morning) }
 fn Works.why_not(self, crew: Size, job: Job) -> Refusal? { @refusal(crew, job, morning) }
 
-fn Works.carry_out(edit self, crew: Size, job: Job) {
-  @start(crew, job)
-  @finish(crew)
+// Gives each crew its job, and has it done at once.
+pub fn carry_out(edit works: Works, steps: [(Size, Job)]) {
+  for (crew, job) in steps {
+    works.start(crew, job)
+    works.finish(crew)
+  }
 }
 
 test "a stretch is closed while it's shaped, and from its first load until it's spread" {
@@ -17,10 +20,9 @@ test "a stretch is closed while it's shaped, and from its first load until it's 
   works.finish(g1)
   expect not works.is_closed(1) and works.units[g1].km == 0.5
 
-  works.carry_out(t1, :load(0))
-  works.carry_out(t1, :tip(1))
+  carry_out(edit works, [(t1, :load(0)), (t1, :tip(1))])
   expect works.is_closed(1)
-  works.carry_out(g1, :spread(1))
+  carry_out(edit works, [(g1, :spread(1))])
   expect not works.is_closed(1) and works.ledger.spread[1] == 1 and works.loads_wanted(1) == 5
 }
 
@@ -50,8 +52,7 @@ test "the road isn't closed on both sides of a village" {
 
 test "jobs come in their order, and only tippers share a stretch" {
   var works = Works.new(kimana())
-  works.carry_out(t1, :load(0))
-  works.carry_out(t2, :load(0))
+  carry_out(edit works, [(t1, :load(0)), (t2, :load(0))])
   expect works.why_not(t1, :tip(0)) == :not_ready and works.why_not(t1, :load(0)) == :not_ready
   expect works.why_not(t1, :shape(0)) == :wrong_machine
 
@@ -70,11 +71,10 @@ test "a pit gives no more than it holds, and a stretch gets no more than it need
   road.pits[0].loads = 2
   road.stretches[0].loads = 1
   var works = Works.new(road)
-  works.carry_out(t1, :load(0))
-  works.carry_out(t2, :load(0))
+  carry_out(edit works, [(t1, :load(0)), (t2, :load(0))])
   expect works.why_not(t3, :load(0)) == :not_ready
 
-  works.carry_out(g1, :shape(0))
+  carry_out(edit works, [(g1, :shape(0))])
   works.start(t1, :tip(0))
   expect works.why_not(t2, :tip(0)) == :not_ready
 }
@@ -83,22 +83,21 @@ test "a pit gives no more than it holds, and a stretch gets no more than it need
 fn ready_to_water() -> Works {
   var works = Works.new(kimana())
   for stretch in 0..2 {
-    works.carry_out(g1, :shape(stretch))
+    carry_out(edit works, [(g1, :shape(stretch))])
     while works.loads_wanted(stretch) > 0 {
-      works.carry_out(t1, :load(0))
-      works.carry_out(t1, :tip(stretch))
+      carry_out(edit works, [(t1, :load(0)), (t1, :tip(stretch))])
     }
 
-    works.carry_out(g1, :spread(stretch))
+    carry_out(edit works, [(g1, :spread(stretch))])
   }
 
-  works.carry_out(w1, :fill(0))
+  carry_out(edit works, [(w1, :fill(0))])
   works
 }
 
 test "watering needs all the gravel, and a free roller that's near enough" {
   var works = ready_to_water()
-  works.carry_out(g2, :shape(4))
+  carry_out(edit works, [(g2, :shape(4))])
   expect works.why_not(w1, :water(4, r1)) == :not_ready
   expect works.why_not(w1, :water(0, g1)) == :no_roller_in_time
 
@@ -123,7 +122,7 @@ test "nothing is ordered after hours, and watering only if the rolling will be d
 
 test "a stretch is finished if it's rolled before it dries, and otherwise is watered again" {
   var works = ready_to_water()
-  works.carry_out(w1, :water(0, r1))
+  carry_out(edit works, [(w1, :water(0, r1))])
   expect works.refusal(r1, :roll(0), morning + 61m) == :no_roller_in_time
   expect not works.reopen_if_dry(0, morning + 2h)
   works.start(r1, :roll(0))
@@ -150,14 +149,13 @@ test "a stretch stays closed after its grader breaks down, until another has fin
   works.start(g1, :shape(4))
   works.break_down(g1)
   expect works.is_closed(4) and works.why_not(g1, :shape(4)) == :crew_busy
-  works.carry_out(g2, :shape(4))
+  carry_out(edit works, [(g2, :shape(4))])
   expect not works.is_closed(4)
 }
 
 test "a broken tipper's load is unaccounted for, unless it turns out to be still aboard" {
   var works = Works.new(kimana())
-  works.carry_out(g1, :shape(4))
-  works.carry_out(t1, :load(0))
+  carry_out(edit works, [(g1, :shape(4)), (t1, :load(0))])
   works.start(t1, :tip(4))
   works.break_down(t1)
   expect works.ledger.totals().unaccounted == 1 and works.loads_wanted(4) == 6
@@ -178,8 +176,7 @@ test "nobody is sent back to a pit that was found empty" {
 
 test "rain stops orders, and undoes watering and bare shaping" {
   var works = ready_to_water()
-  works.carry_out(g2, :shape(7))
-  works.carry_out(w1, :water(0, r1))
+  carry_out(edit works, [(g2, :shape(7)), (w1, :water(0, r1))])
   works.start(r1, :roll(0))
   works.start_rain(morning + 10m)
   expect works.why_not(g2, :shape(6)) == :raining and works.is_futile(r1, false, morning + 11m)
@@ -258,25 +255,25 @@ fn with_halves(halves: [Size]) -> Works {
 
 // Shapes the side in hand, and gives it its gravel. Returns how many loads it took.
 fn Works.gravel_side(edit self, stretch: Size) -> Int {
-  @carry_out(g2, :shape(stretch))
+  carry_out(edit self, [(g2, :shape(stretch))])
   var count = 0
   while @loads_wanted(stretch) > 0 {
-    for job in [Job.load(1), :tip(stretch)] { @carry_out(t3, job) }
+    carry_out(edit self, [(t3, :load(1)), (t3, :tip(stretch))])
     count += 1
   }
 
-  @carry_out(g2, :spread(stretch))
+  carry_out(edit self, [(g2, :spread(stretch))])
   count
 }
 
 fn Works.water_side(edit self, stretch: Size) {
-  for job in [Job.fill(0), :water(stretch, r2)] { @carry_out(w1, job) }
+  carry_out(edit self, [(w1, :fill(0)), (w1, :water(stretch, r2))])
 }
 
 fn Works.finish_side(edit self, stretch: Size) {
   _ = @gravel_side(stretch)
   @water_side(stretch)
-  @carry_out(r2, :roll(stretch))
+  carry_out(edit self, [(r2, :roll(stretch))])
 }
 
 test "the left side is done first and takes the odd load, and each side has its own tank" {
@@ -286,7 +283,7 @@ test "the left side is done first and takes the odd load, and each side has its 
     expect works.why_not(g2, :shape(5)) == :not_ready
     expect works.why_not(w1, :water(5, r2)) == :not_ready
     works.water_side(5)
-    works.carry_out(r2, :roll(5))
+    carry_out(edit works, [(r2, :roll(5))])
     expect works.stages[5] == stage and not works.is_ready_to_water(5)
   }
 
@@ -309,7 +306,7 @@ test "rain ruts a bare right side, and leaves the finished left alone" {
   var works = with_halves([5])
   works.finish_side(5)
   (is_shaped, stage) = each((false, Stage.half_finished), (true, Stage.rutted))
-  if is_shaped { works.carry_out(g2, :shape(5)) }
+  if is_shaped { carry_out(edit works, [(g2, :shape(5))]) }
   works.start_rain(morning)
   works.end_rain()
   expect works.stages[5] == stage and works.side_in_hand(5) == :right
@@ -331,10 +328,9 @@ test "a stretch with one lane lets trucks through, and is a village's way out" {
 test "no work narrows a stretch while one that touches it has one lane" {
   var works = with_halves([4, 5, 6])
   job = each(Job.shape(5), :tip(5), :water(5, r2))
-  if job is :tip(_) { works.carry_out(g2, :shape(5)) }
+  if job is :tip(_) { carry_out(edit works, [(g2, :shape(5))]) }
   if job is :water(_, _) { _ = works.gravel_side(5) }
-  works.carry_out(t3, :load(1))
-  works.carry_out(w1, :fill(0))
+  carry_out(edit works, [(t3, :load(1)), (w1, :fill(0))])
   crew = if job is :shape(_) { g2 } else if job is :tip(_) { t3 } else { w1 }
 
   works.start(g1, :shape(each(4, 6)))
