@@ -641,7 +641,7 @@ test "GRAVEL finds its pit whatever the capitals and spaces, and by any marks in
   }
 }
 
-test "a bad count changes nothing" {
+test "GRAVEL with a bad count changes nothing" {
   var desk = under_way()
   count = each("", "-1", "100001", "1.5", "2,5", "ten", "1e3", "99999999999999999999")
   desk.text_from("supervisor", each("GRAVEL {count} Hill pit", "GRAVEL {count}"))
@@ -875,7 +875,7 @@ test "a tipper keeps its load while another's, with it, could still supply a str
   expect desk.ending(morning + 150m) == :nothing_more_to_do
 }
 
-test "or while a stretch's last load is on its way, and may yet be lost" {
+test "a tipper keeps its load while a stretch's last load is on its way, and may yet be lost" {
   var desk = Desk.new(yard_road([Stretch { from_km: 0, to_km: 0.5, loads: 1 }], 2, 2), morning)
   desk.direct(morning)
   desk.text_from("T1", "DOWN")
@@ -1048,7 +1048,7 @@ test "lunch doesn't count toward a reminder" {
   expect desk.times_chased("T1", one_o_clock + wait.ordered, one_o_clock + 4h) == wait.chased
 }
 
-test "nor after rain" {
+test "lunch doesn't count toward a reminder after rain" {
   (dry_at, chased) = each((one_o_clock - 10m, "14:15 14:45"), (one_o_clock + 10m, "14:25 14:55"))
   var desk = under_way_at(morning)
   for text in ["RAIN", "DRY"] { desk.text_from("supervisor", text, dry_at) }
@@ -1066,7 +1066,7 @@ table Shaping       | minutes: Int | lunch: (Int, Int) | chased: Str {
   with_a_late_lunch | 600          | (15, 16)          | "14:30 16:00 16:30 07:00"
 }
 
-test "nor on the day after an order is overdue, though a job that's too long anyway is cut short" {
+test "lunch doesn't count on the day after an order is overdue, but too long a job is cut short" {
   shaping = each(Shaping.all)
   hours = lunch_hours(shaping.lunch.0, shaping.lunch.1)
   pace = Pace { shape_minutes_per_km: 2 * shaping.minutes }
@@ -1083,7 +1083,7 @@ test "a reminder that's still to be written when lunch begins waits for its end"
   expect texts.map(text => text.first_bytes(18)) == ["14:00 T1> Reminder"]
 }
 
-test "so does the day's reminder of rain" {
+test "the day's reminder of rain waits for the end of lunch" {
   var desk = under_way_at(morning)
   desk.text_from("T1", "RAIN")
   _ = desk.flush()
@@ -1178,7 +1178,7 @@ test "a watering is called off if a new lunch leaves no time to roll" {
   expect desk.calls_off_bowser() == is_futile
 }
 
-test "or if it would interrupt the watering, and the drying time has no room for that" {
+test "a watering is called off if a new lunch interrupts it, and the drying time has no room" {
   (drying_minutes, is_futile) = each((149, true), (150, false))
   var desk = about_to_water()
   _ = desk.flush()
@@ -1234,7 +1234,7 @@ test "a stretch is shaped again if rain fell on it and its first load never came
   expect desk.works.stages[0] is :finished
 }
 
-test "or if a grader was out in the rain, to spread the load that never came" {
+test "a stretch is shaped again if a grader was out in the rain to spread a load that never came" {
   var desk = about_to_tip(1)
   desk.text_from("T1", "DOWN")
   expect desk.next_orders()[0].contains(" spread the gravel on S1 ")
@@ -1397,7 +1397,7 @@ test "a stretch that's rolled dry is watered again, even if lunch was moved mean
     == "supervisor> S1 (km 0-0.2) wasn't rolled in time. It's open, and will be watered again."
 }
 
-test "or if it was moved and moved back before the watering could have ended" {
+test "a watering's earliest end is as it was, if lunch is moved and moved back before then" {
   var desk = watering_at(one_o_clock, hours_with(12))
   for lunch in [13, 12] { desk.restart_with(hours_with(lunch), one_o_clock + 5m) }
   desk.text_from("W1", "DONE 6", one_o_clock + 100m)
@@ -1650,7 +1650,7 @@ test "a long run of bad luck only delays the work" (seed: u32) {
     .starts_with("Kimana-Isinet road: 8 of 8 stretches finished")
 }
 
-test "the rules hold on the ground with half-width stretches too" (
+test "the rules hold on the ground with half-width stretches" (
   sketch: Sketch,
   halves: [Bool; 6],
   lucks: List<Luck>,
@@ -1674,12 +1674,12 @@ test "a dead end is finished side by side, whichever order meets with a mishap" 
   expect work_through(halved_dead_end(), lucks).contains(": 4 of 4 stretches finished")
 }
 
-test "a long run of bad luck only delays that too" (seed: u32) {
+test "a long run of bad luck only delays a dead end of half-width stretches" (seed: u32) {
   set_time_limit(120s)
   expect work_through(halved_dead_end(), bad_luck(seed)).contains(": 4 of 4 stretches finished")
 }
 
-test "the rules hold on the ground with lunch too, and a crew that keeps pace is never chased" (
+test "the rules hold on the ground with lunch, and a crew that keeps pace is never chased" (
   sketch: Sketch,
   halves: [Bool; 6],
   hours_before_lunch: Peg,

@@ -57,7 +57,7 @@ test "whatever else a message has or lacks, an id lets the next be read" (
   expect ids_read_around("\"id\": 8{rest.join("")}") == [8, 9]
 }
 
-test "nor do stray bytes or deep nesting hold up the next" {
+test "a message with stray bytes or deep nesting doesn't hold up the next" {
   value: List<u8> = each(
     concat([`"`, [0xff, 0xc3], `"`]),
     concat([`"\ud83d"`]),
@@ -66,7 +66,7 @@ test "nor do stray bytes or deep nesting hold up the next" {
   expect ids_read_around(concat(["\"id\": 8, \"{each(Member.all).name}\": ", value])) == [8, 9]
 }
 
-test "nor does one that has been read already" {
+test "a message that has been read already doesn't hold up the next" {
   whole = `"from": "+254701", "text": "RAIN", "date": "2027-03-01T05:00:00Z"`
   expect ids_read_around("\"id\": {each(-1, 0, 7)}, {whole}") == [9]
 }
@@ -91,11 +91,12 @@ test "a text is sent as a form" {
     == "username=roads%20%26%20works&from=20880&to=%2B254701&message=a%26b"
 }
 
-test "a bad number is final" with Http = receipt(403, "InvalidPhoneNumber") {
+test "a text to a bad number isn't tried again" with Http = receipt(403, "InvalidPhoneNumber") {
   expect gateway().send("+2", "a") == :undeliverable("InvalidPhoneNumber")
 }
 
-test "a lack of credit isn't" with Http = receipt(405, "InsufficientBalance") {
+test "a text that's refused for lack of credit is worth trying again"
+    with Http = receipt(405, "InsufficientBalance") {
   expect gateway().send("+254701", "a") fails Unavailable { why: "InsufficientBalance" }
 }
 

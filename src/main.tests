@@ -224,7 +224,7 @@ test "check gives the time of lunch" {
   })
 }
 
-test "lunch comes after the half-width stretches, and before those that will be left" {
+test "check gives lunch after the half-width stretches, and before those that will be left" {
   with_tool(() => {
     write_road(
       [

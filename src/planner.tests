@@ -93,11 +93,18 @@ test "on any road, a stretch is left only for an obstacle or for lack of gravel"
   expect_all_done(sketch.road())
 }
 
-test "nor is a half-width one, which is never left half done" (sketch: Sketch, halves: [Bool; 6]) {
+test "with half-width stretches, none is left without a reason, or left half done" (
+  sketch: Sketch,
+  halves: [Bool; 6],
+) {
   expect_all_done(halved(sketch.road(), halves))
 }
 
-test "nor with lunch at any time" (sketch: Sketch, day: Day, dries_slowly: Bool) {
+test "with lunch at any time, no stretch is left without a reason" (
+  sketch: Sketch,
+  day: Day,
+  dries_slowly: Bool,
+) {
   var road = Road { ..sketch.road(), hours: day.hours() }
   if dries_slowly { road.pace.drying_minutes = 240 }
   expect_all_done(road)
@@ -116,7 +123,7 @@ fn Tempo.set_on(self, road: Road) -> Road {
   Road { ..road, hours: Hours { start: 7, end: 9 + @day }, pace }
 }
 
-test "nor with any hours and pace, even if they change partway" (
+test "no stretch is left without a reason, even if the hours and pace change partway" (
   sketch: Sketch,
   are_short: [Bool; 6],
   first: Tempo,
@@ -199,7 +206,7 @@ test "a right side that a new pace has made too long isn't begun, and its gravel
   expect works.stages == [other, :half_finished]
 }
 
-test "it's kept back too if the new pace leaves the left side unfinished" {
+test "a right side's gravel is kept back if a new pace leaves the left side unfinished" {
   (in_pit, other) = each((5, Stage.untouched), (6, Stage.finished))
   road = halved_road([(0, 0.1), (1, 2)], in_pit)
   var works = Works.new(road)

@@ -220,7 +220,7 @@ test "lunch may only interrupt a watering or its rolling if the drying time has 
   }
 }
 
-test "and if the day has" {
+test "lunch may only interrupt a watering or its rolling if the day has room for it" {
   works = ready_to_water_with_lunch(480, lunch_hours(15, 16))
   last = morning + 9h - 139m - 1h
   expect works.refusal(w1, :water(0, r1), last) is none
