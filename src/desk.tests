@@ -16,11 +16,43 @@ fn Desk.text_from(edit self, who: Str, text: Str, at: Moment = morning) {
   @hear(party.phone(road), text, at)
 }
 
+// Has a crew say DONE, if it has an order, and returns the job.
+fn Desk.answer(edit self, crew: Size, at: Moment) -> Job? {
+  order = try @works.units[crew].order
+  @text_from(@name(crew), "DONE {order.number}", at)
+  order.job
+}
+
 // Sends all the waiting texts, and returns each after the name of whom it's for.
 fn Desk.flush(edit self) -> List<Text> {
   lines = @outbox.waiting.map(text => "{text.to.name(@works.road)}> {text.text}")
   for id in @outbox.waiting.map(text => text.id) { @mark_sent(id) }
   lines
+}
+
+// Has every order answered at once, but for those of the absent crews, until a point is reached or
+// there are no more. Returns the texts that were sent. Those written at that point are still
+// waiting.
+fn Desk.work_until(
+  edit self,
+  is_reached: fn(Works) -> Bool,
+  now: Moment = morning,
+  absent: [Size] = [],
+) -> List<Text> {
+  crews = List.filled_by(@works.units.size, crew => crew).filter(crew => not absent.has(crew))
+  var texts = List<Text>()
+  loop {
+    @direct(now)
+    if is_reached(@works) { return texts }
+
+    texts += @flush()
+    busy = crews.first_where(crew => @works.units[crew].order is not none) else return texts
+    _ = @answer(busy, now)
+  }
+}
+
+fn Desk.work_until_idle(edit self, now: Moment = morning, absent: [Size] = []) {
+  _ = @work_until(_ => false, now, absent)
 }
 
 // Returns the example after its first orders: 1 for G1, 2 to 4 for T1 to T3, and 5 for G2.
@@ -36,15 +68,8 @@ fn about_to_water() -> Desk {
   var road = kimana()
   road.stretches.truncate(1)
   var desk = Desk.new(road, morning)
-  loop {
-    desk.direct(morning)
-    if desk.works.stages[0] is :watering { return desk }
-    _ = desk.flush()
-    for crew in 0..road.crews.size {
-      order = desk.works.units[crew].order else continue
-      desk.text_from(desk.name(crew), "DONE {order.number}")
-    }
-  }
+  _ = desk.work_until(works => works.stages[0] is :watering)
+  desk
 }
 
 test "replies lead to the next orders" {
@@ -524,15 +549,6 @@ fn with_just_enough_gravel(loads: Loads) -> Desk {
   Desk.new(road, morning)
 }
 
-// Has every order answered at once, until there are no more.
-fn Desk.work_until_idle(edit self) {
-  loop {
-    @direct(morning)
-    crew = @works.units.find_where(unit => unit.order is not none) else return
-    _ = @answer(crew, morning)
-  }
-}
-
 test "the run waits for a broken tipper that has the last load" {
   var desk = with_just_enough_gravel(1)
   desk.direct(morning)
@@ -841,16 +857,6 @@ fn with_three_tippers() -> Desk {
   desk
 }
 
-// Has every order answered at once, but for those of the absent crews, until there are no more.
-fn Desk.work_without(edit self, absent: [Size], now: Moment) {
-  loop {
-    @direct(now)
-    crews = List.filled_by(@works.units.size, crew => crew)
-    busy = crews.first_where(crew => @works.units[crew].order is not none and not absent.has(crew))
-    _ = @answer(busy else return, now)
-  }
-}
-
 test "a tipper keeps its load while another's, with it, could still supply a stretch" {
   var desk = with_three_tippers()
   is_silent = each(false, true)
@@ -860,16 +866,16 @@ test "a tipper keeps its load while another's, with it, could still supply a str
     for name in ["T1", "T2"] { desk.text_from(name, "DOWN") }
   }
 
-  desk.work_without([1, 2], morning + 2h)
+  desk.work_until_idle(morning + 2h, absent: [1, 2])
   expect desk.works.stages == [:untouched, :finished]
   desk.text_from("T1", if is_silent { "DONE 2" } else { "READY 0 FULL" }, morning + 140m)
-  desk.work_without([2], morning + 140m)
+  desk.work_until_idle(morning + 140m, absent: [2])
   expect desk.works.ledger.is_loaded(1) and desk.ending(morning + 140m) is none
 
   is_full = each(true, false)
   (full, empty) = if is_silent { ("DONE 3", "EMPTY 3") } else { ("READY 0 FULL", "READY 0 EMPTY") }
   desk.text_from("T2", if is_full { full } else { empty }, morning + 150m)
-  desk.work_without([], morning + 150m)
+  desk.work_until_idle(morning + 150m)
   expect desk.works.stages[0] == if is_full { :finished } else { :untouched }
   expect desk.works.ledger.stockpiled.size == if is_full { 0 } else { 1 }
   expect desk.ending(morning + 150m) == :nothing_more_to_do
@@ -881,7 +887,7 @@ test "a tipper keeps its load while a stretch's last load is on its way, and may
   desk.text_from("T1", "DOWN")
   _ = desk.work_until(works => works.units[2].job() == :tip(0))
   desk.text_from("T1", "READY 0 FULL")
-  desk.work_without([2], morning)
+  desk.work_until_idle(absent: [2])
 
   is_lost = each(false, true)
   if is_lost {
@@ -918,10 +924,10 @@ test "whatever the tippers do, no stretch is left that the stockpiled loads woul
   tippers: List<Size> = [1, 2, 3]
   ending = tippers.flat_map(tipper => [HaulTurn.is_mended(tipper, true), :is_mended(tipper, false)])
   for turn in turns + ending {
-    desk.work_without(tippers, now)
+    desk.work_until_idle(now, absent: tippers)
     match turn {
       :answers(tipper) => _ = desk.answer(tipper, now)
-      :hauls(tipper) => desk.work_without(tippers.filter(other => other != tipper), now)
+      :hauls(tipper) => desk.work_until_idle(now, absent: tippers.filter(other => other != tipper))
       :breaks(tipper) => desk.text_from("T{tipper}", "DOWN", now)
       :is_mended(tipper, is_full) =>
         desk.text_from("T{tipper}", "READY 0 {if is_full { "FULL" } else { "EMPTY" }}", now)
@@ -935,7 +941,7 @@ test "whatever the tippers do, no stretch is left that the stockpiled loads woul
   }
 
   now = desk.works.road.hours.next_morning(now)
-  desk.work_without([], now)
+  desk.work_until_idle(now)
   ledger = desk.works.ledger
   expect desk.ending(now) == :nothing_more_to_do and ledger.aboard.all(load => load is none)
   for i, stage in desk.works.stages {
@@ -953,23 +959,9 @@ fn half_width_job() -> Desk {
   Desk.new(Road { ..kimana(), stretches: [stretch] }, morning)
 }
 
-// Has every order answered at once, until a point is reached or the work is done. Returns the texts
-// that name S1.
-fn Desk.work_until(edit self, is_reached: fn(Works) -> Bool, now: Moment = morning) -> List<Text> {
-  var texts = List<Text>()
-  loop {
-    @direct(now)
-    texts += @flush().filter(text => text.contains("S1 "))
-    if is_reached(@works) { return texts }
-
-    crew = @works.units.find_where(unit => unit.order is not none) else return texts
-    _ = @answer(crew, now)
-  }
-}
-
 test "every text about a side names it, and the supervisor hears of its beginning and its end" {
   var desk = half_width_job()
-  texts = desk.work_until(_ => false)
+  texts = desk.work_until(_ => false).filter(text => text.contains("S1 "))
   expect texts.size == 14
   for i, side in ["left", "right"] {
     (name, about) = ("S1 (km 1.5-2, {side} side facing km 2)", texts[7 * i..7 * (i + 1)])
@@ -987,6 +979,7 @@ test "a side that's shaped again, after a breakdown or rain, isn't announced aga
   side = each(Side.all)
   var desk = half_width_job()
   _ = desk.work_until(works => works.side_in_hand(0) == side and works.stages[0] is :shaping)
+  _ = desk.flush()
   if each(false, true) {
     desk.text_from("G1", "DOWN")
   } else {
@@ -994,7 +987,8 @@ test "a side that's shaped again, after a breakdown or rain, isn't announced aga
     for text in ["RAIN", "DRY"] { desk.text_from("supervisor", text) }
   }
 
-  [text] = desk.work_until(_ => true) else panic("one text names S1")
+  desk.direct(morning)
+  [text] = desk.flush().filter(text => text.contains("S1 ")) else panic("one text names S1")
   expect text.contains(" shape S1 (km 1.5-2, {side.name} side facing km 2), ")
 }
 
@@ -1002,8 +996,9 @@ test "a side that wasn't rolled in time is named, and only that side is watered 
   side = each(Side.all)
   var desk = half_width_job()
   _ = desk.work_until(works => works.side_in_hand(0) == side and works.stages[0] is :watering)
+  _ = desk.flush()
   _ = desk.answer(samples.w1, morning)
-  texts = desk.work_until(_ => false, morning + 3h)
+  texts = desk.work_until(_ => false, morning + 3h).filter(text => text.contains("S1 "))
   name = "S1 (km 1.5-2, {side.name} side facing km 2)"
   expect texts[0]
     == "supervisor> {name} wasn't rolled in time. It's open, and will be watered again."
@@ -1096,7 +1091,7 @@ test "the run waits for the afternoon if a watering only fits then" {
   desk.revise(Road { ..desk.works.road, hours: lunch_hours(9, 10) }, morning)
   desk.work_until_idle()
   expect desk.works.is_ready_to_water(0) and desk.ending(morning) is none
-  _ = desk.work_until(_ => false, morning + 2h)
+  desk.work_until_idle(morning + 2h)
   expect desk.works.stages[0] is :finished
 }
 
@@ -1206,12 +1201,14 @@ fn about_to_tip(tippers: Size, side: Side? = none) -> Desk {
   stretch = Stretch { from_km: 0, to_km: 0.5, loads: 6, half_width: side is not none }
   var desk = Desk.new(yard_road([stretch], 1000, tippers), morning)
   _ = desk.work_until(works => works.side_in_hand(0) == side and works.stages[0] is :heaped)
+  _ = desk.flush()
   desk
 }
 
 // Does what's due, and returns the orders that name S1.
 fn Desk.next_orders(edit self) -> List<Text> {
-  @work_until(_ => true).filter(text => text.contains("Reply DONE"))
+  @direct(morning)
+  @flush().filter(text => text.contains("S1 ") and text.contains("Reply DONE"))
 }
 
 test "a stretch is shaped again if rain fell on it and its first load never came" {
@@ -1379,6 +1376,7 @@ fn watering_at(at: Moment, hours: Hours, pace: Pace = Pace {}) -> Desk {
   road = Road { ..yard_road([Stretch { from_km: 0, to_km: 0.2, loads: 1 }]), hours, pace }
   var desk = Desk.new(road, at)
   _ = desk.work_until(works => works.stages[0] is :watering, at)
+  _ = desk.flush()
   expect desk.works.stages[0] is :watering and desk.works.orders_given == 6
   desk
 }
@@ -1500,13 +1498,6 @@ type Diary {
 
 fn Diary.is_damp(self) -> Bool {
   @watered_at is some(at) and @now <= at + 1m * @drying_minutes
-}
-
-// Has a crew say DONE, if it has an order, and returns the job.
-fn Desk.answer(edit self, crew: Size, at: Moment) -> Job? {
-  order = try @works.units[crew].order
-  @text_from(@name(crew), "DONE {order.number}", at)
-  order.job
 }
 
 fn Desk.take_turn(edit self, edit diary: Diary, turn: Turn) {
