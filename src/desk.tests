@@ -55,10 +55,61 @@ fn Desk.work_until_idle(edit self, now: Moment = morning, absent: [Size] = []) {
   _ = @work_until(_ => false, now, absent)
 }
 
+// `line` is the local time, and then the text as `flush` gives it.
+data Sent { at: Moment, line: Text }
+
+// Lets the time pass with no replies, and returns the texts that mention `word`.
+fn Desk.wait_in_silence(
+  edit self,
+  from: Moment,
+  until: Moment,
+  word: Str,
+  step: Duration = 1m,
+) -> List<Sent> {
+  var now = from, found = List<Sent>()
+  while now < until {
+    @direct(now)
+    for text in @flush().filter(text => text.contains(word)) {
+      found.push(Sent { at: now, line: "{@works.road.hours.clock_text(now)} {text}" })
+    }
+
+    now += step
+  }
+
+  found
+}
+
+// Returns the times of the texts to a crew, if nobody answers.
+fn Desk.times_chased(edit self, name: Str, from: Moment, until: Moment) -> Text {
+  @wait_in_silence(from, until, "{name}> ").map(text => text.line.first_bytes(5)).join(" ")
+}
+
+fn Desk.save_and_load(edit self) { self = json.decode<Desk>(json.encode(self)) }
+
+// Stops the program, and runs it again with this road file.
+fn Desk.restart_on(edit self, road: Road, now: Moment) {
+  @save_and_load()
+  @revise(road, now)
+  @reopen(now)
+}
+
+fn Desk.restart_with(edit self, hours: Hours, now: Moment) {
+  @restart_on(Road { ..@works.road, hours }, now)
+}
+
+fn Desk.revise_to(edit self, pace: Pace, end: Hour = 17) {
+  @revise(Road { ..@works.road, pace, hours: Hours { end } }, morning)
+}
+
+// Returns the usual hours, with an hour of lunch that begins then.
+fn hours_with(lunch: Int?) -> Hours {
+  if lunch is some(start) { lunch_hours(start, start + 1) } else { Hours {} }
+}
+
 // Returns the example after its first orders: 1 for G1, 2 to 4 for T1 to T3, and 5 for G2.
-fn under_way() -> Desk {
-  var desk = Desk.new(kimana(), morning)
-  desk.direct(morning)
+fn under_way(at: Moment = morning, hours: Hours = Hours {}) -> Desk {
+  var desk = Desk.new(Road { ..kimana(), hours }, at)
+  desk.direct(at)
   _ = desk.flush()
   desk
 }
@@ -294,10 +345,6 @@ table Revision      | pace: Pace                         | end: Hour | is_futile
   too_slow_a_bowser | Pace { water_minutes_per_km: 143 } | 11        | true
 }
 
-fn Desk.revise_to(edit self, pace: Pace, end: Hour = 17) {
-  @revise(Road { ..@works.road, pace, hours: Hours { end } }, morning)
-}
-
 test "a watering is called off if new hours or a new pace leave no time to roll" {
   revision = each(Revision.all)
   var desk = about_to_water()
@@ -346,24 +393,10 @@ test "a watering is called off if its roller turns up too far away" {
   expect desk.calls_off_bowser() == is_too_far
 }
 
-// Lets the time pass with no replies. Returns the texts that mention `word`, with when each was
-// sent.
-fn Desk.wait_in_silence(edit self, from: Moment, until: Moment, word: Str) -> List<Text> {
-  var now = from, texts = List<Text>()
-  while now < until {
-    @direct(now)
-    clock = @works.road.hours.clock_text(now)
-    texts += @flush().filter(text => text.contains(word)).map(text => "{clock} {text}")
-    now += 1m
-  }
-
-  texts
-}
-
 test "a silent crew is reminded, and then the supervisor is told, but never at night" {
   var desk = under_way()
   texts = desk.wait_in_silence(morning, morning + 24h, "order 1")
-  expect texts.map(text => text.first_bytes(18)) == [
+  expect texts.map(text => text.line.first_bytes(18)) == [
     "09:36 G1> Reminder",
     "10:06 G1> Reminder",
     "10:36 G1> Reminder",
@@ -371,14 +404,14 @@ test "a silent crew is reminded, and then the supervisor is told, but never at n
     "07:00 G1> Reminder",
     "07:00 supervisor> ",
   ]
-  expect texts[3].ends_with("Please call +254700000101, then send G1 DONE 1 or G1 DOWN.")
+  expect texts[3].line.ends_with("Please call +254700000101, then send G1 DONE 1 or G1 DOWN.")
   expect desk.works.is_closed(3)
 }
 
 test "a crew is chased even if its job takes longer than a working day" {
   var desk = Desk.new(Road { ..kimana(), pace: Pace { shape_minutes_per_km: 1200 } }, morning)
   texts = desk.wait_in_silence(morning, morning + 36h, "order 1")
-  expect texts.map(text => text.first_bytes(18)) == [
+  expect texts.map(text => text.line.first_bytes(18)) == [
     "08:00 G1> G1 order",
     "15:30 G1> Reminder",
     "16:00 G1> Reminder",
@@ -425,7 +458,8 @@ test "a supervisor who forgets DRY is reminded each morning" {
   _ = desk.flush()
   reminder =
     "07:00 supervisor> Work is still stopped for rain. Send DRY when the ground is fit to work."
-  expect desk.wait_in_silence(morning, morning + 48h, "DRY") == [reminder, reminder]
+  expect desk.wait_in_silence(morning, morning + 48h, "DRY").map(text => text.line)
+    == [reminder, reminder]
 }
 
 test "a job that an older build stopped for rain has its reminders too" {
@@ -471,9 +505,7 @@ test "each working day that starts in a stop for rain has one reminder, as soon 
       :hours_pass(count) => hour += count
       :restart(start) => {
         hours = Hours { start }
-        desk = json.decode<Desk>(json.encode(desk))
-        desk.revise(Road { ..desk.works.road, hours }, now)
-        desk.reopen(now)
+        desk.restart_with(hours, now)
       }
       :inbox_is_read | :inbox_fails => {
         if turn is :inbox_is_read { desk.direct(now) } else { desk.review(now) }
@@ -493,7 +525,7 @@ test "a watering isn't repeated once it's too late in the day" {
   var desk = about_to_water()
   _ = desk.flush()
   texts = desk.wait_in_silence(morning + 8h, morning + 9h, "W1> ")
-  expect not texts.is_empty() and texts.all(text => text.contains("is called off"))
+  expect not texts.is_empty() and texts.all(text => text.line.contains("is called off"))
 }
 
 test "the run waits out rain, but gives up after two dry days of silence" {
@@ -696,10 +728,7 @@ fn Desk.take_pit_turn(edit self, edit tally: Tally, turn: PitTurn) {
       tally = Tally { drawn: tally.drawn, limit: tally.drawn + loads }
     }
     :crew_counts(loads) => @text_from("T1", "GRAVEL {loads} Hill pit")
-    :restart => {
-      self = json.decode<Desk>(json.encode(self))
-      @revise(with_just_enough_gravel(4).works.road, morning)
-    }
+    :restart => @restart_on(with_just_enough_gravel(4).works.road, morning)
   }
 }
 
@@ -744,7 +773,7 @@ test "the supervisor's last FINISH or RESUME decides whether the road is done" (
     [answer] = desk.flush() else panic("there's one answer")
     expect answer.starts_with("{who}> ") and desk.works == works
     if not whim.is_from_crew { is_winding_down = not whim.is_resume }
-    desk = json.decode<Desk>(json.encode(desk))
+    desk.save_and_load()
     desk.direct(morning)
   }
 
@@ -798,7 +827,7 @@ test "whatever restarts the work, every crew is told once, with the first order 
 
   var desk = Desk.new(yard_road(stretches, 3, 2), morning), sent_home = Set<Text>()
   for turn in [JobTurn.one_answer, :tipper_breaks, :run_to_end] + turns {
-    desk = json.decode<Desk>(json.encode(desk))
+    desk.save_and_load()
     desk.direct_crews(edit sent_home)
     match turn {
       :run_to_end | :one_answer => {
@@ -1007,16 +1036,8 @@ test "a side that wasn't rolled in time is named, and only that side is watered 
 
 // ## Lunch
 
-// Returns the example after its first orders, which are given at the time `at`.
-fn under_way_at(at: Moment, hours: Hours = lunch_hours()) -> Desk {
-  var desk = Desk.new(Road { ..kimana(), hours }, at)
-  desk.direct(at)
-  _ = desk.flush()
-  desk
-}
-
 test "texts are answered during lunch, and orders wait for its end" {
-  var desk = under_way_at(one_o_clock - 1s)
+  var desk = under_way(one_o_clock - 1s, lunch_hours())
   for text in ["G1 DONE 1", "T1 DONE 2"] { desk.text_from("supervisor", text, one_o_clock) }
   desk.direct(each(one_o_clock, one_o_clock + 1h - 1s))
   expect desk.flush() == ["supervisor> Noted for G1.", "supervisor> Noted for T1."]
@@ -1031,21 +1052,16 @@ table Wait      | ordered: Duration | chased: Str {
   afternoon     | 1h                | "14:40 15:10 15:40"
 }
 
-// Returns the times of the texts to a crew, if nobody answers.
-fn Desk.times_chased(edit self, name: Str, from: Moment, until: Moment) -> Text {
-  @wait_in_silence(from, until, "{name}> ").map(text => text.first_bytes(5)).join(" ")
-}
-
 // T1 has 40 minutes to load and answer, and then 30 to answer each reminder.
 test "lunch doesn't count toward a reminder" {
   wait = each(Wait.all)
-  var desk = under_way_at(one_o_clock + wait.ordered)
+  var desk = under_way(one_o_clock + wait.ordered, lunch_hours())
   expect desk.times_chased("T1", one_o_clock + wait.ordered, one_o_clock + 4h) == wait.chased
 }
 
 test "lunch doesn't count toward a reminder after rain" {
   (dry_at, chased) = each((one_o_clock - 10m, "14:15 14:45"), (one_o_clock + 10m, "14:25 14:55"))
-  var desk = under_way_at(morning)
+  var desk = under_way(morning, lunch_hours())
   for text in ["RAIN", "DRY"] { desk.text_from("supervisor", text, dry_at) }
   _ = desk.flush()
   expect desk.times_chased("T1", dry_at, one_o_clock + 2h) == chased
@@ -1073,17 +1089,17 @@ test "lunch doesn't count on the day after an order is overdue, but too long a j
 }
 
 test "a reminder that's still to be written when lunch begins waits for its end" {
-  var desk = under_way_at(morning)
+  var desk = under_way(morning, lunch_hours())
   texts = desk.wait_in_silence(one_o_clock, one_o_clock + 61m, "T1 order 2")
-  expect texts.map(text => text.first_bytes(18)) == ["14:00 T1> Reminder"]
+  expect texts.map(text => text.line.first_bytes(18)) == ["14:00 T1> Reminder"]
 }
 
 test "the day's reminder of rain waits for the end of lunch" {
-  var desk = under_way_at(morning)
+  var desk = under_way(morning, lunch_hours())
   desk.text_from("T1", "RAIN")
   _ = desk.flush()
   texts = desk.wait_in_silence(one_o_clock + 24h, one_o_clock + 26h, "DRY")
-  expect texts.map(text => text.first_bytes(22)) == ["14:00 supervisor> Work"]
+  expect texts.map(text => text.line.first_bytes(22)) == ["14:00 supervisor> Work"]
 }
 
 test "the run waits for the afternoon if a watering only fits then" {
@@ -1108,26 +1124,16 @@ table Change     | was: Int? | lunch: Int? | restart: Duration | chased: Str {
   had_twice      | 13        | 14          | 1h                | "15:30"
 }
 
-fn hours_with(lunch: Int?) -> Hours {
-  if lunch is some(start) { lunch_hours(start, start + 1) } else { Hours {} }
-}
-
-fn Desk.restart_with(edit self, hours: Hours, now: Moment) {
-  self = json.decode<Desk>(json.encode(self))
-  @revise(Road { ..@works.road, hours }, now)
-  @reopen(now)
-}
-
 test "an order that's out is chased by the new lunch, but not for one that its crew has had" {
   change = each(Change.all)
   now = one_o_clock + change.restart
-  var desk = under_way_at(one_o_clock - 10m, hours_with(change.was))
+  var desk = under_way(one_o_clock - 10m, hours_with(change.was))
   for _ in 0..each(1, 2) { desk.restart_with(hours_with(change.lunch), now) }
   expect desk.times_chased("T1", now, one_o_clock + 3h).starts_with(change.chased)
 }
 
 test "a lunch that's added and then moved before it's over doesn't put a reminder off twice" {
-  var desk = under_way_at(one_o_clock, Hours {})
+  var desk = under_way(one_o_clock)
   now = one_o_clock + 10m
   for lunch in [13, 14, 15] { desk.restart_with(hours_with(lunch), now) }
   expect desk.times_chased("T1", now, one_o_clock + 1h) == "13:50"
@@ -1141,7 +1147,7 @@ test "however lunch changes, a crew has had all its time outside lunch when it's
   restarts: List<(Workday, Peg?)>,
 ) {
   var hours = hours_with(first.map(peg => 9 + peg)), now = morning + 50m, worked = 0
-  var desk = under_way_at(now, hours)
+  var desk = under_way(now, hours)
   for (minutes, lunch) in restarts + [(300, none)] {
     restarted = now
     for _ in 0..minutes {
@@ -1321,20 +1327,8 @@ test "a crew isn't chased early because the program was stopped for the night" {
   // If the hours haven't changed, a run that couldn't read the inbox all night does the same.
   if each(none, 17, 19) is some(end) { desk.restart_with(Hours { end }, restart) }
   texts = desk.wait_in_silence(restart, restart + 4h, "order 1")
-  expect texts[..3].map(text => text.first_bytes(5)).join(" ") == chased
-  expect texts[3].starts_with("{chased.last_bytes(5)} supervisor> G1 hasn't answered")
-}
-
-// Looks every five minutes, with no replies, and returns when G1 is sent a text.
-fn Desk.moments_chased(edit self, from: Moment, until: Moment) -> List<Moment> {
-  var now = from, moments = List<Moment>()
-  while now < until {
-    @direct(now)
-    if @flush().any(text => text.starts_with("G1> ")) { moments.push(now) }
-    now += 5m
-  }
-
-  moments
+  expect texts[..3].map(text => text.line.first_bytes(5)).join(" ") == chased
+  expect texts[3].line.starts_with("{chased.last_bytes(5)} supervisor> G1 hasn't answered")
 }
 
 type Fives = Int where 1 <= it <= 160
@@ -1354,17 +1348,17 @@ test "a crew is chased as if the program had run all night, or at once if that t
   stop = road.hours.knock_off(morning)
   ordered = max(road.hours.day_start(morning), stop - 5m * before_end)
   var running = Desk.new(road, ordered)
-  expect not running.moments_chased(ordered, stop).is_empty()
+  expect not running.wait_in_silence(ordered, stop, "G1> ", 5m).is_empty()
 
   var stopped = copy running
   restart = min(stop + 10m * (after_end.0 + after_end.1), stop + 24h - 5m)
   stopped.restart_with(road.hours, restart)
-  (expected, chased) =
-    (running.moments_chased(stop, stop + 48h), stopped.moments_chased(restart, stop + 48h))
-  if restart <= expected[0] {
+  expected = running.wait_in_silence(stop, stop + 48h, "G1> ", 5m)
+  chased = stopped.wait_in_silence(restart, stop + 48h, "G1> ", 5m)
+  if restart <= expected[0].at {
     expect chased == expected
   } else {
-    expect chased[0] == road.hours.after(restart, 0s)
+    expect chased[0].at == road.hours.after(restart, 0s)
   }
 }
 
@@ -1419,9 +1413,7 @@ fn Desk.restart_as(edit self, restart: Restart, now: Moment) {
     water_minutes_per_km: [60, 10, 120, 300][restart.bowser],
   }
 
-  self = json.decode<Desk>(json.encode(self))
-  @revise(Road { ..@works.road, hours, pace }, now)
-  @reopen(now)
+  @restart_on(Road { ..@works.road, hours, pace }, now)
 }
 
 // Returns a watering that's ordered so many minutes after 08:00, and when it could first end.
@@ -1522,7 +1514,7 @@ fn Desk.take_turn(edit self, edit diary: Diary, turn: Turn) {
     :rollers_are_mended => for name in ["R1", "R2"] { @text_from(name, "READY 2", diary.now) }
     :time_passes => {}
     :restart(drying) => {
-      self = json.decode<Desk>(json.encode(self))
+      @save_and_load()
       diary.drying_minutes = drying.minutes
       @revise_to(Pace { drying_minutes: drying.minutes })
     }
