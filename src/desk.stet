@@ -11,7 +11,7 @@ import ./road {
   Km, Road, Side, Thousandths, is_at_lunch, is_on_calendar, is_within_centuries, km_text, micros,
   time_outside_lunch,
 }
-import ./wording { how_to_resume, name_in_hand, order_text }
+import ./wording { how_to_send_ready, name_in_hand, order_text }
 import ./works { Unit, Works, holds_course }
 
 const reminders_before_alarm = 2
@@ -76,7 +76,7 @@ pub fn Desk.revise(edit self, newer: Road, now: Moment) {
 }
 
 // Restarts the wait for an answer, when the program is run again.
-pub fn Desk.reopen(edit self, now: Moment) {
+pub fn Desk.begin_run(edit self, now: Moment) {
   // An older build didn't save the time of the RAIN, which was no later than this.
   if @works.is_raining and @rain_began is none { @rain_began = @last_heard }
   @last_heard = now
@@ -405,7 +405,7 @@ fn Desk.take_report(edit self, sender: Party, crew: Size, news: Report, at: Mome
     :done(number) => @complete(crew, @open_order(crew, number), at)
     :pit_empty(number) => @find_pit_empty(crew, @open_order(crew, number))
     :down => @break_down(crew)
-    :ready(km, is_full) => @resume(crew, @place_on_road(km), is_full)
+    :ready(km, is_full) => @take_ready(crew, @place_on_road(km), is_full)
   }
 
   // Every report that's accepted ends the crew's order.
@@ -421,7 +421,7 @@ fn Desk.open_order(self, crew: Size, number: Int) -> Order {
   instead = if unit.order is some(order) {
     "is on order {order.number}"
   } else if unit.is_down {
-    "is down. When it can work, {how_to_resume(@works, crew)}"
+    "is down. When it can work, {how_to_send_ready(@works, crew)}"
   } else {
     "is to wait for its next order"
   }
@@ -454,7 +454,7 @@ fn Desk.break_down(edit self, crew: Size) {
   @outbox.post(:supervisor, "{@name(crew)} is down.{canceled}")
   @outbox.post(
     :crew(crew),
-    "{@name(crew)} is down.{canceled} Keep off the road. When you can work, {how_to_resume(@works, crew)}",
+    "{@name(crew)} is down.{canceled} Keep off the road. When you can work, {how_to_send_ready(@works, crew)}",
   )
 }
 
@@ -466,7 +466,7 @@ fn Desk.place_on_road(self, km: Thousandths) -> Km {
   fail Declined { why: "Km {km_text(km)} is off this road, which runs {range}. Send READY again." }
 }
 
-fn Desk.resume(edit self, crew: Size, km: Km, is_full: Bool?) {
+fn Desk.take_ready(edit self, crew: Size, km: Km, is_full: Bool?) {
   name = @name(crew)
   if not @works.units[crew].is_adrift() {
     fail Declined { why: "{name} isn't down. If it can't work, or has moved, send DOWN first." }
@@ -482,14 +482,14 @@ fn Desk.resume(edit self, crew: Size, km: Km, is_full: Bool?) {
 
   has_load = @works.ledger.is_loaded(crew)
   if has_load and is_full is none {
-    fail Declined { why: "Please {how_to_resume(@works, crew)}" }
+    fail Declined { why: "Please {how_to_send_ready(@works, crew)}" }
   }
 
   if @works.road.crews[crew].machine is :tipper and is_full == true and not has_load {
     fail Declined { why: "No load is on record for {name}. Ask the supervisor." }
   }
 
-  @works.resume(crew, km, is_full == true)
+  @works.mark_ready(crew, km, is_full == true)
   loss = if has_load and is_full == false { " Its load is unaccounted for." } else { "" }
   @outbox.post(:supervisor, "{name} is ready at km {km_text(km)}.{loss}")
   aside = if around is none { "" } else { " off the road" }
@@ -779,7 +779,7 @@ fn Desk.next_job_if_mended(self, at: Moment, keeps_cargo: Bool) -> Job? {
   var hoped = copy @works
   if hoped.is_raining { hoped.end_rain() }
   for crew, unit in @works.units {
-    if unit.is_down { hoped.resume(crew, unit.km, is_full: keeps_cargo) }
+    if unit.is_down { hoped.mark_ready(crew, unit.km, is_full: keeps_cargo) }
   }
 
   next_assignment(hoped, @outlook(), at)?.job

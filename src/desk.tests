@@ -90,7 +90,7 @@ fn Desk.save_and_load(edit self) { self = json.decode<Desk>(json.encode(self)) }
 fn Desk.restart_on(edit self, road: Road, now: Moment) {
   @save_and_load()
   @revise(road, now)
-  @reopen(now)
+  @begin_run(now)
 }
 
 fn Desk.restart_with(edit self, hours: Hours, now: Moment) {
@@ -468,7 +468,7 @@ test "a job that an older build stopped for rain has its reminders too" {
   _ = desk.flush()
   desk.rain_began = none
   (now, count) = each((morning + 1h, 0), (morning + 25h, 1))
-  desk.reopen(now)
+  desk.begin_run(now)
   expect desk.wait_in_silence(now, now + 1h, "DRY").size == count
 }
 
@@ -1568,7 +1568,7 @@ fn work_through(road: Road, lucks: [Luck]) -> Text {
     desk.direct(now)
     match desk.ending(now) {
       some(:nothing_more_to_do) => break
-      some(:nobody_answers) => desk.reopen(now)  // The supervisor runs it again.
+      some(:nobody_answers) => desk.begin_run(now)  // The supervisor runs it again.
       none => {}
     }
 

@@ -209,34 +209,6 @@ spec fn minutes_to_cover(stretch: Stretch, minutes_per_km: Minutes) -> Int {
   if stretch.half_width { (whole + 1) / 2 } else { whole }
 }
 
-// Says that `roll_by` is the drying time after a bowser's answer. If that was late, or the order
-// was called off, the time is counted from when the watering could first have ended. This and
-// the next two use `Hours.after`, which has a claim of its own.
-pub spec fn is_deadline_for(
-  road: Road,
-  watering: Order,
-  answered: Moment,
-  roll_by: Moment,
-) -> Bool {
-  is_prompt = not is_late_for(road, watering, answered) and not watering.is_called_off
-  watered = if is_prompt { answered } else { min(answered, first_end_of(road, watering)) }
-  if is_on_calendar(answered)
-      and is_on_calendar(watering.due)
-      and is_on_calendar(watering.settled?.earliest_end else answered) {
-    roll_by.micros() == watered.micros() + micros(road.pace.drying_minutes)
-  }
-}
-
-pub spec fn is_late_for(road: Road, watering: Order, answered: Moment) -> Bool {
-  answered > road.hours.after(watering.due, 1m * road.pace.reply_minutes)
-    or (watering.settled is some(times) and answered > times.overdue_at)
-}
-
-pub spec fn first_end_of(road: Road, watering: Order) -> Moment {
-  if watering.settled is some(times) { return times.earliest_end }
-  road.hours.after(watering.due, -1m * road.pace.reply_minutes)
-}
-
 // Says that work which begins at `start`, and takes so many microseconds, is in working hours.
 pub spec fn fits_in_day(hours: Hours, start: Moment, length: Int) -> Bool {
   micros(hours.start * 60) <= time_of_day(hours, start)
@@ -262,6 +234,38 @@ pub spec fn can_roll_before_dry(road: Road, stretch: Stretch, roller_km: Km) -> 
   after_drive = pace.drying_minutes * 1000 * pace.roller_kph - meters_away * 60
   rolling < if stretch.half_width { 2 * after_drive } else { after_drive }
 }
+
+// ## The claims' words for a watering's times
+// Unlike those above, these share `Hours.after` with the code. That has a claim of its own.
+
+// Says that `roll_by` is the drying time after a bowser's answer. If that was late, or the order
+// was called off, the time is counted from when the watering could first have ended.
+pub spec fn is_deadline_for(
+  road: Road,
+  watering: Order,
+  answered: Moment,
+  roll_by: Moment,
+) -> Bool {
+  is_prompt = not is_late_for(road, watering, answered) and not watering.is_called_off
+  watered = if is_prompt { answered } else { min(answered, first_end_of(road, watering)) }
+  if is_on_calendar(answered)
+      and is_on_calendar(watering.due)
+      and is_on_calendar(watering.settled?.earliest_end else answered) {
+    roll_by.micros() == watered.micros() + micros(road.pace.drying_minutes)
+  }
+}
+
+pub spec fn is_late_for(road: Road, watering: Order, answered: Moment) -> Bool {
+  answered > road.hours.after(watering.due, 1m * road.pace.reply_minutes)
+    or (watering.settled is some(times) and answered > times.overdue_at)
+}
+
+pub spec fn first_end_of(road: Road, watering: Order) -> Moment {
+  if watering.settled is some(times) { return times.earliest_end }
+  road.hours.after(watering.due, -1m * road.pace.reply_minutes)
+}
+
+// ## Lemmas
 
 // A watering that has room when it's ordered still has when it's due.
 pub proof fn room_lasts(road: Road, now: Moment, watering: Duration, rolling: Int) {

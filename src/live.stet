@@ -50,7 +50,7 @@ type Director {
 pub fn run(sms: Gateway, folder: Path, take progress: Progress, poll: Duration) -> Works {
   road = copy progress.desk.works.road
   var director = Director { folder, progress }
-  director.progress.desk.reopen(Clock.now())
+  director.progress.desk.begin_run(Clock.now())
   with Tray = Stack.new() {
     tasks.cancel_when(() => director.work(sms, poll), () => senders.keep_sending(sms, road))
     as_cleanup(() => director.commit())

@@ -14,7 +14,7 @@ test "the report has what's finished, where each load went and what's left" {
   carry_out(edit works, [(g1, :shape(1)), (t1, :load(0)), (t1, :tip(1))])
   carry_out(edit works, [(t3, :load(1)), (t3, :stockpile), (t3, :load(1)), (t2, :load(0))])
   works.break_down(t3)
-  works.resume(t3, 3, false)
+  works.mark_ready(t3, 3, false)
   works.break_down(t2)
   _ = works.give(t1, :load(0), morning)
 

@@ -10,7 +10,7 @@ pub fn order_text(works: Works, crew: Size, order: Order) -> Text {
   (number, from) = (order.number, works.units[crew].km)
   heading = "{works.road.crews[crew].name} order {number}"
   if order.is_called_off {
-    return "{heading} is called off. If it's done, reply DONE {number}. If not, stop and {how_to_resume(works, crew)}"
+    return "{heading} is called off. If it's done, reply DONE {number}. If not, stop and {how_to_send_ready(works, crew)}"
   }
 
   journey = if from == order.to {
@@ -49,7 +49,7 @@ fn deadline_text(works: Works, stretch: Size) -> Text {
   " by {works.road.hours.clock_text(roll_by)}"
 }
 
-pub fn how_to_resume(works: Works, crew: Size) -> Text {
+pub fn how_to_send_ready(works: Works, crew: Size) -> Text {
   may_be_full = works.ledger.is_loaded(crew) or works.road.crews[crew].machine is :bowser
   if may_be_full {
     "reply READY (your km) FULL, or READY (your km) EMPTY"

@@ -42,7 +42,7 @@ pub type Works {
   }
 
   // An order stands, and its crew is counted from where it set out, until the crew reports.
-  claim every method except [complete, find_pit_empty, break_down, drop_order, resume] {
+  claim every method except [complete, find_pit_empty, break_down, drop_order, mark_ready] {
     every crew, was in old @units { holds_course(was, @units[crew]) }
   }
 
@@ -887,7 +887,7 @@ fn Works.drop_order(edit self, crew: Size) {
 pub fn Unit.is_adrift(self) -> Bool { @is_down or @order?.is_called_off == true }
 
 // Records that a crew which was adrift is waiting at `km`, and whether its truck is full.
-pub fn Works.resume(edit self, crew: Size, km: Km, is_full: Bool) {
+pub fn Works.mark_ready(edit self, crew: Size, km: Km, is_full: Bool) {
   require @units[crew].is_adrift()
   claim @units[crew].km == km
 

@@ -161,7 +161,7 @@ test "a broken tipper's load is unaccounted for, unless it turns out to be still
   expect works.ledger.totals().unaccounted == 1 and works.loads_wanted(4) == 6
 
   is_full = each(false, true)
-  works.resume(t1, 1, is_full)
+  works.mark_ready(t1, 1, is_full)
   expect works.ledger.lost.size == if is_full { 0 } else { 1 }
   expect (works.why_not(t1, :tip(4)) is none) == is_full and works.units[t1].km == 1
 }
@@ -183,7 +183,7 @@ test "rain stops orders, and undoes watering and bare shaping" {
 
   works.call_off(r1)
   expect not works.reopen_if_dry(0, morning + 11m)
-  works.resume(r1, 0.5, false)
+  works.mark_ready(r1, 0.5, false)
   expect works.reopen_if_dry(0, morning + 12m)
   works.end_rain()
   expect works.is_ready_to_water(0) and works.is_ready_to_water(1) and works.stages[7] == :rutted
