@@ -1,6 +1,6 @@
 // The dispatcher's desk. Texts and the time come in, and texts go out. It uses no ports, so a real
 // job and a rehearsal both run on it.
-part desk/chasing
+part desk/chasing, desk/watering
 
 import json { Json }
 import ./jobs { Job, Order, Stage, is_deadline_for }
@@ -543,15 +543,7 @@ pub fn Desk.review(edit self, now: Moment) {
   for crew in 0..@works.units.size {
     invariant every earlier in 0..crew { @works.has_no_futile_watering(earlier) }
 
-    order = @works.units[crew].order else continue
-
-    // An order that's overdue may never have arrived, and a reminder would give it afresh.
-    may_not_have_begun = @outbox.has_order(order.number) or now >= @chase_of(crew).at
-    if not order.is_called_off and @works.is_futile(crew, may_not_have_begun, now) {
-      @works.call_off(crew)
-      @post_order(crew)
-      @chase_of(crew).at = @time_to_ask_again(now)
-    }
+    @call_off_if_futile(crew, now)
   }
 
   if @is_rain_reminder_due(now) {
@@ -575,16 +567,7 @@ pub fn Desk.direct(edit self, now: Moment) {
   claim if is_lunch(@works.road, now) { lets_crews_eat(old self, self) }
 
   @review(now)
-  for i in 0..@works.stages.size {
-    if @works.reopen_if_dry(i, now) {
-      name = name_in_hand(@works, i)
-      @outbox.post(
-        :supervisor,
-        "{name} wasn't rolled in time. It's open, and will be watered again.",
-      )
-    }
-  }
-
+  for i in 0..@works.stages.size { @reopen_if_dry(i, now) }
   if not @works.is_raining {
     for crew in @chases.keys() { @chase_if_overdue(crew, now) }
   }

@@ -1,0 +1,21 @@
+// Gives up on the waterings that can no longer lead to a finished stretch.
+part of desk
+
+fn Desk.call_off_if_futile(edit self, crew: Size, now: Moment) {
+  order = @works.units[crew].order else return
+
+  // An order that's overdue may never have arrived, and a reminder would give it afresh.
+  may_not_have_begun = @outbox.has_order(order.number) or now >= @chase_of(crew).at
+  if not order.is_called_off and @works.is_futile(crew, may_not_have_begun, now) {
+    @works.call_off(crew)
+    @post_order(crew)
+    @chase_of(crew).at = @time_to_ask_again(now)
+  }
+}
+
+fn Desk.reopen_if_dry(edit self, stretch: Size, now: Moment) {
+  if not @works.reopen_if_dry(stretch, now) { return }
+
+  name = name_in_hand(@works, stretch)
+  @outbox.post(:supervisor, "{name} wasn't rolled in time. It's open, and will be watered again.")
+}
