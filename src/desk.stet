@@ -1,6 +1,6 @@
 // The dispatcher's desk. Texts and the time come in, and texts go out. It uses no ports, so a real
 // job and a rehearsal both run on it.
-part desk/chasing, desk/watering
+part desk/chasing, desk/rain, desk/watering
 
 import json { Json }
 import ./jobs { Job, Order, Stage, is_deadline_for }
@@ -15,8 +15,6 @@ import ./road {
 }
 import ./wording { how_to_send_ready, name_in_hand, order_text }
 import ./works { Unit, Works, holds_course }
-
-const how_to_end_rain = "Send DRY when the ground is fit to work."
 
 pub type Desk {
   pub readonly works: Works,
@@ -507,31 +505,6 @@ fn Desk.recount(edit self, count: Count?, name: Str) {
   @outbox.post(:supervisor, "{more} may be ordered from {@works.road.pits[pit].name}.")
 }
 
-fn Desk.start_rain(edit self, sender: Party, at: Moment) {
-  if @works.is_raining { fail Declined { why: "Work has already stopped for rain." } }
-
-  @works.start_rain(at)
-  @rain_began = at
-  for party in everyone(@works.road) {
-    advice = if party is :supervisor {
-      how_to_end_rain
-    } else {
-      "No new orders until it's dry. Pause the one you have if you need to."
-    }
-
-    @outbox.post(party, "Rain, says {sender.name(@works.road)}. {advice}")
-  }
-}
-
-fn Desk.end_rain(edit self, at: Moment) {
-  if not @works.is_raining { fail Declined { why: "Work hasn't stopped for rain." } }
-
-  @works.end_rain()
-  @rain_began = none
-  for crew in @chases.keys() { @allow_time_from(crew, at) }
-  for party in everyone(@works.road) { @outbox.post(party, "It's dry, and work goes on.") }
-}
-
 // ## As time passes
 
 // Calls off orders that have become futile, and reminds the supervisor of rain. This is all that
@@ -546,19 +519,7 @@ pub fn Desk.review(edit self, now: Moment) {
     @call_off_if_futile(crew, now)
   }
 
-  if @is_rain_reminder_due(now) {
-    @reminded_of_rain = now
-    @outbox.post(:supervisor, "Work is still stopped for rain. {how_to_end_rain}")
-  }
-}
-
-// A day has one reminder, even if its hours are changed.
-fn Desk.is_rain_reminder_due(self, now: Moment) -> Bool {
-  began = @rain_began else return false
-  hours = @works.road.hours
-  if @reminded_of_rain is some(last) and last >= hours.midnight(now) { return false }
-
-  hours.is_working(now) and began < hours.day_start(now) and @has_work_ahead(now)
+  @remind_of_rain(now)
 }
 
 // Does what's due, once every text that has come has been heard.
