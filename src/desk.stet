@@ -1,6 +1,6 @@
 // The dispatcher's desk. Texts and the time come in, and texts go out. It uses no ports, so a real
 // job and a rehearsal both run on it.
-part desk/chasing, desk/rain, desk/watering
+part desk/chasing, desk/ending, desk/rain, desk/watering
 
 import json { Json }
 import ./jobs { Job, Order, Stage, is_deadline_for }
@@ -544,22 +544,6 @@ pub fn Desk.direct(edit self, now: Moment) {
   }
 }
 
-// Crews that were sent home are told before any job but a stockpiling, which counts on none of
-// them.
-fn Desk.recall_crews_for(edit self, job: Job) {
-  are_at_home = @has_dismissed_crews or @is_only_stockpiling
-  @has_dismissed_crews = false
-  @is_only_stockpiling = are_at_home and job is :stockpile
-  if not are_at_home or job is :stockpile { return }
-
-  for crew in 0..@works.units.size {
-    @outbox.post(
-      :crew(crew),
-      "Work has started again. If you can't work, or have moved, send DOWN.",
-    )
-  }
-}
-
 fn Desk.give(edit self, crew: Size, job: Job, now: Moment) {
   claim only_draws(old @works.ledger, @works.ledger)
   claim gains_nothing(old @works.stages, @works.stages)
@@ -590,61 +574,4 @@ fn Desk.outlook(self) -> Outlook {
 fn Desk.post_order(edit self, crew: Size, prefix: Str = "") {
   order = @works.units[crew].order else panic("the crew has an order")
   @outbox.post(:crew(crew), "{prefix}{order_text(@works, crew, order)}", order.number)
-}
-
-// ## The end
-
-pub type Ending = nothing_more_to_do | nobody_answers
-
-// Returns why the run should stop, if it should. Call it after `direct`.
-pub fn Desk.ending(self, now: Moment) -> Ending? {
-  if not @has_work_ahead(now) { return :nothing_more_to_do }
-
-  patience = 1m * @works.road.pace.give_up_minutes
-  silence = @works.road.hours.time_worked(@last_heard, now)
-  if not @works.is_raining and silence > patience { :nobody_answers } else { none }
-}
-
-// Returns whether there would be anything to order on a dry day, with every machine mended.
-fn Desk.has_work_ahead(self, now: Moment) -> Bool {
-  if @works.units.any(unit => unit.order is not none) { return true }
-  if @works.stages.any(stage => stage is :watering | :wet(_)) { return true }
-
-  // A broken tipper may still have its load, but that's only worth waiting for if it's needed.
-  @works.road.hours.at_either_start(
-    now,
-    start => @next_job_if_mended(start, keeps_cargo: false) is not none
-      or @next_job_if_mended(start, keeps_cargo: true) is not none | some(:stockpile),
-  )
-}
-
-fn Desk.next_job_if_mended(self, at: Moment, keeps_cargo: Bool) -> Job? {
-  var hoped = copy @works
-  if hoped.is_raining { hoped.end_rain() }
-  for crew, unit in @works.units {
-    if unit.is_down { hoped.mark_ready(crew, unit.km, is_full: keeps_cargo) }
-  }
-
-  next_assignment(hoped, @outlook(), at)?.job
-}
-
-// Writes the last texts of a run.
-pub fn Desk.close(edit self, ending: Ending) {
-  summary = report.summary(@works)
-  match ending {
-    :nobody_answers => @outbox.post(:supervisor, "Nobody answers, so gravel has stopped. {summary}")
-    :nothing_more_to_do => if not @has_dismissed_crews {
-      @has_dismissed_crews = true
-      for party in everyone(@works.road) {
-        @outbox.post(
-          party,
-          if party is :supervisor {
-            "Work has ended. {summary}"
-          } else {
-            "Work has ended. Thank you."
-          },
-        )
-      }
-    }
-  }
 }
