@@ -11,8 +11,8 @@ import ./planner { Assignment, Outlook, next_assignment }
 import ./replies { Count, Reply, Report }
 import ./report
 import ./road {
-  Km, Road, Side, Thousandths, is_at_lunch, is_on_calendar, is_within_centuries, km_text, micros,
-  time_outside_lunch,
+  Hours, Km, Road, Side, Thousandths, is_at_lunch, is_on_calendar, is_within_centuries, km_text,
+  micros, time_outside_lunch,
 }
 import ./wording { how_to_send_ready, name_in_hand, order_text }
 import ./works { Unit, Works, holds_course }
@@ -65,6 +65,7 @@ pub fn Desk.chases_match_orders(self) -> Bool {
     and @chases.all((crew, _) => @works.units.get(crew)?.order is not none)
 }
 
+// Takes up the road file that a new run was given, as far as it may change.
 pub fn Desk.revise(edit self, newer: Road, now: Moment) {
   older = copy @works.road
   @works.revise_widths(newer)

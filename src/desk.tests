@@ -1,6 +1,6 @@
 // What the tests of the desk's parts share. The tests themselves are beside those parts, in desk/.
 import json
-import ./road { Hour, Hours, Loads, Pace }
+import ./road { Hour, Loads, Pace }
 import ./samples { kimana, lunch_hours, morning }
 
 type HalfDay = Int where 0 <= it <= 11

@@ -349,6 +349,9 @@ pub fn Hours.after(self, start: Moment, length: Duration) -> Moment {
   end
 }
 
+// Returns the end of lunch if `at` is during it, and otherwise `at` itself.
+pub fn Hours.skip_lunch(self, at: Moment) -> Moment { @after(at, 0s) }
+
 pub fn Hours.clock_text(self, at: Moment) -> Text {
   local = time.time_of_day(at + 1h * @utc_offset)
   "{local.hour.zero_pad(2)}:{local.minute.zero_pad(2)}"

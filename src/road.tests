@@ -1,4 +1,4 @@
-import ./samples { Day, is_eating, kimana, kimana_file, morning }
+import ./samples { Day, is_eating, kimana, kimana_file, lunch_hours, morning, one_o_clock }
 
 // Returns why the example is refused, once `old_text` in it has been replaced.
 fn refusal(old_text: Str, new_text: Str) -> Text {
@@ -76,6 +76,15 @@ test "the working day is in local time" {
   expect hours.next_morning(morning - 1h) == morning + 23h
 }
 
+test "skipping lunch only moves a time that's during it" {
+  hours = lunch_hours()
+  for at in [one_o_clock - 1s, one_o_clock + 1h, one_o_clock + 9h] {
+    expect hours.skip_lunch(at) == at
+  }
+
+  expect hours.skip_lunch(one_o_clock + each(0m, 59m)) == one_o_clock + 1h
+}
+
 type TwoDays = Int where 0 <= it <= 2880
 
 test "a job that stops for lunch ends when a count of the other minutes says" (
@@ -93,6 +102,6 @@ test "a job that stops for lunch ends when a count of the other minutes says" (
   }
 
   expect hours.after(start, 1m * minutes) == now
-  expect hours.after(now, -1m * minutes) == hours.after(start, 0s)
+  expect hours.after(now, -1m * minutes) == hours.skip_lunch(start)
   expect hours.time_at_lunch(start, now) == now - start - 1m * minutes
 }

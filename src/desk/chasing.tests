@@ -1,4 +1,4 @@
-import ../road { Hour, Hours, Pace, Stretch }
+import ../road { Hour, Pace, Stretch }
 import ../samples { Day, Peg, is_eating, kimana, lunch_hours, morning, one_o_clock, yard_road }
 
 test "a silent crew is reminded, and then the supervisor is told, but never at night" {
@@ -216,6 +216,6 @@ test "a crew is chased as if the program had run all night, or at once if that t
   if restart <= expected[0].at {
     expect chased == expected
   } else {
-    expect chased[0].at == road.hours.after(restart, 0s)
+    expect chased[0].at == road.hours.skip_lunch(restart)
   }
 }

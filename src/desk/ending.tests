@@ -1,4 +1,4 @@
-import ../road { Hour, Hours, Machine, Pace, Pit, Stretch, UtcOffset }
+import ../road { Hour, Machine, Pace, Pit, Stretch, UtcOffset }
 import ../samples { Day, Few, hour_of, is_eating, kimana, lunch_hours, morning, yard_road }
 
 // ## Giving up

@@ -24,7 +24,7 @@ fn Desk.end_rain(edit self, at: Moment) {
 
   @works.end_rain()
   @rain_began = none
-  for crew in @chases.keys() { @allow_time_from(crew, at) }
+  for crew in @chases.keys() { @chase_of(crew).at = @overdue_from(crew, at) }
   for party in everyone(@works.road) { @outbox.post(party, "It's dry, and work goes on.") }
 }
 

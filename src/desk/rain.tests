@@ -1,4 +1,4 @@
-import ../road { Hour, Hours, Stretch }
+import ../road { Hour, Stretch }
 import ../samples { Few, lunch_hours, morning, one_o_clock, yard_road }
 
 // ## The reminder to send DRY

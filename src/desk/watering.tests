@@ -1,4 +1,4 @@
-import ../road { Hour, Hours, Pace, Stretch }
+import ../road { Hour, Pace, Stretch }
 import ../samples { Few, Peg, kimana, lunch_hours, morning, one_o_clock, yard_road }
 
 // Returns a one-stretch job on which W1's order to water, with R1 to roll, is waiting to be sent.
@@ -229,7 +229,7 @@ fn Desk.restart_as(edit self, restart: Restart, now: Moment) {
 // Returns a watering that's ordered so many minutes after 08:00, and when it could first end.
 fn watering_after(minutes: Workday, lunch: Peg?) -> (Desk, Moment) {
   hours = hours_with(lunch.map(peg => 9 + peg))
-  ordered = hours.after(morning + 1m * minutes + 1s, 0s)
+  ordered = hours.skip_lunch(morning + 1m * minutes + 1s)
   (watering_at(ordered, hours, Pace { drying_minutes: 240 }), hours.after(ordered, 12m))
 }
 
