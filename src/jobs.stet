@@ -40,7 +40,7 @@ pub data Order {
   due: Moment,
   is_called_off: Bool = false,
   has_outlasted_rain: Bool = false,  // whether it was out during rain that has since ended
-  given_at: Moment? = none,          // kept once a watering is timed again by another road file
+  given_at: Moment? = none,          // only missing from a job that an older build saved
   settled: Settled? = none,
 }
 
@@ -49,21 +49,6 @@ pub data Settled { earliest_end: Moment, overdue_at: Moment }
 
 pub Stage is Json
 pub Order is Json
-
-// `due` allows for the order to get through, and this for the reply too.
-pub fn Order.overdue_at(self, road: Road) -> Moment {
-  claim if is_on_calendar(@due) and @settled is none {
-    time_outside_lunch(road.hours, @due, result) == micros(road.pace.reply_minutes)
-  }
-
-  by_road = road.hours.after(@due, road.pace.reply_time())
-  if @settled is some(times) { min(by_road, times.overdue_at) } else { by_road }
-}
-
-// Returns when the job would end, if its crew began as soon as it was ordered.
-pub fn Order.earliest_end(self, road: Road) -> Moment {
-  @settled?.earliest_end else road.hours.after(@due, -road.pace.reply_time())
-}
 
 pub fn Job.machine(self) -> Machine {
   match self {
@@ -157,6 +142,52 @@ pub fn is_rolled_in_time(
   rolling_time + lunch <= road.pace.drying_time()
     and road.hours.is_working(now)
     and now + watering_time + rolling_time + lunch <= road.hours.knock_off(now)
+}
+
+// ## An order's times
+// An order is `due` its allowed time after it's given, and its other times follow from that. Only a
+// watering is timed again by a new road file, and that leaves alone the times that are `settled`.
+
+// Returns when the order was given, to a crew at `from`. If that wasn't saved, it's worked back.
+pub fn Order.ordered_at(self, road: Road, from: Km) -> Moment {
+  @given_at else road.hours.after(@due, -@job.time_allowed(road, from))
+}
+
+// Returns when the job would end, if its crew began as soon as it was ordered.
+pub fn Order.earliest_end(self, road: Road) -> Moment {
+  @settled?.earliest_end else road.hours.after(@due, -road.pace.reply_time())
+}
+
+// `due` allows for the order to get through, and this for the reply too.
+pub fn Order.overdue_at(self, road: Road) -> Moment {
+  claim if is_on_calendar(@due) and @settled is none {
+    time_outside_lunch(road.hours, @due, result) == micros(road.pace.reply_minutes)
+  }
+
+  by_road = road.hours.after(@due, road.pace.reply_time())
+  if @settled is some(times) { min(by_road, times.overdue_at) } else { by_road }
+}
+
+// Returns when a watered stretch will be dry, if its bowser answered at the time `at`. An answer
+// that had to be asked for may be about work that ended long ago, so then the earliest end is
+// assumed.
+pub fn Order.dry_time(self, road: Road, at: Moment) -> Moment {
+  is_doubtful = @is_called_off or at > @overdue_at(road)
+  watered_at = if is_doubtful { min(at, @earliest_end(road)) } else { at }
+  watered_at + road.pace.drying_time()
+}
+
+// Times a watering again by a new pace and a new lunch, for a bowser that set out from `from`.
+pub fn Order.retime(edit self, older: Road, newer: Road, from: Km, now: Moment) {
+  // Water that may be on already is drying, whatever the new file says.
+  earliest_end = @earliest_end(older)
+  if earliest_end <= now {
+    @settled = Settled { earliest_end, overdue_at: @overdue_at(older) }
+  }
+
+  given_at = @ordered_at(older, from)
+  @given_at = given_at
+  @due = newer.hours.after(given_at, @job.time_allowed(newer, from))
 }
 
 // ## The claims' own words

@@ -164,6 +164,19 @@ fn Road.mix_up(self) -> Text? {
   none
 }
 
+// Takes the phones, the hours and the pace from a newer road file. Orders and loads refer to the
+// rest, so that can't change, apart from what `Works.revise_widths` takes.
+pub fn Road.take_settings(edit self, newer: Road) {
+  @supervisor = newer.supervisor
+  @hours = newer.hours
+  @pace = newer.pace
+  for edit crew in @crews {
+    if newer.crews.first_where(other => other.name == crew.name) is some(same) {
+      crew.phone = same.phone
+    }
+  }
+}
+
 // Two names are the same if they differ only in capitals and extra spaces.
 fn name_key(name: Str) -> Text { unicode.name_key(unicode.words(name).join(" ")) }
 

@@ -1,7 +1,7 @@
 // The state of the work, and the rules that every order has to pass. The planner only proposes.
 import json { Json }
 import ./jobs {
-  Job, Order, Settled, Stage, first_end_of, is_late_for, can_roll_before_dry, has_room_for,
+  Job, Order, Stage, first_end_of, is_late_for, can_roll_before_dry, has_room_for,
   minutes_until_rolled, is_deadline_for, is_rolled_in_time, leaves_time_to_roll,
   minutes_until_watered, room_lasts,
 }
@@ -314,8 +314,8 @@ spec fn Works.can_spare(self, i: Size) -> Bool {
     })
 }
 
-// Takes the phones, the hours and the pace from a newer road file. Orders and loads refer to the
-// rest, so that can't change, apart from what `revise_widths` takes.
+// Takes a newer road file's settings, and brings the waterings and the deadlines into line with
+// them.
 pub fn Works.revise(edit self, newer: Road, now: Moment) {
   claim @road.pace == newer.pace and @road.hours == newer.hours
 
@@ -359,33 +359,23 @@ pub fn Works.revise(edit self, newer: Road, now: Moment) {
   }
 
   older = copy @road
-  @road.supervisor = newer.supervisor
-  @road.hours = newer.hours
-  @road.pace = newer.pace
-  for edit crew in @road.crews {
-    if newer.crews.first_where(other => other.name == crew.name) is some(same) {
-      crew.phone = same.phone
-    }
-  }
+  @road.take_settings(newer)
+  @retime_waterings(older, now)
+  @cut_deadlines(older.pace.drying_time() - newer.pace.drying_time())
+}
 
-  // A watering is judged by when it's due, so that has to go by the new pace and the new lunch.
+// A watering is judged by when it's due, so that has to go by the road file that's now in force.
+fn Works.retime_waterings(edit self, older: Road, now: Moment) {
   for edit unit in @units {
     if edit unit.order is some(order) and order.job is :water(_, _) {
-      // But water that may be on already is drying, whatever the new file says.
-      earliest_end = order.earliest_end(older)
-      if earliest_end <= now {
-        order.settled = Settled { earliest_end, overdue_at: order.overdue_at(older) }
-      }
-
-      given_at =
-        order.given_at else older.hours.after(order.due, -order.job.time_allowed(older, unit.km))
-      order.given_at = given_at
-      order.due = @road.hours.after(given_at, order.job.time_allowed(@road, unit.km))
+      order.retime(older, @road, unit.km, now)
     }
   }
+}
 
-  // A deadline is never put back, since it may be the time when rain began.
-  sooner = max(0s, older.pace.drying_time() - newer.pace.drying_time())
+// A deadline is never put back, since it may be the time when rain began.
+fn Works.cut_deadlines(edit self, cut: Duration) {
+  sooner = max(0s, cut)
   for i in 0..@stages.size {
     if @stages[i] is :wet(roll_by) { @stages[i] = :wet(roll_by - sooner) }
   }
@@ -655,6 +645,9 @@ pub fn Works.give(edit self, crew: Size, job: Job, now: Moment) -> Order {
     leaves_time_to_roll(@road, @road.stretches[i], @units[crew].km, @units[roller].km, now)
   }
 
+  // The time of an order is kept, so that a new road file can time it again.
+  claim if succeeds { result.given_at == now }
+
   // A watering is due once its text has had time to arrive, and the bowser to do it.
   claim if succeeds and job is :water(i, _) and is_on_calendar(now) {
     minutes = minutes_until_watered(@road.pace, @road.stretches[i], @units[crew].km)
@@ -716,6 +709,7 @@ pub fn Works.give(edit self, crew: Size, job: Job, now: Moment) -> Order {
     job,
     to: job.destination(@road, from),
     due: @road.hours.after(now, job.time_allowed(@road, from)),
+    given_at: now,
   }
 
   if job is :water(i, roller) {
@@ -825,7 +819,7 @@ pub fn Works.complete(edit self, crew: Size, at: Moment) {
     // The water may have gone on before the rain, so then the stretch is left for `reopen_if_dry`.
     :water(i, _) => {
       @units[crew].has_water = false
-      if not @has_rained_on(order) { @stages[i] = :wet(dry_time(@road, order, at)) }
+      if not @has_rained_on(order) { @stages[i] = :wet(order.dry_time(@road, at)) }
     }
 
     // One that was rolled too late is left for `reopen_if_dry`.
@@ -838,14 +832,6 @@ pub fn Works.complete(edit self, crew: Size, at: Moment) {
       }
     }
   }
-}
-
-// Returns when a stretch will be dry, if its bowser answered at the time `at`. An answer that had
-// to be asked for may be about work that ended long ago, so then the earliest end is assumed.
-fn dry_time(road: Road, watering: Order, at: Moment) -> Moment {
-  is_doubtful = watering.is_called_off or at > watering.overdue_at(road)
-  watered_at = if is_doubtful { min(at, watering.earliest_end(road)) } else { at }
-  watered_at + road.pace.drying_time()
 }
 
 // Records that a tipper got to its pit, and found no gravel there.
@@ -977,7 +963,7 @@ pub fn Works.is_futile(self, crew: Size, may_not_have_begun: Bool, now: Moment) 
 
       // If lunch interrupts the watering itself, that counts against the drying time too.
       allowed = order.job.time_allowed(@road, unit.km)
-      ordered = @road.hours.after(order.due, -allowed)
+      ordered = @road.hours.skip_lunch(order.ordered_at(@road, unit.km))
       is_interrupted = order.due - ordered > allowed
       if is_interrupted and not is_rolled_in_time(@road, i, @units[roller].km, allowed, ordered) {
         return true

@@ -14,8 +14,14 @@ pub fn carry_out(edit works: Works, steps: [(Size, Job)]) {
 
 test "a stretch is closed while it's shaped, and from its first load until it's spread" {
   var works = Works.new(kimana())
-  expect works.give(g1, :shape(1), morning)
-    == Order { number: 1, job: :shape(1), to: 0.5, due: morning + 15m + 2m + 60m }
+  expect works.give(g1, :shape(1), morning) == Order {
+    number: 1,
+    job: :shape(1),
+    to: 0.5,
+    due: morning + 15m + 2m + 60m,
+    given_at: morning,
+  }
+
   expect works.is_closed(1)
   works.finish(g1)
   expect not works.is_closed(1) and works.units[g1].km == 0.5
@@ -242,6 +248,19 @@ test "a bowser's answer isn't late for its lunch, and if it is late, it may have
   (at, watered_at) = each((84m, 84m), (85m, -6m))
   works.complete(w1, one_o_clock + at)
   expect works.stages[0] == :wet(one_o_clock + watered_at + 3h)
+}
+
+// The bowser has 49 minutes, and the texts and the rolling take 90 more.
+test "a watering that was ordered during a new lunch counts from its end, and isn't interrupted" {
+  var works = ready_to_water()
+  _ = works.give(w1, :water(0, r1), one_o_clock + 10m)
+  is_from_older_build = each(false, true)
+  if is_from_older_build and edit works.units[w1].order is some(order) { order.given_at = none }
+
+  works.revise(Road { ..works.road, hours: lunch_hours() }, one_o_clock + 15m)
+  expect works.units[w1].order?.given_at == one_o_clock + 10m
+  expect works.units[w1].order?.due == one_o_clock + 1h + 49m
+  expect not works.is_futile(w1, false, one_o_clock + 15m)
 }
 
 // ## Half-width stretches
