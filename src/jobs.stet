@@ -190,6 +190,19 @@ pub fn Order.retime(edit self, older: Road, newer: Road, from: Km, now: Moment) 
   @due = newer.hours.after(given_at, @job.time_allowed(newer, from))
 }
 
+// Returns whether a watering that keeps to its time still leaves time to roll. The pace, the hours
+// or the roller's place may have changed since it was ordered.
+pub fn Order.still_fits(self, road: Road, stretch: Size, from: Km, roller_km: Km) -> Bool {
+  if not is_rolled_in_time(road, stretch, roller_km, 0s, @due) { return false }
+
+  // If lunch interrupts the watering itself, that counts against the drying time too. A lunch that
+  // it was ordered in only delays its start.
+  allowed = @job.time_allowed(road, from)
+  start = road.hours.skip_lunch(@ordered_at(road, from))
+  is_interrupted = @due - start > allowed
+  not is_interrupted or is_rolled_in_time(road, stretch, roller_km, allowed, start)
+}
+
 // ## The claims' own words
 // These are worked out from the road file's numbers alone, with none of the code's arithmetic.
 

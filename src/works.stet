@@ -947,37 +947,29 @@ pub spec fn Works.has_no_futile_watering(self, crew: Size) -> Bool {
     and has_room_for(@road, order.due, 0, rolling)
 }
 
-// Returns whether a crew's order could no longer lead to a stretch that's rolled in time.
-// `may_not_have_begun` says to allow for the whole job again.
-pub fn Works.is_futile(self, crew: Size, may_not_have_begun: Bool, now: Moment) -> Bool {
+// Returns whether a crew's order could no longer lead to a stretch that's rolled in time, even if
+// the crew began it at once.
+pub fn Works.is_futile(self, crew: Size, now: Moment) -> Bool {
   claim result or @has_no_futile_watering(crew)
 
-  unit = @units[crew]
-  order = unit.order else return false
+  order = @units[crew].order else return false
   match order.job {
-    :water(i, roller) => {
-      if @has_rained_on(order) or @units[roller].is_down { return true }
-
-      // The pace, the hours or the roller's place may have changed since it was ordered.
-      if not is_rolled_in_time(@road, i, @units[roller].km, 0s, order.due) { return true }
-
-      // If lunch interrupts the watering itself, that counts against the drying time too.
-      allowed = order.job.time_allowed(@road, unit.km)
-      ordered = @road.hours.skip_lunch(order.ordered_at(@road, unit.km))
-      is_interrupted = order.due - ordered > allowed
-      if is_interrupted and not is_rolled_in_time(@road, i, @units[roller].km, allowed, ordered) {
-        return true
-      }
-
-      if not may_not_have_begun { return false }
-
-      duration = order.job.duration(@road, unit.km)
-      @road.hours.after(now, duration) > order.overdue_at(@road)
-        or not is_rolled_in_time(@road, i, @units[roller].km, duration, now)
-    }
+    :water(i, roller) => @has_rained_on(order)
+      or @units[roller].is_down
+      or not order.still_fits(@road, i, @units[crew].km, @units[roller].km)
     :roll(i) => @stages[i] is :wet(roll_by) and now > roll_by
     else => false
   }
+}
+
+// Returns whether a crew has a watering that would be overdue, or leave no time to roll, if it were
+// only begun now.
+pub fn Works.is_too_late_to_begin(self, crew: Size, now: Moment) -> Bool {
+  order = @units[crew].order else return false
+  :water(i, roller) = order.job else return false
+  duration = order.job.duration(@road, @units[crew].km)
+  @road.hours.after(now, duration) > order.overdue_at(@road)
+    or not is_rolled_in_time(@road, i, @units[roller].km, duration, now)
 }
 
 pub fn Works.call_off(edit self, crew: Size) {

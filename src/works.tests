@@ -185,7 +185,7 @@ test "rain stops orders, and undoes watering and bare shaping" {
   carry_out(edit works, [(g2, :shape(7)), (w1, :water(0, r1))])
   works.start(r1, :roll(0))
   works.start_rain(morning + 10m)
-  expect works.why_not(g2, :shape(6)) == :raining and works.is_futile(r1, false, morning + 11m)
+  expect works.why_not(g2, :shape(6)) == :raining and works.is_futile(r1, morning + 11m)
 
   works.call_off(r1)
   expect not works.reopen_if_dry(0, morning + 11m)
@@ -198,11 +198,11 @@ test "rain stops orders, and undoes watering and bare shaping" {
 test "a watering is futile once its roller breaks down, or it's too late to begin" {
   var works = ready_to_water()
   works.start(w1, :water(0, r1))
-  expect not works.is_futile(w1, true, morning + 30m) and works.is_futile(w1, true, morning + 31m)
-  expect works.is_futile(w1, true, morning + 7h) and not works.is_futile(w1, false, morning + 7h)
-  expect works.is_futile(w1, true, morning + 19h)
+  expect not works.is_too_late_to_begin(w1, morning + 30m)
+  for late in [31m, 7h, 19h] { expect works.is_too_late_to_begin(w1, morning + late) }
+  expect not works.is_futile(w1, morning + 30m) and not works.is_futile(w1, morning + 7h)
   works.break_down(r1)
-  expect works.is_futile(w1, false, morning)
+  expect works.is_futile(w1, morning)
 }
 
 // ## Lunch
@@ -260,7 +260,7 @@ test "a watering that was ordered during a new lunch counts from its end, and is
   works.revise(Road { ..works.road, hours: lunch_hours() }, one_o_clock + 15m)
   expect works.units[w1].order?.given_at == one_o_clock + 10m
   expect works.units[w1].order?.due == one_o_clock + 1h + 49m
-  expect not works.is_futile(w1, false, one_o_clock + 15m)
+  expect not works.is_futile(w1, one_o_clock + 15m)
 }
 
 // ## Half-width stretches

@@ -3,10 +3,12 @@ part of desk
 
 fn Desk.call_off_if_futile(edit self, crew: Size, now: Moment) {
   order = @works.units[crew].order else return
+  if order.is_called_off { return }
 
   // An order that's overdue may never have arrived, and a reminder would give it afresh.
   may_not_have_begun = @outbox.has_order(order.number) or now >= @chase_of(crew).at
-  if not order.is_called_off and @works.is_futile(crew, may_not_have_begun, now) {
+  is_too_late = may_not_have_begun and @works.is_too_late_to_begin(crew, now)
+  if is_too_late or @works.is_futile(crew, now) {
     @works.call_off(crew)
     @post_order(crew)
     @chase_of(crew).at = @time_to_ask_again(now)
