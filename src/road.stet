@@ -341,6 +341,9 @@ pub fn Hours.after(self, start: Moment, length: Duration) -> Moment {
     time_outside_lunch(self, start, result) == length.micros() and not is_at_lunch(self, result)
   }
 
+  // With no lunch it's a plain sum, however long the job is.
+  claim if @lunch is none { result == start + length }
+
   lunch = @lunch else return start + length
   lunch_length = 1h * (lunch.end - lunch.start)
   between_lunches = 24h - lunch_length

@@ -327,7 +327,8 @@ pub fn Works.revise(edit self, newer: Road, now: Moment) {
     }
   }
 
-  // A watering is due its new time after it was ordered.
+  // A watering is due its new time after it was ordered. `Hours.after` claims what that means, with
+  // lunch and without.
   claim every crew, was in old @units {
     if was.order is some(order) and order.job is :water(i, _) and is_on_calendar(order.due) {
       before = minutes_until_watered((old @road).pace, @road.stretches[i], was.km)
@@ -336,11 +337,6 @@ pub fn Works.revise(edit self, newer: Road, now: Moment) {
       @units[crew].order is some(kept)
         and kept.given_at == given_at
         and kept.due == newer.hours.after(given_at, 1m * after)
-        and if newer.hours.lunch is none
-            and (old @road).hours.lunch is none
-            and order.given_at is none {
-              kept.due.micros() == order.due.micros() + micros(after - before)
-            }
     }
   }
 
