@@ -18,7 +18,8 @@ pub type Job =
   | bring_water(stretch: Size)          // and a full bowser, if the day is too short for its drive
   | roll(stretch: Size)
 
-// On a half-width stretch, the stages from `shaping` to `wet` are those of the side in hand.
+// On a half-width stretch, the stages from `shaping` to `wet` are those of the side in hand. "Ruts"
+// in works.stet says how a stretch comes to be `rutted` or `washed_out`.
 pub type Stage =
   | untouched
   | shaping

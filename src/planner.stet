@@ -32,7 +32,7 @@ pub fn next_assignment(works: Works, outlook: Outlook, now: Moment) -> Assignmen
     else planner.load()
     else planner.fill()
     else planner.spread_what_came()
-    else planner.shape_again()
+    else planner.shape_open_stretch()
     else planner.begin_stretch()
     else planner.stockpile()
 }
@@ -157,6 +157,8 @@ fn Planner.cuts_supply(self, closing: Size) -> Bool {
 
 // ## Graders
 
+// Sends a grader to a stretch that's under work, and is only waiting for one. It shapes one that's
+// `washed_out` or was left half shaped, and spreads the heaps on one that has all its loads.
 fn Planner.reopen(self) -> Assignment? {
   for i in @in_hand {
     if @works.stages[i] is :shaping | :washed_out and @assign(:shape(i)) is some(found) {
@@ -181,8 +183,10 @@ fn Planner.spread_what_came(self) -> Assignment? {
   none
 }
 
-// Shapes what rain has rutted, and the right side of a stretch whose left is finished.
-fn Planner.shape_again(self) -> Assignment? {
+// Shapes a begun stretch that's open: one that's `rutted`, or the right side of one whose left is
+// finished. That puts it under work, so it's less urgent than `reopen`, and mustn't cut off
+// supplies.
+fn Planner.shape_open_stretch(self) -> Assignment? {
   for i in @in_hand.filter(i => @works.stages[i] is :rutted | :half_finished) {
     if not @cuts_supply(i) and @assign(:shape(i)) is some(found) { return found }
   }

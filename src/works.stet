@@ -525,21 +525,6 @@ pub fn Works.loads_left(self, pit: Size) -> Int {
   if @empty_pits.has(pit) { 0 } else { @pit_size(pit) - @ledger.drawn[pit] }
 }
 
-fn Works.is_bare(self, stretch: Size) -> Bool {
-  @ledger.heaped[stretch] == 0 and @loads_spread(stretch) == 0
-}
-
-// Returns whether a stretch will have to be shaped again, unless a load that was ordered before the
-// rain turns out to have been tipped.
-fn Works.may_be_rutted(self, stretch: Size) -> Bool {
-  @is_bare(stretch)
-    and @units.any(
-      unit => unit.order is some(order)
-        and order.job.stretch() == stretch
-        and order.has_outlasted_rain
-    )
-}
-
 // Returns whether the crew and the stretch are both at the point where this job comes next.
 fn Works.is_ready_for(self, crew: Size, job: Job) -> Bool {
   match job {
@@ -878,6 +863,8 @@ pub fn Works.mark_ready(edit self, crew: Size, km: Km, is_full: Bool) {
   if @ledger.is_loaded(crew) and not is_full { @ledger.lose(crew, km) }
 }
 
+// ## Rain
+
 // Soaked gravel can't be rolled, so rain ends the time for rolling just as drying does.
 pub fn Works.start_rain(edit self, at: Moment) {
   claim @is_raining
@@ -888,20 +875,6 @@ pub fn Works.start_rain(edit self, at: Moment) {
   @is_raining = true
   for i in 0..@stages.size {
     if @stages[i] is :wet(roll_by) { @stages[i] = :wet(min(roll_by, at)) }
-  }
-}
-
-fn Works.has_rained_on(self, order: Order) -> Bool { @is_raining or order.has_outlasted_rain }
-
-// Rain ruts a shaped stretch or side that has no gravel on it yet, so that has to be shaped again.
-// If an order is out on it, that's decided when the last one ends.
-fn Works.rut_if_bare(edit self, stretch: Size) {
-  if not @is_bare(stretch) or @is_worked_on(stretch) { return }
-
-  match @stages[stretch] {
-    :shaped => @stages[stretch] = :rutted
-    :heaped => @stages[stretch] = :washed_out
-    else => {}
   }
 }
 
@@ -921,6 +894,46 @@ pub fn Works.end_rain(edit self) {
   }
 
   @is_raining = false
+}
+
+fn Works.has_rained_on(self, order: Order) -> Bool { @is_raining or order.has_outlasted_rain }
+
+// ## Ruts
+// Rain ruts a shaped stretch or side that's bare, and it then has to be shaped again before any
+// load is ordered onto it. Nothing is ordered during rain, so this is first decided when the rain
+// ends.
+// - If no order is out on the stretch, `rut_if_bare` marks it. One that was `shaped` becomes
+//   `rutted`, and stays open. One that was `heaped`, for loads that never came, becomes
+//   `washed_out`, and stays under work, since a broken tipper may have dropped its load there.
+// - If an order from before the rain is still out, a load may yet turn out to be on the stretch. It
+//   stays `heaped`, and `may_be_rutted` keeps new loads off it. `rut_if_bare` is called again when
+//   such an order ends without bringing a load.
+// The claims' word for all three states is `is_rutted`.
+
+fn Works.is_bare(self, stretch: Size) -> Bool {
+  @ledger.heaped[stretch] == 0 and @loads_spread(stretch) == 0
+}
+
+// Returns whether a stretch will have to be shaped again, unless a load that was ordered before the
+// rain turns out to have been tipped.
+fn Works.may_be_rutted(self, stretch: Size) -> Bool {
+  @is_bare(stretch)
+    and @units.any(
+      unit => unit.order is some(order)
+        and order.job.stretch() == stretch
+        and order.has_outlasted_rain
+    )
+}
+
+// This leaves a stretch alone until the last order on it has ended.
+fn Works.rut_if_bare(edit self, stretch: Size) {
+  if not @is_bare(stretch) or @is_worked_on(stretch) { return }
+
+  match @stages[stretch] {
+    :shaped => @stages[stretch] = :rutted
+    :heaped => @stages[stretch] = :washed_out
+    else => {}
+  }
 }
 
 // ## Second thoughts
