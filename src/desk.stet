@@ -23,9 +23,8 @@ pub type Desk {
   last_heard: Moment,
   chases: Map<Size, Chase> = Map(),  // for each crew that has an order
   is_winding_down: Bool = false,
-  has_dismissed_crews: Bool = false,  // with no order since
-  is_only_stockpiling: Bool = false,  // whether the orders since then have all been for that
-  rain_began: Moment? = none,         // while work is stopped for it
+  attendance: Attendance = :at_work,
+  rain_began: Moment? = none,  // while work is stopped for it
   reminded_of_rain: Moment? = none,
 }
   // Only a text stops or restarts work for rain, or winds the job down.
@@ -53,7 +52,22 @@ pub type Desk {
   // Only `direct` gives an order.
   claim every pub method except [direct] { @works.orders_given == old @works.orders_given }
 
-pub Desk is Json
+pub Desk is Json {
+  version = 2
+
+  fn upgrade(take old: DeskV1) -> Desk {
+    Desk {
+      works: old.works,
+      outbox: old.outbox,
+      last_heard: old.last_heard,
+      chases: old.chases,
+      is_winding_down: old.is_winding_down,
+      attendance: attendance_of(old.has_dismissed_crews, old.is_only_stockpiling),
+      rain_began: old.rain_began,
+      reminded_of_rain: old.reminded_of_rain,
+    }
+  }
+}
 
 pub fn Desk.new(road: Road, now: Moment) -> Desk {
   Desk { works: Works.new(road), outbox: Outbox.new(), last_heard: now }
@@ -113,6 +127,29 @@ pub fn Desk.direct(edit self, now: Moment) {
   }
 
   while next_assignment(@works, @outlook(), now) is some(next) { @assign(next, now) }
+}
+
+// ## Jobs that older builds saved
+
+type DeskV1 {
+  works: Works,
+  outbox: Outbox,
+  last_heard: Moment,
+  chases: Map<Size, Chase> = Map(),
+  is_winding_down: Bool = false,
+  has_dismissed_crews: Bool = false,
+  is_only_stockpiling: Bool = false,
+  rain_began: Moment? = none,
+  reminded_of_rain: Moment? = none,
+}
+
+pub DeskV1 is Json
+
+// Both flags were set if work had ended again after a stockpiling.
+table attendance_of(has_dismissed_crews: Bool, is_only_stockpiling: Bool) -> Attendance {
+  true  | _     => :sent_home
+  false | true  => :only_stockpiling
+  false | false => :at_work
 }
 
 // ## The claims' own words

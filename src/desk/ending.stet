@@ -35,13 +35,21 @@ fn Desk.next_job_if_mended(self, at: Moment, keeps_cargo: Bool) -> Job? {
   next_assignment(hoped, @outlook(), at)?.job
 }
 
+// ## Sending the crews home, and calling them back
+
+type Attendance =
+  | at_work
+  | sent_home  // with no order since
+  // still at home, but with an order since, so they're told again when work ends
+  | only_stockpiling
+
 // Writes the last texts of a run.
 pub fn Desk.close(edit self, ending: Ending) {
   summary = report.summary(@works)
   match ending {
     :nobody_answers => @outbox.post(:supervisor, "Nobody answers, so gravel has stopped. {summary}")
-    :nothing_more_to_do => if not @has_dismissed_crews {
-      @has_dismissed_crews = true
+    :nothing_more_to_do => if @attendance is not :sent_home {
+      @attendance = :sent_home
       for party in everyone(@works.road) {
         @outbox.post(
           party,
@@ -59,11 +67,13 @@ pub fn Desk.close(edit self, ending: Ending) {
 // Crews that were sent home are told before any job but a stockpiling, which counts on none of
 // them.
 fn Desk.recall_crews_for(edit self, job: Job) {
-  are_at_home = @has_dismissed_crews or @is_only_stockpiling
-  @has_dismissed_crews = false
-  @is_only_stockpiling = are_at_home and job is :stockpile
-  if not are_at_home or job is :stockpile { return }
+  if @attendance is :at_work { return }
+  if job is :stockpile {
+    @attendance = :only_stockpiling
+    return
+  }
 
+  @attendance = :at_work
   for crew in 0..@works.units.size {
     @outbox.post(
       :crew(crew),

@@ -1,3 +1,5 @@
+import json
+import ../journal { Progress }
 import ../road { Hour, Machine, Pace, Pit, Stretch, UtcOffset }
 import ../samples { Day, Few, hour_of, is_eating, kimana, lunch_hours, morning, yard_road }
 
@@ -132,6 +134,22 @@ test "a load that's stockpiled after work has ended calls nobody back, but the n
   desk.restart_with(Hours {}, morning)
   desk.direct(morning)
   expect desk.flush().count(text => text.contains("Work has started again")) == road.crews.size
+}
+
+test "an older build's two flags say whether the crews are told that work has ended, or started" {
+  (is_dismissed, is_stockpiling) = (each(false, true), each(false, true))
+  saved = json.encode(Desk.new(kimana(), morning)).replace(
+    `"attendance":"at_work"`,
+    "\"has_dismissed_crews\":{is_dismissed},\"is_only_stockpiling\":{is_stockpiling}",
+  )
+
+  var ended = json.decode_saved<Progress>("\{\"desk\":{saved},\"last_text\":0\}").desk
+  var started = copy ended
+  ended.close(:nothing_more_to_do)
+  expect ended.flush().has("G1> Work has ended. Thank you.") == not is_dismissed
+  started.direct(morning)
+  expect started.flush()[0].starts_with("G1> Work has started again")
+    == (is_dismissed or is_stockpiling)
 }
 
 type JobTurn =
