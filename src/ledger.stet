@@ -82,6 +82,9 @@ pub fn Ledger.lose(edit self, truck: Size, km: Km) {
 
 pub fn Ledger.loads_on(self, stretch: Size) -> Int { Int(@heaped[stretch]) + @spread[stretch] }
 
+// This counts the loads on broken and silent tippers, and those that are only ordered.
+pub fn Ledger.loads_aboard(self) -> Int { @aboard.count(pit => pit is not none) }
+
 pub data Totals { drawn: Int, spread: Int, stockpiled: Int, unaccounted: Int }
 
 // Heaps count as stockpiled until they're spread, and a load on a truck is unaccounted for until
@@ -94,7 +97,7 @@ pub fn Ledger.totals(self) -> Totals {
     drawn: total(@drawn),
     spread: total(@spread),
     stockpiled: total(@heaped) + @stockpiled.size,
-    unaccounted: @aboard.count(pit => pit is not none) + @lost.size,
+    unaccounted: @loads_aboard() + @lost.size,
   }
 }
 

@@ -106,7 +106,7 @@ fn Planner.assign(self, job: Job) -> Assignment? {
 
 // ## Supply lines
 
-fn Planner.hungry(self) -> List<Size> { @in_hand.filter(i => @works.loads_wanted(i) > 0) }
+fn Planner.hungry(self) -> List<Size> { @in_hand.filter(i => @works.loads_to_send_to_side(i) > 0) }
 
 fn Planner.stocked_pits(self) -> List<Size> {
   var found = List<Size>()
@@ -122,11 +122,12 @@ fn Planner.has_spare_load(self, tipper: Size) -> Bool {
   @works.ledger.is_loaded(tipper) and @works.units[tipper].job() is none | some(:load(_))
 }
 
+// Unlike `Ledger.loads_aboard`, this leaves out the tippers that are broken or silent.
 fn Planner.spare_loads(self) -> Int { @working(:tipper).count(tipper => @has_spare_load(tipper)) }
 
 // Returns the loads that the stretches in hand need for now, beyond those that the tippers have.
 fn Planner.loads_to_fetch(self) -> Int {
-  @in_hand.sum(i => @works.loads_wanted(i)) - @spare_loads()
+  @in_hand.sum(i => @works.loads_to_send_to_side(i)) - @spare_loads()
 }
 
 fn Planner.can_reach(self, stretch: Size, from: Km, closing: Size? = none) -> Bool {
@@ -165,7 +166,7 @@ fn Planner.reopen(self) -> Assignment? {
       return found
     }
 
-    if @works.loads_wanted(i) == 0 and @assign(:spread(i)) is some(found) { return found }
+    if @works.loads_to_send_to_side(i) == 0 and @assign(:spread(i)) is some(found) { return found }
   }
 
   none
@@ -200,8 +201,8 @@ fn Planner.beginnable(self, on_tippers: Int) -> List<Size> {
 
   road = @works.road
   begun = stretches_where(@works, i => @works.stages[i] is not :untouched | :finished)
-  promised = begun.sum(i => @works.loads_wanted_in_all(i))
-  gravel = @stocked_pits().sum(pit => @works.loads_left(pit)) + on_tippers - promised
+  promised = begun.sum(i => @works.loads_to_send_to_stretch(i))
+  gravel = @works.loads_in_pits() + on_tippers - promised
   stretches_where(
     @works,
     i => @works.stages[i] is :untouched
@@ -266,10 +267,9 @@ fn Planner.stockpile(self) -> Assignment? {
 // A stockpiled load is never picked up again. So this allows that a load on its way may be lost,
 // and that one on a broken or silent tipper may turn up.
 fn Planner.could_use_a_load(self) -> Bool {
-  ledger = @works.ledger
-  @in_hand.any(i => @works.loads_spread(i) + ledger.heaped[i] < @works.loads_needed(i))
-    or @workable().any(i => @works.loads_wanted_in_all(i) > 0)
-    or not @beginnable(ledger.aboard.count(pit => pit is not none)).is_empty()
+  @in_hand.any(i => @works.loads_lacking_on_side(i) > 0)
+    or @workable().any(i => @works.loads_to_send_to_stretch(i) > 0)
+    or not @beginnable(@works.ledger.loads_aboard()).is_empty()
 }
 
 // ## Bowsers and rollers

@@ -260,7 +260,7 @@ test "a roller isn't taken from a wet stretch that no other could reach in time"
   var works = Works.new(road)
   for (bowser, stretch, roller) in [(w1, 0, r1), (8, 3, r2)] {
     carry_out(edit works, [(g1, :shape(stretch))])
-    while works.loads_wanted(stretch) > 0 {
+    while works.loads_to_send_to_side(stretch) > 0 {
       carry_out(edit works, [(t1, :load(0)), (t1, :tip(stretch))])
     }
 

@@ -120,10 +120,8 @@ fn unfinished_state(works: Works, stretch: Size) -> Text? {
 
 // Loads on tippers, even broken ones, only count for a stretch that's begun.
 fn lacks_gravel(works: Works, stretch: Size) -> Bool {
-  lacking = works.road.stretches[stretch].loads - works.ledger.loads_on(stretch)
-  in_pits = List.filled_by(works.road.pits.size, pit => works.loads_left(pit)).sum()
-  on_tippers = works.ledger.aboard.count(pit => pit is not none)
-  lacking > if works.stages[stretch] is :untouched { in_pits } else { in_pits + on_tippers }
+  on_tippers = if works.stages[stretch] is :untouched { 0 } else { works.ledger.loads_aboard() }
+  works.loads_lacking_on_stretch(stretch) > works.loads_in_pits() + on_tippers
 }
 
 fn crew_state(works: Works, crew: Size) -> Text? {

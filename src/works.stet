@@ -408,6 +408,17 @@ pub fn Works.side_in_hand(self, stretch: Size) -> Side? {
   if @finished_lefts.has(stretch) { :right } else { :left }
 }
 
+// Returns the half-width stretch whose side in hand would get its first shaping from this job.
+pub fn Works.side_begun_by(self, job: Job) -> Size? {
+  :shape(i) = job else return none
+  if @road.stretches[i].half_width and @stages[i] is :untouched | :half_finished { i } else { none }
+}
+
+// ## Counting gravel
+// Loads are "lacking" until they're tipped, and are "to send" until a tipper is ordered to tip
+// them. "Side" means the side in hand, or all of a stretch that's worked whole. "Stretch" means
+// both sides.
+
 // Returns how many loads the side in hand takes, or the stretch if it's worked whole.
 pub fn Works.loads_needed(self, stretch: Size) -> Int {
   @road.stretches[stretch].loads_for(@side_in_hand(stretch))
@@ -418,10 +429,37 @@ pub fn Works.loads_spread(self, stretch: Size) -> Int {
   Int(@ledger.spread[stretch]) - (@finished_lefts.get(stretch) else 0)
 }
 
-// Returns the half-width stretch whose side in hand would get its first shaping from this job.
-pub fn Works.side_begun_by(self, job: Job) -> Size? {
-  :shape(i) = job else return none
-  if @road.stretches[i].half_width and @stages[i] is :untouched | :half_finished { i } else { none }
+pub fn Works.loads_lacking_on_side(self, stretch: Size) -> Int {
+  @loads_needed(stretch) - @loads_spread(stretch) - @ledger.heaped[stretch]
+}
+
+pub fn Works.loads_lacking_on_stretch(self, stretch: Size) -> Int {
+  @road.stretches[stretch].loads - @ledger.loads_on(stretch)
+}
+
+pub fn Works.loads_to_send_to_side(self, stretch: Size) -> Int {
+  @loads_lacking_on_side(stretch) - @units.count(unit => unit.job() == :tip(stretch))
+}
+
+pub fn Works.loads_to_send_to_stretch(self, stretch: Size) -> Int {
+  is_on_left = @side_in_hand(stretch) is some(:left)
+  for_right_side = if is_on_left { @road.stretches[stretch].loads_for(:right) } else { 0 }
+  @loads_to_send_to_side(stretch) + for_right_side
+}
+
+// Returns how many loads may be drawn from a pit in the whole job.
+pub fn Works.pit_size(self, pit: Size) -> Int {
+  if @recounts.get(pit) is some(loads) { Int(loads) } else { @road.pits[pit].loads }
+}
+
+pub fn Works.loads_left(self, pit: Size) -> Int {
+  if @empty_pits.has(pit) { 0 } else { @pit_size(pit) - @ledger.drawn[pit] }
+}
+
+pub fn Works.loads_in_pits(self) -> Int {
+  var total = 0
+  for pit in 0..@road.pits.size { total += @loads_left(pit) }
+  total
 }
 
 // ## Traffic
@@ -500,29 +538,8 @@ pub fn Works.is_worked_on(self, stretch: Size) -> Bool {
   @units.any(unit => unit.order is some(order) and order.job.stretch() == stretch)
 }
 
-// Returns how many more loads a stretch needs for now, beyond those that are on their way to it.
-pub fn Works.loads_wanted(self, stretch: Size) -> Int {
-  on_the_way = @units.count(unit => unit.job() == :tip(stretch))
-  @loads_needed(stretch) - @loads_spread(stretch) - @ledger.heaped[stretch] - on_the_way
-}
-
-// Returns the same, with the loads for a right side that's still to come.
-pub fn Works.loads_wanted_in_all(self, stretch: Size) -> Int {
-  is_on_left = @side_in_hand(stretch) is some(:left)
-  @loads_wanted(stretch) + if is_on_left { @road.stretches[stretch].loads_for(:right) } else { 0 }
-}
-
 pub fn Works.is_ready_to_water(self, stretch: Size) -> Bool {
   @stages[stretch] is :shaped and @loads_spread(stretch) >= @loads_needed(stretch)
-}
-
-// Returns how many loads may be drawn from a pit in the whole job.
-pub fn Works.pit_size(self, pit: Size) -> Int {
-  if @recounts.get(pit) is some(loads) { Int(loads) } else { @road.pits[pit].loads }
-}
-
-pub fn Works.loads_left(self, pit: Size) -> Int {
-  if @empty_pits.has(pit) { 0 } else { @pit_size(pit) - @ledger.drawn[pit] }
 }
 
 // Returns whether the crew and the stretch are both at the point where this job comes next.
@@ -533,7 +550,7 @@ fn Works.is_ready_for(self, crew: Size, job: Job) -> Bool {
     :load(pit) => not @ledger.is_loaded(crew) and @loads_left(pit) > 0
     :tip(i) => @ledger.is_loaded(crew)
       and @stages[i] is :shaped | :heaped
-      and @loads_wanted(i) > 0
+      and @loads_to_send_to_side(i) > 0
       and @units.all(unit => unit.job() != :spread(i))
       and not @may_be_rutted(i)
     :stockpile => @ledger.is_loaded(crew)

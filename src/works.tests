@@ -29,7 +29,9 @@ test "a stretch is closed while it's shaped, and from its first load until it's 
   carry_out(edit works, [(t1, :load(0)), (t1, :tip(1))])
   expect works.is_closed(1)
   carry_out(edit works, [(g1, :spread(1))])
-  expect not works.is_closed(1) and works.ledger.spread[1] == 1 and works.loads_wanted(1) == 5
+  expect not works.is_closed(1)
+    and works.ledger.spread[1] == 1
+    and works.loads_to_send_to_side(1) == 5
 }
 
 test "a truck isn't sent through a closed stretch, but may use a diversion" {
@@ -90,7 +92,7 @@ fn ready_to_water() -> Works {
   var works = Works.new(kimana())
   for stretch in 0..2 {
     carry_out(edit works, [(g1, :shape(stretch))])
-    while works.loads_wanted(stretch) > 0 {
+    while works.loads_to_send_to_side(stretch) > 0 {
       carry_out(edit works, [(t1, :load(0)), (t1, :tip(stretch))])
     }
 
@@ -164,7 +166,7 @@ test "a broken tipper's load is unaccounted for, unless it turns out to be still
   carry_out(edit works, [(g1, :shape(4)), (t1, :load(0))])
   works.start(t1, :tip(4))
   works.break_down(t1)
-  expect works.ledger.totals().unaccounted == 1 and works.loads_wanted(4) == 6
+  expect works.ledger.totals().unaccounted == 1 and works.loads_to_send_to_side(4) == 6
 
   is_full = each(false, true)
   works.mark_ready(t1, 1, is_full)
@@ -276,7 +278,7 @@ fn with_halves(halves: [Size]) -> Works {
 fn Works.gravel_side(edit self, stretch: Size) -> Int {
   carry_out(edit self, [(g2, :shape(stretch))])
   var count = 0
-  while @loads_wanted(stretch) > 0 {
+  while @loads_to_send_to_side(stretch) > 0 {
     carry_out(edit self, [(t3, :load(1)), (t3, :tip(stretch))])
     count += 1
   }
@@ -307,6 +309,15 @@ test "the left side is done first and takes the odd load, and each side has its 
   }
 
   expect works.ledger.spread[5] == 7
+}
+
+test "a load is lacking until it's tipped, but isn't to send once it's on its way" {
+  var works = with_halves([5])
+  carry_out(edit works, [(g2, :shape(5)), (t3, :load(1)), (t3, :tip(5)), (t3, :load(1))])
+  works.start(t3, :tip(5))
+  expect works.loads_lacking_on_side(5) == 3 and works.loads_lacking_on_stretch(5) == 6
+  expect works.loads_to_send_to_side(5) == 2 and works.loads_to_send_to_stretch(5) == 5
+  expect works.loads_in_pits() == 53 and works.ledger.loads_aboard() == 1
 }
 
 test "a side that's rolled too late is watered again, before anything else is done there" {
