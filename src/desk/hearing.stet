@@ -159,10 +159,7 @@ fn Desk.subject(self, sender: Party, call_sign: Text?) -> Size {
 }
 
 fn Desk.take_report(edit self, sender: Party, crew: Size, news: Report, at: Moment) {
-  claim every other, _ in old @works.units {
-    if other != crew { leaves_alone(old @works, @works, other) }
-  }
-
+  claim leaves_others_alone(old @works, @works, crew)
   claim keeps_pit_counts(old @works, @works)
   claim if succeeds { is_entered(old @works, @works.ledger, crew, news) }
   claim if succeeds { is_earned(old @works, @works.stages, crew, news, at) }
@@ -210,6 +207,12 @@ fn Desk.open_order(self, crew: Size, number: Int) -> Order {
 }
 
 fn Desk.complete(edit self, crew: Size, order: Order, at: Moment) {
+  claim leaves_others_alone(old @works, @works, crew)
+  claim if (old @works).units[crew].order == order {
+    is_entered(old @works, @works.ledger, crew, :done(order.number))
+      and is_earned(old @works, @works.stages, crew, :done(order.number), at)
+  }
+
   @works.complete(crew, at)
   if order.job is :roll(i) and @works.stages[i] is :half_finished | :finished {
     side = if @works.stages[i] is :half_finished { Side.left } else { none }
@@ -218,12 +221,22 @@ fn Desk.complete(edit self, crew: Size, order: Order, at: Moment) {
 }
 
 fn Desk.find_pit_empty(edit self, crew: Size, order: Order) {
+  claim leaves_others_alone(old @works, @works, crew)
+  claim gains_nothing(old @works.stages, @works.stages)
+  claim if succeeds and (old @works).units[crew].order == order {
+    is_entered(old @works, @works.ledger, crew, :pit_empty(order.number))
+  }
+
   :load(pit) = order.job else fail Declined { why: "Order {order.number} isn't for a pit." }
   @works.find_pit_empty(crew)
   @outbox.post(:supervisor, "{@name(crew)} found no gravel at {@works.road.pits[pit].name}.")
 }
 
 fn Desk.break_down(edit self, crew: Size) {
+  claim leaves_others_alone(old @works, @works, crew)
+  claim gains_nothing(old @works.stages, @works.stages)
+  claim is_entered(old @works, @works.ledger, crew, :down)
+
   canceled = if @works.units[crew].order is some(order) {
     " Order {order.number} is canceled."
   } else {
@@ -239,6 +252,12 @@ fn Desk.break_down(edit self, crew: Size) {
 }
 
 fn Desk.place_on_road(self, km: Thousandths) -> Km {
+  claim if succeeds {
+    result == km
+      and has_km(@works.road, low => low <= km)
+      and has_km(@works.road, high => high >= km)
+  }
+
   (low, high) = @works.road.range()
   if low <= km <= high { return km }
 
@@ -247,6 +266,13 @@ fn Desk.place_on_road(self, km: Thousandths) -> Km {
 }
 
 fn Desk.take_ready(edit self, crew: Size, km: Km, is_full: Bool?) {
+  claim leaves_others_alone(old @works, @works, crew)
+  claim gains_nothing(old @works.stages, @works.stages)
+  claim if succeeds { @works.units[crew].km == km }
+  claim if succeeds {
+    is_entered(old @works, @works.ledger, crew, :ready(km, is_full))
+  }
+
   name = @name(crew)
   if not @works.units[crew].is_adrift() {
     fail Declined { why: "{name} isn't down. If it can't work, or has moved, send DOWN first." }
@@ -320,6 +346,12 @@ spec fn leaves_alone(was: Works, works: Works, crew: Size) -> Bool {
     and works.units[crew].is_down == was.units[crew].is_down
     and works.units[crew].has_water == was.units[crew].has_water
     and works.ledger.aboard[crew] == was.ledger.aboard[crew]
+}
+
+spec fn leaves_others_alone(was: Works, works: Works, crew: Size) -> Bool {
+  every other, _ in was.units {
+    if other != crew { leaves_alone(was, works, other) }
+  }
 }
 
 // Returns the job that a report says is done, if it has the number of the crew's open order.
