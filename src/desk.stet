@@ -108,6 +108,11 @@ pub fn Desk.review(edit self, now: Moment) {
 
   for crew in 0..@works.units.size {
     invariant every earlier in 0..crew { @works.has_no_futile_watering(earlier) }
+    invariant every later in crew..@works.units.size {
+      (old @works).units.get(later) == @works.units[later]
+    }
+
+    invariant lets_crews_eat(old self, self)
 
     @call_off_if_futile(crew, now)
   }

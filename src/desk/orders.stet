@@ -7,6 +7,9 @@ fn Desk.outlook(self) -> Outlook {
 }
 
 fn Desk.assign(edit self, next: Assignment, now: Moment) {
+  claim hold_course(old @works.units, @works.units)
+  claim if (old @works).wastes_no_water() and is_on_calendar(now) { @works.wastes_no_water() }
+
   begun = @works.side_begun_by(next.job)
   @recall_crews_for(next.job)
   @give(next.crew, next.job, now)

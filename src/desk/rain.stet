@@ -29,6 +29,8 @@ fn Desk.end_rain(edit self, at: Moment) {
 }
 
 fn Desk.remind_of_rain(edit self, now: Moment) {
+  claim if is_lunch(@works.road, now) { identical(self, old self) }
+
   if not @is_rain_reminder_due(now) { return }
 
   @reminded_of_rain = now

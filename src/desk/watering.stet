@@ -2,6 +2,12 @@
 part of desk
 
 fn Desk.call_off_if_futile(edit self, crew: Size, now: Moment) {
+  claim @works.has_no_futile_watering(crew)
+  claim lets_crews_eat(old self, self)
+  claim every other, unit in old @works.units {
+    if other != crew { @works.units.get(other) == unit }
+  }
+
   order = @works.units[crew].order else return
   if order.is_called_off { return }
 
