@@ -16,7 +16,10 @@ pub data Damaged { why: Text }
 // Returns none if the job hasn't begun.
 pub fn load(folder: Path) -> Progress? {
   saved = io.read("{folder}/job.json") catch io.Error { reason: :missing, .. } { return none }
-  json.decode_saved<Progress>(saved) catch e { fail Damaged { why: "{e}" } }
+  json.decode_saved<Progress>(saved) catch e {
+    // Which build saved the file has nothing to do with the damage.
+    fail Damaged { why: "{e}".trim_suffix(", so it can't be upgraded from its old version") }
+  }
 }
 
 pub fn save(folder: Path, progress: Progress) {

@@ -376,6 +376,16 @@ test "a job whose ledger names a pit or a truck that isn't there is damaged" {
   })
 }
 
+test "an older build's job that's damaged is refused with just the place and the reason" {
+  with_tool(() => {
+    saved = saved_file("sent_home.json").replace(`"drying_minutes":120`, `"drying_minutes":0`)
+    write_file("job/job.json", saved)
+    reason = `"desk.works.road.pace.drying_minutes": must be 1 to 100000`
+    expect run_command("report job")
+      == CommandResult { exit_code: 2, stderr: "gravel: the job's file is damaged: {reason}\n" }
+  })
+}
+
 // The supervisor sends these texts, and the inbox is read after each. They come at 14:00 UTC.
 table Sequel      | job: Str              | texts: Str                         | last_order: Str {
   late_watering   | "watering_out"        | "W1 DONE 6"                        | "roll S1 (km 0-0.2) by 10:43"
