@@ -37,11 +37,12 @@ fn Desk.next_job_if_mended(self, at: Moment, keeps_cargo: Bool) -> Job? {
 
 // ## Sending the crews home, and calling them back
 
+// A stockpiling calls nobody back. But it's still an order, so the crews are told again when work
+// ends after it.
 type Attendance =
   | at_work
-  | sent_home  // with no order since
-  // still at home, but with an order since, so they're told again when work ends
-  | only_stockpiling
+  | sent_home         // with no order since
+  | only_stockpiling  // sent home, with no orders since but to stockpile
 
 // Writes the last texts of a run.
 pub fn Desk.close(edit self, ending: Ending) {
