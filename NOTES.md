@@ -85,7 +85,8 @@ What these say of a stretch goes for the side in hand of a half-width one, with 
   ordered onto it meanwhile. If they all end with no gravel on it, it's reported as rutted, and stays closed
   until it's shaped again.
 - The day's reminder to send DRY comes when the day starts, or as soon after as the program is running
-  within that day's hours, even if the inbox can't be read. A job that has ended gets none.
+  within that day's hours, even if the inbox can't be read. A job that has ended gets none, and nor does a
+  day on which the program only runs after hours.
 
 ### Crews that don't answer
 - An overdue order is repeated twice. Then the supervisor is told, and again each morning. An overdue
@@ -104,7 +105,8 @@ What these say of a stretch goes for the side in hand of a half-width one, with 
 ### Texts and the gateway
 - A reply is only acted on if all of it is understood. Anything else from a crew is passed to the supervisor.
 - In GRAVEL, capitals, extra spaces, a last full stop and a comma for thousands don't matter. A bad count or
-  an unknown pit changes nothing, and nor does RESUME with no FINISH in force. The answer says why.
+  an unknown pit changes nothing, and nor does RESUME with no FINISH in force. The answer says why, but a
+  crew's GRAVEL of that kind is passed to the supervisor as its own words.
 - Texts that were in the inbox before the job began are passed over, and so is a message that the gateway
   gives again in a later page.
 - A message with no whole number for an id makes the inbox unreadable. No new order is given while the inbox

@@ -1,37 +1,83 @@
 # Gravel the Long Road
-`gravel` directs the crews that resurface one rural road, by text message. It orders each stretch
-shaped, supplied, watered and rolled, waits for the replies, and replans after rain or a breakdown.
-It ends by reporting the finished stretches, the gravel used and the places that need attention.
+`gravel` is for the supervisor of a job to resurface one rural road. It directs the crews by text
+message, and orders the work so that supply trucks and local traffic can still get through.
 
-## Running it
-Build it with `stet release -o out/gravel`, and keep the folder out/ together.
+The road is divided into stretches. A grader shapes each one, tipper trucks bring gravel from a pit,
+the grader spreads it, a bowser (a water truck) wets it, and a roller rolls it before it dries. `gravel`
+texts each of those orders, waits for the crew's reply, and plans again after rain or a breakdown. It
+ends by reporting the finished stretches, the gravel used and the places that need attention.
 
-```sh
-out/gravel check examples/kimana.json                  # look for mistakes in a road file
-out/gravel rehearse examples/kimana.json --mishaps 10  # play it through with imaginary crews
-```
-
-A real job needs an Africa's Talking account with a two-way short code. That service's API was written
-from memory, and has only been tried against imitations, so try it on their sandbox before a crew depends on it.
+## Trying it
+From the top of this project, build the program, check the example road for mistakes, and play its
+job through with imaginary crews. This needs no account, and sends no texts.
 
 ```sh
-export SMS_URL=https://api.africastalking.com SMS_USERNAME=… SMS_SHORT_CODE=… SMS_API_KEY=…
-out/gravel run examples/kimana.json job  # logs the texts to standard error, then prints the report
-out/gravel report job                    # how it stands, at any time
+stet release -o out/gravel
+out/gravel check examples/kimana.json
+out/gravel rehearse examples/kimana.json
 ```
 
-The folder `job` keeps the state, so after Ctrl-C or a power cut the same command carries on. Only
-the phones, hours and pace in the road file can be changed between runs, and `half_width` on a stretch
-that isn't begun. The exit code is 0 if all is well, 1 if something needs attention, and 2 if the
-command couldn't do its work. The inbox is read every 20 seconds, or as `--poll` says, which can't be
-longer than `reply_minutes`. In dry weather, a run gives up after `give_up_minutes` of working hours
-with no text.
+The check prints `Kimana-Isinet road needs 48 loads, and its pits hold 55.` The rehearsal prints about
+300 texts, each after its date and time. The first is an order for the grader G1:
+
+```
+G1 order 1: Go from km 0 to km 1.5 and shape S4 (km 1.5-2), then wait at km 1.5. Reply DONE 1
+```
+
+It ends with this report:
+
+```
+Kimana-Isinet road: 8 of 8 stretches finished
+  S1 (km 0-0.5), 6 loads
+  S2 (km 0.5-1), 6 loads
+  S3 (km 1-1.5), 5 loads
+  S4 (km 1.5-2), 6 loads
+  S5 (km 2-2.5), 6 loads
+  S6 (km 2.5-3), 7 loads
+  S7 (km 3-3.5), 6 loads
+  S8 (km 3.5-4), 6 loads
+48 loads drawn: 48 spread, 0 stockpiled, 0 unaccounted for
+  Hill pit: 26 of 30 loads
+  River pit: 22 of 25 loads
+Nothing needs attention.
+```
+
+Add `--mishaps 10` to have a tenth of the orders meet with a lost text, a breakdown or rain. If you move
+the program, keep the folder out/ together.
+
+## Running a real job
+A real job needs an Africa's Talking account with a two-way short code. The code for that service was
+written from memory, and has only been tried against imitations, so try it on their sandbox before a
+crew depends on it.
+
+Describe your road and its crews in a road file, as the next section explains. Then put your account's
+details in place of the three samples here, and run the job:
+
+```sh
+export SMS_URL=https://api.africastalking.com
+export SMS_USERNAME=my-account SMS_SHORT_CODE=12345 SMS_API_KEY=my-key
+out/gravel run road.json job
+```
+
+This logs each text to standard error, and prints the report when it stops. At any time,
+`out/gravel report job` says how the work stands.
+
+The folder `job` keeps the state, so after Ctrl-C or a power cut the same command carries on. Between
+runs you can change the phones, hours and pace in the road file, and `half_width` on a stretch that isn't
+begun, but nothing else.
+
+The inbox is read every 20 seconds, or as often as `--poll` says, which can't be longer than
+`reply_minutes`. In dry weather, a run gives up after `give_up_minutes` of working hours with no text.
+The exit code is 0 if all is well, 1 if something needs attention, and 2 if the command couldn't do its
+work.
 
 ## The road file
 Start from examples/kimana.json. Places are in km along the road, and never inside a stretch. A
-junction is a way out to another road. A stretch with `has_diversion` lets traffic by while it's
-under work. No two pits can have one name, ignoring capitals and extra spaces. Two more fields are
-optional, and these are their defaults:
+junction is a way out to another road. A stretch is closed while it's under work, unless it has
+`has_diversion` or `half_width`. No two pits can have one name, ignoring capitals and extra spaces.
+
+Two more fields are optional, and their defaults are below. `drying_minutes` is how long watered gravel
+stays fit to roll, and `reply_minutes` is the time allowed for a text to arrive and be acted on.
 
 ```json
 "hours": {"start": 7, "end": 17, "utc_offset": 3},
@@ -95,14 +141,16 @@ Reply DONE 8`. One may arrive twice, and is only to be done once.
 
 `GRAVEL` and `RESUME` last through a restart with the same road file. If they're sent after work has
 ended, they take effect at the next `run`, which carries on. Whatever restarts the work, its first order
-other than to stockpile comes with a text to every crew, which needs no answer: `Work has started again.
-If you can't work, or have moved, send DOWN.`
+other than to stockpile comes with a text to every crew, even one that's down. It needs no answer, and
+reads `Work has started again. If you can't work, or have moved, send DOWN.`
 
 A message that comes with its text, sender or date missing or unreadable is logged and never obeyed.
 If a crew or the supervisor sent it during the job, they're asked to send it again.
 
 `READY` is refused outside the range from the lowest km in the road file to the highest, and the
 answer gives that range. A wrong km within the range is still believed.
+
+NOTES.md has the finer rules, such as when a crew that doesn't answer is reminded.
 
 ## Known limits
 - A mistyped job folder begins a new job, and texts the crews.
@@ -116,39 +164,112 @@ answer gives that range. A wrong km within the range is still believed.
 - An inbox page that isn't valid JSON stops new orders.
 - A message that's twice in one page of the inbox is obeyed twice.
 
-## What's proved, and what's tested
-The proofs are about the program's record of the road, which is only as true as the crews' replies
-and the road file's pace. They begin once a text has been read as a reply, and stop at the order that
-is recorded. Reading replies is only tested, and so is all that the texts and the report say, such as
-which stretches are closed. The proofs that add up times hold for dates within 10,000 years of 1970,
-and orders that take under 500 years.
+## What's proved, and what's only tested
+A rule that's proved holds for every input, and `stet prove` checks that. One that's only tested has held
+in the cases that `stet test --scripts` tries.
 
-| Proved | Only tested |
-|-|-|
-| **Trucks.** An order covers the whole journey to its pit, its water point or the near end of its stretch. It stands until its crew or the supervisor reports, and until then no stretch on a truck's way is closed. A stretch with no diversion or `half_width` is closed while a crew has an order on it, while it's half shaped or heaps lie on it, and while it's wet and can still be rolled. | That a DONE with the wrong number doesn't end an order. That a journey that's safe is allowed, and that no text but an order tells a truck to move. |
-| **Places.** No READY is believed below the lowest km in the road file, or above the highest. | That one within the range is accepted, and the answer to one that isn't. |
-| **Villages.** Every village always has an open road to a junction, if only of one lane. | |
-| **One lane.** A half-width stretch is never closed, and is one lane whenever another would be. Work moves to its right side only once the left is finished, with no order or heap left on it, and never moves back. Two stretches that touch are never one lane at once. | That each text names the side in hand, and that crews carry on elsewhere while a side waits. |
-| **Both sides.** A half-width stretch is finished only if each side had its gravel, and was rolled by its own deadline. What's said below of watering and deadlines holds for each side, with half the minutes. Nothing undoes a finished side, or changes the `half_width` of a begun stretch. | That a side gets no more than its share, that a stretch is only begun with gravel for both sides, and that the right side is begun at all. Changing `half_width` between runs, and refusing the run. |
-| **Ordering a watering.** It's ordered only if a working roller is free, and two texts, the roller's drive and the rolling fit in the drying time. With the bowser's own order and work, all of that also fits in the working day. A lunch that would interrupt any of it counts against both. | Choosing that roller, and sending it once the bowser has answered. |
-| **Calling one off.** Whenever the work is reviewed, a watering is called off if it has rained since the order, its roller is down, or that roller couldn't finish in time from where it is, by the present pace and hours. | Reviewing after each reading of the inbox, and telling the bowser. Calling off a watering that's unsent, overdue or interrupted by a new lunch, or a rolling that's too late. |
-| **The deadline.** Only the bowser's DONE sets one, and not if it has rained since the order. It's the drying time after that text, or after the watering's earliest end if the answer was overdue or the order was called off. Once that end has passed, no new road file moves it, or makes a late answer prompt. Rain brings it forward to when the rain was reported, a shorter drying time brings it forward by the difference, and nothing puts it back. A stretch is finished only with all its gravel, by a roller's DONE that's sent by its deadline. | Taking a text's time from the gateway, and taking up a new road file when a run begins. |
-| **Ruts.** No load is ordered onto a shaped stretch or side that rain has fallen on while it had no gravel. That lasts until a shaping is ordered, or a load that was ordered before the rain is tipped. | That it's then shaped again, and stays closed meanwhile if its loads never came. |
-| **Lunch.** No order or reminder is written during lunch, though an order may be called off. An order's first reminder is set for when the time allowed for the job is up, not counting lunch. No reminder comes before the time that's set. | How long a job is allowed, unless it's a watering. That later reminders leave out lunch too. Setting a reminder's time again after rain, a change of lunch or a night, even one with the program stopped. That orders go out again after lunch, and that it doesn't count toward giving up. |
-| **Loads.** Every load that's ordered is entered, and the loads drawn always equal those spread, stockpiled and unaccounted for. A load is heaped or stockpiled only by DONE for its tipper's order, and spread only by DONE for a grader's order on those heaps. It's struck off a pit only by EMPTY for its own order, and recorded as lost only by READY with EMPTY. | Which of the unspread loads the report calls stockpiled and which unaccounted for, and where it says that they are. |
-| **Pits.** No load is ordered from a pit that's on record as empty, or beyond its latest count. Only the supervisor's `GRAVEL` gives a pit a new count, or lets an empty one be used again. Neither it nor `RESUME` changes any count of loads drawn, spread, stockpiled or unaccounted for. | That a tipper's `EMPTY` puts its pit on record as empty. That `GRAVEL` is obeyed, for the pit and the count that it names. |
-| **Saving.** The only texts that are sent are those of an outbox that has been saved, with the rest of the job. | That a job carries on after a kill, a power cut, a full disk or a failing gateway. |
-| **Who is obeyed.** A stranger's text changes nothing. No text but a crew's own report, or the supervisor's in its name, ends its order or changes its place, its cargo or whether it's down. `DRY`, `FINISH` and `RESUME` are accepted from the supervisor, and from nobody else. `RAIN` is accepted from anyone on the job. | That `RAIN` then stops all new orders, and that `FINISH` keeps new stretches from being begun. That a crew's other reports are accepted when they should be. |
+The proofs are about the program's record of the road, which is only as true as the crews' replies and
+the road file's pace. They begin once a text has been read as a reply, and stop at the order that is
+recorded. Those that add up times hold for dates within 10,000 years of 1970, and for orders that take
+under 500 years.
 
-That the road gets finished at all is only tested. Whole jobs are run on generated roads, with and
-without half-width stretches and lunch, and with lost texts, breakdowns and rain, against a model that
-sees only the texts and checks the rules on the ground. One stretch is also taken through generated
-turns of rain, breakdowns and restarts with a new drying time.
+Reading replies is only tested, and so is all that the texts and the report say, such as which stretches
+are closed. That the road gets finished at all is only tested too. For that, whole jobs are run on
+generated roads, with lost texts, breakdowns and rain, against a model that sees only the texts and checks
+the rules on the ground. The road file and a saved job are checked each time they're read.
 
-That no load is stockpiled while a stretch could still use it is only tested, on generated turns of
-broken and silent tippers. So is telling the crews that work has started again.
+### Trucks and villages
+These are proved:
+- No stretch on a truck's way is closed while its order stands. An order covers the whole journey, and
+  stands until its crew or the supervisor reports.
+- A stretch with no diversion or `half_width` is closed while a crew has an order on it, while it's half
+  shaped or heaps lie on it, and while it's wet and can still be rolled.
+- Every village always has an open road to a junction, if only of one lane.
+- No `READY` is believed below the lowest km in the road file, or above the highest.
 
-That no message with an id keeps later ones from being read is only tested, on generated messages.
-So are the reminders to send DRY and the time at which a run gives up, under generated hours.
+It's only tested that a safe journey is allowed, that no text but an order tells a truck to move, and
+that a `DONE` with the wrong number doesn't end an order. Accepting a `READY` within the range is only
+tested too.
 
-The road file and a saved job are checked at run time, each time they're read.
+### Half-width stretches
+These are proved:
+- A half-width stretch is never closed, and has one lane whenever another would be closed.
+- Two stretches that touch are never one lane at once.
+- Work moves to the right side only once the left is finished, with no order or heap left on it, and it
+  never moves back.
+- The stretch is finished only if each side had its gravel, and was rolled by its own deadline. The rules
+  for watering hold for each side, with half the minutes.
+- Nothing undoes a finished side, or changes the `half_width` of a begun stretch.
+
+It's only tested that a stretch isn't begun without gravel for both sides, that a side gets no more than
+its share, and that the right side is begun at all. So is carrying on elsewhere while a side waits, and
+taking up or refusing a change to `half_width`.
+
+### Watering and rolling
+These are proved:
+- A watering is ordered only if a working roller is free, and two texts, the roller's drive and the rolling
+  fit in the drying time. With the bowser's own order and work, all of that also fits in the working day. A
+  lunch that would interrupt any of it counts against both.
+- Whenever the work is reviewed, a watering is called off if it has rained since the order, if its roller
+  is down, or if that roller couldn't finish in time from where it is, by the present pace and hours.
+- Only the bowser's `DONE` sets a deadline for rolling, and not if it has rained since the order. The
+  deadline is the drying time after that text. If the answer was overdue or the order was called off, it's
+  counted from the earliest that the watering could have ended.
+- Once that earliest end has passed, no new road file moves it, or makes a late answer prompt.
+- Rain brings a deadline forward to when the rain was reported, and a shorter drying time brings it forward
+  by the difference. Nothing puts it back.
+- A stretch is finished only with all its gravel, by a roller's `DONE` that's sent by its deadline.
+
+Choosing the roller and sending it are only tested. So are reviewing the work after each reading of the
+inbox, taking a text's time from the gateway, and taking up a new road file when a run begins. It's also
+only tested that a watering is called off if it's unsent, overdue or interrupted by a new lunch, that a
+rolling is if it's too late, and that the crew is told.
+
+### Ruts
+It's proved that no load is ordered onto a shaped stretch or side that rain has fallen on while it had no
+gravel. That lasts until a shaping is ordered, or a load that was ordered before the rain is tipped.
+
+It's only tested that the stretch is then shaped again, and stays closed meanwhile if its loads never came.
+
+### Lunch and reminders
+These are proved:
+- No order or reminder is written during lunch, though an order may be called off.
+- An order's first reminder is set for when the time allowed for the job is up, not counting lunch.
+- No reminder comes before the time that's set.
+
+How long a job is allowed is only tested, unless it's a watering. So are the times of later reminders, and
+setting a reminder again after rain, a night or a change of lunch. It's also only tested that orders go out
+again after lunch, that the supervisor is reminded to send `DRY`, and when a run gives up.
+
+### Gravel
+These are proved:
+- Every load that's ordered is entered, and the loads drawn always equal those spread, stockpiled and
+  unaccounted for. Neither `GRAVEL` nor `RESUME` changes any of those counts.
+- A load is heaped or stockpiled only by `DONE` for its tipper's order, and spread only by `DONE` for a
+  grader's order on those heaps.
+- A load is struck off a pit only by `EMPTY` for its own order, and recorded as lost only by `READY` with
+  `EMPTY`.
+- No load is ordered from a pit that's on record as empty, or beyond its latest count. Only the supervisor's
+  `GRAVEL` gives a pit a new count, or lets an empty one be used again.
+
+It's only tested that no load is stockpiled while a stretch could still use it, that `EMPTY` puts a pit on
+record as empty, and that `GRAVEL` is obeyed for the pit and the count that it names. So is which loads
+the report calls stockpiled and which unaccounted for, and where it says that they are.
+
+### Who is obeyed
+These are proved:
+- A stranger's text changes nothing.
+- No text but a crew's own report, or the supervisor's in its name, ends its order or changes its place, its
+  cargo or whether it's down.
+- `DRY`, `FINISH` and `RESUME` are accepted from the supervisor, and from nobody else. `RAIN` is accepted
+  from anyone on the job.
+
+It's only tested that `RAIN` then stops all new orders, that `FINISH` keeps new stretches from being begun,
+and that a crew's other reports are accepted when they should be. So is telling the crews that work has
+started again.
+
+### Saving and the gateway
+It's proved that a text is only sent once it has been saved, with the rest of the job.
+
+It's only tested that a job carries on after a kill, a power cut, a full disk or a failing gateway, and that
+one which an older build saved does. So is reading on past a broken message that has an id.
